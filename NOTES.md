@@ -1,0 +1,37 @@
+# Notes
+
+## Open questions about the spec
+The brief leaves these open. Each says what the app does today.
+
+1. **When is a year narrow in the pattern?** When at least half of the dated samples that grew in it have a narrow ring there. Where only one sample covers a year, that sample decides.
+2. **What are a match and a mismatch?** A match is a narrow ring in a narrow year. A mismatch is a narrow ring in an ordinary year, or an ordinary ring in a narrow year. An ordinary ring in an ordinary year scores nothing, or the longest overlap would nearly always win.
+3. **May a technician add the year later?** Not to a sample that's on record without one, since they could copy it from the match and go round the lab head. The lab head can. Nothing can stop someone from reporting a guess as a known year, so a known year is always shown as its reporter's word.
+4. **Does an accepted sample join the pattern?** Yes. It's left out of its own match, but a sample that was dated with its help is not.
+5. **Is there more than one region?** No. One server keeps one lab's one pattern.
+
+## Rules that must always hold
+
+| Who | May see | May do |
+|-|-|-|
+| A visitor | The sign-in form | Create an account |
+| A newcomer | Their own name | Wait for the lab head to let them in |
+| A technician | The pattern, and every sample, match and log entry | Report samples, and correct or remove their own |
+| The lab head | All that, and everyone's email address | All that for any sample. Accept, decline or withdraw a date. Let people in and give roles |
+
+- Only the lab head accepts, declines or withdraws a date.
+- No date is accepted from a match that was shown before the pattern or the sample's rings last changed. The lab head has to look again.
+- A sample never counts toward its own match.
+- A position with fewer than thirty overlapping years is never offered or accepted. A year overlaps only if another dated sample grew in it, so gaps in the pattern don't count.
+- The pattern is made of every dated sample, once each, and of nothing else.
+- Once a sample is on record without a year, only the lab head can give it one.
+- A sample's rings can't change while its date is accepted.
+- No ring is dated in the future.
+- Only its reporter or the lab head changes a sample, and nobody reports one in another's name.
+- No two samples have the same code.
+- Every change to a sample is logged, and the log is never rewritten.
+- Nobody outside the lab sees or changes a sample.
+
+## Other rules
+- Rings are numbered from the innermost, which is 1. A sample has 1 to 5,000 of them.
+- Years run from 15,000 BC, and 1 BC is followed by AD 1.
+- Positions with equal scores are listed by the longer overlap, and then by the later year.
