@@ -1,0 +1,35 @@
+// The lab's samples, as the page lists them.
+import fields
+import server/backend { User }
+import ../share/rings { count_narrow }
+import ./account
+import ./state { Sample, State, colleague }
+
+pub data SampleRow {
+  key id: Text,
+  code: Text,
+  source: Text,
+  species: Text,
+  ring_count: Int,
+  narrow_count: Int,
+  reporter: Text,
+}
+
+pub SampleRow is fields.Fields
+
+// Gives the newest first.
+export query list(user: User, db: State) -> List<SampleRow> {
+  db.all_samples(colleague(user)).reversed().map(((id, sample)) => row_for(db, id, sample))
+}
+
+fn row_for(db: State, id: Str, sample: Sample) -> SampleRow {
+  SampleRow {
+    id,
+    code: sample.label.code,
+    source: sample.label.source,
+    species: sample.label.species,
+    ring_count: sample.rings.size,
+    narrow_count: count_narrow(sample.rings),
+    reporter: account.name_of(db, sample.reporter_id),
+  }
+}
