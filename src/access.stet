@@ -7,6 +7,9 @@ pub check Colleague { pub readonly id: Text, pub readonly is_head: Bool }
 
 pub fn colleague(user: User) -> Colleague { admit(user.id, user.role) }
 
+// The same for a mutation. It goes by the transaction, as `State.rules` does.
+pub fn author(tx: saved_state.Tx) -> Colleague { admit(tx.user_id, tx.role) }
+
 fn admit(id: Str, rank: Int) -> Colleague {
   claim succeeds == (rank >= Role.technician.rank())
   claim if succeeds {

@@ -12,6 +12,8 @@ pub data SampleRow {
   species: Text,
   ring_count: Int,
   narrow_count: Int,
+  first_year: Int?,
+  last_year: Int?,
   reporter: Text,
 }
 
@@ -30,6 +32,8 @@ fn row_for(db: State, id: Str, sample: Sample) -> SampleRow {
     species: sample.label.species,
     ring_count: sample.rings.size,
     narrow_count: count_narrow(sample.rings),
+    first_year: sample.last_year().map(year => year - sample.rings.size + 1),
+    last_year: sample.last_year(),
     reporter: account.name_of(db, sample.reporter_id),
   }
 }

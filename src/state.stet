@@ -3,12 +3,14 @@
 part access
 
 import calls
+import time
 import unicode
 import server/backend { User }
 import server/members
 import server/saved_state
 import server/store
 import ../share/rings { Rings }
+import ../share/years { Year }
 import ./roles { Role }
 
 // A form shows the message that follows each `where`.
@@ -24,7 +26,23 @@ pub type Note = Text where it.char_count() <= 2_000, "Keep this to 2,000 charact
 // What's written on a sample's tag. None of it affects a match.
 pub data Label { code: Code, source: Caption = "", species: Caption = "", notes: Note = "" }
 
-pub data Sample { label: Label, reporter_id: Text, reported_at: Moment, rings: Rings }
+// A year here is that of the sample's last ring. One that's `known` is its reporter's word.
+pub type Dating = undated | known(Year)
+
+pub data Sample {
+  label: Label,
+  reporter_id: Text,
+  reported_at: Moment,
+  rings: Rings,
+  dating: Dating,
+}
+
+pub fn Sample.last_year(self) -> Year? {
+  match @dating {
+    :undated => none
+    :known(year) => year
+  }
+}
 
 pub data SampleIndexes { code: store.Index<Text> }
 
@@ -69,5 +87,39 @@ pub State is saved_state.Stored {
     only_the_lab =
       tx.role >= Role.technician.rank() or samples.all_changes(before.samples, (_, _, _) => false)
     tx.guard_rule("nobody outside the lab changes a sample", only_the_lab)
+
+    own_reports =
+      samples.all_new_values(before.samples, sample => sample.reporter_id, id => id == tx.user_id)
+    tx.guard_rule("nobody reports a sample in another's name", own_reports)
+
+    this_year = time.date(tx.now).year
+    not_in_future = samples.all_new_values(
+      before.samples,
+      sample => sample.last_year(),
+      last_year => (last_year else this_year) <= this_year,
+    )
+    tx.guard_rule("no ring is dated in the future", not_in_future)
+  }
+}
+
+// ## Changing samples
+
+// Returns its id.
+pub fn State.add_sample(
+  edit self,
+  edit tx: saved_state.Tx,
+  _by: Colleague,
+  take sample: Sample,
+) -> Text {
+  id = tx.new_id()
+  @check_code_is_free(id, sample.label.code)
+  @samples.insert(id, sample)
+  id
+}
+
+fn State.check_code_is_free(self, id: Str, code: Str) {
+  if @samples.find(it => it.code, unicode.name_key(code)) is some((other_id, _))
+      and other_id != id {
+    fail calls.invalid("Another sample already has the code {code}.", field: "code")
   }
 }

@@ -14,6 +14,7 @@ fn beam() -> Sample {
     reporter_id: "ann",
     reported_at: Moment.epoch(),
     rings: [true, false],
+    dating: :undated,
   }
 }
 
@@ -37,4 +38,19 @@ test "nobody outside the lab changes a sample" {
   expect broken_by(:ann, lab => lab.samples.remove("beam")) is none
   expect broken_by(:mal, lab => lab.samples.remove("beam"))
     == "nobody outside the lab changes a sample"
+}
+
+test "nobody reports a sample in another's name" {
+  core = Sample { ..beam(), label: Label { code: "CORE" } }
+  expect broken_by(:ann, lab => lab.samples.put("core", core)) is none
+  expect broken_by(each(:bo, :head), lab => lab.samples.put("core", core))
+    == "nobody reports a sample in another's name"
+}
+
+// The clock is at the start of 1970.
+test "no ring is dated in the future" {
+  expect broken_by(:head, lab => lab.samples.put("beam", Sample { ..beam(), dating: :known(1970) }))
+    is none
+  expect broken_by(:head, lab => lab.samples.put("beam", Sample { ..beam(), dating: :known(1971) }))
+    == "no ring is dated in the future"
 }
