@@ -1,5 +1,6 @@
 import tasks
-import server/scenarios { TestClient, kill, start }
+import test_tabs { BrowserTab, css }
+import server/scenarios { TestClient, kill, start, wait }
 import ./account { joined }
 import ./main { play }
 import ./people { technician }
@@ -61,5 +62,57 @@ test "a report is saved once, even if it's sent again after the server is killed
     start([])
     expect same_call.send(Server.reports.add(core("OAK-1"))) == id
     expect ann.send(Server.samples.list()).size == 1
+  })
+}
+
+// ## Through the page
+
+fn begin_report(client: TestClient) -> BrowserTab {
+  tab = client.open_tab("/report")
+  tab.type("Code", "OAK-1")
+  tab.type("Ring count", "12")
+  tab.type("Narrow rings", "3-4")
+  tab
+}
+
+test "the list of narrow rings, the grid and the drawing follow each other" with test_tabs {
+  play(() => {
+    ann = technician("ann")
+    tab = begin_report(ann)
+    expect tab.texts(css("[aria-pressed=true]")) == ["3", "4"]
+    tab.click("Ring 12")
+    tab.click("Ring 3")
+    expect tab.value("Narrow rings") == "4, 12"
+    expect tab.count(css(".core circle")) == 12 and tab.count(css(".core circle.narrow")) == 2
+    tab.type("Last ring's year", "AD 5")
+    expect tab.is_visible("This sample will count toward the pattern for 7 BC–AD 5.")
+
+    tab.click("Save sample")
+    row = copy ann.send(Server.samples.list())[0]
+    expect (row.ring_count, row.narrow_count, row.last_year) == (12, 2, some(5))
+  })
+}
+
+test "a mistake is explained at its field, and what was typed stays" with test_tabs {
+  play(() => {
+    tab = begin_report(technician("ann"))
+    tab.type("Narrow rings", "3, 13")
+    expect tab.is_visible("There's no ring 13, since the last is ring 12.")
+    tab.type("Narrow rings", "3")
+    tab.type("Last ring's year", "2999")
+    tab.click("Save sample")
+    expect tab.texts(css(".field-error")) == ["That year is in the future."]
+    expect tab.value("Narrow rings") == "3"
+  })
+}
+
+test "a report is saved once, whatever the network does" with test_tabs {
+  play(() => {
+    ann = technician("ann")
+    tab = begin_report(ann)
+    tab.set_network(each(:lost_request(1), :lost_reply(1), :repeat(5s)))
+    tab.click("Save sample")
+    wait(45s)
+    expect ann.send(Server.samples.list()).size == 1 and tab.address() != "/report"
   })
 }

@@ -4,6 +4,7 @@ import site
 import ./layout { Layout }
 import ./account_screen
 import ./people_screen
+import ./report_screens
 import ./reset_screens
 import ./samples_screen
 import ./sign_in { SignInForm }

@@ -1,7 +1,9 @@
 // What the screens share.
 import avatar { Avatar }
+import drafts
 import icons { Icon }
 import router
+import widgets/toasts
 import ../../src/account
 import ./sign_in { SignInAgain }
 
@@ -11,7 +13,11 @@ pub view Layout(children: view()) {
   if Server.session_ended { <SignInAgain/> }
 
   // An invisible screen keeps its typing and its scroll position.
-  <div class.signed-out={Server.session_ended}>children()</div>
+  <div class.signed-out={Server.session_ended}>
+    children()
+    <drafts.UnsavedDrafts/>
+    <toasts.ToastList/>
+  </div>
 
   // The last title wins, and the screen's may be private.
   if Server.session_ended { <title>"Sign in again"</title> }
@@ -29,6 +35,7 @@ pub view Shell(children: view()) in Layout {
       <nav>
         if @me.role is not :newcomer {
           <NavLink section="" icon={icons.list} label="Samples"/>
+          <NavLink section="report" icon={icons.plus} label="Report"/>
         }
         if @me.role is :lab_head {
           <NavLink section="people" icon={icons.users} label="People"/>

@@ -1,0 +1,4 @@
+svg { display: block; background: #e6c796 }
+circle { fill: none; stroke: #bd9157 }
+circle.narrow { stroke: #5a2c0c }
+.core { width: 100%; height: 3.25rem; border-radius: 0.5rem }
