@@ -17,3 +17,5 @@
 .sign-in-again::backdrop { background: var(--background) }
 fieldset[name=code] { display: contents }
 main.form-page { max-width: 60rem }
+main.form-page form { max-width: none }
+form hr { margin-block: 0.25rem }

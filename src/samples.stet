@@ -1,6 +1,7 @@
 // The lab's samples, as the page lists them.
 import fields
 import server/backend { User }
+import ../share/pattern { first_year }
 import ../share/rings { count_narrow }
 import ./account
 import ./state { Sample, State, colleague }
@@ -32,7 +33,7 @@ fn row_for(db: State, id: Str, sample: Sample) -> SampleRow {
     species: sample.label.species,
     ring_count: sample.rings.size,
     narrow_count: count_narrow(sample.rings),
-    first_year: sample.last_year().map(year => year - sample.rings.size + 1),
+    first_year: sample.last_year().map(year => first_year(sample.rings, year)),
     last_year: sample.last_year(),
     reporter: account.name_of(db, sample.reporter_id),
   }

@@ -9,6 +9,7 @@ import server/backend { User }
 import server/members
 import server/saved_state
 import server/store
+import ../share/pattern { DatedRings }
 import ../share/rings { Rings }
 import ../share/years { Year }
 import ./roles { Role }
@@ -42,6 +43,11 @@ pub fn Sample.last_year(self) -> Year? {
     :undated => none
     :known(year) => year
   }
+}
+
+// What this sample adds to the pattern.
+pub fn Sample.dated_rings(self) -> DatedRings? {
+  DatedRings { rings: @rings, last_year: try @last_year() }
 }
 
 pub data SampleIndexes { code: store.Index<Text> }
