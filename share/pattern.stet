@@ -1,6 +1,9 @@
 // The regional pattern: for each year, how many dated samples grew in it, and how many were narrow.
-import ./rings { Rings }
-import ./years { Year }
+import ./rings { Rings, max_rings }
+import ./years { Year, earliest_year }
+
+// A sample's first ring may be earlier than any last ring.
+pub type RingYear = Int where earliest_year - max_rings < it <= 9_999
 
 pub data DatedRings { rings: Rings, last_year: Year }
 
@@ -24,7 +27,7 @@ pub fn Tally.percent(self) -> Int {
 }
 
 // It has a tally for each year from the first that a sample covers to the last.
-pub data Pattern { first_year: Int = 1, tallies: List<Tally> = [] }
+pub data Pattern { first_year: RingYear = 1, tallies: List<Tally> = [] }
 
 pub fn Pattern.last_year(self) -> Int { @first_year + @tallies.size - 1 }
 
