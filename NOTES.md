@@ -35,3 +35,4 @@ The brief leaves these open. Each says what the app does today.
 - Rings are numbered from the innermost, which is 1. A sample has 1 to 5,000 of them.
 - Years run from 15,000 BC, and 1 BC is followed by AD 1.
 - Positions with equal scores are listed by the longer overlap, and then by the later year.
+- The lab head can load an invented practice set into a lab that has no samples. It counts toward the pattern until they remove it.

@@ -10,6 +10,13 @@ pub fn colleague(user: User) -> Colleague { admit(user.id, user.role) }
 // The same for a mutation. It goes by the transaction, as `State.rules` does.
 pub fn author(tx: saved_state.Tx) -> Colleague { admit(tx.user_id, tx.role) }
 
+// `to` says what they're doing, as in "accept a date".
+pub fn head(tx: saved_state.Tx, to: Str) -> Colleague {
+  by = author(tx)
+  if not by.is_head { fail calls.forbidden("Only the lab head can {to}.") }
+  by
+}
+
 fn admit(id: Str, rank: Int) -> Colleague {
   claim succeeds == (rank >= Role.technician.rank())
   claim if succeeds {

@@ -5,6 +5,7 @@ import ./account
 import ./account_mail
 import ./chronology
 import ./people
+import ./practice
 import ./reports
 import ./reset
 import ./samples
@@ -22,6 +23,7 @@ pub fn add(edit router: backend.Router) {
   account.add_routes(edit router)
   chronology.add_routes(edit router)
   people.add_routes(edit router)
+  practice.add_routes(edit router)
   reports.add_routes(edit router)
   reset.add_routes(edit router)
   samples.add_routes(edit router)

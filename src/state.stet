@@ -36,6 +36,7 @@ pub data Sample {
   reported_at: Moment,
   rings: Rings,
   dating: Dating,
+  is_practice: Bool = false,
 }
 
 pub fn Sample.last_year(self) -> Year? {
@@ -121,6 +122,10 @@ pub fn State.add_sample(
   @check_code_is_free(id, sample.label.code)
   @samples.insert(id, sample)
   id
+}
+
+pub fn State.remove_sample(edit self, edit _tx: saved_state.Tx, _by: Colleague, id: Str) {
+  @samples.remove(id)
 }
 
 fn State.check_code_is_free(self, id: Str, code: Str) {
