@@ -1,4 +1,5 @@
 @import "stet/look";
+@import "./charts.css";
 
 /* The build works out the page's colors from this one, which is the brown of heartwood. */
 @palette { color: #8a4b1f; gray: warm }

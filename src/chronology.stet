@@ -6,15 +6,26 @@ import ./state { State, colleague }
 pub data PooledSample { key id: Text, code: Text, dated: DatedRings }
 
 // `samples` are in the order of their last rings, latest first.
-pub data Chronology { pattern: Pattern, samples: List<PooledSample> }
+pub data Chronology {
+  pattern: Pattern,
+  samples: List<PooledSample>,
+  undated_count: Int,
+  has_practice_set: Bool,
+}
 
 export query current(user: User, db: State) -> Chronology {
+  all = db.all_samples(colleague(user))
   var samples = List<PooledSample>()
-  for (id, sample) in db.all_samples(colleague(user)) {
+  for (id, sample) in all {
     dated = sample.dated_rings() else continue
     samples.push(PooledSample { id, code: sample.label.code, dated })
   }
 
   samples.sort_by(sample => -sample.dated.last_year)
-  Chronology { pattern: pool(samples.map(sample => sample.dated)), samples }
+  Chronology {
+    pattern: pool(samples.map(sample => sample.dated)),
+    undated_count: all.size - samples.size,
+    has_practice_set: all.any(((_, sample)) => sample.is_practice),
+    samples,
+  }
 }

@@ -1,6 +1,7 @@
-import server/scenarios { TestClient }
+import test_tabs { BrowserTab, css }
+import server/scenarios { TestClient, becomes_true }
 import ./main { play }
-import ./people { technician }
+import ./people { lab_head, technician }
 import ./reports { Report }
 
 with scenarios
@@ -26,9 +27,60 @@ test "the pattern pools the dated samples, and no others" {
   play(() => {
     ann = technician("ann")
     report_small_lab(ann)
-    Chronology { pattern: pooled, samples } = ann.send(Server.chronology.current())
+    Chronology { pattern: pooled, samples, .. } = ann.send(Server.chronology.current())
     expect samples.map(sample => sample.code) == ["C", "A", "B"]
     expect (pooled.first_year, pooled.last_year()) == (1900, 1919)
     expect [1901, 1905, 1906, 1907].map(year => pooled.at(year).percent()) == [100, 100, 0, 50]
+  })
+}
+
+// ## Through the page
+
+fn attribute(tab: BrowserTab, selector: Str, name: Str) -> Text {
+  tab.attribute(css(selector), name) else "nothing"
+}
+
+test "the first screen's figures and drawings are those of the dated samples" with test_tabs {
+  play(() => {
+    ann = technician("ann")
+    report_small_lab(ann)
+    tab = ann.open_tab("/")
+    expect tab.texts(css(".stats dd")) == ["15", "1900–1919, with 5 missing", "4", "3", "1"]
+
+    expect tab.count(css(".share")) == 4 and tab.count(css(".covered")) == 2
+    bars = [1901, 1905, 1907, 1917].map(year => ".share[data-year='{year}']")
+    expect bars.map(bar => attribute(tab, bar, "height")) == ["100", "100", "50", "100"]
+    expect bars.map(bar => attribute(tab, bar, "x")) == ["1.1", "5.1", "7.1", "17.1"]
+    expect attribute(tab, ".depth path", "d") == "M0 0H0V1H4V2H10V0H15V1H20V0Z"
+
+    expect tab.texts(css(".timber a")) == ["C", "A", "B"]
+    expect attribute(tab, "[aria-label='B covers 1904–1909'] path", "d")
+      == "M5 0h1v1h-1zM7 0h1v1h-1z"
+  })
+}
+
+test "the chart can be zoomed, and read a year at a time" with test_tabs {
+  play(() => {
+    ann = technician("ann")
+    report_small_lab(ann)
+    tab = ann.open_tab("/")
+    tab.type("Last year shown", "1908")
+    expect tab.count(css(".share")) == 3 and tab.texts(css(".timber a")) == ["A", "B"]
+    tab.press_in(css(".shares svg"), "left")
+    expect tab.is_visible("1907: narrow in 1 of 2 samples (50%)")
+  })
+}
+
+test "a new lab has no pattern until its head loads the practice set" with test_tabs {
+  play(() => {
+    (bench, office) = (technician("ann").open_tab("/"), lab_head().open_tab("/"))
+    expect bench.is_visible("There's no pattern yet")
+      and not bench.is_visible("Load a practice set")
+    office.click("Load a practice set")
+    expect becomes_true(15s, () => bench.count(css(".timber")) == 17)
+    expect not bench.is_visible("Remove the practice set")
+    office.click("Remove the practice set")
+    office.click("Remove")
+    expect office.is_visible("There's no pattern yet")
   })
 }

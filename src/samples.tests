@@ -8,7 +8,9 @@ with scenarios
 
 test "a new lab has no samples" with test_tabs {
   play(() => {
-    expect technician("ann").open_tab("/").has_text(css("main"), "No samples have been reported")
+    expect technician("ann")
+      .open_tab("/samples")
+      .has_text(css("main"), "No samples have been reported")
   })
 }
 

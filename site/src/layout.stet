@@ -3,6 +3,7 @@ import avatar { Avatar }
 import drafts
 import icons { Icon }
 import router
+import widgets/dialog
 import widgets/toasts
 import ../../src/account
 import ./sign_in { SignInAgain }
@@ -16,6 +17,7 @@ pub view Layout(children: view()) {
   <div class.signed-out={Server.session_ended}>
     children()
     <drafts.UnsavedDrafts/>
+    <dialog.ConfirmDialog/>
     <toasts.ToastList/>
   </div>
 
@@ -34,7 +36,8 @@ pub view Shell(children: view()) in Layout {
       <a class="brand" href="/"><Icon name={icons.tree_deciduous}/>"Years the Trees Remember"</a>
       <nav>
         if @me.role is not :newcomer {
-          <NavLink section="" icon={icons.list} label="Samples"/>
+          <NavLink section="" icon={icons.chart_column} label="Pattern"/>
+          <NavLink section="samples" icon={icons.list} label="Samples"/>
           <NavLink section="report" icon={icons.plus} label="Report"/>
         }
         if @me.role is :lab_head {

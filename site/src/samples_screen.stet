@@ -3,7 +3,7 @@ import extra/data_table { DataTable, column }
 import ../../src/samples
 import ./layout { Shell }
 
-view SamplesScreen() at "/" in Shell {
+view SamplesScreen() at "/samples" in Shell {
   live rows = await Server.samples.list()
   live columns = [
     column("code", "Code"),

@@ -32,6 +32,15 @@ pub view Core(rings: [Bool]) {
   </svg>
 }
 
+// A slice through a trunk, for decoration.
+pub view Disc() {
+  live rings = List.filled_by(24, index => [4, 5, 10, 15, 16, 17, 21].has(index))
+
+  <svg class="disc" viewBox="-100 -100 200 200" aria-hidden="true">
+    <Bands rings={@rings} inner={1.0} outer={100.0}/>
+  </svg>
+}
+
 view Bands(rings: [Bool], inner: F64, outer: F64) {
   for band in bands(rings, inner, outer) {
     if band.is_narrow {
