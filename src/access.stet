@@ -34,3 +34,7 @@ fn admit(id: Str, rank: Int) -> Colleague {
 pub fn State.all_samples(self, _viewer: Colleague) -> List<(Text, Sample)> {
   @samples.all().to_list()
 }
+
+pub fn State.sample(self, _viewer: Colleague, id: Str) -> Sample {
+  @samples.get(id) else fail calls.not_found("There's no such sample. It may have been removed.")
+}

@@ -1,10 +1,9 @@
 // What a technician types about a sample, and how that becomes a saved one.
 import calls
-import time
 import unicode
 import server/backend { Tx }
 import ../share/rings { RingCount, Rings, parse_rings }
-import ../share/years { Year, parse_year }
+import ../share/years { Year, parse_year, year_of }
 import ./state { Caption, Code, Label, Note, Sample, State, author }
 
 pub type RingList = Text where it.size <= 50_000, "That list is too long."
@@ -54,7 +53,7 @@ fn Report.year(self, now: Moment) -> Year? {
   year = parse_year(@last_year)
     else fail calls.invalid("Enter a year such as 1642 or 330 BC.", field: "last_year")
 
-  if year > time.date(now).year {
+  if year > year_of(now) {
     fail calls.invalid("That year is in the future.", field: "last_year")
   }
 

@@ -3,7 +3,6 @@
 part access
 
 import calls
-import time
 import unicode
 import server/backend { User }
 import server/members
@@ -11,7 +10,7 @@ import server/saved_state
 import server/store
 import ../share/pattern { DatedRings }
 import ../share/rings { Rings }
-import ../share/years { Year }
+import ../share/years { Year, year_of }
 import ./roles { Role }
 
 // A form shows the message that follows each `where`.
@@ -99,7 +98,7 @@ pub State is saved_state.Stored {
       samples.all_new_values(before.samples, sample => sample.reporter_id, id => id == tx.user_id)
     tx.guard_rule("nobody reports a sample in another's name", own_reports)
 
-    this_year = time.date(tx.now).year
+    this_year = year_of(tx.now)
     not_in_future = samples.all_new_values(
       before.samples,
       sample => sample.last_year(),

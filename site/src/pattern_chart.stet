@@ -33,7 +33,7 @@ pub view PatternChart(lab: Chronology) {
         span={@span}
         tabindex="0"
         on.pointermove={@pointed = @span.year_at(event.x / event.width)}
-        on.click={@pointed = @span.year_at(event.x / event.width)}
+        on.pointerdown={@pointed = @span.year_at(event.x / event.width)}
         on.keydown.left.prevent={step(-1)}
         on.keydown.right.prevent={step(1)}
       >

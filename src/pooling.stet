@@ -1,0 +1,36 @@
+// Makes the pattern that one sample is matched against.
+import ../share/pattern { DatedRings, Pattern, grew_in, pool, was_narrow_in }
+import ./state { Sample }
+
+// The pattern of every dated sample but the one whose id is `id`.
+pub fn pattern_without(samples: [(Text, Sample)], id: Str) -> Pattern {
+  claim every year: Int {
+    result.at(year).grown == others_grown(samples, id, year)
+      and result.at(year).narrow == others_narrow(samples, id, year)
+  }
+
+  var others = List<DatedRings>()
+  for done, (other_id, other) in samples {
+    invariant every year: Int {
+      others.count(dated => grew_in(dated, year)) == others_grown(samples[..done], id, year)
+        and others.count(dated => was_narrow_in(dated, year))
+          == others_narrow(samples[..done], id, year)
+    }
+
+    if other_id != id and other.dated_rings() is some(dated) { others.push(dated) }
+  }
+
+  pool(others)
+}
+
+spec fn others_grown(samples: [(Text, Sample)], id: Str, year: Int) -> Int {
+  samples.count(((other_id, other)) => {
+    other_id != id and other.dated_rings() is some(dated) and grew_in(dated, year)
+  })
+}
+
+spec fn others_narrow(samples: [(Text, Sample)], id: Str, year: Int) -> Int {
+  samples.count(((other_id, other)) => {
+    other_id != id and other.dated_rings() is some(dated) and was_narrow_in(dated, year)
+  })
+}
