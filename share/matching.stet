@@ -21,6 +21,10 @@ pub data Fit { last_year: Year, overlap: Size = 0, matches: Size = 0, mismatches
 
 pub fn Fit.score(self) -> Int { @matches - @mismatches }
 
+pub fn score_text(score: Int) -> Text {
+  if score > 0 { "+{score}" } else if score < 0 { "−{-score}" } else { "0" }
+}
+
 // The plain meaning of a fit's three counts, which shares nothing with `verdict`. Each counts among
 // the first `n` rings, when the innermost lies on the year `start`.
 spec fn overlap_of(pooled: Pattern, start: Int, n: Int) -> Int {

@@ -6,6 +6,8 @@
   --chart-narrow: light-dark(#6b3410, #f2b173);
   --chart-minority: light-dark(#d2b48a, #7a6448);
   --chart-depth: light-dark(#b9c7ad, #4d5c44);
+  --chart-match: light-dark(#0b7a62, #4fd1b0);
+  --chart-mismatch: light-dark(#cf3227, #ff8a7e);
   --chart-pointer: light-dark(#1d63c9, #7fb2ff);
 }
 
@@ -59,11 +61,26 @@
 .timber .wood { fill: var(--chart-wood) }
 .timber .narrow { fill: var(--chart-narrow) }
 
+.strip { --track-height: 2.75rem; padding-block: 4px }
+.strip svg { cursor: ew-resize; touch-action: pan-y }
+.strip .wood { fill: var(--chart-wood) }
+.comparison { user-select: none }
+.comparison .column { opacity: 0.2 }
+.comparison .matched { fill: var(--chart-match) }
+.comparison :is(.narrow_in_sample, .narrow_in_pattern) { fill: var(--chart-mismatch) }
+.comparison .uncovered { fill: var(--muted-foreground) }
+.year-lists { font-size: 0.875rem }
+.year-lists dt { margin-top: 0.5rem; color: var(--muted-foreground) }
+
 .legend { display: flex; flex-wrap: wrap; gap: 0.25rem 1.25rem; margin: 0; padding: 0; list-style: none }
 .legend li { display: flex; align-items: center; gap: 0.4rem; color: var(--muted-foreground); font-size: 0.8rem }
 .legend .end { margin-inline-start: auto }
 .key { flex: none; width: 0.7rem; height: 0.7rem; border-radius: 2px }
 .key.narrow { background: var(--chart-narrow) }
+.key.matched { background: var(--chart-match) }
+.key.narrow_in_pattern { background: linear-gradient(var(--chart-mismatch) 50%, var(--chart-wood) 0) }
+.key.narrow_in_sample { background: linear-gradient(var(--chart-wood) 50%, var(--chart-mismatch) 0) }
+.key.uncovered { background: var(--muted-foreground) }
 .key.grown { background: var(--chart-depth) }
 .key.minority { background: var(--chart-minority) }
 

@@ -20,3 +20,8 @@ fieldset[name=code] { display: contents }
 main.form-page { max-width: 60rem }
 main.form-page form { max-width: none }
 form hr { margin-block: 0.25rem }
+
+.facts { display: grid; grid-template-columns: max-content 1fr; gap: 0.4rem 1.5rem }
+.facts dt { color: var(--muted-foreground) }
+.facts dd { min-width: 0; margin: 0 }
+.prose { white-space: pre-wrap; overflow-wrap: anywhere }

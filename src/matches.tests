@@ -1,3 +1,4 @@
+import test_tabs { BrowserTab, css }
 import server/scenarios { TestClient }
 import ./account { joined }
 import ./main { play }
@@ -64,5 +65,67 @@ test "a newcomer can't tell whether a sample exists" {
     }
 
     expect ann.send(Server.matches.for_sample("nothing")) fails e and e.kind is :not_found
+  })
+}
+
+// ## Through the page
+
+// The heading, and then the overlap, matches, mismatches and score.
+pub fn position_shown(tab: BrowserTab) -> Text {
+  (tab.texts(css(".position h2")) + tab.texts(css(".figures dd"))).join(" ")
+}
+
+test "a sample is first shown at its best position, with the rings that count" with test_tabs {
+  play(() => {
+    ann = technician("ann")
+    tab = ann.open_tab("/samples/{report_oak_and_beam(ann)}")
+    expect position_shown(tab) == "Last ring in 1960 40 3 1 +2"
+    expect tab.is_visible("Its rings would be 1921–1960")
+    tab.click("The years that match, and those that don't")
+    expect tab.texts(css(".year-lists dd")) == ["1923, 1931, 1950", "None", "1940"]
+
+    // The chart begins in 1909, so 1921 is 12 along and 1940 is 31 along.
+    expect tab.attribute(css(".strip .wood"), "x") == "12"
+    expect tab.attribute(css(".share[data-year='1923']"), "x") == "14.1"
+    expect tab.attribute(css(".mark.narrow_in_sample"), "x") == "31.1"
+    expect tab.count(css(".mark.matched")) == 3 and tab.count(css(".mark")) == 4
+  })
+}
+
+test "sliding stops where fewer than thirty years would overlap" with test_tabs {
+  play(() => {
+    ann = technician("ann")
+    tab = ann.open_tab("/samples/{report_oak_and_beam(ann)}")
+    tab.click("Later")
+    expect position_shown(tab) == "Last ring in 1961 40 0 7 −7"
+    tab.type("Position", "0")
+    expect position_shown(tab) == "Last ring in 1930 30 1 3 −2" and tab.is_disabled("Earlier")
+    tab.type("Position", "80")
+    expect position_shown(tab) == "Last ring in 2010 30 0 5 −5" and tab.is_disabled("Later")
+  })
+}
+
+test "a sample can be dragged along the chart" with test_tabs {
+  play(() => {
+    ann = technician("ann")
+    tab = ann.open_tab("/samples/{report_oak_and_beam(ann)}")
+    strip = css(".strip svg")
+    tab.point_at(strip, 20.0, 1.0)
+    tab.pointer_down()
+    tab.point_at(strip, 25.0, 1.0)
+    tab.pointer_up()
+    expect tab.is_visible("Last ring in 1965")
+    expect tab.attribute(css(".strip .wood"), "x") == "17"
+  })
+}
+
+test "a sample that has no position says why" with test_tabs {
+  play(() => {
+    ann = technician("ann")
+    tab = ann.open_tab("/samples/{ann.send(Server.reports.add(oak))}")
+    expect tab.has_text(css("main"), "and no other sample is dated yet.")
+    short = Report { ..beam, ring_count: 29, narrow_rings: "3, 11" }
+    tab.visit("/samples/{ann.send(Server.reports.add(short))}")
+    expect tab.has_text(css("main"), "and this sample has only 29 rings.")
   })
 }

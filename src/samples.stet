@@ -6,6 +6,8 @@ import ../share/rings { count_narrow }
 import ./account
 import ./state { Sample, State, colleague }
 
+pub type Standing = undated | known
+
 pub data SampleRow {
   key id: Text,
   code: Text,
@@ -15,6 +17,7 @@ pub data SampleRow {
   narrow_count: Int,
   first_year: Int?,
   last_year: Int?,
+  standing: Standing,
   reporter: Text,
 }
 
@@ -23,6 +26,17 @@ pub SampleRow is fields.Fields
 // Gives the newest first.
 export query list(user: User, db: State) -> List<SampleRow> {
   db.all_samples(colleague(user)).reversed().map(((id, sample)) => row_for(db, id, sample))
+}
+
+pub data SampleDetails { row: SampleRow, notes: Text, reported_at: Moment }
+
+export query one(user: User, db: State, id: Text) -> SampleDetails {
+  sample = db.sample(colleague(user), id)
+  SampleDetails {
+    row: row_for(db, id, sample),
+    notes: sample.label.notes,
+    reported_at: sample.reported_at,
+  }
 }
 
 fn row_for(db: State, id: Str, sample: Sample) -> SampleRow {
@@ -35,6 +49,10 @@ fn row_for(db: State, id: Str, sample: Sample) -> SampleRow {
     narrow_count: count_narrow(sample.rings),
     first_year: sample.last_year().map(year => first_year(sample.rings, year)),
     last_year: sample.last_year(),
+    standing: match sample.dating {
+      :undated => :undated
+      :known(_) => :known
+    },
     reporter: account.name_of(db, sample.reporter_id),
   }
 }

@@ -7,6 +7,7 @@ import ./pattern_screen
 import ./people_screen
 import ./report_screens
 import ./reset_screens
+import ./sample_screen
 import ./samples_screen
 import ./sign_in { SignInForm }
 

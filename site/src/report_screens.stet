@@ -18,10 +18,10 @@ view ReportScreen() at "/report" in Shell {
       edits={edit @draft}
       key={1}
       on.submit={
-        _ = await Server.reports.add(form)
+        id = await Server.reports.add(form)
         form.reset()
         toasts.show("The sample has been saved.", kind: :success)
-        router.push("/")
+        router.push("/samples/{id}")
       }
     >
       <LabelFields report={edit @draft}/>

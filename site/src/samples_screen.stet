@@ -1,23 +1,43 @@
 // Every sample in the lab, to search and sort.
-import extra/data_table { DataTable, column }
-import ../../src/samples
+import extra/data_table { DataTable, FilterOption, column }
+import ../../share/years { year_text }
+import ../../src/samples { Standing }
 import ./layout { Shell }
+import ./standing { StandingBadge, standing_label }
 
 view SamplesScreen() at "/samples" in Shell {
   live rows = await Server.samples.list()
+  live standings =
+    Standing.all.map(it => FilterOption { value: it.name, label: standing_label(it) })
   live columns = [
     column("code", "Code"),
     column("source", "Source", cell_class: "wrap"),
     column("species", "Species", filter: true),
     column("ring_count", "Rings"),
     column("narrow_count", "Narrow"),
+    column("first_year", "First ring"),
+    column("last_year", "Last ring"),
+    column("standing", "Date", options: @standings),
     column("reporter", "Reported by", filter: true),
   ]
   live table = data_table.table(@rows, row => row.id, @columns)
 
   <title>"Samples"</title>
   <main class="flow">
-    <h1>"Samples"</h1>
-    <DataTable table={@table} label="Samples" empty="No samples have been reported yet."/>
+    <header>
+      <h1>"Samples"</h1>
+      <a class="button primary" href="/report">"Report a sample"</a>
+    </header>
+    <DataTable table={@table} label="Samples" empty="No samples have been reported yet.">
+      view cell(row, field) {
+        match field {
+          "code" => <a class="row-link" href="/samples/{row.id}">{row.code}</a>
+          "first_year" => "{row.first_year.map(year_text) else ""}"
+          "last_year" => "{row.last_year.map(year_text) else ""}"
+          "standing" => <StandingBadge standing={row.standing}/>
+          else => "{@table.cell_text(row, field)}"
+        }
+      }
+    </DataTable>
   </main>
 }

@@ -1,0 +1,99 @@
+// A sample laid under the pattern at one position, ring against year. It can be dragged along.
+import ../../share/matching { Verdict, verdict }
+import ../../share/pattern { Pattern }
+import ../../share/spans { Span }
+import ../../share/years { year_text }
+import ./charts { DepthChart, ShareChart, Track, YearAxis }
+
+pub data Mark { key year: Int, verdict: Verdict }
+
+// The rings that are worth drawing, which are the narrow ones and those in narrow years.
+pub fn marks_at(pooled: Pattern, rings: [Bool], last_year: Int) -> List<Mark> {
+  var marks = List<Mark>()
+  for index, is_narrow in rings {
+    year = last_year - rings.size + 1 + index
+    signal = pooled.at(year).signal()
+    if is_narrow or signal is :narrow {
+      marks.push(Mark { year, verdict: verdict(is_narrow, signal) })
+    }
+  }
+
+  marks
+}
+
+// Where a drag began.
+data Grip { x: F64, last_year: Int }
+
+// `on.drag` gets the year that the last ring has been dragged to.
+pub view Comparison(pooled: Pattern, rings: List<Bool>, last_year: Int, span: Span, on.drag: Int) {
+  live marks = marks_at(pooled, rings, last_year)
+  live start = last_year - rings.size + 1 - span.first
+  var grip: Grip? = none
+
+  fn follow(pointer: PointerEvent) {
+    held = @grip else return
+    years = (pointer.client_x - held.x) / pointer.width * F64(span.size())
+    on.drag(held.last_year + years.round().to_int_clamped(-50_000, 50_000))
+  }
+
+  <div class="comparison">
+    <ShareChart pooled={pooled} span={span}>
+      for mark in @marks if mark.verdict is not :uncovered {
+        <rect class="column {mark.verdict.name}" x={mark.year - span.first} width="1" height="100"/>
+      }
+    </ShareChart>
+    <Track class="strip">
+      view label() { <span>"This"</span> <span>"sample"</span> }
+      <svg
+        viewBox="0 0 {span.size()} 2"
+        preserveAspectRatio="none"
+        role="img"
+        aria-label="The sample, with its last ring in {year_text(last_year)}"
+        on.pointerdown={@grip = Grip { x: event.client_x, last_year }}
+        on.pointermove={follow(event)}
+        on.pointerup={@grip = none}
+        on.pointercancel={@grip = none}
+      >
+        <rect class="wood" x={@start} width={rings.size} height="2"/>
+        for mark in @marks { <RingMark mark={mark} span={span}/> }
+      </svg>
+    </Track>
+    <DepthChart pooled={pooled} span={span}/>
+    <YearAxis span={span}/>
+  </div>
+  <ul class="legend">
+    <li><i class="key matched"></i>"Match"</li>
+    <li><i class="key narrow_in_pattern"></i>"Narrow only in the pattern"</li>
+    <li><i class="key narrow_in_sample"></i>"Narrow only in this sample"</li>
+    <li><i class="key uncovered"></i>"Narrow, with nothing to compare"</li>
+    <li><i class="key grown"></i>"How many other samples grew"</li>
+  </ul>
+  <details class="year-lists">
+    <summary>"The years that match, and those that don't"</summary>
+    <dl>
+      <YearList label="Narrow in both" marks={@marks} wanted={:matched}/>
+      <YearList label="Narrow only in the pattern" marks={@marks} wanted={:narrow_in_pattern}/>
+      <YearList label="Narrow only in this sample" marks={@marks} wanted={:narrow_in_sample}/>
+    </dl>
+  </details>
+}
+
+// A mismatch is half as tall as a match, so that they can be told apart without their colors.
+view RingMark(mark: Mark, span: Span) {
+  <rect
+    class="mark {mark.verdict.name}"
+    x={F64(mark.year - span.first) + 0.1}
+    y={if mark.verdict is :narrow_in_sample { 1 } else { 0 }}
+    width="0.8"
+    height={if mark.verdict is :matched | :uncovered { 2 } else { 1 }}
+  />
+}
+
+view YearList(label: Str, marks: List<Mark>, wanted: Verdict) {
+  live found = marks.filter(mark => mark.verdict == wanted).map(mark => year_text(mark.year))
+
+  <dt>{label}</dt>
+  <dd>
+    if @found.is_empty() { "None" } else { {@found.join(", ")} }
+  </dd>
+}

@@ -1,0 +1,37 @@
+// A sample's match: the position that's being looked at, and the best ones.
+import ../../share/matching { Fit, least_overlap }
+import ../../src/matches { Match }
+import ./workbench { Workbench }
+
+pub view MatchSection(found: Match) {
+  var chosen: Int? = none
+
+  // Until someone slides it, a dated sample rests at its own year and an undated one at its best.
+  live fit = fit_in(found, @chosen else found.last_year) else found.positions.first()
+
+  if @fit is some(fit) {
+    <Workbench found={found} fit={fit} on.slide={@chosen = value}/>
+  } else {
+    <div class="card empty">
+      <h2>"No position can be offered"</h2>
+      <p>{why_no_position(found)}</p>
+    </div>
+  }
+}
+
+fn fit_in(found: Match, year: Int?) -> Fit? {
+  wanted = try year
+  found.positions.first_where(fit => fit.last_year == wanted)
+}
+
+fn why_no_position(found: Match) -> Text {
+  reason = if found.rings.size < least_overlap {
+    "this sample has only {found.rings.size.with_noun("ring", "rings")}"
+  } else if found.pattern.tallies.is_empty() {
+    "no other sample is dated yet"
+  } else {
+    "the other dated samples don't yet cover that many within its length"
+  }
+
+  "A position needs {least_overlap} overlapping years, and {reason}."
+}

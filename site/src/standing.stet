@@ -1,0 +1,20 @@
+// Says whether a sample is dated, and on whose word.
+import ../../share/years { year_text }
+import ../../src/samples { Standing }
+
+pub table standing_label(standing: Standing) -> Str {
+  :undated => "Undated"
+  :known   => "Known year"
+}
+
+table tone(standing: Standing) -> Literal {
+  :undated => "warning"
+  :known   => "known"
+}
+
+pub view StandingBadge(standing: Standing, year: Int? = none) {
+  <span class="badge {tone(standing)}">
+    {standing_label(standing)}
+    if year is some(last) { ": {year_text(last)}" }
+  </span>
+}
