@@ -61,6 +61,22 @@
 .timber .wood { fill: var(--chart-wood) }
 .timber .narrow { fill: var(--chart-narrow) }
 
+.scores { --track-height: 4rem }
+.scores .track-label { justify-content: space-between }
+.scores svg { cursor: pointer }
+.scores path { fill: var(--chart-minority); stroke: var(--chart-minority); stroke-width: 0.5 }
+.scores .current { fill: var(--chart-pointer); stroke: var(--chart-pointer); stroke-width: 1 }
+
+.scores .pin {
+  position: absolute;
+  width: 9px;
+  height: 9px;
+  transform: translate(-50%, -50%);
+  border-radius: 50%;
+  background: var(--chart-pointer);
+  pointer-events: none;
+}
+
 .strip { --track-height: 2.75rem; padding-block: 4px }
 .strip svg { cursor: ew-resize; touch-action: pan-y }
 .strip .wood { fill: var(--chart-wood) }

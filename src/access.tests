@@ -3,7 +3,9 @@ import server/scenarios { anonymous }
 import server/two_worlds
 import ./account { joined }
 import ./main { play }
+import ./matches { beam, oak }
 import ./people { invited, lab_head, technician }
+import ./reports { Report }
 
 // Everyone in the lab works on the same samples, so this tests the roles. It finds each export by
 // itself, including any that's added later.
@@ -34,6 +36,8 @@ const only_for_the_lab =
 // This is called for each of two users, on one server.
 fn set_up_users(name: Str) -> Customer {
   (user, newcomer, head) = (technician(name), joined("new-{name}"), lab_head())
+  _ = user.send(Server.reports.add(Report { ..oak, code: "oak-{name}" }))
+  _ = user.send(Server.reports.add(Report { ..beam, code: "beam-{name}" }))
   (leaver, leaver_id) = invited("left-{name}", :lab_head)
   head.send(Server.people.set_disabled(leaver_id, true))
   Customer {

@@ -129,3 +129,22 @@ test "a sample that has no position says why" with test_tabs {
     expect tab.has_text(css("main"), "and this sample has only 29 rings.")
   })
 }
+
+test "the best positions are listed by score, and each can be shown" with test_tabs {
+  play(() => {
+    ann = technician("ann")
+    tab = ann.open_tab("/samples/{report_oak_and_beam(ann)}")
+    rows = tab.texts(css(".best tbody td")).chunks(5).map(cells => cells.join(" "))
+    expect rows
+      == ["1960 40 3 1 +2", "1996 40 1 3 −2", "2005 35 1 3 −2", "1930 30 1 3 −2", "1987 40 1 4 −3"]
+    expect tab.is_visible("1960 scores 4 more than any other position.")
+    tab.click("Show 1996")
+    expect position_shown(tab) == "Last ring in 1996 40 1 3 −2"
+
+    // The chart of scores runs from 1930, and down from +2 to −7.
+    expect tab.attribute(css(".scores .current"), "d") == "M66 4h1V10h-1z"
+    expect (tab.attribute(css(".scores path:first-child"), "d") else "").starts_with(
+      "M30 0h1V10h-1z"
+    )
+  })
+}

@@ -5,10 +5,10 @@ import ../../share/spans { Span }
 import ../../share/years { year_text }
 import ./charts { DepthChart, ShareChart, Track, YearAxis }
 
-pub data Mark { key year: Int, verdict: Verdict }
+data Mark { key year: Int, verdict: Verdict }
 
 // The rings that are worth drawing, which are the narrow ones and those in narrow years.
-pub fn marks_at(pooled: Pattern, rings: [Bool], last_year: Int) -> List<Mark> {
+fn marks_at(pooled: Pattern, rings: [Bool], last_year: Int) -> List<Mark> {
   var marks = List<Mark>()
   for index, is_narrow in rings {
     year = last_year - rings.size + 1 + index
@@ -68,14 +68,6 @@ pub view Comparison(pooled: Pattern, rings: List<Bool>, last_year: Int, span: Sp
     <li><i class="key uncovered"></i>"Narrow, with nothing to compare"</li>
     <li><i class="key grown"></i>"How many other samples grew"</li>
   </ul>
-  <details class="year-lists">
-    <summary>"The years that match, and those that don't"</summary>
-    <dl>
-      <YearList label="Narrow in both" marks={@marks} wanted={:matched}/>
-      <YearList label="Narrow only in the pattern" marks={@marks} wanted={:narrow_in_pattern}/>
-      <YearList label="Narrow only in this sample" marks={@marks} wanted={:narrow_in_sample}/>
-    </dl>
-  </details>
 }
 
 // A mismatch is half as tall as a match, so that they can be told apart without their colors.
@@ -87,6 +79,19 @@ view RingMark(mark: Mark, span: Span) {
     width="0.8"
     height={if mark.verdict is :matched | :uncovered { 2 } else { 1 }}
   />
+}
+
+pub view YearLists(pooled: Pattern, rings: List<Bool>, last_year: Int) {
+  live marks = marks_at(pooled, rings, last_year)
+
+  <details class="year-lists">
+    <summary>"The years that match, and those that don't"</summary>
+    <dl>
+      <YearList label="Narrow in both" marks={@marks} wanted={:matched}/>
+      <YearList label="Narrow only in the pattern" marks={@marks} wanted={:narrow_in_pattern}/>
+      <YearList label="Narrow only in this sample" marks={@marks} wanted={:narrow_in_sample}/>
+    </dl>
+  </details>
 }
 
 view YearList(label: Str, marks: List<Mark>, wanted: Verdict) {

@@ -1,6 +1,7 @@
 // A sample's match: the position that's being looked at, and the best ones.
 import ../../share/matching { Fit, least_overlap }
 import ../../src/matches { Match }
+import ./best_positions { BestPositions }
 import ./workbench { Workbench }
 
 pub view MatchSection(found: Match) {
@@ -11,6 +12,7 @@ pub view MatchSection(found: Match) {
 
   if @fit is some(fit) {
     <Workbench found={found} fit={fit} on.slide={@chosen = value}/>
+    <BestPositions offered={found.positions} shown_year={fit.last_year} on.pick={@chosen = value}/>
   } else {
     <div class="card empty">
       <h2>"No position can be offered"</h2>

@@ -5,7 +5,8 @@ import ../../share/matching { Fit, score_text }
 import ../../share/spans { Span }
 import ../../share/years { span_text, year_text }
 import ../../src/matches { Match }
-import ./comparison { Comparison }
+import ./comparison { Comparison, YearLists }
+import ./score_chart { ScoreChart }
 
 // `on.slide` gets the year of another offered position.
 pub view Workbench(found: Match, fit: Fit, on.slide: Int) {
@@ -44,6 +45,7 @@ pub view Workbench(found: Match, fit: Fit, on.slide: Int) {
       span={@span}
       on.drag={nudge_to(value)}
     />
+    <ScoreChart offered={found.positions} fit={fit} on.pick={jump_to(value)}/>
     <div class="row slider">
       <button disabled={@index == 0} on.click={nudge_to(@years[@index - 1])}>
         <Icon name={icons.chevron_left}/>
@@ -63,6 +65,7 @@ pub view Workbench(found: Match, fit: Fit, on.slide: Int) {
         <Icon name={icons.chevron_right}/>
       </button>
     </div>
+    <YearLists pooled={found.pattern} rings={found.rings} last_year={fit.last_year}/>
   </section>
 }
 
