@@ -1,6 +1,6 @@
 // Makes the pattern that one sample is matched against.
 import ../share/pattern { DatedRings, Pattern, grew_in, pool, was_narrow_in }
-import ./state { Sample }
+import ./records { Sample }
 
 // The pattern of every dated sample but the one whose id is `id`.
 pub fn pattern_without(samples: [(Text, Sample)], id: Str) -> Pattern {

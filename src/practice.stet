@@ -4,7 +4,8 @@ import random
 import server/backend { Tx }
 import ../share/rings { RingCount, Rings }
 import ../share/years { Year }
-import ./state { Caption, Code, Label, Sample, State, head }
+import ./records { Caption, Code, Label, Sample }
+import ./state { State, head }
 
 // `year` is when the last ring really grew. The report may give another, or none.
 data Timber { code: Code, source: Caption, count: RingCount, year: Year, reported: Year? }

@@ -4,7 +4,8 @@ import unicode
 import server/backend { Tx }
 import ../share/rings { RingCount, Rings, parse_rings }
 import ../share/years { Year, parse_year, year_of }
-import ./state { Caption, Code, Label, Note, Sample, State, author }
+import ./records { Caption, Code, Label, Note, Sample }
+import ./state { State, author }
 
 pub type RingList = Text where it.size <= 50_000, "That list is too long."
 

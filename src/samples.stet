@@ -4,7 +4,8 @@ import server/backend { User }
 import ../share/pattern { first_year }
 import ../share/rings { count_narrow }
 import ./account
-import ./state { Sample, State, colleague }
+import ./records { Sample }
+import ./state { State, colleague }
 
 pub type Standing = undated | known
 

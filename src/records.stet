@@ -1,0 +1,37 @@
+// What's saved about a sample. A form shows the message that follows each `where`.
+import ../share/pattern { DatedRings }
+import ../share/rings { Rings }
+import ../share/years { Year }
+
+pub type Code = Text
+  where not it.is_blank() and it.char_count() <= 24, "Enter a code of up to 24 characters."
+
+pub type Caption = Text where it.char_count() <= 120, "Keep this to 120 characters."
+pub type Note = Text where it.char_count() <= 2_000, "Keep this to 2,000 characters."
+
+// What's written on a sample's tag. None of it affects a match.
+pub data Label { code: Code, source: Caption = "", species: Caption = "", notes: Note = "" }
+
+// A year here is that of the sample's last ring. One that's `known` is its reporter's word.
+pub type Dating = undated | known(Year)
+
+pub data Sample {
+  label: Label,
+  reporter_id: Text,
+  reported_at: Moment,
+  rings: Rings,
+  dating: Dating,
+  is_practice: Bool = false,
+}
+
+pub fn Sample.last_year(self) -> Year? {
+  match @dating {
+    :undated => none
+    :known(year) => year
+  }
+}
+
+// What this sample adds to the pattern.
+pub fn Sample.dated_rings(self) -> DatedRings? {
+  DatedRings { rings: @rings, last_year: try @last_year() }
+}
