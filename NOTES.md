@@ -36,3 +36,5 @@ The brief leaves these open. Each says what the app does today.
 - Years run from 15,000 BC, and 1 BC is followed by AD 1.
 - Positions with equal scores are listed by the longer overlap, and then by the later year.
 - The lab head can load an invented practice set into a lab that has no samples. It counts toward the pattern until they remove it.
+- The lab head may accept any position that's offered, and not only the best.
+- The pattern has changed whenever a dated sample is added, removed, or given other rings or another year. That's so even if the change is far from the match, or has been undone.

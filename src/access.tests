@@ -43,7 +43,7 @@ fn set_up_users(name: Str) -> Customer {
   Customer {
     people: [user],
     staff: [head],
-    staff_only: ["/_calls/people/*", "/_calls/practice/*"],
+    staff_only: ["/_calls/decisions/*", "/_calls/people/*", "/_calls/practice/*"],
     refused: [(newcomer, only_for_the_lab), (leaver, only_for_the_lab)],
   }
 }

@@ -14,6 +14,17 @@ pub fn State.add_sample(
   id
 }
 
+pub fn State.put_sample(
+  edit self,
+  edit _tx: saved_state.Tx,
+  _by: Colleague,
+  id: Str,
+  take sample: Sample,
+) {
+  @check_code_is_free(id, sample.label.code)
+  @samples.put(id, sample)
+}
+
 pub fn State.remove_sample(edit self, edit _tx: saved_state.Tx, _by: Colleague, id: Str) {
   @samples.remove(id)
 }

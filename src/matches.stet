@@ -6,10 +6,18 @@ import ../share/pattern { Pattern }
 import ../share/rings { Rings }
 import ../share/years { year_of }
 import ./pooling { pattern_without }
+import ./records { Sample }
 import ./state { State, colleague }
 
+// All that a match depends on. A decision sends this back, and is refused if it's out of date.
+pub data Basis { sample_id: Text, rings: Rings, pattern_version: Int }
+
+pub fn Basis.new(db: State, id: Str, sample: Sample) -> Basis {
+  Basis { sample_id: id, rings: sample.rings, pattern_version: db.pattern_version }
+}
+
 // `positions` has all that are offered, best first.
-pub data Match { rings: Rings, last_year: Int?, pattern: Pattern, positions: List<Fit> }
+pub data Match { basis: Basis, last_year: Int?, pattern: Pattern, positions: List<Fit> }
 
 export query for_sample(user: User, db: State, now: Now, id: Text) -> Match {
   viewer = colleague(user)
@@ -19,6 +27,6 @@ export query for_sample(user: User, db: State, now: Now, id: Text) -> Match {
     positions: positions(others, sample.rings, year_of(now)),
     pattern: others,
     last_year: sample.last_year(),
-    rings: sample.rings,
+    basis: Basis(db, id, sample),
   }
 }

@@ -1,4 +1,5 @@
 // What's saved about a sample. A form shows the message that follows each `where`.
+import ../share/matching { Fit }
 import ../share/pattern { DatedRings }
 import ../share/rings { Rings }
 import ../share/years { Year }
@@ -12,8 +13,14 @@ pub type Note = Text where it.char_count() <= 2_000, "Keep this to 2,000 charact
 // What's written on a sample's tag. None of it affects a match.
 pub data Label { code: Code, source: Caption = "", species: Caption = "", notes: Note = "" }
 
+// `pattern_version` is that of the match that the lab head was looking at.
+pub data Decision { by_id: Text, at: Moment, pattern_version: Int, note: Note }
+
+// `fit` is the evidence as it stood that day.
+pub data Acceptance { decision: Decision, fit: Fit } where fit.overlap >= 30
+
 // A year here is that of the sample's last ring. One that's `known` is its reporter's word.
-pub type Dating = undated | known(Year)
+pub type Dating = undated | known(Year) | accepted(Acceptance)
 
 pub data Sample {
   label: Label,
@@ -28,6 +35,7 @@ pub fn Sample.last_year(self) -> Year? {
   match @dating {
     :undated => none
     :known(year) => year
+    :accepted(acceptance) => acceptance.fit.last_year
   }
 }
 

@@ -7,7 +7,7 @@ import ./account
 import ./records { Sample }
 import ./state { State, colleague }
 
-pub type Standing = undated | known
+pub type Standing = undated | known | accepted
 
 pub data SampleRow {
   key id: Text,
@@ -53,6 +53,7 @@ fn row_for(db: State, id: Str, sample: Sample) -> SampleRow {
     standing: match sample.dating {
       :undated => :undated
       :known(_) => :known
+      :accepted(_) => :accepted
     },
     reporter: account.name_of(db, sample.reporter_id),
   }

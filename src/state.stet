@@ -10,8 +10,10 @@ import server/backend { User }
 import server/members
 import server/saved_state
 import server/store
+import ../share/matching { fit_at }
 import ../share/years { year_of }
-import ./records { Sample }
+import ./pooling { pattern_without }
+import ./records { Acceptance, Sample }
 import ./roles { Role }
 
 pub type UserName = Text
@@ -29,6 +31,9 @@ pub type State {
   // By user id. Show these to others, and not email addresses.
   pub names: store.Table<Text, UserName> = store.Table(),
   samples: store.Table<Text, Sample, store.InMemory, SampleIndexes> = store.Table(),  // by id
+
+  // This goes up with each change to the dated samples, even one that puts an earlier one back.
+  pub readonly pattern_version: Int = 0,
 }
 
 pub State is store.Tables

@@ -1,6 +1,7 @@
 // These tests break each rule in `State.rules` on purpose. The mutations never do, so nothing else
-// would notice if a rule were weakened or removed.
-import ./records { Label }
+// would notice if a rule were weakened or removed. The clock is at the start of 1970.
+import ../share/matching { Fit }
+import ./records { Dating, Decision, Label }
 
 table Actor | role: Role {
   ann       | :technician
@@ -9,24 +10,41 @@ table Actor | role: Role {
   mal       | :newcomer
 }
 
-fn beam() -> Sample {
+// One of Ann's samples, with forty ordinary rings.
+fn sample(code: Str, dating: Dating) -> Sample {
   Sample {
-    label: Label { code: "BEAM" },
+    label: Label { code },
     reporter_id: "ann",
     reported_at: Moment.epoch(),
-    rings: [true, false],
-    dating: :undated,
+    rings: List.filled(40, false),
+    dating,
   }
 }
 
-// Returns the rule that this edit breaks, starting from a lab in which Ann has reported a beam.
+fn accepted(pattern_version: Int = 7, overlap: Size = 40) -> Dating {
+  decision = Decision { by_id: "head", at: Moment.epoch(), pattern_version, note: "" }
+  :accepted(Acceptance { decision, fit: Fit { last_year: 1900, overlap } })
+}
+
+// Returns the first rule that this edit breaks. The lab starts with an oak whose year is known, a
+// post whose date is accepted, and a beam that's undated.
 fn broken_by(actor: Actor, make_edit: fn(edit State)) -> Text? {
-  var before = State {}
-  before.samples.insert("beam", beam())
+  var before = State { pattern_version: 7 }
+  before.samples.insert("oak", sample("oak", :known(1900)))
+  before.samples.insert("post", sample("post", accepted(pattern_version: 6)))
+  before.samples.insert("beam", sample("beam", :undated))
   var after = copy before, tx = saved_state.fake_tx(actor.name, Moment.epoch(), actor.role.rank())
   make_edit(edit after)
   saved_state.run_rules(before, after, edit tx)
   tx.broken_rule.map(rule => "{rule.text()}")
+}
+
+fn broken_by_dating(actor: Actor, id: Str, dating: Dating) -> Text? {
+  broken_by(actor, lab => lab.samples.put(id, sample(id, dating)))
+}
+
+fn add_a_ring(edit lab: State, id: Str) {
+  _ = lab.samples.update(id, saved => { saved.rings = List.filled(41, false) })
 }
 
 test "only the lab head can set someone else's name" {
@@ -42,16 +60,40 @@ test "nobody outside the lab changes a sample" {
 }
 
 test "nobody reports a sample in another's name" {
-  core = Sample { ..beam(), label: Label { code: "CORE" } }
-  expect broken_by(:ann, lab => lab.samples.put("core", core)) is none
-  expect broken_by(each(:bo, :head), lab => lab.samples.put("core", core))
+  expect broken_by_dating(:ann, "core", :undated) is none
+  expect broken_by_dating(each(:bo, :head), "core", :undated)
     == "nobody reports a sample in another's name"
 }
 
-// The clock is at the start of 1970.
 test "no ring is dated in the future" {
-  expect broken_by(:head, lab => lab.samples.put("beam", Sample { ..beam(), dating: :known(1970) }))
-    is none
-  expect broken_by(:head, lab => lab.samples.put("beam", Sample { ..beam(), dating: :known(1971) }))
-    == "no ring is dated in the future"
+  expect broken_by_dating(:head, "beam", :known(1970)) is none
+  expect broken_by_dating(:head, "beam", :known(1971)) == "no ring is dated in the future"
+}
+
+test "only the lab head accepts or withdraws a date" {
+  (id, dating) = each(("beam", accepted()), ("post", Dating.undated))
+  expect broken_by_dating(:head, id, dating) is none
+  expect broken_by_dating(:ann, id, dating) == "only the lab head accepts or withdraws a date"
+  expect broken_by(:ann, lab => lab.samples.remove("post")) is not none
+}
+
+test "the pattern's version can't be changed by hand" {
+  rule = "each change to the pattern makes a new version"
+  expect broken_by(:head, lab => { lab.pattern_version += each(-1, 1) }) == rule
+}
+
+test "no date is accepted from a pattern that has since changed" {
+  expect broken_by_dating(:head, "beam", accepted(pattern_version: each(6, 8)))
+    == "no date is accepted from a pattern that has since changed"
+}
+
+test "an accepted date stays with the rings that were matched" {
+  expect broken_by(:head, lab => add_a_ring(edit lab, "oak")) is none
+  expect broken_by(:head, lab => add_a_ring(edit lab, "post"))
+    == "an accepted date stays with the rings that were matched"
+}
+
+test "an accepted date's fit is its fit with the other samples" {
+  expect broken_by_dating(:head, "beam", accepted(overlap: 39))
+    == "an accepted date's fit is its fit with the other samples"
 }

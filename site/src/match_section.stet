@@ -27,8 +27,8 @@ fn fit_in(found: Match, year: Int?) -> Fit? {
 }
 
 fn why_no_position(found: Match) -> Text {
-  reason = if found.rings.size < least_overlap {
-    "this sample has only {found.rings.size.with_noun("ring", "rings")}"
+  reason = if found.basis.rings.size < least_overlap {
+    "this sample has only {found.basis.rings.size.with_noun("ring", "rings")}"
   } else if found.pattern.tallies.is_empty() {
     "no other sample is dated yet"
   } else {

@@ -24,7 +24,7 @@ view SampleScreen(id: Text) at "/samples/{id}" in Shell {
       </hgroup>
     </header>
     <MatchSection found={@found}/>
-    <About sample={@sample} rings={@found.rings}/>
+    <About sample={@sample} rings={@found.basis.rings}/>
   </main>
 }
 

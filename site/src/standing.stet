@@ -3,13 +3,15 @@ import ../../share/years { year_text }
 import ../../src/samples { Standing }
 
 pub table standing_label(standing: Standing) -> Str {
-  :undated => "Undated"
-  :known   => "Known year"
+  :undated  => "Undated"
+  :known    => "Known year"
+  :accepted => "Accepted"
 }
 
 table tone(standing: Standing) -> Literal {
-  :undated => "warning"
-  :known   => "known"
+  :undated  => "warning"
+  :known    => "known"
+  :accepted => "success"
 }
 
 pub view StandingBadge(standing: Standing, year: Int? = none) {

@@ -16,9 +16,12 @@ pub view Workbench(found: Match, fit: Fit, on.slide: Int) {
   // The chart is centered on the sample after a jump. For a drag or a step it stays where it was,
   // at `anchor`, until the sample reaches its edge.
   var anchor: Int? = none
-  live margin = max(12, found.rings.size / 6)
+  live margin = max(12, found.basis.rings.size / 6)
   live center = (@anchor else fit.last_year).clamp(fit.last_year - @margin, fit.last_year + @margin)
-  live span = Span { first: @center - found.rings.size + 1 - @margin, last: @center + @margin }
+  live span = Span {
+    first: @center - found.basis.rings.size + 1 - @margin,
+    last: @center + @margin,
+  }
 
   fn nudge_to(year: Int) {
     @anchor = @center
@@ -34,13 +37,15 @@ pub view Workbench(found: Match, fit: Fit, on.slide: Int) {
     <header class="row position">
       <hgroup>
         <h2>"Last ring in {year_text(fit.last_year)}"</h2>
-        <p>"Its rings would be {span_text(fit.last_year - found.rings.size + 1, fit.last_year)}"</p>
+        <p>
+          "Its rings would be {span_text(fit.last_year - found.basis.rings.size + 1, fit.last_year)}"
+        </p>
       </hgroup>
       <Figures fit={fit}/>
     </header>
     <Comparison
       pooled={found.pattern}
-      rings={found.rings}
+      rings={found.basis.rings}
       last_year={fit.last_year}
       span={@span}
       on.drag={nudge_to(value)}
@@ -65,7 +70,7 @@ pub view Workbench(found: Match, fit: Fit, on.slide: Int) {
         <Icon name={icons.chevron_right}/>
       </button>
     </div>
-    <YearLists pooled={found.pattern} rings={found.rings} last_year={fit.last_year}/>
+    <YearLists pooled={found.pattern} rings={found.basis.rings} last_year={fit.last_year}/>
   </section>
 }
 
