@@ -1,9 +1,10 @@
 import tasks
-import server/scenarios { TestClient, kill, start }
+import test_tabs { css }
+import server/scenarios { TestClient, becomes_true, kill, start, wait }
 import ./account { joined }
 import ./chronology
 import ./main { play }
-import ./matches { beam, oak, report_oak_and_beam }
+import ./matches { beam, oak, position_shown, report_oak_and_beam }
 import ./people { invited, lab_head, technician }
 import ./reports { Report, core }
 import ./samples
@@ -113,5 +114,71 @@ test "a date is accepted once, even if the server crashes or its disk fails" {
     _ = simulate(() => same_call.post_call(accepting))
     same_call.send(accepting)
     expect boss.send(Server.chronology.current()).pattern.at(1940).grown == 2
+  })
+}
+
+// ## Through the page
+
+test "the lab head accepts the position that's shown, and a technician sees it" with test_tabs {
+  play(() => {
+    ann = technician("ann")
+    address = "/samples/{report_oak_and_beam(ann)}"
+    (bench, office) = (ann.open_tab(address), lab_head().open_tab(address))
+    expect bench.is_visible("Not dated yet") and not bench.is_visible("Accept 1960")
+
+    office.click("Show 1996")
+    expect office.is_visible("1 position scores higher than 1996.")
+    office.type("Note", "The barn was rebuilt then.")
+    office.click("Accept 1996")
+    expect becomes_true(15s, () => bench.is_visible("Accepted: 1996"))
+    expect bench.has_text(css(".date-panel"), "It then scored −2 over 40 years.")
+    expect bench.is_visible("The barn was rebuilt then.")
+    expect position_shown(bench) == "Last ring in 1996 40 1 3 −2"
+  })
+}
+
+// This makes 1940 a narrow year, so the beam gains a match and loses its mismatch.
+const elm = Report { code: "ELM", ring_count: 3, narrow_rings: "2", last_year: "1941" }
+
+test "when the pattern changes on the screen, the lab head has to look again" with test_tabs {
+  play(() => {
+    ann = technician("ann")
+    id = report_oak_and_beam(ann)
+    office = lab_head().open_tab("/samples/{id}")
+    office.type("Note", "A clear peak.")
+    _ = ann.send(Server.reports.add(elm))
+    expect becomes_true(15s, () => office.is_disabled("Accept 1960"))
+    expect office.is_visible("The best position was 1960 (+2), and is now 1960 (+4).")
+
+    office.click("Look again")
+    expect position_shown(office) == "Last ring in 1960 40 4 0 +4"
+    office.click("Accept 1960")
+    expect last_year_of(ann, id) == 1960 and office.is_visible("A clear peak.")
+  })
+}
+
+test "an acceptance that a new report overtakes is refused" with test_tabs {
+  play(() => {
+    ann = technician("ann")
+    id = report_oak_and_beam(ann)
+    office = lab_head().open_tab("/samples/{id}")
+    office.set_network(:late_request(2s))
+    office.click("Accept 1960")
+    _ = ann.send(Server.reports.add(elm))
+    wait(15s)
+    expect last_year_of(ann, id) is none
+    expect office.has_text(css("body"), "Look again before you decide.")
+    expect office.is_disabled("Accept 1960") and office.is_enabled("Look again")
+  })
+}
+
+test "an acceptance whose reply is lost isn't reported as a conflict" with test_tabs {
+  play(() => {
+    boss = lab_head()
+    office = boss.open_tab("/samples/{report_oak_and_beam(boss)}")
+    office.set_network(:lost_reply(1))
+    office.click("Accept 1960")
+    wait(45s)
+    expect office.is_visible("Dated to 1960") and not office.has_text(css("body"), "Look again")
   })
 }

@@ -1,10 +1,11 @@
 // The lab's samples, as the page lists them.
 import fields
 import server/backend { User }
+import ../share/matching { Fit }
 import ../share/pattern { first_year }
 import ../share/rings { count_narrow }
 import ./account
-import ./records { Sample }
+import ./records { Decision, Sample }
 import ./state { State, colleague }
 
 pub type Standing = undated | known | accepted
@@ -29,15 +30,38 @@ export query list(user: User, db: State) -> List<SampleRow> {
   db.all_samples(colleague(user)).reversed().map(((id, sample)) => row_for(db, id, sample))
 }
 
-pub data SampleDetails { row: SampleRow, notes: Text, reported_at: Moment }
+// A decision of the lab head's. `fit` is there if it was to accept a date.
+pub data Ruling { by: Text, at: Moment, note: Text, fit: Fit? }
+
+pub data SampleDetails {
+  row: SampleRow,
+  notes: Text,
+  reported_at: Moment,
+  ruling: Ruling?,
+  may_decide: Bool,
+}
 
 export query one(user: User, db: State, id: Text) -> SampleDetails {
-  sample = db.sample(colleague(user), id)
+  viewer = colleague(user)
+  sample = db.sample(viewer, id)
   SampleDetails {
     row: row_for(db, id, sample),
     notes: sample.label.notes,
     reported_at: sample.reported_at,
+    ruling: ruling_on(db, sample),
+    may_decide: viewer.is_head,
   }
+}
+
+pub fn ruling_on(db: State, sample: Sample) -> Ruling? {
+  match sample.dating {
+    :accepted(acceptance) => Ruling(db, acceptance.decision, acceptance.fit)
+    :undated | :known(_) => none
+  }
+}
+
+fn Ruling.new(db: State, decision: Decision, fit: Fit?) -> Ruling {
+  Ruling { by: account.name_of(db, decision.by_id), at: decision.at, note: decision.note, fit }
 }
 
 fn row_for(db: State, id: Str, sample: Sample) -> SampleRow {

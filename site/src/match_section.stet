@@ -1,10 +1,12 @@
-// A sample's match: the position that's being looked at, and the best ones.
+// A sample's match: the position that's being looked at, the best ones, and the decision.
 import ../../share/matching { Fit, least_overlap }
 import ../../src/matches { Match }
+import ../../src/samples { SampleDetails }
 import ./best_positions { BestPositions }
+import ./date_panel { DatePanel }
 import ./workbench { Workbench }
 
-pub view MatchSection(found: Match) {
+pub view MatchSection(sample: SampleDetails, found: Match) {
   var chosen: Int? = none
 
   // Until someone slides it, a dated sample rests at its own year and an undated one at its best.
@@ -12,13 +14,22 @@ pub view MatchSection(found: Match) {
 
   if @fit is some(fit) {
     <Workbench found={found} fit={fit} on.slide={@chosen = value}/>
-    <BestPositions offered={found.positions} shown_year={fit.last_year} on.pick={@chosen = value}/>
-  } else {
-    <div class="card empty">
-      <h2>"No position can be offered"</h2>
-      <p>{why_no_position(found)}</p>
-    </div>
   }
+  <div class="verdicts">
+    if @fit is some(fit) {
+      <BestPositions
+        offered={found.positions}
+        shown_year={fit.last_year}
+        on.pick={@chosen = value}
+      />
+    } else {
+      <section class="card stack" id="match" tabindex="-1">
+        <h2>"No position can be offered"</h2>
+        <p>{why_no_position(found)}</p>
+      </section>
+    }
+    <DatePanel sample={sample} found={found} fit={@fit}/>
+  </div>
 }
 
 fn fit_in(found: Match, year: Int?) -> Fit? {

@@ -23,7 +23,7 @@ view SampleScreen(id: Text) at "/samples/{id}" in Shell {
         <p>{[@sample.row.source, @sample.row.species].filter(it => it != "").join(" · ")}</p>
       </hgroup>
     </header>
-    <MatchSection found={@found}/>
+    <MatchSection sample={@sample} found={@found}/>
     <About sample={@sample} rings={@found.basis.rings}/>
   </main>
 }

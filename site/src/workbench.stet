@@ -33,12 +33,12 @@ pub view Workbench(found: Match, fit: Fit, on.slide: Int) {
     on.slide(year)
   }
 
-  <section class="card stack chart">
+  <section class="card stack chart" id="match" tabindex="-1">
     <header class="row position">
       <hgroup>
         <h2>"Last ring in {year_text(fit.last_year)}"</h2>
         <p>
-          "Its rings would be {span_text(fit.last_year - found.basis.rings.size + 1, fit.last_year)}"
+          "Its rings {if fit.last_year == found.last_year { "are" } else { "would be" }} {span_text(fit.last_year - found.basis.rings.size + 1, fit.last_year)}"
         </p>
       </hgroup>
       <Figures fit={fit}/>
