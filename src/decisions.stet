@@ -6,6 +6,7 @@ import ../share/years { Year, year_of, year_text }
 import ./matches { Basis }
 import ./pooling { pattern_without }
 import ./records { Acceptance, Decision, Note, Sample }
+import ./samples { Ruling }
 import ./state { Colleague, State, head }
 
 // `seen` says which match the lab head was looking at. The fit is worked out again here, so none of
@@ -29,17 +30,32 @@ export mutation accept(
     )
   }
 
-  decision = Decision {
-    by_id: by.id,
-    at: tx.now,
-    pattern_version: seen.value.pattern_version,
-    note,
-  }
+  acceptance = Acceptance { decision: decide(tx, seen, note), fit }
+  db.put_sample(edit tx, by, id, Sample { ..sample, dating: :accepted(acceptance) })
+}
 
-  db.put_sample(edit tx, by, id, Sample {
-    ..sample,
-    dating: :accepted(Acceptance { decision, fit }),
-  })
+// The sample stays undated, and a date can still be accepted later.
+export mutation decline(edit db: State, edit tx: Tx, seen: Seen<Basis>, note: Note) {
+  by = head(tx, to: "decline a date")
+  sample = sample_as_seen(db, by, seen)
+  declined = Sample { ..sample, dating: :declined(decide(tx, seen, note)) }
+  db.put_sample(edit tx, by, seen.value.sample_id, declined)
+}
+
+// Takes an accepted date back, and so takes the sample out of the pattern. `seen` keeps a late call
+// from withdrawing a date that has been accepted since.
+export mutation withdraw(edit db: State, edit tx: Tx, id: Text, seen: Seen<Ruling>) {
+  by = head(tx, to: "withdraw a date")
+  sample = db.sample(by, id)
+  :accepted(acceptance) = sample.dating
+    else fail calls.invalid("This sample has no accepted date. It may have been withdrawn already.")
+
+  seen.check_unchanged(Ruling(db, acceptance.decision, acceptance.fit))
+  db.put_sample(edit tx, by, id, Sample { ..sample, dating: :undated })
+}
+
+fn decide(tx: Tx, seen: Seen<Basis>, note: Note) -> Decision {
+  Decision { by_id: tx.user_id, at: tx.now, pattern_version: seen.value.pattern_version, note }
 }
 
 // Returns the sample, if it's still undated and its match is still the one that was shown.

@@ -1,3 +1,4 @@
+import calls { ExportCall }
 import tasks
 import test_tabs { css }
 import server/scenarios { TestClient, becomes_true, kill, start, wait }
@@ -7,7 +8,6 @@ import ./main { play }
 import ./matches { beam, oak, position_shown, report_oak_and_beam }
 import ./people { invited, lab_head, technician }
 import ./reports { Report, core }
-import ./samples
 
 with scenarios
 
@@ -117,6 +117,37 @@ test "a date is accepted once, even if the server crashes or its disk fails" {
   })
 }
 
+pub fn withdraw_call(client: TestClient, id: Str) -> ExportCall<()> {
+  ruling = client.send(Server.samples.one(id)).ruling else panic("it has a date to withdraw")
+  Server.decisions.withdraw(id, Seen.of(ruling))
+}
+
+test "only the lab head declines or withdraws a date" {
+  play(() => {
+    ann = technician("ann")
+    id = report_oak_and_beam(ann)
+    expect ann.send(Server.decisions.decline(look_at(ann, id), "")) fails e
+      and e.message == "Only the lab head can decline a date."
+    accept_now(lab_head(), id, 1960)
+    expect ann.send(withdraw_call(ann, id)) fails e
+      and e.message == "Only the lab head can withdraw a date."
+  })
+}
+
+test "a late withdrawal doesn't undo a newer acceptance" {
+  play(() => {
+    boss = lab_head()
+    id = report_oak_and_beam(boss)
+    accept_now(boss, id, 1996)
+    withdrawing = withdraw_call(boss, id)
+    boss.send(withdrawing)
+    expect boss.send(withdrawing) fails e and e.message.contains("withdrawn already")
+    accept_now(boss, id, 1960)
+    expect boss.send(withdrawing) fails e and e.code == "changed_elsewhere"
+    expect last_year_of(boss, id) == 1960
+  })
+}
+
 // ## Through the page
 
 test "the lab head accepts the position that's shown, and a technician sees it" with test_tabs {
@@ -180,5 +211,23 @@ test "an acceptance whose reply is lost isn't reported as a conflict" with test_
     office.click("Accept 1960")
     wait(45s)
     expect office.is_visible("Dated to 1960") and not office.has_text(css("body"), "Look again")
+  })
+}
+
+test "the lab head leaves a sample undated, accepts it later, and withdraws that" with test_tabs {
+  play(() => {
+    boss = lab_head()
+    office = boss.open_tab("/samples/{report_oak_and_beam(boss)}")
+    office.type("Note", "Too few narrow rings.")
+    office.click("Leave undated")
+    expect office.has_text(css(".date-panel"), "Left undated by Lab head")
+    expect office.is_visible("Too few narrow rings.") and office.value("Note") == ""
+
+    office.click("Accept 1960")
+    expect boss.send(Server.chronology.current()).samples.size == 2
+    office.click("Withdraw the date")
+    office.click("Withdraw")
+    expect boss.send(Server.chronology.current()).samples.size == 1
+    expect office.is_enabled("Accept 1960")
   })
 }

@@ -19,8 +19,9 @@ pub data Decision { by_id: Text, at: Moment, pattern_version: Int, note: Note }
 // `fit` is the evidence as it stood that day.
 pub data Acceptance { decision: Decision, fit: Fit } where fit.overlap >= 30
 
-// A year here is that of the sample's last ring. One that's `known` is its reporter's word.
-pub type Dating = undated | known(Year) | accepted(Acceptance)
+// A year here is that of the sample's last ring. One that's `known` is its reporter's word. A
+// sample that's `declined` is undated too, but the lab head has looked and accepted no position.
+pub type Dating = undated | declined(Decision) | known(Year) | accepted(Acceptance)
 
 pub data Sample {
   label: Label,
@@ -33,7 +34,7 @@ pub data Sample {
 
 pub fn Sample.last_year(self) -> Year? {
   match @dating {
-    :undated => none
+    :undated | :declined(_) => none
     :known(year) => year
     :accepted(acceptance) => acceptance.fit.last_year
   }

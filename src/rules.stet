@@ -44,6 +44,14 @@ pub State is saved_state.Stored {
     kept_head_decides = tx.keeps_rule("only the lab head accepts or withdraws a date", head_decides)
     proved require kept_head_decides
 
+    head_declines = samples.all_new_values(
+      before.samples,
+      sample => sample.dating,
+      dating => is_head or dating is not :declined(_),
+    )
+    kept_head_declines = tx.keeps_rule("only the lab head declines a date", head_declines)
+    proved require kept_head_declines
+
     is_counted =
       pattern_version == before.pattern_version + Int(not has_same_pattern(before, after))
     kept_is_counted = tx.keeps_rule("each change to the pattern makes a new version", is_counted)

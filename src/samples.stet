@@ -8,7 +8,7 @@ import ./account
 import ./records { Decision, Sample }
 import ./state { State, colleague }
 
-pub type Standing = undated | known | accepted
+pub type Standing = undated | declined | known | accepted
 
 pub data SampleRow {
   key id: Text,
@@ -53,14 +53,15 @@ export query one(user: User, db: State, id: Text) -> SampleDetails {
   }
 }
 
-pub fn ruling_on(db: State, sample: Sample) -> Ruling? {
+fn ruling_on(db: State, sample: Sample) -> Ruling? {
   match sample.dating {
     :accepted(acceptance) => Ruling(db, acceptance.decision, acceptance.fit)
+    :declined(decision) => Ruling(db, decision, none)
     :undated | :known(_) => none
   }
 }
 
-fn Ruling.new(db: State, decision: Decision, fit: Fit?) -> Ruling {
+pub fn Ruling.new(db: State, decision: Decision, fit: Fit?) -> Ruling {
   Ruling { by: account.name_of(db, decision.by_id), at: decision.at, note: decision.note, fit }
 }
 
@@ -76,6 +77,7 @@ fn row_for(db: State, id: Str, sample: Sample) -> SampleRow {
     last_year: sample.last_year(),
     standing: match sample.dating {
       :undated => :undated
+      :declined(_) => :declined
       :known(_) => :known
       :accepted(_) => :accepted
     },

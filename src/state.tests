@@ -77,6 +77,12 @@ test "only the lab head accepts or withdraws a date" {
   expect broken_by(:ann, lab => lab.samples.remove("post")) is not none
 }
 
+test "only the lab head declines a date" {
+  decision = Decision { by_id: "head", at: Moment.epoch(), pattern_version: 7, note: "" }
+  expect broken_by_dating(:head, "beam", :declined(decision)) is none
+  expect broken_by_dating(:ann, "beam", :declined(decision)) == "only the lab head declines a date"
+}
+
 test "the pattern's version can't be changed by hand" {
   rule = "each change to the pattern makes a new version"
   expect broken_by(:head, lab => { lab.pattern_version += each(-1, 1) }) == rule

@@ -1,7 +1,10 @@
 // Says where a sample's date stands, and lets the lab head decide on it.
+import calls
 import locale
+import widgets/dialog
 import ../../share/matching { Fit, score_text }
 import ../../share/years { year_text }
+import ../../src/decisions
 import ../../src/matches { Match }
 import ../../src/samples { Ruling, SampleDetails }
 import ./decision_form { DecisionForm }
@@ -9,20 +12,47 @@ import ./decision_form { DecisionForm }
 pub view DatePanel(sample: SampleDetails, found: Match, fit: Fit?) {
   <section class="card stack date-panel">
     if found.last_year is some(year) {
-      <h2>"Dated to {year_text(year)}"</h2>
-      if sample.ruling is some(ruling) {
-        <RulingText verb="Accepted" ruling={ruling}/>
-      } else {
-        <p>"This year was reported as known. It doesn't come from a match."</p>
-      }
-      <p class="muted">"This sample is left out of the pattern that it's compared with here."</p>
-    } else if sample.may_decide {
-      <DecisionForm found={found} fit={fit}/>
+      <Dated sample={sample} year={year}/>
     } else {
-      <h2>"Not dated yet"</h2>
-      <p>"You can try any position, but only the lab head accepts a date."</p>
+      <h2>
+        if sample.may_decide { "Your decision" } else { "Not dated yet" }
+      </h2>
+      if sample.ruling is some(ruling) { <RulingText verb="Left undated" ruling={ruling}/> }
+      if sample.may_decide {
+        <DecisionForm found={found} fit={fit}/>
+      } else {
+        <p class="muted">"You can try any position, but only the lab head accepts a date."</p>
+      }
     }
   </section>
+}
+
+view Dated(sample: SampleDetails, year: Int) {
+  <h2>"Dated to {year_text(year)}"</h2>
+  if sample.ruling is some(ruling) {
+    <RulingText verb="Accepted" ruling={ruling}/>
+  } else {
+    <p>"This year was reported as known. It wasn't accepted from a match."</p>
+  }
+  <p class="muted">"This sample is left out of the pattern that it's compared with here."</p>
+  if sample.may_decide and sample.ruling is some(ruling) {
+    <WithdrawButton id={sample.row.id} ruling={ruling}/>
+  }
+}
+
+view WithdrawButton(id: Text, ruling: Ruling) {
+  live decision = calls.deciding_on(ruling)
+
+  <button
+    on.click={
+      detail = "The sample will be undated again, and will no longer count toward the pattern."
+      if await dialog.confirm("Withdraw this date?", detail, accept: "Withdraw") {
+        await Server.decisions.withdraw(id, @decision.seen)
+      }
+    }
+  >
+    "Withdraw the date"
+  </button>
 }
 
 view RulingText(verb: Str, ruling: Ruling) {

@@ -1,7 +1,7 @@
 // Where the lab head decides on an undated sample.
 import calls { Seen }
 import ../../share/matching { Fit, score_text }
-import ../../share/years { year_text }
+import ../../share/years { Year, year_text }
 import ../../src/decisions
 import ../../src/matches { Match }
 
@@ -19,7 +19,15 @@ pub view DecisionForm(found: Match, fit: Fit?) {
     Window.focus("match")
   }
 
-  <h2>"Your decision"</h2>
+  // The year comes from the button that's pressed, so it's always the one on its label.
+  fn decide(last_year: Year?, note: Text) {
+    seen = Seen.of(@looked_at)
+    match last_year {
+      some(year) => await Server.decisions.accept(seen, year, note)
+      none => await Server.decisions.decline(seen, note)
+    }
+  }
+
   if @is_stale {
     <div class="alert warning stack" role="alert">
       <strong>
@@ -35,18 +43,33 @@ pub view DecisionForm(found: Match, fit: Fit?) {
       <button on.click={look_again()}>"Look again"</button>
     </div>
   }
-  if fit is some(shown) {
-    <form on.submit={await Server.decisions.accept(Seen.of(@looked_at), shown.last_year, form)}>
-      better = found.positions.count(other => other.score() > shown.score())
-      if better > 0 {
-        <p class="warning">
-          "{better.with_noun("position scores", "positions score")} higher than {year_text(shown.last_year)}."
-        </p>
+  <form
+    on.submit={
+      await decide(form)
+      form.reset()
+    }
+  >
+    if fit is some(shown) { <RankWarning offered={found.positions} fit={shown}/> }
+    <label>"Note" <textarea name="note" rows="2"></textarea></label>
+    <div class="row">
+      if fit is some(shown) {
+        <button class="primary" name="last_year" value={shown.last_year} disabled={@is_stale}>
+          "Accept {year_text(shown.last_year)}"
+        </button>
       }
-      <label>"Note" <textarea name="note" rows="2"></textarea></label>
-      <small class="muted">"Once it's dated, this sample counts toward the pattern."</small>
-      <button class="primary" disabled={@is_stale}>"Accept {year_text(shown.last_year)}"</button>
-    </form>
+      <button disabled={@is_stale}>"Leave undated"</button>
+    </div>
+    <small class="muted">"Once it's dated, this sample counts toward the pattern."</small>
+  </form>
+}
+
+view RankWarning(offered: List<Fit>, fit: Fit) {
+  live better = offered.count(other => other.score() > fit.score())
+
+  if @better > 0 {
+    <p class="warning">
+      "{@better.with_noun("position scores", "positions score")} higher than {year_text(fit.last_year)}."
+    </p>
   }
 }
 

@@ -4,12 +4,14 @@ import ../../src/samples { Standing }
 
 pub table standing_label(standing: Standing) -> Str {
   :undated  => "Undated"
+  :declined => "Left undated"
   :known    => "Known year"
   :accepted => "Accepted"
 }
 
 table tone(standing: Standing) -> Literal {
   :undated  => "warning"
+  :declined => "hue-1"
   :known    => "known"
   :accepted => "success"
 }
