@@ -5,7 +5,7 @@ The brief leaves these open. Each says what the app does today.
 
 1. **When is a year narrow in the pattern?** When at least half of the dated samples that grew in it have a narrow ring there. Where only one sample covers a year, that sample decides.
 2. **What are a match and a mismatch?** A match is a narrow ring in a narrow year. A mismatch is a narrow ring in an ordinary year, or an ordinary ring in a narrow year. An ordinary ring in an ordinary year scores nothing, or the longest overlap would nearly always win.
-3. **May a technician add the year later?** Not to a sample that's on record without one, since they could copy it from the match and go round the lab head. The lab head can. Nothing can stop someone from reporting a guess as a known year, so a known year is always shown as its reporter's word.
+3. **May a technician add the year later?** Not to a sample that's on record without one, since they could copy it from the match and go round the lab head. The lab head can, and a technician can correct a year that they reported. Nothing can stop someone from reporting a guess as a known year, so a known year is never shown as an accepted one.
 4. **Does an accepted sample join the pattern?** Yes. It's left out of its own match, but a sample that was dated with its help is not.
 5. **Is there more than one region?** No. One server keeps one lab's one pattern.
 
@@ -38,3 +38,5 @@ The brief leaves these open. Each says what the app does today.
 - The lab head can load an invented practice set into a lab that has no samples. It counts toward the pattern until they remove it.
 - The lab head may accept any position that's offered, and not only the best.
 - The pattern has changed whenever a dated sample is added, removed, or given other rings or another year. That's so even if the change is far from the match, or has been undone.
+- A sample whose date is accepted can't be removed until that's withdrawn. Withdrawing it doesn't withdraw other dates that it helped to find.
+- A sample that the lab head has left undated waits for them again if its rings are corrected.

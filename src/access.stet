@@ -38,3 +38,19 @@ pub fn State.all_samples(self, _viewer: Colleague) -> List<(Text, Sample)> {
 pub fn State.sample(self, _viewer: Colleague, id: Str) -> Sample {
   @samples.get(id) else fail calls.not_found("There's no such sample. It may have been removed.")
 }
+
+pub fn State.sample_to_change(self, by: Colleague, id: Str) -> Sample {
+  sample = @sample(by, id)
+  if not by.may_change(sample) {
+    fail calls.forbidden("Only its reporter or the lab head can change a sample.")
+  }
+
+  sample
+}
+
+pub fn Colleague.may_change(self, sample: Sample) -> Bool { @is_head or sample.reporter_id == @id }
+
+// A technician who could add a year could copy it from the match, and so go round the lab head.
+pub fn Colleague.may_give_year(self, sample: Sample) -> Bool {
+  @is_head or sample.dating is :known(_)
+}

@@ -2,8 +2,8 @@
 import calls
 import unicode
 import server/backend { Tx }
-import ../share/rings { RingCount, Rings, parse_rings }
-import ../share/years { Year, parse_year, year_of }
+import ../share/rings { RingCount, Rings, narrow_text, parse_rings }
+import ../share/years { Year, parse_year, year_of, year_text }
 import ./records { Caption, Code, Label, Note, Sample }
 import ./state { State, author }
 
@@ -34,7 +34,21 @@ export mutation add(edit db: State, edit tx: Tx, report: Report) -> Text {
   db.add_sample(edit tx, by, sample)
 }
 
-fn Report.label(self) -> Label {
+// An accepted year isn't part of the report.
+pub fn Report.of(sample: Sample) -> Report {
+  Label { code, source, species, notes } = sample.label
+  Report {
+    code,
+    source,
+    species,
+    notes,
+    ring_count: sample.rings.size,
+    narrow_rings: narrow_text(sample.rings),
+    last_year: if sample.dating is :known(year) { year_text(year) } else { "" },
+  }
+}
+
+pub fn Report.label(self) -> Label {
   code = Code.of(Text(unicode.trim(@code))) else fail calls.invalid("Enter a code.", field: "code")
   Label { code, source: tidy(@source), species: tidy(@species), notes: @notes }
 }
@@ -43,13 +57,13 @@ fn tidy(caption: Caption) -> Caption {
   Caption.of(Text(unicode.trim(caption))) else panic("trimming can't make it longer")
 }
 
-fn Report.rings(self) -> Rings {
+pub fn Report.rings(self) -> Rings {
   parse_rings(@ring_count, @narrow_rings) catch e {
     fail calls.invalid(e.reason, field: "narrow_rings")
   }
 }
 
-fn Report.year(self, now: Moment) -> Year? {
+pub fn Report.year(self, now: Moment) -> Year? {
   if @last_year.is_blank() { return none }
   year = parse_year(@last_year)
     else fail calls.invalid("Enter a year such as 1642 or 330 BC.", field: "last_year")

@@ -4,6 +4,7 @@ import server/http
 import ./account
 import ./account_mail
 import ./chronology
+import ./corrections
 import ./decisions
 import ./matches
 import ./people
@@ -24,6 +25,7 @@ pub fn config() -> http.Config {
 pub fn add(edit router: backend.Router) {
   account.add_routes(edit router)
   chronology.add_routes(edit router)
+  corrections.add_routes(edit router)
   decisions.add_routes(edit router)
   matches.add_routes(edit router)
   people.add_routes(edit router)

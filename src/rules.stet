@@ -29,6 +29,12 @@ pub State is saved_state.Stored {
     kept_own_reports = tx.keeps_rule("nobody reports a sample in another's name", own_reports)
     proved require kept_own_reports
 
+    own_samples =
+      is_head or samples.all_old_rows(before.samples, sample => sample.reporter_id == tx.user_id)
+    kept_own_samples =
+      tx.keeps_rule("only its reporter or the lab head changes a sample", own_samples)
+    proved require kept_own_samples
+
     this_year = year_of(tx.now)
     not_in_future = samples.all_new_values(
       before.samples,
@@ -43,6 +49,14 @@ pub State is saved_state.Stored {
 
     kept_head_decides = tx.keeps_rule("only the lab head accepts or withdraws a date", head_decides)
     proved require kept_head_decides
+
+    head_gives_years = is_head or samples.all_changes(before.samples, (_, was, now) => {
+      was is none or was?.last_year() is not none or now?.last_year() is none
+    })
+
+    kept_head_gives_years =
+      tx.keeps_rule("only the lab head gives a year to a sample that has none", head_gives_years)
+    proved require kept_head_gives_years
 
     head_declines = samples.all_new_values(
       before.samples,

@@ -27,7 +27,7 @@ pub SampleRow is fields.Fields
 
 // Gives the newest first.
 export query list(user: User, db: State) -> List<SampleRow> {
-  db.all_samples(colleague(user)).reversed().map(((id, sample)) => row_for(db, id, sample))
+  db.all_samples(colleague(user)).reversed().map(((id, sample)) => SampleRow(db, id, sample))
 }
 
 // A decision of the lab head's. `fit` is there if it was to accept a date.
@@ -45,7 +45,7 @@ export query one(user: User, db: State, id: Text) -> SampleDetails {
   viewer = colleague(user)
   sample = db.sample(viewer, id)
   SampleDetails {
-    row: row_for(db, id, sample),
+    row: SampleRow(db, id, sample),
     notes: sample.label.notes,
     reported_at: sample.reported_at,
     ruling: ruling_on(db, sample),
@@ -65,7 +65,7 @@ pub fn Ruling.new(db: State, decision: Decision, fit: Fit?) -> Ruling {
   Ruling { by: account.name_of(db, decision.by_id), at: decision.at, note: decision.note, fit }
 }
 
-fn row_for(db: State, id: Str, sample: Sample) -> SampleRow {
+pub fn SampleRow.new(db: State, id: Str, sample: Sample) -> SampleRow {
   SampleRow {
     id,
     code: sample.label.code,

@@ -65,6 +65,19 @@ test "nobody reports a sample in another's name" {
     == "nobody reports a sample in another's name"
 }
 
+test "only its reporter or the lab head changes a sample" {
+  expect broken_by(each(:ann, :head), lab => add_a_ring(edit lab, "oak")) is none
+  rule = "only its reporter or the lab head changes a sample"
+  expect broken_by(:bo, lab => add_a_ring(edit lab, "oak")) == rule
+  expect broken_by(:bo, lab => lab.samples.remove("oak")) == rule
+}
+
+test "only the lab head gives a year to a sample that has none" {
+  expect broken_by_dating(:ann, each("oak", "core"), :known(1901)) is none
+  expect broken_by_dating(:ann, "beam", :known(1901))
+    == "only the lab head gives a year to a sample that has none"
+}
+
 test "no ring is dated in the future" {
   expect broken_by_dating(:head, "beam", :known(1970)) is none
   expect broken_by_dating(:head, "beam", :known(1971)) == "no ring is dated in the future"

@@ -1,0 +1,115 @@
+import server/scenarios { TestClient }
+import ./account { joined }
+import ./decisions { accept_now, last_year_of, look_at, withdraw_call }
+import ./main { play }
+import ./matches { beam, oak, report_oak_and_beam }
+import ./people { lab_head, technician }
+
+with scenarios
+
+pub fn correct_to(client: TestClient, id: Str, report: Report) {
+  shown = lab_head().send(Server.corrections.editable(id)).report
+  _ = client.send(Server.corrections.correct(id, Edit.of(shown, report)))
+}
+
+pub fn remove_now(client: TestClient, id: Str) {
+  client.send(Server.corrections.remove(Seen.of(lab_head().send(Server.samples.one(id)).row)))
+}
+
+test "only its reporter or the lab head corrects or removes a sample" {
+  play(() => {
+    (ann, bo) = (technician("ann"), technician("bo"))
+    id = report_oak_and_beam(ann)
+    for outsider in [bo, joined("mal")] {
+      expect outsider.send(Server.corrections.editable(id)) fails e and e.kind is :forbidden
+      expect correct_to(outsider, id, Report { ..beam, code: "X" }) fails e and e.kind is :forbidden
+      expect remove_now(outsider, id) fails e and e.kind is :forbidden
+    }
+
+    correct_to(lab_head(), id, Report { ..beam, code: "BEAM-A" })
+    expect correct_to(ann, id, Report { ..beam, code: "oak" }) fails e
+      and e.message.contains("already has the code")
+    remove_now(ann, id)
+    expect ann.send(Server.samples.list()).size == 1
+  })
+}
+
+test "a technician can correct a known year, but only the lab head can add one" {
+  play(() => {
+    ann = technician("ann")
+    (oak_id, beam_id) = (ann.send(Server.reports.add(oak)), ann.send(Server.reports.add(beam)))
+    correct_to(ann, oak_id, Report { ..oak, last_year: "2001" })
+    expect last_year_of(ann, oak_id) == 2001
+    expect correct_to(ann, beam_id, Report { ..beam, last_year: "1961" }) fails e
+      and e.message.starts_with("Only the lab head can give a year")
+    correct_to(lab_head(), beam_id, Report { ..beam, last_year: "1961" })
+    expect last_year_of(ann, beam_id) == 1961
+  })
+}
+
+test "an accepted sample's label can change, but the rest waits until its date is withdrawn" {
+  play(() => {
+    (ann, boss) = (technician("ann"), lab_head())
+    id = report_oak_and_beam(ann)
+    accept_now(boss, id, 1960)
+    correct_to(ann, id, Report { ..beam, source: "Tithe barn" })
+    expect last_year_of(ann, id) == 1960
+    for client in [copy ann, copy boss] {
+      for report in [Report { ..beam, ring_count: 41 }, Report { ..beam, last_year: "1961" }] {
+        expect correct_to(client, id, report) fails e and e.message.contains("has been accepted")
+      }
+
+      expect remove_now(client, id) fails e and e.message.contains("withdraws its date")
+    }
+
+    boss.send(withdraw_call(boss, id))
+    correct_to(ann, id, Report { ..beam, ring_count: 41 })
+  })
+}
+
+test "the lab head looks again after a correction to the rings or the pattern, but not a label" {
+  play(() => {
+    boss = lab_head()
+    (oak_id, id) = (boss.send(Server.reports.add(oak)), boss.send(Server.reports.add(beam)))
+    var accepting = Server.decisions.accept(look_at(boss, id), 1960, "")
+    correct_to(boss, id, Report { ..beam, narrow_rings: "3, 11, 20, 31" })
+    expect boss.send(accepting) fails e
+      and e.message.starts_with("This sample's rings have changed")
+
+    for changed in [Report { ..oak, narrow_rings: "10" }, Report { ..oak, last_year: "1999" }] {
+      accepting = Server.decisions.accept(look_at(boss, id), 1960, "")
+      correct_to(boss, oak_id, changed)
+      correct_to(boss, oak_id, oak)
+      expect boss.send(accepting) fails e and e.message.starts_with("The pattern has changed")
+    }
+
+    accepting = Server.decisions.accept(look_at(boss, id), 1960, "")
+    correct_to(boss, oak_id, Report { ..oak, notes: "Cored twice." })
+    boss.send(accepting)
+    expect last_year_of(boss, id) == 1960
+  })
+}
+
+test "a declined sample waits for the lab head again once its rings are corrected" {
+  play(() => {
+    ann = technician("ann")
+    id = report_oak_and_beam(ann)
+    lab_head().send(Server.decisions.decline(look_at(ann, id), ""))
+    correct_to(ann, id, Report { ..beam, source: "Tithe barn" })
+    expect ann.send(Server.samples.one(id)).row.standing is :declined
+    correct_to(ann, id, Report { ..beam, ring_count: 41 })
+    expect ann.send(Server.samples.one(id)).row.standing is :undated
+  })
+}
+
+test "a sample isn't removed or overwritten from a screen that's out of date" {
+  play(() => {
+    ann = technician("ann")
+    id = report_oak_and_beam(ann)
+    removing = Server.corrections.remove(Seen.of(ann.send(Server.samples.one(id)).row))
+    correcting = Server.corrections.correct(id, Edit.of(beam, Report { ..beam, ring_count: 41 }))
+    correct_to(lab_head(), id, Report { ..beam, ring_count: 42 })
+    expect ann.send(removing) fails e and e.code == "changed_elsewhere"
+    expect ann.send(correcting) fails e and e.code == "changed_elsewhere"
+  })
+}
