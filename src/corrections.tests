@@ -1,8 +1,9 @@
-import server/scenarios { TestClient }
+import test_tabs { css }
+import server/scenarios { TestClient, becomes_true, wait }
 import ./account { joined }
 import ./decisions { accept_now, last_year_of, look_at, withdraw_call }
 import ./main { play }
-import ./matches { beam, oak, report_oak_and_beam }
+import ./matches { beam, oak, position_shown, report_oak_and_beam }
 import ./people { lab_head, technician }
 
 with scenarios
@@ -111,5 +112,49 @@ test "a sample isn't removed or overwritten from a screen that's out of date" {
     correct_to(lab_head(), id, Report { ..beam, ring_count: 42 })
     expect ann.send(removing) fails e and e.code == "changed_elsewhere"
     expect ann.send(correcting) fails e and e.code == "changed_elsewhere"
+  })
+}
+
+// ## Through the page
+
+test "a technician corrects a ring, and the lab head is told to look again" with test_tabs {
+  play(() => {
+    ann = technician("ann")
+    address = "/samples/{report_oak_and_beam(ann)}"
+    (bench, office) = (ann.open_tab(address), lab_head().open_tab(address))
+    bench.click("Correct the report")
+    expect not bench.is_visible("Last ring's year")
+    bench.click("Ring 20")
+    bench.click("Save changes")
+    expect position_shown(bench) == "Last ring in 1960 40 3 0 +3"
+    expect becomes_true(15s, () => office.is_disabled("Accept 1960"))
+    expect office.has_text(css(".date-panel"), "This sample's rings have been corrected")
+  })
+}
+
+test "a correction that an acceptance overtakes is refused, with the reason" with test_tabs {
+  play(() => {
+    ann = technician("ann")
+    id = report_oak_and_beam(ann)
+    bench = ann.open_tab("/samples/{id}/correct")
+    bench.click("Ring 20")
+    accept_now(lab_head(), id, 1960)
+    wait(15s)
+    bench.click("Save changes")
+    expect bench.has_text(css(".form-error"), "can't change until the lab head withdraws that")
+    expect ann.send(Server.samples.one(id)).row.narrow_count == 4
+  })
+}
+
+test "a sample is removed by its reporter, while a colleague is looking at it" with test_tabs {
+  play(() => {
+    ann = technician("ann")
+    address = "/samples/{report_oak_and_beam(ann)}"
+    (own, other) = (ann.open_tab(address), technician("bo").open_tab(address))
+    expect not other.is_visible("Correct the report") and not other.is_visible("Remove the sample")
+    own.click("Remove the sample")
+    own.click("Remove")
+    expect own.address() == "/samples" and own.texts(css("tbody a")) == ["OAK"]
+    expect becomes_true(15s, () => other.has_text(css("h1"), "It may have been removed."))
   })
 }

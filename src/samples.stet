@@ -38,6 +38,7 @@ pub data SampleDetails {
   notes: Text,
   reported_at: Moment,
   ruling: Ruling?,
+  may_change: Bool,
   may_decide: Bool,
 }
 
@@ -49,6 +50,7 @@ export query one(user: User, db: State, id: Text) -> SampleDetails {
     notes: sample.label.notes,
     reported_at: sample.reported_at,
     ruling: ruling_on(db, sample),
+    may_change: viewer.may_change(sample),
     may_decide: viewer.is_head,
   }
 }

@@ -21,6 +21,7 @@ pub view DecisionForm(found: Match, fit: Fit?) {
 
   // The year comes from the button that's pressed, so it's always the one on its label.
   fn decide(last_year: Year?, note: Text) {
+    // allow(unchecked-edit): a refresh never changes `looked_at`.
     seen = Seen.of(@looked_at)
     match last_year {
       some(year) => await Server.decisions.accept(seen, year, note)

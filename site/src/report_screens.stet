@@ -1,8 +1,9 @@
-// The form that reports a sample.
+// The forms that report a sample, and that correct its report.
 import drafts
 import editing { Draft }
 import router
 import widgets/toasts
+import ../../src/corrections
 import ../../src/reports { Report }
 import ./layout { Shell }
 import ./report_fields { LabelFields, RingFields, YearField }
@@ -41,6 +42,47 @@ view ReportScreen() at "/report" in Shell {
         >
           "Cancel"
         </button>
+      </footer>
+    </form>
+  </main>
+}
+
+view CorrectionScreen(id: Text) at "/samples/{id}/correct" in Shell {
+  live saved = await Server.corrections.editable(id)
+  var draft = Draft.of(@saved.report)
+
+  <title>"Correct {@saved.report.code}"</title>
+  <main class="flow form-page">
+    <h1>"Correct {@saved.report.code}"</h1>
+    <form
+      class="card"
+      edits={edit @draft}
+      key={id}
+      on.submit={
+        await Server.corrections.correct(id, form)
+        router.push("/samples/{id}")
+      }
+    >
+      <LabelFields report={edit @draft}/>
+      <hr/>
+      if @saved.is_accepted {
+        <p class="alert">
+          "This sample's date has been accepted, so its rings and year are fixed until the lab head withdraws that."
+        </p>
+      } else {
+        <RingFields report={edit @draft}/>
+        <hr/>
+        if @saved.may_give_year {
+          <YearField report={edit @draft}/>
+        } else {
+          <p class="muted">
+            "If you've learned this sample's year, put it in the notes. Only the lab head can add it now."
+          </p>
+        }
+      }
+      <footer>
+        <button class="primary">"Save changes"</button>
+        <button type="button" on.click={router.push("/samples/{id}")}>"Cancel"</button>
       </footer>
     </form>
   </main>

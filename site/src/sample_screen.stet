@@ -1,11 +1,15 @@
 // One sample, and its match.
+import calls
 import locale
+import router
+import widgets/dialog
 import ../../share/rings { count_narrow, narrow_text }
-import ../../src/samples { SampleDetails }
+import ../../src/samples { SampleDetails, SampleRow }
 import ./layout { Shell }
 import ./match_section { MatchSection }
 import ./standing { StandingBadge }
 import ./wood { Core }
+import ../../src/corrections
 import ../../src/matches
 
 view SampleScreen(id: Text) at "/samples/{id}" in Shell {
@@ -22,10 +26,37 @@ view SampleScreen(id: Text) at "/samples/{id}" in Shell {
         </div>
         <p>{[@sample.row.source, @sample.row.species].filter(it => it != "").join(" · ")}</p>
       </hgroup>
+      if @sample.may_change { <ChangeButtons row={@sample.row}/> }
     </header>
     <MatchSection sample={@sample} found={@found}/>
     <About sample={@sample} rings={@found.basis.rings}/>
   </main>
+}
+
+view ChangeButtons(row: SampleRow) {
+  live decision = calls.deciding_on(row)
+
+  <div class="row">
+    <a class="button" href="/samples/{row.id}/correct">"Correct the report"</a>
+    if row.standing is not :accepted {
+      <button
+        class="ghost"
+        on.click={
+          if await dialog.confirm(
+            "Remove {row.code}?",
+            "This can't be undone.",
+            accept: "Remove",
+            is_destructive: true,
+          ) {
+            await Server.corrections.remove(@decision.seen)
+            router.replace("/samples")
+          }
+        }
+      >
+        "Remove the sample"
+      </button>
+    }
+  </div>
 }
 
 view About(sample: SampleDetails, rings: List<Bool>) {
