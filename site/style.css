@@ -26,8 +26,8 @@ form hr { margin-block: 0.25rem }
 .facts dd { min-width: 0; margin: 0 }
 .prose { white-space: pre-wrap; overflow-wrap: anywhere }
 
-.verdicts { display: grid; gap: 1.5rem; grid-template-columns: minmax(0, 1fr) }
-.verdicts > * { align-content: start; --gap: 0.75rem }
-@media (min-width: 56rem) { .verdicts { grid-template-columns: minmax(0, 3fr) minmax(0, 2fr) } }
+.panels { display: grid; gap: 1.5rem; grid-template-columns: minmax(0, 1fr) }
+.panels > * { align-content: start; --gap: 0.75rem }
+@media (min-width: 56rem) { .panels { grid-template-columns: minmax(0, 3fr) minmax(0, 2fr) } }
 .best button[aria-pressed=true] { background: var(--primary); color: var(--primary-foreground) }
 #match:focus { outline: none }

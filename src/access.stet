@@ -8,10 +8,10 @@ pub check Colleague { pub readonly id: Text, pub readonly is_head: Bool }
 pub fn colleague(user: User) -> Colleague { admit(user.id, user.role) }
 
 // The same for a mutation. It goes by the transaction, as `State.rules` does.
-pub fn author(tx: saved_state.Tx) -> Colleague { admit(tx.user_id, tx.role) }
+pub fn author(tx: Tx) -> Colleague { admit(tx.user_id, tx.role) }
 
 // `to` says what they're doing, as in "accept a date".
-pub fn head(tx: saved_state.Tx, to: Str) -> Colleague {
+pub fn head(tx: Tx, to: Str) -> Colleague {
   by = author(tx)
   if not by.is_head { fail calls.forbidden("Only the lab head can {to}.") }
   by
@@ -37,6 +37,17 @@ pub fn State.all_samples(self, _viewer: Colleague) -> List<(Text, Sample)> {
 
 pub fn State.sample(self, _viewer: Colleague, id: Str) -> Sample {
   @samples.get(id) else fail calls.not_found("There's no such sample. It may have been removed.")
+}
+
+pub fn State.has_sample(self, _viewer: Colleague, id: Str) -> Bool { @samples.has(id) }
+
+// Everyone in the lab reads the log too. Both of these give the newest entries first.
+pub fn State.log_page(self, _viewer: Colleague, cursor: Str) -> store.Page<Entry> {
+  @log.all_by(it => it.order).reversed().page(cursor, 50, (_, entry) => some(copy entry))
+}
+
+pub fn State.log_of(self, _viewer: Colleague, sample_id: Str) -> List<Entry> {
+  @log.all().under(sample_id).reversed().values()
 }
 
 pub fn State.sample_to_change(self, by: Colleague, id: Str) -> Sample {

@@ -2,36 +2,32 @@
 part of state
 
 // Returns its id.
-pub fn State.add_sample(
-  edit self,
-  edit tx: saved_state.Tx,
-  _by: Colleague,
-  take sample: Sample,
-) -> Text {
+pub fn State.add_sample(edit self, edit tx: Tx, by: Colleague, take sample: Sample) -> Text {
   id = tx.new_id()
-  @check_code_is_free(id, sample.label.code)
-  @samples.insert(id, sample)
+  @put_sample(edit tx, by, id, sample)
   id
 }
 
-pub fn State.put_sample(
-  edit self,
-  edit _tx: saved_state.Tx,
-  _by: Colleague,
-  id: Str,
-  take sample: Sample,
-) {
+pub fn State.put_sample(edit self, edit tx: Tx, by: Colleague, id: Str, take sample: Sample) {
   @check_code_is_free(id, sample.label.code)
+  @write_in_log(edit tx, by, id, copy sample)
   @samples.put(id, sample)
 }
 
-pub fn State.remove_sample(edit self, edit _tx: saved_state.Tx, _by: Colleague, id: Str) {
+pub fn State.remove_sample(edit self, edit tx: Tx, by: Colleague, id: Str) {
+  @write_in_log(edit tx, by, id, none)
   @samples.remove(id)
 }
 
 fn State.check_code_is_free(self, id: Str, code: Str) {
-  if @samples.find(it => it.code, unicode.name_key(code)) is some((other_id, _))
-      and other_id != id {
+  holder = @samples.find(it => it.code, unicode.name_key(code))
+  if holder is some((holder_id, _)) and holder_id != id {
     fail calls.invalid("Another sample already has the code {code}.", field: "code")
   }
+}
+
+fn State.write_in_log(edit self, edit tx: Tx, by: Colleague, sample_id: Str, take now: Sample?) {
+  id = tx.new_id()
+  entry = Entry { id, sample_id, by_id: by.id, at: tx.now, was: @samples.get(sample_id), now }
+  @log.insert((sample_id, id), entry)
 }

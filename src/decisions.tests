@@ -163,7 +163,7 @@ test "the lab head accepts the position that's shown, and a technician sees it" 
     office.click("Accept 1996")
     expect becomes_true(15s, () => bench.is_visible("Accepted: 1996"))
     expect bench.has_text(css(".date-panel"), "It then scored −2 over 40 years.")
-    expect bench.is_visible("The barn was rebuilt then.")
+    expect bench.has_text(css(".date-panel"), "The barn was rebuilt then.")
     expect position_shown(bench) == "Last ring in 1996 40 1 3 −2"
   })
 }

@@ -44,3 +44,6 @@ pub fn Sample.last_year(self) -> Year? {
 pub fn Sample.dated_rings(self) -> DatedRings? {
   DatedRings { rings: @rings, last_year: try @last_year() }
 }
+
+// One change in the log, with the sample as it was before and after. Later entries have later ids.
+pub data Entry { id: Text, sample_id: Text, by_id: Text, at: Moment, was: Sample?, now: Sample? }

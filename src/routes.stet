@@ -6,6 +6,7 @@ import ./account_mail
 import ./chronology
 import ./corrections
 import ./decisions
+import ./logbook
 import ./matches
 import ./people
 import ./practice
@@ -27,6 +28,7 @@ pub fn add(edit router: backend.Router) {
   chronology.add_routes(edit router)
   corrections.add_routes(edit router)
   decisions.add_routes(edit router)
+  logbook.add_routes(edit router)
   matches.add_routes(edit router)
   people.add_routes(edit router)
   practice.add_routes(edit router)

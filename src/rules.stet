@@ -7,13 +7,13 @@ pub State is saved_state.Stored {
   staff_role = Role.lab_head.rank()
 
   // The version is counted here, so that no mutation can forget to.
-  fn add_to_change(before: State, edit after: State, edit _tx: saved_state.Tx) {
+  fn add_to_change(before: State, edit after: State, edit _tx: Tx) {
     if not has_same_pattern(before, after) { after.pattern_version = before.pattern_version + 1 }
   }
 
   // If a rule is broken, nothing is saved. Those with `proved require` can't be, by any mutation.
-  fn rules(before: State, after: State, edit tx: saved_state.Tx) {
-    State { names, samples, pattern_version } = after
+  fn rules(before: State, after: State, edit tx: Tx) {
+    State { names, samples, log, pattern_version } = after
     is_head = tx.role >= Role.lab_head.rank()
 
     only_own_name = names.all_changes(before.names, (member_id, _, _) => member_id == tx.user_id)
@@ -96,6 +96,17 @@ pub State is saved_state.Stored {
     })
 
     tx.guard_rule("an accepted date's fit is its fit with the other samples", true_fit)
+
+    is_logged = samples.all_changes(
+      before.samples,
+      (id, _, _) => log.count_under(id) > before.log.count_under(id),
+    )
+    kept_is_logged = tx.keeps_rule("every change to a sample is logged", is_logged)
+    proved require kept_is_logged
+
+    log_is_fixed = log.all_old_rows(before.log, _ => false)
+    kept_log_is_fixed = tx.keeps_rule("the log is never rewritten", log_is_fixed)
+    proved require kept_log_is_fixed
   }
 }
 

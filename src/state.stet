@@ -8,12 +8,12 @@ import calls
 import unicode
 import server/backend { User }
 import server/members
-import server/saved_state
+import server/saved_state { Tx }
 import server/store
 import ../share/matching { fit_at }
 import ../share/years { year_of }
 import ./pooling { pattern_without }
-import ./records { Acceptance, Sample }
+import ./records { Acceptance, Entry, Sample }
 import ./roles { Role }
 
 pub type UserName = Text
@@ -27,10 +27,19 @@ pub SampleIndexes is store.Indexes<Text, Sample> {
   }
 }
 
+pub data LogIndexes { order: store.Index<Text> }
+
+pub LogIndexes is store.Indexes<(Text, Text), Entry> {
+  fn add_keys(edit self, _key: (Text, Text), entry: Entry) { @order.add(entry.id) }
+}
+
 pub type State {
   // By user id. Show these to others, and not email addresses.
   pub names: store.Table<Text, UserName> = store.Table(),
   samples: store.Table<Text, Sample, store.InMemory, SampleIndexes> = store.Table(),  // by id
+
+  // By the sample's id, and then the entry's.
+  log: store.Table<(Text, Text), Entry, store.InMemory, LogIndexes> = store.Table(),
 
   // This goes up with each change to the dated samples, even one that puts an earlier one back.
   pub readonly pattern_version: Int = 0,

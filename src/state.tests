@@ -26,15 +26,24 @@ fn accepted(pattern_version: Int = 7, overlap: Size = 40) -> Dating {
   :accepted(Acceptance { decision, fit: Fit { last_year: 1900, overlap } })
 }
 
+fn entry(id: Str) -> Entry {
+  Entry { id, sample_id: "oak", by_id: "ann", at: Moment.epoch(), was: none, now: none }
+}
+
 // Returns the first rule that this edit breaks. The lab starts with an oak whose year is known, a
 // post whose date is accepted, and a beam that's undated.
-fn broken_by(actor: Actor, make_edit: fn(edit State)) -> Text? {
+fn broken_by(actor: Actor, is_logged: Bool = true, make_edit: fn(edit State)) -> Text? {
   var before = State { pattern_version: 7 }
   before.samples.insert("oak", sample("oak", :known(1900)))
   before.samples.insert("post", sample("post", accepted(pattern_version: 6)))
   before.samples.insert("beam", sample("beam", :undated))
+  before.log.insert(("oak", "1"), entry("1"))
   var after = copy before, tx = saved_state.fake_tx(actor.name, Moment.epoch(), actor.role.rank())
   make_edit(edit after)
+  if is_logged {
+    for id in ["oak", "post", "beam", "core"] { after.log.insert((id, "2"), entry("2")) }
+  }
+
   saved_state.run_rules(before, after, edit tx)
   tx.broken_rule.map(rule => "{rule.text()}")
 }
@@ -115,4 +124,15 @@ test "an accepted date stays with the rings that were matched" {
 test "an accepted date's fit is its fit with the other samples" {
   expect broken_by_dating(:head, "beam", accepted(overlap: 39))
     == "an accepted date's fit is its fit with the other samples"
+}
+
+test "every change to a sample is logged" {
+  expect broken_by(:head, is_logged: false, lab => add_a_ring(edit lab, "oak"))
+    == "every change to a sample is logged"
+}
+
+test "the log is never rewritten" {
+  rule = "the log is never rewritten"
+  expect broken_by(:head, lab => lab.log.remove(("oak", "1"))) == rule
+  expect broken_by(:head, lab => lab.log.put(("oak", "1"), entry("3"))) == rule
 }

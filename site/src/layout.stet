@@ -38,7 +38,7 @@ pub view Shell(children: view()) in Layout {
         if @me.role is not :newcomer {
           <NavLink section="" icon={icons.chart_column} label="Pattern"/>
           <NavLink section="samples" icon={icons.list} label="Samples"/>
-          <NavLink section="report" icon={icons.plus} label="Report"/>
+          <NavLink section="log" icon={icons.scroll_text} label="Log"/>
         }
         if @me.role is :lab_head {
           <NavLink section="people" icon={icons.users} label="People"/>

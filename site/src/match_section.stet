@@ -15,7 +15,7 @@ pub view MatchSection(sample: SampleDetails, found: Match) {
   if @fit is some(fit) {
     <Workbench found={found} fit={fit} on.slide={@chosen = value}/>
   }
-  <div class="verdicts">
+  <div class="panels">
     if @fit is some(fit) {
       <BestPositions
         offered={found.positions}

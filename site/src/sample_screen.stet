@@ -6,15 +6,18 @@ import widgets/dialog
 import ../../share/rings { count_narrow, narrow_text }
 import ../../src/samples { SampleDetails, SampleRow }
 import ./layout { Shell }
+import ./log_screen { LogLines }
 import ./match_section { MatchSection }
 import ./standing { StandingBadge }
 import ./wood { Core }
 import ../../src/corrections
+import ../../src/logbook
 import ../../src/matches
 
 view SampleScreen(id: Text) at "/samples/{id}" in Shell {
   live sample = await Server.samples.one(id)
   live found = await Server.matches.for_sample(id)
+  live history = await Server.logbook.of_sample(id)
 
   <title>{@sample.row.code}</title>
   <main class="flow">
@@ -29,7 +32,13 @@ view SampleScreen(id: Text) at "/samples/{id}" in Shell {
       if @sample.may_change { <ChangeButtons row={@sample.row}/> }
     </header>
     <MatchSection sample={@sample} found={@found}/>
-    <About sample={@sample} rings={@found.basis.rings}/>
+    <div class="panels">
+      <About sample={@sample} rings={@found.basis.rings}/>
+      <section class="card stack">
+        <h2>"History"</h2>
+        <LogLines lines={@history}/>
+      </section>
+    </div>
   </main>
 }
 
@@ -60,7 +69,7 @@ view ChangeButtons(row: SampleRow) {
 }
 
 view About(sample: SampleDetails, rings: List<Bool>) {
-  <section class="stack about">
+  <section class="card stack">
     <h2>"The report"</h2>
     <Core rings={rings}/>
     <dl class="facts">
