@@ -4,7 +4,9 @@ part of state
 // Returns its id.
 pub fn State.add_sample(edit self, edit tx: Tx, by: Colleague, take sample: Sample) -> Text {
   id = tx.new_id()
-  @put_sample(edit tx, by, id, sample)
+  @check_code_is_free(id, sample.label.code)
+  @write_in_log(edit tx, by, id, copy sample)
+  @samples.insert(id, sample)
   id
 }
 
@@ -30,4 +32,13 @@ fn State.write_in_log(edit self, edit tx: Tx, by: Colleague, sample_id: Str, tak
   id = tx.new_id()
   entry = Entry { id, sample_id, by_id: by.id, at: tx.now, was: @samples.get(sample_id), now }
   @log.insert((sample_id, id), entry)
+}
+
+// A loop that changes several samples keeps this, so that the rule about the log can be proved.
+pub spec fn State.has_logged_changes_since(self, earlier: State) -> Bool {
+  every id: Text {
+    (entries, earlier_entries) = (@log.count_in(:under(id)), earlier.log.count_in(:under(id)))
+    entries > earlier_entries
+      or (entries == earlier_entries and @samples.row(id) == earlier.samples.row(id))
+  }
 }

@@ -67,6 +67,8 @@ export mutation load(edit db: State, edit tx: Tx) {
   }
 
   for timber in timbers {
+    invariant db.has_logged_changes_since(old db)
+
     sample = Sample {
       label: Label { code: timber.code, source: timber.source, species: "Oak" },
       reporter_id: by.id,
@@ -83,6 +85,8 @@ export mutation load(edit db: State, edit tx: Tx) {
 export mutation remove(edit db: State, edit tx: Tx) {
   by = head(tx, to: "remove the practice set")
   for (id, sample) in db.all_samples(by) {
+    invariant db.has_logged_changes_since(old db)
+
     if sample.is_practice { db.remove_sample(edit tx, by, id) }
   }
 }
