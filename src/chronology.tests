@@ -45,7 +45,8 @@ test "the first screen's figures and drawings are those of the dated samples" wi
     ann = technician("ann")
     report_small_lab(ann)
     tab = ann.open_tab("/")
-    expect tab.texts(css(".stats dd")) == ["15", "1900–1919, with 5 missing", "4", "3", "1"]
+    expect tab.texts(css(".stats dd:not(:has(a))"))
+      == ["15", "1900–1919, with 5 missing", "4", "3", "1"]
 
     expect tab.count(css(".share")) == 4 and tab.count(css(".covered")) == 2
     bars = [1901, 1905, 1907, 1917].map(year => ".share[data-year='{year}']")

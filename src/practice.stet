@@ -42,13 +42,13 @@ const timbers: List<Timber> = [
   undated("PEG-01", "Tithe barn, peg", 24, 1703),
 ]
 
-// A bad year is bad for every tree, but one in six shrugs it off. Now and then a tree has a poor
+// A bad year is bad for every tree, but one in ten shrugs it off. Now and then a tree has a poor
 // year of its own.
 fn Timber.grow(self) -> Rings {
   var luck = random.new(u64(@count * 10_000 + @year))
   var rings = List.filled(@count, false)
   for index in 0..@count {
-    chance = if was_bad(@year - @count + 1 + index) { 84 } else { 3 }
+    chance = if was_bad(@year - @count + 1 + index) { 90 } else { 2 }
     rings[index] = luck.below(100) < chance
   }
 

@@ -12,6 +12,7 @@ import ./people
 import ./practice
 import ./reports
 import ./reset
+import ./review
 import ./samples
 import ./state { database }
 
@@ -34,6 +35,7 @@ pub fn add(edit router: backend.Router) {
   practice.add_routes(edit router)
   reports.add_routes(edit router)
   reset.add_routes(edit router)
+  review.add_routes(edit router)
   samples.add_routes(edit router)
   backend.add_sign_out(edit router, database)
   router.background(() => account_mail.send_codes(database))

@@ -8,6 +8,7 @@ import ./pattern_screen
 import ./people_screen
 import ./report_screens
 import ./reset_screens
+import ./review_screens
 import ./sample_screen
 import ./samples_screen
 import ./sign_in { SignInForm }

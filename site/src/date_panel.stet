@@ -2,6 +2,7 @@
 import calls
 import locale
 import widgets/dialog
+import ../../share/cross_check { cross_check }
 import ../../share/matching { Fit, score_text }
 import ../../share/years { year_text }
 import ../../src/decisions
@@ -12,7 +13,7 @@ import ./decision_form { DecisionForm }
 pub view DatePanel(sample: SampleDetails, found: Match, fit: Fit?) {
   <section class="card stack date-panel">
     if found.last_year is some(year) {
-      <Dated sample={sample} year={year}/>
+      <Dated sample={sample} offered={found.positions} year={year}/>
     } else {
       <h2>
         if sample.may_decide { "Your decision" } else { "Not dated yet" }
@@ -27,12 +28,21 @@ pub view DatePanel(sample: SampleDetails, found: Match, fit: Fit?) {
   </section>
 }
 
-view Dated(sample: SampleDetails, year: Int) {
+view Dated(sample: SampleDetails, offered: List<Fit>, year: Int) {
   <h2>"Dated to {year_text(year)}"</h2>
   if sample.ruling is some(ruling) {
     <RulingText verb="Accepted" ruling={ruling}/>
   } else {
     <p>"This year was reported as known. It wasn't accepted from a match."</p>
+  }
+  match cross_check(offered, year) {
+    :holds => <p class="alert success">"No other position scores higher."</p>
+    :unchecked => <p class="alert">
+      "At this year it overlaps the other samples too little to be checked."
+    </p>
+    :beaten(own, best) => <p class="alert warning">
+      "It fits better with its last ring in {year_text(best.last_year)}, which scores {best.score() - own.score()} more."
+    </p>
   }
   <p class="muted">"This sample is left out of the pattern that it's compared with here."</p>
   if sample.may_decide and sample.ruling is some(ruling) {

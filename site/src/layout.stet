@@ -37,6 +37,7 @@ pub view Shell(children: view()) in Layout {
       <nav>
         if @me.role is not :newcomer {
           <NavLink section="" icon={icons.chart_column} label="Pattern"/>
+          <NavLink section="undated" icon={icons.hourglass} label="Undated"/>
           <NavLink section="samples" icon={icons.list} label="Samples"/>
           <NavLink section="log" icon={icons.scroll_text} label="Log"/>
         }

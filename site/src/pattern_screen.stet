@@ -48,8 +48,16 @@ view Totals(lab: Chronology) {
       </dd>
     </div>
     <div><dt>"Narrow years"</dt><dd>{@pooled.count_years(:narrow).with_commas()}</dd></div>
-    <div><dt>"Dated samples"</dt><dd>{lab.samples.size.with_commas()}</dd></div>
-    <div><dt>"Undated samples"</dt><dd>{lab.undated_count.with_commas()}</dd></div>
+    <div>
+      <dt>"Dated samples"</dt>
+      <dd>{lab.samples.size.with_commas()}</dd>
+      <dd><a href="/cross-check">"Cross-check them"</a></dd>
+    </div>
+    <div>
+      <dt>"Undated samples"</dt>
+      <dd>{lab.undated_count.with_commas()}</dd>
+      <dd><a href="/undated">"See their matches"</a></dd>
+    </div>
   </dl>
 }
 
