@@ -40,3 +40,4 @@ The brief leaves these open. Each says what the app does today.
 - The pattern has changed whenever a dated sample is added, removed, or given other rings or another year. That's so even if the change is far from the match, or has been undone.
 - A sample whose date is accepted can't be removed until that's withdrawn. Withdrawing it doesn't withdraw other dates that it helped to find.
 - A sample that the lab head has left undated waits for them again if its rings are corrected.
+- An imported file is saved whole or not at all. A download has accepted years in a column of their own, which an import ignores.

@@ -6,6 +6,7 @@ import ./main { play }
 import ./matches { beam, oak }
 import ./people { invited, lab_head, technician }
 import ./reports { Report }
+import ./spreadsheets { import_text }
 
 // Everyone in the lab works on the same samples, so this tests the roles. It finds each export by
 // itself, including any that's added later.
@@ -38,6 +39,7 @@ fn set_up_users(name: Str) -> Customer {
   (user, newcomer, head) = (technician(name), joined("new-{name}"), lab_head())
   _ = user.send(Server.reports.add(Report { ..oak, code: "oak-{name}" }))
   _ = user.send(Server.reports.add(Report { ..beam, code: "beam-{name}" }))
+  _ = import_text(user, "code,ring_count,narrow_rings,last_year\npeg-{name},12,3,")
   (leaver, leaver_id) = invited("left-{name}", :lab_head)
   head.send(Server.people.set_disabled(leaver_id, true))
   Customer {

@@ -1,11 +1,12 @@
 // What a technician types about a sample, and how that becomes a saved one.
 import calls
+import csv
 import unicode
 import server/backend { Tx }
 import ../share/rings { RingCount, Rings, narrow_text, parse_rings }
 import ../share/years { Year, parse_year, year_of, year_text }
 import ./records { Caption, Code, Label, Note, Sample }
-import ./state { State, author }
+import ./state { Colleague, State, author }
 
 pub type RingList = Text where it.size <= 50_000, "That list is too long."
 
@@ -20,18 +21,22 @@ pub data Report {
   last_year: Caption = "",
 }
 
+pub Report is csv.Csv
+
 // Returns the new sample's id.
 export mutation add(edit db: State, edit tx: Tx, report: Report) -> Text {
   by = author(tx)
-  sample = Sample {
-    label: report.label(),
-    reporter_id: by.id,
-    reported_at: tx.now,
-    rings: report.rings(),
-    dating: if report.year(tx.now) is some(year) { :known(year) } else { :undated },
-  }
+  db.add_sample(edit tx, by, report.new_sample(by, tx.now))
+}
 
-  db.add_sample(edit tx, by, sample)
+pub fn Report.new_sample(self, by: Colleague, now: Moment) -> Sample {
+  Sample {
+    label: @label(),
+    reporter_id: by.id,
+    reported_at: now,
+    rings: @rings(),
+    dating: if @year(now) is some(known) { :known(known) } else { :undated },
+  }
 }
 
 // An accepted year isn't part of the report.

@@ -3,6 +3,7 @@ import calls { CallError }
 import site
 import ./layout { Layout }
 import ./account_screen
+import ./import_screen
 import ./log_screen
 import ./pattern_screen
 import ./people_screen

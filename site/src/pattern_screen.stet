@@ -1,9 +1,11 @@
 // The first screen, which has the regional pattern.
+import browser
 import widgets/dialog
 import ../../share/years { span_text }
 import ../../src/account
 import ../../src/chronology { Chronology }
 import ../../src/practice
+import ../../src/spreadsheets
 import ./layout { Shell }
 import ./pattern_chart { PatternChart }
 import ./wood { Disc }
@@ -20,7 +22,19 @@ view PatternScreen() at "/" in Shell {
         <h1>"Regional pattern"</h1>
         <p>"A bad growing year leaves a narrow ring in many trees at once."</p>
       </hgroup>
-      <a class="button primary" href="/report">"Report a sample"</a>
+      <div class="row">
+        if not @lab.samples.is_empty() {
+          <button
+            class="ghost"
+            on.click={Files.download(
+              File([await Server.spreadsheets.pattern_file()], "pattern.csv")
+            )}
+          >
+            "Download CSV"
+          </button>
+        }
+        <a class="button primary" href="/report">"Report a sample"</a>
+      </div>
     </header>
     if @lab.has_practice_set { <PracticeNotice is_head={@is_head}/> }
     if @lab.samples.is_empty() {

@@ -1,7 +1,9 @@
 // Every sample in the lab, to search and sort.
+import browser
 import extra/data_table { DataTable, FilterOption, column }
 import ../../share/years { year_text }
 import ../../src/samples { Standing }
+import ../../src/spreadsheets
 import ./layout { Shell }
 import ./standing { StandingBadge, standing_label }
 
@@ -26,7 +28,16 @@ view SamplesScreen() at "/samples" in Shell {
   <main class="flow">
     <header>
       <h1>"Samples"</h1>
-      <a class="button primary" href="/report">"Report a sample"</a>
+      <div class="row">
+        <button
+          class="ghost"
+          on.click={Files.download(File([await Server.spreadsheets.samples_file()], "samples.csv"))}
+        >
+          "Download CSV"
+        </button>
+        <a class="button ghost" href="/import">"Import CSV"</a>
+        <a class="button primary" href="/report">"Report a sample"</a>
+      </div>
     </header>
     <DataTable table={@table} label="Samples" empty="No samples have been reported yet.">
       view cell(row, field) {

@@ -1,0 +1,36 @@
+// Reports many samples at once, from a spreadsheet.
+import router
+import widgets/toasts
+import ../../src/spreadsheets
+import ./layout { Field, Shell }
+
+const example = """
+  code,source,species,ring_count,narrow_rings,last_year
+  HOL-01,Holt Wood,Oak,168,3 20 29 48 68-69,2024
+  BARN-1,Tithe barn,Oak,124,1 33 47 61-62,
+  """
+
+view ImportScreen() at "/import" in Shell {
+  <title>"Import samples"</title>
+  <main class="flow form-page">
+    <hgroup>
+      <h1>"Import samples"</h1>
+      <p>"Each row becomes a report in your name. If any row has a mistake, none is imported."</p>
+    </hgroup>
+    <form
+      class="card"
+      on.submit={
+        count = await Server.spreadsheets.import_samples(form)
+        toasts.show("Imported {count.with_noun("sample", "samples")}.", kind: :success)
+        router.push("/samples")
+      }
+    >
+      <p>
+        "The file needs the columns code, ring_count, narrow_rings and last_year, and may have source, species and notes. Leave last_year blank unless it's known."
+      </p>
+      <pre>{example}</pre>
+      <Field label="CSV file" name="file" type="file" accept=".csv,text/csv" required/>
+      <footer><button class="primary">"Import"</button></footer>
+    </form>
+  </main>
+}

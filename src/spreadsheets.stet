@@ -1,0 +1,104 @@
+// Samples in and out of CSV files, and the pattern out to one.
+import calls
+import csv
+import server/backend { Tx, User }
+import ../share/pattern { pool }
+import ../share/years { year_text }
+import ./reports { Report }
+import ./state { State, author, colleague }
+
+// `last_year` is blank unless it's known. An accepted year has its own column, which an import
+// ignores, so that it can't come back in as a known one.
+export query samples_file(user: User, db: State) -> Text {
+  var sheet = csv.Writer.for_people(',', [:codes, :words, :words, :words, :general, :codes])
+  sheet.write_row([
+    "code", "source", "species", "notes", "ring_count", "narrow_rings", "last_year",
+    "accepted_year",
+  ])
+  for (_, sample) in db.all_samples(colleague(user)) {
+    Report { code, source, species, notes, ring_count, narrow_rings, last_year } = Report.of(sample)
+    accepted_year = if sample.dating is :accepted(accepted) {
+      year_text(accepted.fit.last_year)
+    } else {
+      ""
+    }
+
+    sheet.write_row([
+      code,
+      source,
+      species,
+      notes,
+      "{ring_count}",
+      narrow_rings,
+      last_year,
+      accepted_year,
+    ])
+  }
+
+  for_excel(sheet.take_text())
+}
+
+export query pattern_file(user: User, db: State) -> Text {
+  pooled = pool(db.all_samples(colleague(user)).filter_map(((_, sample)) => sample.dated_rings()))
+  var sheet = csv.Writer.for_people(',')
+  sheet.write_row(["year", "samples", "narrow", "percent_narrow"])
+  for index, tally in pooled.tallies {
+    if tally.grown == 0 { continue }
+    year = year_text(pooled.first_year + index)
+    sheet.write_row([year, "{tally.grown}", "{tally.narrow}", "{tally.percent()}"])
+  }
+
+  for_excel(sheet.take_text())
+}
+
+// Without this mark, Excel misreads letters that aren't ASCII.
+fn for_excel(text: Str) -> Text { "\u{feff}{text}" }
+
+// Reports every row, or none if any has a mistake. Returns how many there were.
+export mutation import_samples(edit db: State, edit tx: Tx, file: calls.Upload<2_000_000>) -> Int {
+  by = author(tx)
+  text = file.bytes.utf8() else fail refusal("Save the file as CSV in UTF-8, and choose it again.")
+  rows = read_rows(text) catch e {
+    match e {
+      csv.ParseError(bad) => fail bad_line(bad.line, "{bad.kind.message()}")
+      csv.RecordError(bad) => fail bad_line(bad.line, "{bad.column}: {bad.message}")
+    }
+  }
+
+  if rows.is_empty() { fail refusal("That file has no rows under its headings.") }
+
+  for (line, report) in rows {
+    invariant db.has_logged_changes_since(old db)
+
+    _ = db.add_sample(edit tx, by, report.new_sample(by, tx.now)) catch e {
+      fail bad_line(line, "{e.message}")
+    }
+  }
+
+  rows.size
+}
+
+// Gives each report with its line in the file.
+fn read_rows(text: Str) -> List<(Int, Report)> {
+  var reader = csv.named_reader(text, csv.guess_separator(text), max_cells: 100)
+  reader.rename_columns(name => name.trim().lower_ascii().replace(" ", "_"))
+  options = csv.RecordOptions {
+    allow_missing: ["source", "species", "notes"],
+    trim_cells: true,
+    unescape_formulas: true,
+  }
+
+  var rows = List<(Int, Report)>()
+  while reader.next() {
+    if reader.row.all(cell => cell.is_blank()) { continue }
+    rows.push((reader.line, reader.decode<Report>(options)))
+  }
+
+  rows
+}
+
+fn bad_line(line: Int, reason: Str) -> calls.CallError {
+  refusal("Nothing was imported. Line {line}: {reason}")
+}
+
+fn refusal(reason: Str) -> calls.CallError { calls.invalid(reason, field: "file") }

@@ -1,0 +1,96 @@
+import test_tabs { css }
+import server/scenarios { TestClient }
+import ./corrections { remove_now }
+import ./decisions { accept_now }
+import ./main { play }
+import ./matches { beam, oak, report_oak_and_beam }
+import ./people { lab_head, technician }
+import ./samples
+
+with scenarios
+
+pub fn import_text(client: TestClient, text: Str) -> Int {
+  file = calls.Upload<2_000_000> {
+    client_file_name: "a.csv",
+    client_content_type: "text/csv",
+    bytes: copy text.bytes,
+  }
+
+  client.send(Server.spreadsheets.import_samples(file))
+}
+
+fn refusal_of(client: TestClient, text: Str) -> Text {
+  _ = import_text(client, text) catch e { return "{e.message}" }
+  "It was imported."
+}
+
+const headings = "code,ring_count,narrow_rings,last_year\n"
+
+test "a file's rows are reported, however its headings are written" with test_tabs {
+  play(() => {
+    ann = technician("ann")
+    tab = ann.open_tab("/import")
+    tab.add_file(
+      "lab.csv",
+      "text/csv",
+      "Code;Ring count;Narrow rings;Last year\nA;40;3, 9;330 BC\n;;;\nB;50;;\n",
+    )
+    tab.type("CSV file", "lab.csv")
+    tab.click("Import")
+    expect tab.is_visible("Imported 2 samples.") and tab.texts(css("tbody a")) == ["B", "A"]
+    rows = ann.send(Server.samples.list())
+    expect rows.map(row => (row.narrow_count, row.last_year)) == [(0, none), (2, some(-329))]
+  })
+}
+
+test "one bad row stops the whole file, and its line is named" {
+  play(() => {
+    ann = technician("ann")
+    expect refusal_of(ann, "{headings}A,40,3,1900\nB,40,41,\n")
+      == "Nothing was imported. Line 3: There's no ring 41, since the last is ring 40."
+    expect refusal_of(ann, "{headings}A,40,3,1900\na,40,4,\n")
+      == "Nothing was imported. Line 3: Another sample already has the code a."
+    expect refusal_of(ann, "{headings}A,40,3,2999\n").ends_with("That year is in the future.")
+    expect refusal_of(ann, "{headings}A,0,3,\n")
+      .ends_with("Line 2: ring_count: Enter a count of 1 to 5,000 rings.")
+    expect refusal_of(ann, "code,ring_count,narrow,last_year\nA,40,3,\n")
+      .contains("narrow_rings: there's no column")
+    expect refusal_of(ann, "{headings}A,40,3,9,1900\n").contains("a different number of cells")
+    expect refusal_of(ann, each("", headings)) == "That file has no rows under its headings."
+    expect ann.send(Server.samples.list()).is_empty()
+  })
+}
+
+test "downloaded samples import as they were" {
+  play(() => {
+    ann = technician("ann")
+    odd = Report {
+      ..beam,
+      code: "=1+1",
+      source: "Øster \"mill\", east",
+      notes: "a\nb",
+      narrow_rings: "",
+    }
+
+    for report in [oak, odd] { _ = ann.send(Server.reports.add(report)) }
+    file = ann.send(Server.spreadsheets.samples_file())
+    expect not file.contains("\n=1+1")
+    for row in ann.send(Server.samples.list()) { remove_now(ann, row.id) }
+    expect import_text(ann, file) == 2 and ann.send(Server.spreadsheets.samples_file()) == file
+  })
+}
+
+test "the samples and the pattern can be downloaded" with test_tabs {
+  play(() => {
+    boss = lab_head()
+    accept_now(boss, report_oak_and_beam(boss), 1960)
+    tab = boss.open_tab("/")
+    tab.click("Download CSV")
+    tab.click("Samples")
+    tab.click("Download CSV")
+    [years, listed] = tab.downloads().map(file => file.text()) else panic("two files were saved")
+    expect years.lines().size == 101 and years.contains("\n1940,2,1,50\r")
+    expect csv.rows(listed, ',')[2].map(csv.unescape_formula)
+      == ["BEAM", "", "", "", "40", "3, 11, 20, 30", "", "1960"]
+  })
+}
