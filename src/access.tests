@@ -27,8 +27,25 @@ test "only the lab head can tell what someone's email address is" with scenarios
       () => head.post_call(Server.people.invite("Ann", "ann@example.com", :technician)),
       () => head.post_call(Server.people.invite("Ann", "amy@example.com", :technician)),
     )
+
+    _ = import_text(bo, a_file)
   })
 }
+
+test "a newcomer or a visitor can't tell whether a sample has been reported" with scenarios {
+  set_time_limit(5m)
+  two_worlds.run(play, worlds => {
+    (ann, mal) = (technician("ann"), joined("mal"))
+    _ = worlds.secretly(owner: ann, outsiders: [mal, anonymous()], () => {
+      ann.post_call(Server.reports.add(oak))
+    })
+
+    expect import_text(mal, a_file) fails e and e.kind is :forbidden
+  })
+}
+
+// The tests above can't make up a file, so they're given one that has the oak's code.
+const a_file = "code,ring_count,narrow_rings,last_year\nOAK,12,3,"
 
 // This lists what an outsider may use, so that a route that's added later is refused too.
 const only_for_the_lab =

@@ -1,0 +1,101 @@
+#!/usr/bin/env python3
+"""Runs the built server on a large lab, and checks its matches against a plain model of them."""
+import http.cookiejar, json, os, random, subprocess, tempfile, time, urllib.error, urllib.request
+
+URL = os.environ["URL"]
+browser = urllib.request.build_opener(urllib.request.HTTPCookieProcessor(http.cookiejar.CookieJar()))
+
+
+def post(export, body, content_type):
+    headers = {"content-type": content_type, "origin": URL}
+    started = time.monotonic()
+    try:
+        reply = browser.open(urllib.request.Request(f"{URL}/_calls/{export}", body, headers)).read()
+    except urllib.error.HTTPError as refusal:
+        raise SystemExit(f"{export}: {refusal.code} {refusal.read()}")
+    print(f"{export}: {time.monotonic() - started:.2f} s, {len(reply):,} bytes")
+    return json.loads(reply or "null")
+
+
+def call(export, **arguments):
+    return post(export, json.dumps(arguments).encode(), "application/json")
+
+
+def import_samples(samples):
+    rows = [f"{code},{count},{' '.join(map(str, narrow))},{year or ''}" for code, count, narrow, year in samples]
+    body = "\r\n".join([
+        "--cut", 'Content-Disposition: form-data; name="arguments"', "", '{"file": 1}',
+        "--cut", 'Content-Disposition: form-data; name="file"; filename="lab.csv"', "",
+        "code,ring_count,narrow_rings,last_year", *rows,
+        "--cut--", "",
+    ])
+    return post("spreadsheets/import_samples", body.encode(), "multipart/form-data; boundary=cut")
+
+
+def invent_lab():
+    """A thousand dated samples over two thousand years, a hundred undated, and the longest allowed."""
+    rng = random.Random(1)
+    bad_years = {year for year in range(-3000, 2021) if rng.random() < 0.14}
+
+    def grow(code, count, last, is_dated):
+        chance = lambda ring: 0.85 if last - count + ring in bad_years else 0.03
+        narrow = {ring for ring in range(1, count + 1) if rng.random() < chance(ring)}
+        return code, count, narrow, last if is_dated else None
+
+    samples = [grow(f"S{n}", rng.randint(50, 250), rng.randint(150, 2020), n >= 100) for n in range(1100)]
+    return samples + [grow("OLDEST", 5000, 2000, True)]
+
+
+def plain_positions(samples, code):
+    grown, narrow = {}, {}
+    for other, count, rings, last in samples:
+        if last and other != code:
+            for ring in range(1, count + 1):
+                year = last - count + ring
+                grown[year] = grown.get(year, 0) + 1
+                narrow[year] = narrow.get(year, 0) + (ring in rings)
+
+    _, count, rings, _ = next(sample for sample in samples if sample[0] == code)
+    found = []
+    for last in range(min(grown), time.gmtime().tm_year + 1):
+        years = [(ring in rings, last - count + ring) for ring in range(1, count + 1)]
+        pairs = [(own, 2 * narrow[year] >= grown[year]) for own, year in years if year in grown]
+        if len(pairs) >= 30:
+            matches, mismatches = pairs.count((True, True)), sum(a != b for a, b in pairs)
+            found.append(dict(last_year=last, overlap=len(pairs), matches=matches, mismatches=mismatches))
+    return sorted(found, key=lambda fit: (fit["mismatches"] - fit["matches"], -fit["overlap"], -fit["last_year"]))
+
+
+def wait_for_server():
+    for _ in range(300):
+        try:
+            return browser.open(f"{URL}/healthz")
+        except OSError:
+            time.sleep(0.1)
+    raise SystemExit("the server didn't start")
+
+
+def check_large_lab():
+    wait_for_server()
+    call("account/sign_in", email="head@example.com", password="a-password")
+    samples = invent_lab()
+    assert import_samples(samples) == len(samples)
+    ids = {row["code"]: row["id"] for row in call("samples/list")}
+    for code in ["S0", "S500"]:
+        assert call("matches/for_sample", id=ids[code])["positions"] == plain_positions(samples, code)
+
+    assert call("matches/for_sample", id=ids["OLDEST"])["positions"][0]["last_year"] == 2000
+    assert len(call("chronology/current")["samples"]) == 1001
+    assert len(call("review/undated")) == 100
+    checks = call("review/checks")
+    assert checks["holding"] + checks["unchecked"] + len(checks["doubts"]) == 1001
+
+
+with tempfile.TemporaryDirectory() as folder:
+    settings = dict(DATA=f"{folder}/data", ADMIN_EMAIL="head@example.com", ADMIN_PASSWORD="a-password")
+    server = subprocess.Popen([os.environ["PROGRAM"]], env={**os.environ, **settings})
+    try:
+        check_large_lab()
+    finally:
+        server.terminate()
+        server.wait()
