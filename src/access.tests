@@ -7,6 +7,7 @@ import ./matches { beam, oak }
 import ./people { invited, lab_head, technician }
 import ./reports { Report }
 import ./spreadsheets { import_text }
+import ./practice
 
 // Everyone in the lab works on the same samples, so this tests the roles. It finds each export by
 // itself, including any that's added later.
@@ -28,6 +29,7 @@ test "only the lab head can tell what someone's email address is" with scenarios
       () => head.post_call(Server.people.invite("Ann", "amy@example.com", :technician)),
     )
 
+    expect bo.send(Server.practice.load()) fails e and e.kind is :forbidden
     _ = import_text(bo, a_file)
   })
 }

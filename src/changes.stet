@@ -17,6 +17,8 @@ pub fn State.put_sample(edit self, edit tx: Tx, by: Colleague, id: Str, take sam
 }
 
 pub fn State.remove_sample(edit self, edit tx: Tx, by: Colleague, id: Str) {
+  claim @has_logged_changes_since(old self) and @has_accepted_nothing_since(old self)
+
   @write_in_log(edit tx, by, id, none)
   @samples.remove(id)
 }
@@ -34,11 +36,17 @@ fn State.write_in_log(edit self, edit tx: Tx, by: Colleague, sample_id: Str, tak
   @log.insert((sample_id, id), entry)
 }
 
-// A loop that changes several samples keeps this, so that the rule about the log can be proved.
+// A loop that changes several samples keeps these, so that the rules can be proved of it.
 pub spec fn State.has_logged_changes_since(self, earlier: State) -> Bool {
   every id: Text {
     (entries, earlier_entries) = (@log.count_in(:under(id)), earlier.log.count_in(:under(id)))
     entries > earlier_entries
       or (entries == earlier_entries and @samples.row(id) == earlier.samples.row(id))
+  }
+}
+
+pub spec fn State.has_accepted_nothing_since(self, earlier: State) -> Bool {
+  every id: Text {
+    new_acceptance(earlier.samples.row(id), @samples.row(id)) is none
   }
 }

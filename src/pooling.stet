@@ -4,10 +4,7 @@ import ./records { Sample }
 
 // The pattern of every dated sample but the one whose id is `id`.
 pub fn pattern_without(samples: [(Text, Sample)], id: Str) -> Pattern {
-  claim every year: Int {
-    result.at(year).grown == others_grown(samples, id, year)
-      and result.at(year).narrow == others_narrow(samples, id, year)
-  }
+  claim is_pattern_without(result, samples, id)
 
   var others = List<DatedRings>()
   for done, (other_id, other) in samples {
@@ -21,6 +18,13 @@ pub fn pattern_without(samples: [(Text, Sample)], id: Str) -> Pattern {
   }
 
   pool(others)
+}
+
+pub spec fn is_pattern_without(pooled: Pattern, samples: [(Text, Sample)], id: Str) -> Bool {
+  every year: Int {
+    pooled.at(year).grown == others_grown(samples, id, year)
+      and pooled.at(year).narrow == others_narrow(samples, id, year)
+  }
 }
 
 spec fn others_grown(samples: [(Text, Sample)], id: Str, year: Int) -> Int {

@@ -2,9 +2,10 @@
 import calls
 import random
 import server/backend { Tx }
-import ../share/rings { RingCount, Rings }
-import ../share/years { Year }
-import ./records { Caption, Code, Label, Sample }
+import ../share/rings { RingCount, Rings, narrow_text }
+import ../share/years { Year, year_text }
+import ./records { Caption, Code, Sample }
+import ./reports { Report }
 import ./state { State, head }
 
 // `year` is when the last ring really grew. The report may give another, or none.
@@ -42,6 +43,17 @@ const timbers: List<Timber> = [
   undated("PEG-01", "Tithe barn, peg", 24, 1703),
 ]
 
+fn Timber.report(self) -> Report {
+  Report {
+    code: @code,
+    source: @source,
+    species: "Oak",
+    ring_count: @count,
+    narrow_rings: narrow_text(@grow()),
+    last_year: @reported.map(year_text) else "",
+  }
+}
+
 // A bad year is bad for every tree, but one in ten shrugs it off. Now and then a tree has a poor
 // year of its own.
 fn Timber.grow(self) -> Rings {
@@ -67,17 +79,9 @@ export mutation load(edit db: State, edit tx: Tx) {
   }
 
   for timber in timbers {
-    invariant db.has_logged_changes_since(old db)
+    invariant db.has_logged_changes_since(old db) and db.has_accepted_nothing_since(old db)
 
-    sample = Sample {
-      label: Label { code: timber.code, source: timber.source, species: "Oak" },
-      reporter_id: by.id,
-      reported_at: tx.now,
-      rings: timber.grow(),
-      dating: if timber.reported is some(year) { :known(year) } else { :undated },
-      is_practice: true,
-    }
-
+    sample = Sample { ..timber.report().new_sample(by, tx.now), is_practice: true }
     _ = db.add_sample(edit tx, by, sample)
   }
 }
@@ -85,7 +89,7 @@ export mutation load(edit db: State, edit tx: Tx) {
 export mutation remove(edit db: State, edit tx: Tx) {
   by = head(tx, to: "remove the practice set")
   for (id, sample) in db.all_samples(by) {
-    invariant db.has_logged_changes_since(old db)
+    invariant db.has_logged_changes_since(old db) and db.has_accepted_nothing_since(old db)
 
     if sample.is_practice { db.remove_sample(edit tx, by, id) }
   }

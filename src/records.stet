@@ -33,6 +33,11 @@ pub data Sample {
 }
 
 pub fn Sample.last_year(self) -> Year? {
+  // The rules and the code both call this, so only these claims would notice a mistake in it.
+  claim (result is none) == (@dating is :undated | :declined(_))
+  claim if @dating is :known(year) { result == year }
+  claim if @dating is :accepted(acceptance) { result == acceptance.fit.last_year }
+
   match @dating {
     :undated | :declined(_) => none
     :known(year) => year
@@ -42,6 +47,9 @@ pub fn Sample.last_year(self) -> Year? {
 
 // What this sample adds to the pattern.
 pub fn Sample.dated_rings(self) -> DatedRings? {
+  claim result?.last_year == @last_year()
+  claim if result is some(dated) { dated.rings == @rings }
+
   DatedRings { rings: @rings, last_year: try @last_year() }
 }
 

@@ -41,7 +41,8 @@ pub State is saved_state.Stored {
       sample => sample.last_year(),
       last_year => (last_year else this_year) <= this_year,
     )
-    tx.guard_rule("no ring is dated in the future", not_in_future)
+    kept_not_in_future = tx.keeps_rule("no ring is dated in the future", not_in_future)
+    proved require kept_not_in_future
 
     head_decides = is_head or samples.all_changes(before.samples, (_, was, now) => {
       acceptance_of(was) == acceptance_of(now)
@@ -95,7 +96,9 @@ pub State is saved_state.Stored {
       fit == fit_at(others, sample.rings, fit.last_year)
     })
 
-    tx.guard_rule("an accepted date's fit is its fit with the other samples", true_fit)
+    kept_true_fit =
+      tx.keeps_rule("an accepted date's fit is its fit with the other samples", true_fit)
+    proved require kept_true_fit
 
     is_logged = samples.all_changes(
       before.samples,

@@ -57,3 +57,7 @@ pub const store_options: saved_state.Options = saved_state.Options {
     top_role: Role.lab_head.rank(),  // so that a lab head who leaves can be removed by the next
   },
 }
+
+// These let another module's claims speak of the saved samples. Code can't call them.
+pub spec fn State.sample_rows(self) -> [(Text, Sample)] { @samples.entries() }
+pub spec fn State.sample_row(self, id: Str) -> Sample? { @samples.row(id) }
