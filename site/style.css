@@ -7,7 +7,19 @@
 :root { --font-heading: "Iowan Old Style", "Palatino Linotype", Palatino, Charter, Georgia, serif }
 
 .me { display: flex; align-items: center; gap: 0.5rem; color: inherit; text-decoration: none }
-.refusal { margin-top: 15vh }
+
+.welcome {
+  display: grid;
+  grid-template-columns: repeat(auto-fit, minmax(min(18rem, 100%), 24rem));
+  gap: 2rem 4rem;
+  align-items: center;
+  place-content: center;
+  min-height: 100dvh;
+  padding: 1.5rem;
+}
+
+.welcome > :first-child { justify-items: center; align-items: center; text-align: center }
+.welcome .name { font-family: var(--font-heading); font-size: 1.9rem; font-weight: 700; line-height: 1.15 }
 .refusal h1 { font-size: 1.4rem }
 
 .sign-in { width: 100%; max-width: 24rem; margin-inline: auto }

@@ -1,5 +1,5 @@
 // Joining, signing in, and a user's own account.
-import calls
+import calls { Edit }
 import server/backend { Password, Session, User }
 import ../share/joining { anyone_may_join }
 import ./account_mail
@@ -10,10 +10,21 @@ pub type UserName = state.UserName
 
 pub fn name_of(db: State, user_id: Str) -> Text { db.names.get(user_id) else "" }
 
-pub data Me { name: Text, role: Role }
+fn own_name(db: State, user: User) -> UserName {
+  db.names.get(user.id) else panic("every account has a name")
+}
+
+pub data Me { name: UserName, role: Role }
 
 export query me(user: User, db: State) -> Me {
-  Me { name: name_of(db, user.id), role: roles.with_rank(user.role) }
+  Me { name: own_name(db, user), role: roles.with_rank(user.role) }
+}
+
+// The first lab head starts out as "Lab head", but their decisions should carry their own name.
+export mutation rename(user: User, edit db: State, name: Edit<UserName>) -> UserName {
+  renamed = name.over(own_name(db, user))
+  db.names.put(user.id, renamed)
+  renamed
 }
 
 // The page calls this twice: the first call mails a code, and the second brings it. Without that, a

@@ -1,13 +1,26 @@
 // A user's own account.
-import ../../src/account
+import editing { Draft }
+import ../../src/account { UserName }
 import ./layout { Field, Shell }
 
 view AccountScreen() at "/account" in Shell {
+  live me = await Server.account.me()
+
   <title>"Your account"</title>
   <main class="flow narrow">
     <h1>"Your account"</h1>
+    <NameForm name={@me.name}/>
     <PasswordForm/>
   </main>
+}
+
+view NameForm(name: UserName) {
+  var draft = Draft.of(name)
+
+  <form class="card" edits={edit @draft} key={1} on.submit={await Server.account.rename(form)}>
+    <Field label="Your name" value={edit @draft} required autocomplete="name"/>
+    <button>"Change name"</button>
+  </form>
 }
 
 view PasswordForm() {

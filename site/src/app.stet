@@ -13,13 +13,22 @@ import ./review_screens
 import ./sample_screen
 import ./samples_screen
 import ./sign_in { SignInForm }
+import ./wood { Disc }
 
 const config = site.Config {}
 
 // This takes a screen's place if there's no such address, or if a query that the screen awaits is
 // refused.
 view ErrorPage(error: CallError) at else in Layout {
-  <main class="flow narrow">
+  <main class="welcome">
+    <div class="stack">
+      <Disc/>
+      <p class="name">"Years the Trees Remember"</p>
+      <p class="muted">
+        "Bad years leave narrow rings in many trees at once. Pool them into a regional pattern, and an old beam can tell you when it grew."
+      </p>
+    </div>
+
     // If a session has just ended, the layout is already offering a sign-in.
     if error.kind is :signed_out and not Server.session_ended {
       <SignInForm/>
