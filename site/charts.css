@@ -81,6 +81,7 @@
 .strip svg { cursor: ew-resize; touch-action: pan-y }
 .strip .wood { fill: var(--chart-wood) }
 .comparison { user-select: none }
+.comparison .shares { --track-height: 13rem }
 .comparison .column { opacity: 0.2 }
 .comparison .matched { fill: var(--chart-match) }
 .comparison :is(.narrow_in_sample, .narrow_in_pattern) { fill: var(--chart-mismatch) }

@@ -20,6 +20,12 @@
 
 .welcome > :first-child { justify-items: center; align-items: center; text-align: center }
 .welcome .name { font-family: var(--font-heading); font-size: 1.9rem; font-weight: 700; line-height: 1.15 }
+.me .wide-only { max-width: 10rem; overflow: hidden; text-overflow: ellipsis; white-space: nowrap }
+
+/* A tablet's bar has room for the links, but not for the names beside them. */
+@media (min-width: 40rem) and (max-width: 70rem) { .brand > span, .me .wide-only { display: none } }
+
+.refusal { margin-top: 10vh }
 .refusal h1 { font-size: 1.4rem }
 
 .sign-in { width: 100%; max-width: 24rem; margin-inline: auto }
@@ -38,8 +44,15 @@ form hr { margin-block: 0.25rem }
 .facts dd { min-width: 0; margin: 0 }
 .prose { white-space: pre-wrap; overflow-wrap: anywhere }
 
-.panels { display: grid; gap: 1.5rem; grid-template-columns: minmax(0, 1fr) }
-.panels > * { align-content: start; --gap: 0.75rem }
-@media (min-width: 56rem) { .panels { grid-template-columns: minmax(0, 3fr) minmax(0, 2fr) } }
+blockquote.prose { margin-block: 0.25rem; padding-inline-start: 0.75rem; border-inline-start: 3px solid var(--border) }
+
+/* A main card, with a column of smaller ones beside it where there's room. */
+.panels, .side-panels { display: grid; gap: 1rem; grid-template-columns: minmax(0, 1fr) }
+.panels .card { align-content: start; --gap: 0.75rem }
+@media (min-width: 64rem) { .panels { grid-template-columns: minmax(0, 1fr) 24rem } }
+
+/* Five columns have to fit beside the chart, and on a phone. */
+.best :is(th, td) { height: auto; padding: 0.2rem 0.2rem }
+.best th { font-size: 0.75rem }
 .best button[aria-pressed=true] { background: var(--primary); color: var(--primary-foreground) }
 #match:focus { outline: none }

@@ -85,3 +85,13 @@ test "a new lab has no pattern until its head loads the practice set" with test_
     expect office.is_visible("There's no pattern yet")
   })
 }
+
+test "a pattern of a single ring can be drawn" with test_tabs {
+  play(() => {
+    ann = technician("ann")
+    only = Report { code: "A", ring_count: 1, narrow_rings: "1", last_year: "15000 BC" }
+    _ = ann.send(Server.reports.add(only))
+    tab = ann.open_tab("/")
+    expect tab.count(css(".share")) == 1 and tab.is_visible("Showing 15000 BC–15000 BC")
+  })
+}

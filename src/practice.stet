@@ -38,7 +38,7 @@ const timbers: List<Timber> = [
   dated("GUI-02", "Guildhall, corner post", 137, 1642),
   dated("GUI-03", "Guildhall, brace", 112, 1611),
   undated("BARN-1", "Tithe barn, tie beam", 124, 1703),
-  undated("PRI-01", "Priory gatehouse, crown post", 156, 1568),
+  undated("PRI-01", "Priory gatehouse, crown post", 164, 1598),
   undated("SHIP-1", "Ship's timber, reused in a stable", 88, 900),
   undated("PEG-01", "Tithe barn, peg", 24, 1703),
 ]

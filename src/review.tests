@@ -56,7 +56,7 @@ test "the practice set's beams match where they grew, and its one wrong year is 
     boss = lab_head()
     boss.send(Server.practice.load())
     [barn, priory, ship, peg] = boss.send(Server.review.undated()) else panic("four are undated")
-    expect (barn.best_year, priory.best_year, peg.best_year) == (some(1703), some(1568), none)
+    expect (barn.best_year, priory.best_year, peg.best_year) == (some(1703), some(1598), none)
     expect (ship.score else 1) <= 0
     doubts = boss.send(Server.review.checks()).doubts
     expect doubts.map(doubt => "{doubt.code} {doubt.best_year}") == ["QUA-02 1822"]

@@ -20,6 +20,21 @@ const config = site.Config {}
 // This takes a screen's place if there's no such address, or if a query that the screen awaits is
 // refused.
 view ErrorPage(error: CallError) at else in Layout {
+  // If a session has just ended, the layout is already offering a sign-in.
+  if error.kind is :signed_out and not Server.session_ended {
+    <Welcome/>
+  } else {
+    <main class="flow narrow">
+      <div class="empty refusal">
+        <Disc/>
+        <h1>{error.message}</h1>
+        <a class="button" href="/">"Go to the lab"</a>
+      </div>
+    </main>
+  }
+}
+
+view Welcome() {
   <main class="welcome">
     <div class="stack">
       <Disc/>
@@ -28,24 +43,6 @@ view ErrorPage(error: CallError) at else in Layout {
         "Bad years leave narrow rings in many trees at once. Pool them into a regional pattern, and an old beam can tell you when it grew."
       </p>
     </div>
-
-    // If a session has just ended, the layout is already offering a sign-in.
-    if error.kind is :signed_out and not Server.session_ended {
-      <SignInForm/>
-    } else {
-      <Refusal error={error}/>
-    }
+    <SignInForm/>
   </main>
-}
-
-view Refusal(error: CallError) {
-  <div class="card stack refusal">
-    <h1>{error.message}</h1>
-    <div class="row">
-      <a class="button" href="/">"Go to the lab"</a>
-      if error.kind is :forbidden {
-        <button class="ghost" on.click={Server.sign_out("/")}>"Sign out"</button>
-      }
-    </div>
-  </div>
 }

@@ -67,6 +67,7 @@ pub view Comparison(pooled: Pattern, rings: List<Bool>, last_year: Int, span: Sp
     <li><i class="key narrow_in_sample"></i>"Narrow only in this sample"</li>
     <li><i class="key uncovered"></i>"Narrow, with nothing to compare"</li>
     <li><i class="key grown"></i>"How many other samples grew"</li>
+    <li class="end">"Drag the sample to slide it"</li>
   </ul>
 }
 

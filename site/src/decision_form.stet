@@ -60,7 +60,9 @@ pub view DecisionForm(found: Match, fit: Fit?) {
       }
       <button disabled={@is_stale}>"Leave undated"</button>
     </div>
-    <small class="muted">"Once it's dated, this sample counts toward the pattern."</small>
+    if fit is not none {
+      <small class="muted">"Once it's dated, this sample counts toward the pattern."</small>
+    }
   </form>
 }
 

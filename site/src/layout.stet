@@ -33,12 +33,15 @@ pub view Shell(children: view()) in Layout {
 
   <div class="shell">
     <header>
-      <a class="brand" href="/"><Icon name={icons.tree_deciduous}/>"Years the Trees Remember"</a>
+      <a class="brand" href="/" aria-label="Years the Trees Remember">
+        <Icon name={icons.tree_deciduous}/><span>"Years the Trees Remember"</span>
+      </a>
       <nav>
         if @me.role is not :newcomer {
           <NavLink section="" icon={icons.chart_column} label="Pattern"/>
           <NavLink section="undated" icon={icons.hourglass} label="Undated"/>
           <NavLink section="samples" icon={icons.list} label="Samples"/>
+          <NavLink section="cross-check" icon={icons.list_checks} label="Checks"/>
           <NavLink section="log" icon={icons.scroll_text} label="Log"/>
         }
         if @me.role is :lab_head {

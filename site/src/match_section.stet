@@ -12,23 +12,25 @@ pub view MatchSection(sample: SampleDetails, found: Match) {
   // Until someone slides it, a dated sample rests at its own year and an undated one at its best.
   live fit = fit_in(found, @chosen else found.last_year) else found.positions.first()
 
-  if @fit is some(fit) {
-    <Workbench found={found} fit={fit} on.slide={@chosen = value}/>
-  }
   <div class="panels">
     if @fit is some(fit) {
-      <BestPositions
-        offered={found.positions}
-        shown_year={fit.last_year}
-        on.pick={@chosen = value}
-      />
+      <Workbench found={found} fit={fit} on.slide={@chosen = value}/>
     } else {
       <section class="card stack" id="match" tabindex="-1">
         <h2>"No position can be offered"</h2>
         <p>{why_no_position(found)}</p>
       </section>
     }
-    <DatePanel sample={sample} found={found} fit={@fit}/>
+    <div class="side-panels">
+      if @fit is some(fit) {
+        <BestPositions
+          offered={found.positions}
+          shown_year={fit.last_year}
+          on.pick={@chosen = value}
+        />
+      }
+      <DatePanel sample={sample} found={found} fit={@fit}/>
+    </div>
   </div>
 }
 

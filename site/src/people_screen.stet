@@ -13,13 +13,13 @@ view PeopleScreen() at "/people" in Shell {
       <h1>"People"</h1>
       <p>"Someone who creates their own account sees nothing until you let them in."</p>
     </hgroup>
-    <div class="columns">
-      <section class="wide">
+    <div class="panels">
+      <section class="card">
         <ul class="list">
           for person in @everyone { <PersonRow person={person}/> }
         </ul>
       </section>
-      <section><InviteForm/></section>
+      <InviteForm/>
     </div>
   </main>
 }

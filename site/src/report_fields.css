@@ -6,6 +6,7 @@
   .year-hint { margin-top: 1.7rem }
 }
 
+.ring-list { min-height: 0 }
 .hint { font-size: 0.875rem }
 
 /* Rows of ten or twenty keep each decade in the same columns, as on a tally sheet. */

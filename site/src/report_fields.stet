@@ -20,12 +20,17 @@ pub view RingFields(edit report: Draft<Report>) {
 
   <div class="ring-fields">
     <Field label="Ring count" inputmode="numeric" value={edit @report.ring_count} required/>
-    <Field
-      label="Narrow rings"
-      value={edit @report.narrow_rings}
-      placeholder="4, 17, 31-33"
-      autocomplete="off"
-    />
+    <div>
+      <label>
+        "Narrow rings"
+        <textarea
+          class="ring-list"
+          rows="1"
+          value={edit @report.narrow_rings}
+          placeholder="4, 17, 31-33"
+        ></textarea>
+      </label>
+    </div>
   </div>
   if @rings is some(rings) {
     <Core rings={rings}/>
