@@ -17,7 +17,7 @@ pub fn State.put_sample(edit self, edit tx: Tx, by: Colleague, id: Str, take sam
 }
 
 pub fn State.remove_sample(edit self, edit tx: Tx, by: Colleague, id: Str) {
-  claim @has_logged_changes_since(old self) and @has_accepted_nothing_since(old self)
+  claim @has_logged_changes_since(old self) and @has_only_removed_since(old self)
 
   @write_in_log(edit tx, by, id, none)
   @samples.remove(id)
@@ -45,8 +45,18 @@ pub spec fn State.has_logged_changes_since(self, earlier: State) -> Bool {
   }
 }
 
-pub spec fn State.has_accepted_nothing_since(self, earlier: State) -> Bool {
+pub spec fn State.has_only_added_since(self, earlier: State) -> Bool {
   every id: Text {
-    new_acceptance(earlier.samples.row(id), @samples.row(id)) is none
+    if earlier.samples.row(id) is some(was) {
+      @samples.row(id) == was
+    } else {
+      acceptance_of(@samples.row(id)) is none
+    }
+  }
+}
+
+pub spec fn State.has_only_removed_since(self, earlier: State) -> Bool {
+  every id: Text {
+    @samples.row(id) is none or @samples.row(id) == earlier.samples.row(id)
   }
 }

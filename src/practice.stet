@@ -79,7 +79,7 @@ export mutation load(edit db: State, edit tx: Tx) {
   }
 
   for timber in timbers {
-    invariant db.has_logged_changes_since(old db) and db.has_accepted_nothing_since(old db)
+    invariant db.has_logged_changes_since(old db) and db.has_only_added_since(old db)
 
     sample = Sample { ..timber.report().new_sample(by, tx.now), is_practice: true }
     _ = db.add_sample(edit tx, by, sample)
@@ -89,7 +89,7 @@ export mutation load(edit db: State, edit tx: Tx) {
 export mutation remove(edit db: State, edit tx: Tx) {
   by = head(tx, to: "remove the practice set")
   for (id, sample) in db.all_samples(by) {
-    invariant db.has_logged_changes_since(old db) and db.has_accepted_nothing_since(old db)
+    invariant db.has_logged_changes_since(old db) and db.has_only_removed_since(old db)
 
     if sample.is_practice { db.remove_sample(edit tx, by, id) }
   }

@@ -13,104 +13,129 @@ pub State is saved_state.Stored {
 
   // If a rule is broken, nothing is saved. Those with `proved require` can't be, by any mutation.
   fn rules(before: State, after: State, edit tx: Tx) {
-    State { names, samples, log, pattern_version } = after
+    // A new table won't compile until it's listed here.
+    State { names, log, samples: _, pattern_version: _ } = after
+    is_in_lab = tx.role >= Role.technician.rank()
     is_head = tx.role >= Role.lab_head.rank()
 
     only_own_name = names.all_changes(before.names, (member_id, _, _) => member_id == tx.user_id)
     tx.guard_rule("only the lab head can set someone else's name", only_own_name or is_head)
 
-    only_the_lab =
-      tx.role >= Role.technician.rank() or samples.all_changes(before.samples, (_, _, _) => false)
-    kept_only_the_lab = tx.keeps_rule("nobody outside the lab changes a sample", only_the_lab)
-    proved require kept_only_the_lab
-
-    own_reports =
-      samples.all_new_values(before.samples, sample => sample.reporter_id, id => id == tx.user_id)
-    kept_own_reports = tx.keeps_rule("nobody reports a sample in another's name", own_reports)
-    proved require kept_own_reports
-
-    own_samples =
-      is_head or samples.all_old_rows(before.samples, sample => sample.reporter_id == tx.user_id)
-    kept_own_samples =
-      tx.keeps_rule("only its reporter or the lab head changes a sample", own_samples)
-    proved require kept_own_samples
-
-    this_year = year_of(tx.now)
-    not_in_future = samples.all_new_values(
-      before.samples,
-      sample => sample.last_year(),
-      last_year => (last_year else this_year) <= this_year,
+    only_the_lab = tx.keeps_rule(
+      "nobody outside the lab changes a sample",
+      is_in_lab or changes_no_sample(before, after),
     )
-    kept_not_in_future = tx.keeps_rule("no ring is dated in the future", not_in_future)
-    proved require kept_not_in_future
+    proved require only_the_lab
 
-    head_decides = is_head or samples.all_changes(before.samples, (_, was, now) => {
-      acceptance_of(was) == acceptance_of(now)
-    })
-
-    kept_head_decides = tx.keeps_rule("only the lab head accepts or withdraws a date", head_decides)
-    proved require kept_head_decides
-
-    head_gives_years = is_head or samples.all_changes(before.samples, (_, was, now) => {
-      was is none or was?.last_year() is not none or now?.last_year() is none
-    })
-
-    kept_head_gives_years =
-      tx.keeps_rule("only the lab head gives a year to a sample that has none", head_gives_years)
-    proved require kept_head_gives_years
-
-    head_declines = samples.all_new_values(
-      before.samples,
-      sample => sample.dating,
-      dating => is_head or dating is not :declined(_),
+    own_reports = tx.keeps_rule(
+      "nobody reports a sample in another's name",
+      reports_only_as(tx.user_id, before, after),
     )
-    kept_head_declines = tx.keeps_rule("only the lab head declines a date", head_declines)
-    proved require kept_head_declines
+    proved require own_reports
 
-    is_counted =
-      pattern_version == before.pattern_version + Int(not has_same_pattern(before, after))
-    kept_is_counted = tx.keeps_rule("each change to the pattern makes a new version", is_counted)
-    proved require kept_is_counted
-
-    looked_again = samples.all_changes(before.samples, (_, was, now) => {
-      accepted = new_acceptance(was, now) else return true
-      accepted.decision.pattern_version == before.pattern_version
-    })
-
-    kept_looked_again =
-      tx.keeps_rule("no date is accepted from a pattern that has since changed", looked_again)
-    proved require kept_looked_again
-
-    same_rings = samples.all_changes(before.samples, (_, was, now) => {
-      acceptance_of(now) is none or was?.rings == now?.rings
-    })
-
-    kept_same_rings =
-      tx.keeps_rule("an accepted date stays with the rings that were matched", same_rings)
-    proved require kept_same_rings
-
-    true_fit = samples.all_changes(before.samples, (id, was, now) => {
-      sample = now else return true
-      fit = new_acceptance(was, now)?.fit else return true
-      others = pattern_without(before.samples.all().to_list(), id)
-      fit == fit_at(others, sample.rings, fit.last_year)
-    })
-
-    kept_true_fit =
-      tx.keeps_rule("an accepted date's fit is its fit with the other samples", true_fit)
-    proved require kept_true_fit
-
-    is_logged = samples.all_changes(
-      before.samples,
-      (id, _, _) => log.count_under(id) > before.log.count_under(id),
+    own_samples = tx.keeps_rule(
+      "only its reporter or the lab head changes a sample",
+      is_head or changes_only_samples_of(tx.user_id, before, after),
     )
-    kept_is_logged = tx.keeps_rule("every change to a sample is logged", is_logged)
-    proved require kept_is_logged
+    proved require own_samples
 
-    log_is_fixed = log.all_old_rows(before.log, _ => false)
-    kept_log_is_fixed = tx.keeps_rule("the log is never rewritten", log_is_fixed)
-    proved require kept_log_is_fixed
+    no_future = tx.keeps_rule(
+      "no ring is dated in the future",
+      dates_nothing_after(year_of(tx.now), before, after),
+    )
+    proved require no_future
+
+    head_accepts = tx.keeps_rule(
+      "only the lab head accepts or withdraws a date",
+      is_head or has_same_acceptances(before, after),
+    )
+    proved require head_accepts
+
+    head_gives_years = tx.keeps_rule(
+      "only the lab head gives a year to a sample that has none",
+      is_head or dates_no_undated_sample(before, after),
+    )
+    proved require head_gives_years
+
+    head_declines =
+      tx.keeps_rule("only the lab head declines a date", is_head or declines_nothing(before, after))
+    proved require head_declines
+
+    versions = tx.keeps_rule(
+      "each change to the pattern makes a new version",
+      counts_pattern_change(before, after),
+    )
+    proved require versions
+
+    looked_again = tx.keeps_rule(
+      "no date is accepted from a pattern that has since changed",
+      accepts_only_from_current_pattern(before, after),
+    )
+    proved require looked_again
+
+    same_rings = tx.keeps_rule(
+      "an accepted date stays with the rings that were matched",
+      keeps_accepted_rings(before, after),
+    )
+    proved require same_rings
+
+    true_fits = tx.keeps_rule(
+      "an accepted date's fit is its fit with the other samples",
+      accepts_only_true_fits(before, after),
+    )
+    proved require true_fits
+
+    logged = tx.keeps_rule("every change to a sample is logged", logs_each_change(before, after))
+    proved require logged
+
+    fixed_log =
+      tx.keeps_rule("the log is never rewritten", log.all_old_rows(before.log, _ => false))
+    proved require fixed_log
   }
+}
+
+// ## What a change does
+// In these, `was` and `now` are one sample before and after, or none if it isn't there.
+
+fn changes_no_sample(before: State, after: State) -> Bool {
+  after.samples.all_changes(before.samples, (_, _, _) => false)
+}
+
+fn reports_only_as(user_id: Str, before: State, after: State) -> Bool {
+  after.samples.all_new_values(before.samples, sample => sample.reporter_id, id => id == user_id)
+}
+
+fn changes_only_samples_of(user_id: Str, before: State, after: State) -> Bool {
+  after.samples.all_old_rows(before.samples, sample => sample.reporter_id == user_id)
+}
+
+fn dates_nothing_after(year: Int, before: State, after: State) -> Bool {
+  after.samples.all_new_values(
+    before.samples,
+    sample => sample.last_year(),
+    last => (last else year) <= year,
+  )
+}
+
+fn has_same_acceptances(before: State, after: State) -> Bool {
+  after.samples.all_changes(
+    before.samples,
+    (_, was, now) => acceptance_of(was) == acceptance_of(now),
+  )
+}
+
+fn dates_no_undated_sample(before: State, after: State) -> Bool {
+  after.samples.all_changes(before.samples, (_, was, now) => {
+    was is none or was?.last_year() is not none or now?.last_year() is none
+  })
+}
+
+fn declines_nothing(before: State, after: State) -> Bool {
+  after.samples.all_new_values(
+    before.samples,
+    sample => sample.dating,
+    dating => dating is not :declined(_),
+  )
 }
 
 // Whether every sample adds to the pattern just what it did before.
@@ -119,6 +144,42 @@ fn has_same_pattern(before: State, after: State) -> Bool {
     before.samples,
     (_, was, now) => was?.dated_rings() == now?.dated_rings(),
   )
+}
+
+fn counts_pattern_change(before: State, after: State) -> Bool {
+  if has_same_pattern(before, after) {
+    after.pattern_version == before.pattern_version
+  } else {
+    after.pattern_version == before.pattern_version + 1
+  }
+}
+
+fn accepts_only_from_current_pattern(before: State, after: State) -> Bool {
+  after.samples.all_changes(before.samples, (_, was, now) => {
+    accepted = new_acceptance(was, now) else return true
+    accepted.decision.pattern_version == before.pattern_version
+  })
+}
+
+fn keeps_accepted_rings(before: State, after: State) -> Bool {
+  after.samples.all_changes(before.samples, (_, was, now) => {
+    acceptance_of(now) is none or was?.rings == now?.rings
+  })
+}
+
+fn accepts_only_true_fits(before: State, after: State) -> Bool {
+  after.samples.all_changes(before.samples, (id, was, now) => {
+    sample = now else return true
+    fit = new_acceptance(was, now)?.fit else return true
+    others = pattern_without(before.samples.all().to_list(), id)
+    fit == fit_at(others, sample.rings, fit.last_year)
+  })
+}
+
+fn logs_each_change(before: State, after: State) -> Bool {
+  after.samples.all_changes(before.samples, (id, _, _) => {
+    after.log.count_under(id) > before.log.count_under(id)
+  })
 }
 
 fn acceptance_of(sample: Sample?) -> Acceptance? {

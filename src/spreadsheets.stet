@@ -68,7 +68,7 @@ export mutation import_samples(edit db: State, edit tx: Tx, file: calls.Upload<2
   if rows.is_empty() { fail refusal("That file has no rows under its headings.") }
 
   for (line, report) in rows {
-    invariant db.has_logged_changes_since(old db) and db.has_accepted_nothing_since(old db)
+    invariant db.has_logged_changes_since(old db) and db.has_only_added_since(old db)
 
     _ = db.add_sample(edit tx, by, report.new_sample(by, tx.now)) catch e {
       fail bad_line(line, "{e.message}")
