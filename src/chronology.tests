@@ -51,6 +51,8 @@ test "the first screen's figures and drawings are those of the dated samples" wi
     expect tab.count(css(".share")) == 4 and tab.count(css(".covered")) == 2
     bars = [1901, 1905, 1907, 1917].map(year => ".share[data-year='{year}']")
     expect bars.map(bar => attribute(tab, bar, "height")) == ["100", "100", "50", "100"]
+    expect bars.map(bar => attribute(tab, bar, "y")) == ["0", "0", "50", "0"]
+    expect tab.count(css(".share.narrow")) == 4
     expect bars.map(bar => attribute(tab, bar, "x")) == ["1.1", "5.1", "7.1", "17.1"]
     expect attribute(tab, ".depth path", "d") == "M0 0H0V1H4V2H10V0H15V1H20V0Z"
 

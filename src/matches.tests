@@ -148,3 +148,27 @@ test "the best positions are listed by score, and each can be shown" with test_t
     )
   })
 }
+
+test "pressing the chart of scores shows the position there" with test_tabs {
+  play(() => {
+    ann = technician("ann")
+    tab = ann.open_tab("/samples/{report_oak_and_beam(ann)}")
+    tab.point_at(css(".scores svg"), 66.5, 8.0)
+    tab.pointer_down()
+    tab.pointer_up()
+    expect tab.is_visible("Last ring in 1996")
+  })
+}
+
+test "a tie for first place is called one, and so is a sample that fits nowhere" with test_tabs {
+  play(() => {
+    ann = technician("ann")
+    _ = ann.send(Server.reports.add(Report { ..oak, narrow_rings: "" }))
+    tab = ann.open_tab(
+      "/samples/{ann.send(Server.reports.add(Report { ..beam, narrow_rings: "" }))}"
+    )
+    expect tab.is_visible(
+      "81 positions tie for first place. None has more matches than mismatches."
+    )
+  })
+}
