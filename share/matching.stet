@@ -76,6 +76,25 @@ pub fn fit_at(pooled: Pattern, rings: Rings, last_year: Year) -> Fit {
   fit
 }
 
+// Equal scores go by the longer overlap, and then by the later year.
+pub spec fn ranks_above(a: Fit, b: Fit) -> Bool {
+  lead = (a.matches - a.mismatches) - (b.matches - b.mismatches)
+  if lead != 0 { return lead > 0 }
+  if a.overlap != b.overlap { a.overlap > b.overlap } else { a.last_year > b.last_year }
+}
+
+pub spec fn is_best_first(offered: [Fit]) -> Bool {
+  every j in 0..offered.size {
+    every i in 0..j { ranks_above(offered[i], offered[j]) }
+  }
+}
+
+pub spec fn has_each_year_once(offered: [Fit]) -> Bool {
+  every j in 0..offered.size {
+    every i in 0..j { offered[i].last_year != offered[j].last_year }
+  }
+}
+
 // Every position that may be offered, best first. None puts a ring after `this_year`.
 pub fn positions(pooled: Pattern, rings: Rings, this_year: Year) -> List<Fit> {
   claim every fit in result { fit.overlap >= 30 and fit.last_year <= this_year }
@@ -86,15 +105,16 @@ pub fn positions(pooled: Pattern, rings: Rings, this_year: Year) -> List<Fit> {
     }
   }
 
-  claim every i in 1..result.size {
-    result[i - 1].matches - result[i - 1].mismatches >= result[i].matches - result[i].mismatches
-  }
+  claim has_each_year_once(result) and is_best_first(result)
 
   // Outside these years, the sample doesn't touch the pattern at all.
   from = max(pooled.first_year, earliest_year)
   through = min(pooled.last_year() + rings.size - 1, this_year)
   var found = List<Fit>()
   for year in from..=through {
+    invariant every fit in found { fit.last_year < year }
+    invariant has_each_year_once(found)
+
     fit = fit_at(pooled, rings, year)
     if fit.overlap >= least_overlap { found.push(fit) }
   }
