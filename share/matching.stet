@@ -27,7 +27,7 @@ pub fn score_text(score: Int) -> Text {
 
 // The plain meaning of a fit's three counts, which shares nothing with `verdict`. Each counts among
 // the first `n` rings, when the innermost lies on the year `start`.
-spec fn overlap_of(pooled: Pattern, start: Int, n: Int) -> Int {
+pub spec fn overlap_of(pooled: Pattern, start: Int, n: Int) -> Int {
   range_list(0, n).count(ring => is_covered(pooled, start + ring))
 }
 

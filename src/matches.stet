@@ -1,12 +1,14 @@
 // Matches a sample against the pattern that the other samples make. For an undated sample that
 // proposes a date, and for a dated one it checks the date.
 import server/backend { Now, User }
-import ../share/matching { Fit, is_fit_of, positions }
+import ../share/matching { Fit }
 import ../share/pattern { Pattern }
 import ../share/rings { Rings }
 import ../share/years { year_of }
-import ./pooling { is_pattern_without, pattern_without }
+import ./offers { Trial, match_with_others }
+import ./pooling { is_pattern_without }
 import ./records { Sample }
+import ./roles { Role }
 import ./state { State, colleague }
 
 // All that a match depends on. A decision sends this back, and is refused if it's out of date.
@@ -19,26 +21,28 @@ pub fn Basis.new(db: State, id: Str, sample: Sample) -> Basis {
 // `positions` has all that are offered, best first.
 pub data Match { basis: Basis, last_year: Int?, pattern: Pattern, positions: List<Fit> }
 
+// One sample's rings against the others that are saved.
+pub spec fn trial_of(db: State, id: Str, rings: [Bool], now: Moment) -> Trial {
+  Trial { samples: db.sample_rows(), id, rings, this_year: year_of(now) }
+}
+
 export query for_sample(user: User, db: State, now: Now, id: Text) -> Match {
-  // The pattern that's sent is that of the other saved samples, and each position is a fit with it.
+  claim succeeds == (user.role >= Role.technician.rank() and db.sample_row(id) is not none)
   claim if succeeds {
-    is_pattern_without(result.pattern, db.sample_rows(), id) and every fit in result.positions {
-      fit.overlap >= 30 and is_fit_of(fit, result.pattern, result.basis.rings)
-    }
+    db.sample_row(id) is some(sample)
+      and result.basis.sample_id == id
+      and result.basis.rings == sample.rings
+      and result.basis.pattern_version == db.pattern_version
+      and result.last_year == sample.last_year()
   }
 
   claim if succeeds {
-    db.sample_row(id)?.rings == result.basis.rings
-      and result.basis.pattern_version == db.pattern_version
+    is_pattern_without(result.pattern, db.sample_rows(), id)
+      and trial_of(db, id, result.basis.rings, now).offers(result.positions)
   }
 
   viewer = colleague(user)
   sample = db.sample(viewer, id)
-  others = pattern_without(db.all_samples(viewer), id)
-  Match {
-    positions: positions(others, sample.rings, year_of(now)),
-    pattern: others,
-    last_year: sample.last_year(),
-    basis: Basis(db, id, sample),
-  }
+  (pattern, positions) = match_with_others(db.all_samples(viewer), id, sample.rings, year_of(now))
+  Match { basis: Basis(db, id, sample), last_year: sample.last_year(), pattern, positions }
 }

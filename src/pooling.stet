@@ -27,13 +27,13 @@ pub spec fn is_pattern_without(pooled: Pattern, samples: [(Text, Sample)], id: S
   }
 }
 
-spec fn others_grown(samples: [(Text, Sample)], id: Str, year: Int) -> Int {
+pub spec fn others_grown(samples: [(Text, Sample)], id: Str, year: Int) -> Int {
   samples.count(((other_id, other)) => {
     other_id != id and other.dated_rings() is some(dated) and grew_in(dated, year)
   })
 }
 
-spec fn others_narrow(samples: [(Text, Sample)], id: Str, year: Int) -> Int {
+pub spec fn others_narrow(samples: [(Text, Sample)], id: Str, year: Int) -> Int {
   samples.count(((other_id, other)) => {
     other_id != id and other.dated_rings() is some(dated) and was_narrow_in(dated, year)
   })

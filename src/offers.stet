@@ -1,0 +1,96 @@
+// The positions that a sample is offered, and the definitions that each claim about them goes by.
+import ../share/matching {
+  Fit, has_each_year_once, is_best_first, is_fit_of, overlap_of, positions,
+}
+import ../share/pattern { Pattern }
+import ../share/rings { Rings }
+import ../share/years { Year }
+import ./pooling { is_pattern_without, others_grown, others_narrow, pattern_without }
+import ./records { Sample }
+
+// ## What a match means
+// These go straight from the saved samples to the figures, with no pattern in between.
+
+// The rings of the sample whose id is `id`, tried against all the other `samples`.
+pub spec data Trial { samples: [(Text, Sample)], id: Str, rings: [Bool], this_year: Int }
+
+// `offered` has every position that may be offered and no other, each once, and the best first.
+pub spec fn Trial.offers(self, offered: [Fit]) -> Bool {
+  has_each_year_once(offered)
+    and is_best_first(offered)
+    and every fit in offered { @may_offer(fit.last_year) and @is_true_fit(fit) }
+    and every year: Year {
+      if @may_offer(year) {
+        any fit in offered { fit.last_year == year }
+      }
+    }
+}
+
+pub spec fn Trial.may_offer(self, last_year: Int) -> Bool {
+  last_year <= @this_year and @overlap(last_year) >= 30
+}
+
+pub spec fn Trial.is_true_fit(self, fit: Fit) -> Bool {
+  fit.overlap == @overlap(fit.last_year)
+    and fit.matches == @matches(fit.last_year)
+    and fit.mismatches == @mismatches(fit.last_year)
+}
+
+pub spec fn Trial.overlap(self, last_year: Int) -> Int {
+  start = last_year - (@rings.size - 1)
+  range_list(0, @rings.size).count(ring => @is_covered(start + ring))
+}
+
+spec fn Trial.matches(self, last_year: Int) -> Int {
+  start = last_year - (@rings.size - 1)
+  range_list(0, @rings.size).count(ring => @rings.get(ring) == true and @is_narrow(start + ring))
+}
+
+spec fn Trial.mismatches(self, last_year: Int) -> Int {
+  start = last_year - (@rings.size - 1)
+  range_list(0, @rings.size).count(ring => {
+    @is_covered(start + ring) and @rings.get(ring) != @is_narrow(start + ring)
+  })
+}
+
+spec fn Trial.is_covered(self, year: Int) -> Bool { others_grown(@samples, @id, year) > 0 }
+
+spec fn Trial.is_narrow(self, year: Int) -> Bool {
+  @is_covered(year) and 2 * others_narrow(@samples, @id, year) >= others_grown(@samples, @id, year)
+}
+
+// ## Working it out
+
+// Gives the other samples' pattern, and the positions along it.
+pub fn match_with_others(
+  samples: [(Text, Sample)],
+  id: Str,
+  rings: Rings,
+  this_year: Year,
+) -> (Pattern, List<Fit>) {
+  spec trial = Trial { samples, id, rings, this_year }
+  claim is_pattern_without(result.0, samples, id) and trial.offers(result.1)
+
+  others = pattern_without(samples, id)
+  offered = positions(others, rings, this_year)
+  prove every fit in offered { trial.is_true_fit(fit) } by { fit_is_true(trial, others, fit) }
+  prove every year: Year {
+    overlap_of(others, year - (rings.size - 1), rings.size) == trial.overlap(year)
+  } by {
+    overlap_is_true(trial, others, year)
+  }
+
+  (others, offered)
+}
+
+proof fn overlap_is_true(trial: Trial, others: Pattern, last_year: Year) {
+  require is_pattern_without(others, trial.samples, trial.id) and trial.rings.size <= 5_000
+  claim overlap_of(others, last_year - (trial.rings.size - 1), trial.rings.size)
+    == trial.overlap(last_year)
+}
+
+proof fn fit_is_true(trial: Trial, others: Pattern, fit: Fit) {
+  require is_pattern_without(others, trial.samples, trial.id) and trial.rings.size <= 5_000
+  require is_fit_of(fit, others, trial.rings)
+  claim trial.is_true_fit(fit)
+}
