@@ -36,6 +36,13 @@ pub spec fn Trial.is_true_fit(self, fit: Fit) -> Bool {
     and fit.mismatches == @mismatches(fit.last_year)
 }
 
+// Whether some position that may be offered scores higher than this one.
+pub spec fn Trial.is_beaten(self, last_year: Int) -> Bool {
+  any other: Year { @may_offer(other) and @score(other) > @score(last_year) }
+}
+
+pub spec fn Trial.score(self, last_year: Int) -> Int { @matches(last_year) - @mismatches(last_year) }
+
 pub spec fn Trial.overlap(self, last_year: Int) -> Int {
   start = last_year - (@rings.size - 1)
   range_list(0, @rings.size).count(ring => @is_covered(start + ring))

@@ -1,10 +1,13 @@
 // What needs the lab's attention: the samples that have no date, and the dates that look wrong.
 import fields
 import server/backend { Now, User }
-import ../share/cross_check { cross_check }
-import ../share/matching { positions }
-import ../share/years { year_of }
-import ./pooling { pattern_without }
+import ../share/cross_check { CrossCheck, cross_check }
+import ../share/matching { Fit }
+import ../share/rings { Rings }
+import ../share/years { Year, year_of }
+import ./offers { Trial, match_with_others }
+import ./records { Sample }
+import ./roles { Role }
 import ./state { State, colleague }
 
 // A sample is `reopened` if the pattern has changed since the lab head left it undated.
@@ -27,9 +30,22 @@ pub UndatedRow is fields.Fields
 
 // Those that are waiting come first, and among them the oldest.
 export query undated(user: User, db: State, now: Now) -> List<UndatedRow> {
+  claim succeeds == (user.role >= Role.technician.rank())
+  claim if succeeds {
+    is_permutation(result.map(row => row.id), undated_ids(db.sample_rows()))
+  }
+
+  claim if succeeds {
+    every row in result { is_true_row(row, db.sample_rows(), year_of(now)) }
+  }
+
   all = db.all_samples(colleague(user))
+  this_year = year_of(now)
   var rows = List<UndatedRow>()
-  for (id, sample) in all {
+  for done, (id, sample) in all {
+    invariant rows.map(row => row.id) == undated_ids(all[..done])
+    invariant every row in rows { is_true_row(row, all, this_year) }
+
     stage: Stage = match sample.dating {
       :undated => :waiting
       :declined(decision) if decision.pattern_version == db.pattern_version => :declined
@@ -37,22 +53,64 @@ export query undated(user: User, db: State, now: Now) -> List<UndatedRow> {
       :known(_) | :accepted(_) => continue
     }
 
-    offered = positions(pattern_without(all, id), sample.rings, year_of(now))
-    best = offered.first()
-    rows.push(UndatedRow {
-      id,
-      code: sample.label.code,
-      source: sample.label.source,
-      ring_count: sample.rings.size,
-      best_year: best.map(fit => Int(fit.last_year)),
-      overlap: best.map(fit => Int(fit.overlap)),
-      score: best?.score(),
-      lead: offered.get(1).map(second => offered[0].score() - second.score()),
-      stage,
-    })
+    rows.push(undated_row(all, id, sample, stage, this_year))
   }
 
   rows.sorted_by(row => Int(row.stage))
+}
+
+fn undated_row(
+  all: [(Text, Sample)],
+  id: Str,
+  sample: Sample,
+  stage: Stage,
+  this_year: Year,
+) -> UndatedRow {
+  claim result.id == id
+    and shows_best(result, Trial { samples: all, id, rings: sample.rings, this_year })
+
+  (_, offered) = match_with_others(all, id, sample.rings, this_year)
+  best = offered.first()
+  UndatedRow {
+    id,
+    code: sample.label.code,
+    source: sample.label.source,
+    ring_count: sample.rings.size,
+    best_year: best.map(fit => Int(fit.last_year)),
+    overlap: best.map(fit => Int(fit.overlap)),
+    score: best?.score(),
+    lead: offered.get(1).map(second => offered[0].score() - second.score()),
+    stage,
+  }
+}
+
+spec fn undated_ids(samples: [(Text, Sample)]) -> [Text] {
+  samples.filter(((_, sample)) => sample.last_year() is none).map(((id, _)) => id)
+}
+
+spec fn is_true_row(row: UndatedRow, samples: [(Text, Sample)], this_year: Int) -> Bool {
+  any (id, sample) in samples {
+    id == row.id and shows_best(row, Trial { samples, id, rings: sample.rings, this_year })
+  }
+}
+
+// Its figures are those of the first two positions that the sample's own screen has.
+spec fn shows_best(row: UndatedRow, trial: Trial) -> Bool {
+  any offered: List<Fit> {
+    trial.offers(offered)
+      and if offered.first() is some(best) {
+        row.best_year == best.last_year
+          and row.overlap == best.overlap
+          and row.score == trial.score(best.last_year)
+      } else {
+        row.best_year is none and row.overlap is none and row.score is none
+      }
+      and if offered.get(1) is some(second) {
+        row.lead == trial.score(offered[0].last_year) - trial.score(second.last_year)
+      } else {
+        row.lead is none
+      }
+  }
 }
 
 pub data Doubt {
@@ -71,11 +129,19 @@ pub data Checks { doubts: List<Doubt> = [], holding: Int = 0, unchecked: Int = 0
 
 // Matches each dated sample against all the others.
 export query checks(user: User, db: State, now: Now) -> Checks {
+  claim succeeds == (user.role >= Role.technician.rank())
+  claim if succeeds {
+    result.sums_up(db.sample_rows(), db.sample_rows(), year_of(now))
+  }
+
   all = db.all_samples(colleague(user))
+  this_year = year_of(now)
   var found = Checks {}
-  for (id, sample) in all {
+  for done, (id, sample) in all {
+    invariant found.sums_up(all[..done], all, this_year)
+
     year = sample.last_year() else continue
-    match cross_check(positions(pattern_without(all, id), sample.rings, year_of(now)), year) {
+    match check_year(all, id, sample.rings, year, this_year) {
       :unchecked => found.unchecked += 1
       :holds => found.holding += 1
       :beaten(own, best) => found.doubts.push(Doubt {
@@ -91,4 +157,73 @@ export query checks(user: User, db: State, now: Now) -> Checks {
   }
 
   found
+}
+
+fn check_year(
+  all: [(Text, Sample)],
+  id: Str,
+  rings: Rings,
+  year: Year,
+  this_year: Year,
+) -> CrossCheck {
+  spec trial = Trial { samples: all, id, rings, this_year }
+  claim match result {
+    :unchecked => not trial.may_offer(year)
+    :holds => trial.may_offer(year) and not trial.is_beaten(year)
+    :beaten(own, best) => trial.may_offer(year)
+      and trial.is_beaten(year)
+      and own.score() == trial.score(year)
+      and best.score() == trial.score(best.last_year)
+      and trial.may_offer(best.last_year)
+      and not trial.is_beaten(best.last_year)
+  }
+
+  (_, offered) = match_with_others(all, id, rings, this_year)
+  cross_check(offered, year)
+}
+
+// Each dated sample among `checked` is counted once, by how its year fares against the other
+// `samples`.
+spec fn Checks.sums_up(
+  self,
+  checked: [(Text, Sample)],
+  samples: [(Text, Sample)],
+  this_year: Int,
+) -> Bool {
+  @unchecked
+      == checked.count(((id, sample)) => finding(samples, id, sample, this_year) is :unchecked)
+    and @holding
+      == checked.count(((id, sample)) => finding(samples, id, sample, this_year) is :holds)
+    and @doubts.map(doubt => doubt.id)
+      == checked
+        .filter(((id, sample)) => finding(samples, id, sample, this_year) is :beaten)
+        .map(((id, _)) => id)
+    and every doubt in @doubts { is_true_doubt(doubt, samples, this_year) }
+}
+
+type Finding = undated | unchecked | holds | beaten
+
+spec fn finding(samples: [(Text, Sample)], id: Str, sample: Sample, this_year: Int) -> Finding {
+  year = sample.last_year() else return :undated
+  trial = Trial { samples, id, rings: sample.rings, this_year }
+  if not trial.may_offer(year) {
+    :unchecked
+  } else if trial.is_beaten(year) {
+    :beaten
+  } else {
+    :holds
+  }
+}
+
+// The year that it suggests may be offered, and none scores higher.
+spec fn is_true_doubt(doubt: Doubt, samples: [(Text, Sample)], this_year: Int) -> Bool {
+  any (id, sample) in samples {
+    trial = Trial { samples, id, rings: sample.rings, this_year }
+    id == doubt.id
+      and sample.last_year() == doubt.own_year
+      and doubt.own_score == trial.score(doubt.own_year)
+      and doubt.best_score == trial.score(doubt.best_year)
+      and trial.may_offer(doubt.best_year)
+      and not trial.is_beaten(doubt.best_year)
+  }
 }
