@@ -23,6 +23,9 @@ pub fn Tally.signal(self) -> Signal {
 
 // This rounds down, so that it's only 50 or more for a narrow year.
 pub fn Tally.percent(self) -> Int {
+  claim if @grown > 0 { result * @grown <= 100 * @narrow < (result + 1) * @grown }
+  claim (result >= 50) == (@signal() is :narrow)
+
   if @grown == 0 { 0 } else { @narrow * 100 / @grown }
 }
 
@@ -32,6 +35,9 @@ pub data Pattern { first_year: RingYear = 1, tallies: List<Tally> = [] }
 pub fn Pattern.last_year(self) -> Int { @first_year + @tallies.size - 1 }
 
 pub fn Pattern.at(self, year: Int) -> Tally {
+  // The claims about a pattern read it through this, and the charts read its tallies.
+  claim result == (@tallies.get(year - @first_year) else Tally {})
+
   if @first_year <= year <= @last_year() { @tallies[year - @first_year] } else { Tally {} }
 }
 

@@ -1,6 +1,8 @@
 // The pooled pattern, and the dated samples that it's made of.
 import server/backend { User }
-import ../share/pattern { DatedRings, Pattern, pool }
+import ../share/pattern { DatedRings, Pattern }
+import ./pooling { is_pattern_of, pattern_of }
+import ./roles { Role }
 import ./state { State, colleague }
 
 pub data PooledSample { key id: Text, code: Text, dated: DatedRings }
@@ -14,6 +16,9 @@ pub data Chronology {
 }
 
 export query current(user: User, db: State) -> Chronology {
+  claim succeeds == (user.role >= Role.technician.rank())
+  claim if succeeds { is_pattern_of(result.pattern, db.sample_rows()) }
+
   all = db.all_samples(colleague(user))
   var samples = List<PooledSample>()
   for (id, sample) in all {
@@ -23,7 +28,7 @@ export query current(user: User, db: State) -> Chronology {
 
   samples.sort_by(sample => -sample.dated.last_year)
   Chronology {
-    pattern: pool(samples.map(sample => sample.dated)),
+    pattern: pattern_of(all),
     undated_count: all.size - samples.size,
     has_practice_set: all.any(((_, sample)) => sample.is_practice),
     samples,

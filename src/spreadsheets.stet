@@ -2,9 +2,11 @@
 import calls
 import csv
 import server/backend { Tx, User }
-import ../share/pattern { pool }
+import ../share/pattern { Pattern }
 import ../share/years { year_text }
+import ./pooling { is_pattern_of, pattern_of }
 import ./reports { Report }
+import ./roles { Role }
 import ./state { State, author, colleague }
 
 // `last_year` is blank unless it's known. An accepted year has its own column, which an import
@@ -39,7 +41,17 @@ export query samples_file(user: User, db: State) -> Text {
 }
 
 export query pattern_file(user: User, db: State) -> Text {
-  pooled = pool(db.all_samples(colleague(user)).filter_map(((_, sample)) => sample.dated_rings()))
+  claim succeeds == (user.role >= Role.technician.rank())
+  claim if succeeds {
+    any pooled: Pattern {
+      is_pattern_of(pooled, db.sample_rows()) and result == pattern_sheet(pooled)
+    }
+  }
+
+  pattern_sheet(pattern_of(db.all_samples(colleague(user))))
+}
+
+fn pattern_sheet(pooled: Pattern) -> Text {
   var sheet = csv.Writer.for_people(',')
   sheet.write_row(["year", "samples", "narrow", "percent_narrow"])
   for index, tally in pooled.tallies {

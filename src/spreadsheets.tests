@@ -80,6 +80,18 @@ test "downloaded samples import as they were" {
   })
 }
 
+test "the pattern's file has a row for each year that's covered, and none for a gap" {
+  play(() => {
+    ann = technician("ann")
+    _ = import_text(ann, "{headings}A,3,1 3,1\nB,2,,1\nC,1,,1\nD,1,1,4\nUNDATED,9,1-9,\n")
+    rows = csv.rows(ann.send(Server.spreadsheets.pattern_file()), ',').map(row => row.join("|"))
+    expect rows == [
+      "year|samples|narrow|percent_narrow", "2 BC|1|1|100", "1 BC|2|0|0", "AD 1|3|1|33",
+      "AD 4|1|1|100",
+    ]
+  })
+}
+
 test "the samples and the pattern can be downloaded" with test_tabs {
   play(() => {
     boss = lab_head()
