@@ -26,7 +26,8 @@ export mutation correct(edit db: State, edit tx: Tx, id: Text, change: Edit<Repo
   report = change.over(Report.of(saved))
   rings = report.rings()
   dating = corrected_dating(by, saved, rings, report.year(tx.now))
-  corrected = Sample { ..saved, label: report.label(), rings, dating }
+  rings_version = saved.rings_version + Int(rings != saved.rings)
+  corrected = Sample { ..saved, label: report.label(), rings, rings_version, dating }
   if corrected != saved { db.put_sample(edit tx, by, id, corrected) }
   Report.of(corrected)
 }

@@ -91,6 +91,25 @@ test "the lab head looks again after a correction to the rings or the pattern, b
   })
 }
 
+test "the lab head looks again even if a correction to the rings has been undone" with test_tabs {
+  play(() => {
+    (ann, boss) = (technician("ann"), lab_head())
+    id = report_oak_and_beam(ann)
+    (seen, office) = (look_at(boss, id), boss.open_tab("/samples/{id}"))
+    correct_to(ann, id, Report { ..beam, ring_count: 41 })
+    correct_to(ann, id, beam)
+    deciding = each(Server.decisions.accept(seen, 1960, ""), Server.decisions.decline(seen, ""))
+    expect boss.send(deciding) fails e and e.message.starts_with("This sample's rings have changed")
+
+    wait(15s)
+    expect office.is_disabled("Accept 1960") and office.is_disabled("Leave undated")
+    expect office.has_text(css(".date-panel"), "This sample's rings have been corrected")
+    office.click("Look again")
+    office.click("Accept 1960")
+    expect last_year_of(ann, id) == 1960
+  })
+}
+
 test "a declined sample waits for the lab head again once its rings are corrected" {
   play(() => {
     ann = technician("ann")

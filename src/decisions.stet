@@ -66,7 +66,7 @@ fn sample_as_seen(db: State, by: Colleague, seen: Seen<Basis>) -> Sample {
     fail calls.invalid("This sample has already been dated to {year_text(year)}.")
   }
 
-  what = if seen.value.rings == sample.rings {
+  what = if seen.value.rings_version == sample.rings_version {
     "The pattern has"
   } else {
     "This sample's rings have"

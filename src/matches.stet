@@ -12,10 +12,15 @@ import ./roles { Role }
 import ./state { State, colleague }
 
 // All that a match depends on. A decision sends this back, and is refused if it's out of date.
-pub data Basis { sample_id: Text, rings: Rings, pattern_version: Int }
+pub data Basis { sample_id: Text, rings: Rings, rings_version: Int, pattern_version: Int }
 
 pub fn Basis.new(db: State, id: Str, sample: Sample) -> Basis {
-  Basis { sample_id: id, rings: sample.rings, pattern_version: db.pattern_version }
+  Basis {
+    sample_id: id,
+    rings: sample.rings,
+    rings_version: sample.rings_version,
+    pattern_version: db.pattern_version,
+  }
 }
 
 // `positions` has all that are offered, best first.
@@ -32,6 +37,7 @@ export query for_sample(user: User, db: State, now: Now, id: Text) -> Match {
     db.sample_row(id) is some(sample)
       and result.basis.sample_id == id
       and result.basis.rings == sample.rings
+      and result.basis.rings_version == sample.rings_version
       and result.basis.pattern_version == db.pattern_version
       and result.last_year == sample.last_year()
   }

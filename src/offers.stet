@@ -41,7 +41,9 @@ pub spec fn Trial.is_beaten(self, last_year: Int) -> Bool {
   any other: Year { @may_offer(other) and @score(other) > @score(last_year) }
 }
 
-pub spec fn Trial.score(self, last_year: Int) -> Int { @matches(last_year) - @mismatches(last_year) }
+pub spec fn Trial.score(self, last_year: Int) -> Int {
+  @matches(last_year) - @mismatches(last_year)
+}
 
 pub spec fn Trial.overlap(self, last_year: Int) -> Int {
   start = last_year - (@rings.size - 1)

@@ -30,6 +30,9 @@ pub data Sample {
   rings: Rings,
   dating: Dating,
   is_practice: Bool = false,
+
+  // This goes up with each correction to the rings, even one that puts earlier ones back.
+  rings_version: Int = 0,
 }
 
 pub fn Sample.last_year(self) -> Year? {

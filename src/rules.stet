@@ -67,6 +67,12 @@ pub State is saved_state.Stored {
     )
     proved require versions
 
+    rings_versions = tx.keeps_rule(
+      "each correction to a sample's rings makes a new version of them",
+      counts_ring_changes(before, after),
+    )
+    proved require rings_versions
+
     looked_again = tx.keeps_rule(
       "no date is accepted from a pattern that has since changed",
       accepts_only_from_current_pattern(before, after),
@@ -152,6 +158,13 @@ fn counts_pattern_change(before: State, after: State) -> Bool {
   } else {
     after.pattern_version == before.pattern_version + 1
   }
+}
+
+fn counts_ring_changes(before: State, after: State) -> Bool {
+  after.samples.all_changes(before.samples, (_, was, now) => {
+    (some(earlier), some(later)) = (was, now) else return true
+    later.rings_version == earlier.rings_version + Int(later.rings != earlier.rings)
+  })
 }
 
 fn accepts_only_from_current_pattern(before: State, after: State) -> Bool {

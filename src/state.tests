@@ -53,7 +53,10 @@ fn broken_by_dating(actor: Actor, id: Str, dating: Dating) -> Text? {
 }
 
 fn add_a_ring(edit lab: State, id: Str) {
-  _ = lab.samples.update(id, saved => { saved.rings = List.filled(41, false) })
+  _ = lab.samples.update(id, saved => {
+    saved.rings = List.filled(41, false)
+    saved.rings_version += 1
+  })
 }
 
 test "only the lab head can set someone else's name" {
@@ -108,6 +111,16 @@ test "only the lab head declines a date" {
 test "the pattern's version can't be changed by hand" {
   rule = "each change to the pattern makes a new version"
   expect broken_by(:head, lab => { lab.pattern_version += each(-1, 1) }) == rule
+}
+
+test "each correction to a sample's rings makes a new version of them" {
+  changed = each(
+    Sample { ..sample("beam", :undated), rings: List.filled(40, true) },
+    Sample { ..sample("beam", :undated), rings_version: 1 },
+  )
+
+  expect broken_by(:ann, lab => lab.samples.put("beam", changed))
+    == "each correction to a sample's rings makes a new version of them"
 }
 
 test "no date is accepted from a pattern that has since changed" {

@@ -32,7 +32,7 @@ pub view DecisionForm(found: Match, fit: Fit?) {
   if @is_stale {
     <div class="alert warning stack" role="alert">
       <strong>
-        if @looked_at.rings == found.basis.rings {
+        if @looked_at.rings_version == found.basis.rings_version {
           "The pattern has changed since this match was shown."
         } else {
           "This sample's rings have been corrected since this match was shown."
