@@ -16,6 +16,13 @@ pub fn State.put_sample(edit self, edit tx: Tx, by: Colleague, id: Str, take sam
   @samples.put(id, sample)
 }
 
+// Saves a decision of the lab head's. Unlike a correction, this can't be refused for its code.
+pub fn State.put_dating(edit self, edit tx: Tx, by: Colleague, id: Str, take dating: Dating) {
+  sample = Sample { ..(@samples.get(id) else panic("the caller has just read it")), dating }
+  @write_in_log(edit tx, by, id, copy sample)
+  @samples.put(id, sample)
+}
+
 pub fn State.remove_sample(edit self, edit tx: Tx, by: Colleague, id: Str) {
   claim @has_logged_changes_since(old self) and @has_only_removed_since(old self)
 
@@ -34,6 +41,13 @@ fn State.write_in_log(edit self, edit tx: Tx, by: Colleague, sample_id: Str, tak
   id = tx.new_id()
   entry = Entry { id, sample_id, by_id: by.id, at: tx.now, was: @samples.get(sample_id), now }
   @log.insert((sample_id, id), entry)
+}
+
+// The one sample has this dating, and nothing else about it or any other sample has changed.
+pub spec fn State.has_only_dated_since(self, earlier: State, id: Str, dating: Dating) -> Bool {
+  earlier.samples.row(id) is some(was)
+    and @samples.row(id) == Sample { ..was, dating }
+    and @samples.differs_only_at(earlier.samples, id)
 }
 
 // A loop that changes several samples keeps these, so that the rules can be proved of it.

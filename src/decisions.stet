@@ -1,11 +1,12 @@
 // The lab head's decisions about a match.
 import calls { Seen }
 import server/backend { Tx }
-import ../share/matching { fit_at, least_overlap }
+import ../share/matching { least_overlap }
 import ../share/years { Year, year_of, year_text }
-import ./matches { Basis }
-import ./pooling { pattern_without }
+import ./matches { Basis, trial_of }
+import ./offers { fit_with_others }
 import ./records { Acceptance, Decision, Note, Sample }
+import ./roles { Role }
 import ./samples { Ruling }
 import ./state { Colleague, State, head }
 
@@ -18,40 +19,85 @@ export mutation accept(
   last_year: Year,
   note: Note,
 ) {
+  spec shown = seen.value
+  spec trial = trial_of(old db, shown.sample_id, shown.rings, (old tx).now)
+  claim succeeds == (may_decide(old db, tx.role, shown) and trial.may_offer(last_year))
+  claim if succeeds {
+    db.sample_row(shown.sample_id) is some(saved)
+      and saved.rings == shown.rings
+      and saved.dating is :accepted(accepted)
+      and is_decision_on(accepted.decision, shown, tx, note)
+      and accepted.fit.last_year == last_year
+      and trial.is_true_fit(accepted.fit)
+      and db.has_only_dated_since(old db, shown.sample_id, saved.dating)
+  }
+
   by = head(tx, to: "accept a date")
   id = seen.value.sample_id
   sample = sample_as_seen(db, by, seen)
   if last_year > year_of(tx.now) { fail calls.invalid("That year is in the future.") }
 
-  fit = fit_at(pattern_without(db.all_samples(by), id), sample.rings, last_year)
+  fit = fit_with_others(db.all_samples(by), id, sample.rings, last_year)
   if fit.overlap < least_overlap {
     fail calls.invalid(
       "A date needs {least_overlap} overlapping years, and {year_text(last_year)} has {fit.overlap}."
     )
   }
 
-  acceptance = Acceptance { decision: decide(tx, seen, note), fit }
-  db.put_sample(edit tx, by, id, Sample { ..sample, dating: :accepted(acceptance) })
+  acceptance = Acceptance(decide(tx, seen, note), fit)
+  db.put_dating(edit tx, by, id, :accepted(acceptance))
 }
 
 // The sample stays undated, and a date can still be accepted later.
 export mutation decline(edit db: State, edit tx: Tx, seen: Seen<Basis>, note: Note) {
+  spec shown = seen.value
+  claim succeeds == may_decide(old db, tx.role, shown)
+  claim if succeeds {
+    db.sample_row(shown.sample_id) is some(saved)
+      and saved.rings == shown.rings
+      and saved.dating is :declined(decision)
+      and is_decision_on(decision, shown, tx, note)
+      and db.has_only_dated_since(old db, shown.sample_id, saved.dating)
+  }
+
   by = head(tx, to: "decline a date")
-  sample = sample_as_seen(db, by, seen)
-  declined = Sample { ..sample, dating: :declined(decide(tx, seen, note)) }
-  db.put_sample(edit tx, by, seen.value.sample_id, declined)
+  _ = sample_as_seen(db, by, seen)
+  db.put_dating(edit tx, by, seen.value.sample_id, :declined(decide(tx, seen, note)))
 }
 
 // Takes an accepted date back, and so takes the sample out of the pattern. `seen` keeps a late call
 // from withdrawing a date that has been accepted since.
 export mutation withdraw(edit db: State, edit tx: Tx, id: Text, seen: Seen<Ruling>) {
+  claim succeeds
+    == (tx.role >= Role.lab_head.rank()
+      and (old db).sample_row(id)?.dating is some(:accepted(accepted))
+      and seen.value == Ruling(old db, accepted.decision, accepted.fit))
+  claim if succeeds { db.has_only_dated_since(old db, id, :undated) }
+
   by = head(tx, to: "withdraw a date")
   sample = db.sample(by, id)
   :accepted(acceptance) = sample.dating
     else fail calls.invalid("This sample has no accepted date. It may have been withdrawn already.")
 
   seen.check_unchanged(Ruling(db, acceptance.decision, acceptance.fit))
-  db.put_sample(edit tx, by, id, Sample { ..sample, dating: :undated })
+  db.put_dating(edit tx, by, id, :undated)
+}
+
+// The caller is a lab head, the sample has no date, and nothing has changed since `shown` was.
+spec fn may_decide(db: State, rank: Int, shown: Basis) -> Bool {
+  rank >= Role.lab_head.rank()
+    and db.sample_row(shown.sample_id) is some(sample)
+    and sample.dating is :undated | :declined(_)
+    and shown.rings == sample.rings
+    and shown.rings_version == sample.rings_version
+    and shown.pattern_version == db.pattern_version
+}
+
+spec fn is_decision_on(decision: Decision, shown: Basis, tx: Tx, note: Str) -> Bool {
+  decision.pattern_version == shown.pattern_version
+    and decision.by_id == tx.user_id
+    and decision.at == tx.now
+    and decision.note == note
 }
 
 fn decide(tx: Tx, seen: Seen<Basis>, note: Note) -> Decision {

@@ -1,6 +1,6 @@
 // The positions that a sample is offered, and the definitions that each claim about them goes by.
 import ../share/matching {
-  Fit, has_each_year_once, is_best_first, is_fit_of, overlap_of, positions,
+  Fit, fit_at, has_each_year_once, is_best_first, is_fit_of, overlap_of, positions,
 }
 import ../share/pattern { Pattern }
 import ../share/rings { Rings }
@@ -90,6 +90,17 @@ pub fn match_with_others(
   }
 
   (others, offered)
+}
+
+// Gives the fit at one position, even if that can't be offered.
+pub fn fit_with_others(samples: [(Text, Sample)], id: Str, rings: Rings, last_year: Year) -> Fit {
+  spec trial = Trial { samples, id, rings, this_year: last_year }
+  claim result.last_year == last_year and trial.is_true_fit(result)
+
+  others = pattern_without(samples, id)
+  fit = fit_at(others, rings, last_year)
+  proof fit_is_true(trial, others, fit)
+  fit
 }
 
 proof fn overlap_is_true(trial: Trial, others: Pattern, last_year: Year) {

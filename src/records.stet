@@ -1,4 +1,5 @@
 // What's saved about a sample. A form shows the message that follows each `where`.
+import server/store
 import ../share/matching { Fit }
 import ../share/pattern { DatedRings }
 import ../share/rings { Rings }
@@ -17,7 +18,16 @@ pub data Label { code: Code, source: Caption = "", species: Caption = "", notes:
 pub data Decision { by_id: Text, at: Moment, pattern_version: Int, note: Note }
 
 // `fit` is the evidence as it stood that day.
-pub data Acceptance { decision: Decision, fit: Fit } where fit.overlap >= 30
+pub type Acceptance { pub readonly decision: Decision, pub readonly fit: Fit }
+  claim @fit.overlap >= 30  // A saved one is also tested for this as it's read.
+
+pub Acceptance is store.Row
+
+pub fn Acceptance.new(decision: Decision, fit: Fit) -> Acceptance {
+  proved require fit.overlap >= 30
+
+  Acceptance { decision, fit }
+}
 
 // A year here is that of the sample's last ring. One that's `known` is its reporter's word. A
 // sample that's `declined` is undated too, but the lab head has looked and accepted no position.

@@ -23,7 +23,7 @@ fn sample(code: Str, dating: Dating) -> Sample {
 
 fn accepted(pattern_version: Int = 7, overlap: Size = 40) -> Dating {
   decision = Decision { by_id: "head", at: Moment.epoch(), pattern_version, note: "" }
-  :accepted(Acceptance { decision, fit: Fit { last_year: 1900, overlap } })
+  :accepted(Acceptance(decision, Fit { last_year: 1900, overlap }))
 }
 
 fn entry(id: Str) -> Entry {
