@@ -3,6 +3,8 @@ part of state
 
 // Returns its id.
 pub fn State.add_sample(edit self, edit tx: Tx, by: Colleague, take sample: Sample) -> Text {
+  proved require sample.dating.decision() is none
+
   id = tx.new_id()
   @check_code_is_free(id, sample.label.code)
   @write_in_log(edit tx, by, id, copy sample)
@@ -10,7 +12,10 @@ pub fn State.add_sample(edit self, edit tx: Tx, by: Colleague, take sample: Samp
   id
 }
 
+// Saves a correction, which may keep a decision but can't make one.
 pub fn State.put_sample(edit self, edit tx: Tx, by: Colleague, id: Str, take sample: Sample) {
+  proved require sample.dating.decision() is none or @samples.row(id)?.dating == sample.dating
+
   @check_code_is_free(id, sample.label.code)
   @write_in_log(edit tx, by, id, copy sample)
   @samples.put(id, sample)
@@ -24,7 +29,8 @@ pub fn State.put_dating(edit self, edit tx: Tx, by: Colleague, id: Str, take dat
 }
 
 pub fn State.remove_sample(edit self, edit tx: Tx, by: Colleague, id: Str) {
-  claim @has_logged_changes_since(old self) and @has_only_removed_since(old self)
+  claim @has_logged_changes_since(old self)
+  claim @samples.row(id) is none and @samples.differs_only_at(old @samples, id)
 
   @write_in_log(edit tx, by, id, none)
   @samples.remove(id)
@@ -64,13 +70,14 @@ pub spec fn State.has_only_added_since(self, earlier: State) -> Bool {
     if earlier.samples.row(id) is some(was) {
       @samples.row(id) == was
     } else {
-      acceptance_of(@samples.row(id)) is none
+      @samples.row(id)?.dating.decision() is none
     }
   }
 }
 
-pub spec fn State.has_only_removed_since(self, earlier: State) -> Bool {
+pub spec fn State.has_only_removed_practice_since(self, earlier: State) -> Bool {
   every id: Text {
-    @samples.row(id) is none or @samples.row(id) == earlier.samples.row(id)
+    @samples.row(id) == earlier.samples.row(id)
+      or (@samples.row(id) is none and earlier.samples.row(id)?.is_practice == true)
   }
 }

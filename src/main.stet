@@ -11,9 +11,18 @@ import server/config
 import server/earlier_pages
 import server/http
 import server/saved_state
+import ./decisions
 import ./people
 import ./routes
 import ./state { database }
+
+// The saved-state rules can't see which match was on the screen. These three are proved to check
+// that, so no other mutation may save a decision.
+claim never uses state.State.put_dating except [
+  decisions.accept,
+  decisions.decline,
+  decisions.withdraw,
+]
 
 fn main() {
   system.private_file_modes()  // so that this machine's other users can't read what it saves

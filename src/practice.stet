@@ -89,7 +89,7 @@ export mutation load(edit db: State, edit tx: Tx) {
 export mutation remove(edit db: State, edit tx: Tx) {
   by = head(tx, to: "remove the practice set")
   for (id, sample) in db.all_samples(by) {
-    invariant db.has_logged_changes_since(old db) and db.has_only_removed_since(old db)
+    invariant db.has_logged_changes_since(old db) and db.has_only_removed_practice_since(old db)
 
     if sample.is_practice { db.remove_sample(edit tx, by, id) }
   }

@@ -33,6 +33,17 @@ pub fn Acceptance.new(decision: Decision, fit: Fit) -> Acceptance {
 // sample that's `declined` is undated too, but the lab head has looked and accepted no position.
 pub type Dating = undated | declined(Decision) | known(Year) | accepted(Acceptance)
 
+// The lab head's decision, if this comes from one.
+pub fn Dating.decision(self) -> Decision? {
+  claim (result is none) == (self is :undated | :known(_))
+
+  match self {
+    :undated | :known(_) => none
+    :declined(decision) => decision
+    :accepted(acceptance) => acceptance.decision
+  }
+}
+
 pub data Sample {
   label: Label,
   reporter_id: Text,

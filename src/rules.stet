@@ -74,16 +74,28 @@ pub State is saved_state.Stored {
     proved require rings_versions
 
     looked_again = tx.keeps_rule(
-      "no date is accepted from a pattern that has since changed",
-      accepts_only_from_current_pattern(before, after),
+      "no date is accepted or declined from a pattern that has since changed",
+      decides_only_from_current_pattern(before, after),
     )
     proved require looked_again
 
     same_rings = tx.keeps_rule(
-      "an accepted date stays with the rings that were matched",
-      keeps_accepted_rings(before, after),
+      "a decision stays with the rings that were matched",
+      keeps_decided_rings(before, after),
     )
     proved require same_rings
+
+    own_decisions = tx.keeps_rule(
+      "a decision has the name of whoever made it, and the time",
+      decides_only_as(tx.user_id, tx.now, before, after),
+    )
+    proved require own_decisions
+
+    withdrawn_first = tx.keeps_rule(
+      "a sample isn't removed while its date is accepted, unless it's for practice",
+      removes_no_accepted_sample(before, after),
+    )
+    proved require withdrawn_first
 
     true_fits = tx.keeps_rule(
       "an accepted date's fit is its fit with the other samples",
@@ -167,16 +179,29 @@ fn counts_ring_changes(before: State, after: State) -> Bool {
   })
 }
 
-fn accepts_only_from_current_pattern(before: State, after: State) -> Bool {
+fn decides_only_from_current_pattern(before: State, after: State) -> Bool {
   after.samples.all_changes(before.samples, (_, was, now) => {
-    accepted = new_acceptance(was, now) else return true
-    accepted.decision.pattern_version == before.pattern_version
+    decision = new_decision(was, now) else return true
+    decision.pattern_version == before.pattern_version
   })
 }
 
-fn keeps_accepted_rings(before: State, after: State) -> Bool {
+fn keeps_decided_rings(before: State, after: State) -> Bool {
   after.samples.all_changes(before.samples, (_, was, now) => {
-    acceptance_of(now) is none or was?.rings == now?.rings
+    now?.dating.decision() is none or was?.rings == now?.rings
+  })
+}
+
+fn decides_only_as(user_id: Str, time: Moment, before: State, after: State) -> Bool {
+  after.samples.all_changes(before.samples, (_, was, now) => {
+    decision = new_decision(was, now) else return true
+    decision.by_id == user_id and decision.at == time
+  })
+}
+
+fn removes_no_accepted_sample(before: State, after: State) -> Bool {
+  after.samples.all_changes(before.samples, (_, was, now) => {
+    now is not none or acceptance_of(was) is none or was?.is_practice == true
   })
 }
 
@@ -197,6 +222,10 @@ fn logs_each_change(before: State, after: State) -> Bool {
 
 fn acceptance_of(sample: Sample?) -> Acceptance? {
   if sample?.dating is some(:accepted(acceptance)) { acceptance } else { none }
+}
+
+fn new_decision(was: Sample?, now: Sample?) -> Decision? {
+  if now?.dating == was?.dating { none } else { now?.dating.decision() }
 }
 
 fn new_acceptance(was: Sample?, now: Sample?) -> Acceptance? {

@@ -13,7 +13,7 @@ import server/store
 import ../share/matching { fit_at }
 import ../share/years { year_of }
 import ./pooling { pattern_without }
-import ./records { Acceptance, Dating, Entry, Sample }
+import ./records { Acceptance, Dating, Decision, Entry, Sample }
 import ./roles { Role }
 
 pub type UserName = Text

@@ -21,9 +21,14 @@ fn sample(code: Str, dating: Dating) -> Sample {
   }
 }
 
-fn accepted(pattern_version: Int = 7, overlap: Size = 40) -> Dating {
-  decision = Decision { by_id: "head", at: Moment.epoch(), pattern_version, note: "" }
+const current = Decision { by_id: "head", at: Moment.epoch(), pattern_version: 7, note: "" }
+
+fn accepted(decision: Decision = current, overlap: Size = 40) -> Dating {
   :accepted(Acceptance(decision, Fit { last_year: 1900, overlap }))
+}
+
+fn accepted_or_declined(decision: Decision) -> Dating {
+  each(accepted(decision), Dating.declined(decision))
 }
 
 fn entry(id: Str) -> Entry {
@@ -31,17 +36,25 @@ fn entry(id: Str) -> Entry {
 }
 
 // Returns the first rule that this edit breaks. The lab starts with an oak whose year is known, a
-// post whose date is accepted, and a beam that's undated.
+// post and a practice toy whose dates are accepted, a peg that's declined, and an undated beam.
 fn broken_by(actor: Actor, is_logged: Bool = true, make_edit: fn(edit State)) -> Text? {
   var before = State { pattern_version: 7 }
   before.samples.insert("oak", sample("oak", :known(1900)))
-  before.samples.insert("post", sample("post", accepted(pattern_version: 6)))
+  before.samples.insert("post", sample("post", accepted(Decision {
+    ..current,
+    pattern_version: 6,
+  })))
+
+  before.samples.insert("peg", sample("peg", :declined(current)))
+  before.samples.insert("toy", Sample { ..sample("toy", accepted()), is_practice: true })
   before.samples.insert("beam", sample("beam", :undated))
   before.log.insert(("oak", "1"), entry("1"))
   var after = copy before, tx = saved_state.fake_tx(actor.name, Moment.epoch(), actor.role.rank())
   make_edit(edit after)
   if is_logged {
-    for id in ["oak", "post", "beam", "core"] { after.log.insert((id, "2"), entry("2")) }
+    for id in ["oak", "post", "peg", "toy", "beam", "core"] {
+      after.log.insert((id, "2"), entry("2"))
+    }
   }
 
   saved_state.run_rules(before, after, edit tx)
@@ -103,9 +116,8 @@ test "only the lab head accepts or withdraws a date" {
 }
 
 test "only the lab head declines a date" {
-  decision = Decision { by_id: "head", at: Moment.epoch(), pattern_version: 7, note: "" }
-  expect broken_by_dating(:head, "beam", :declined(decision)) is none
-  expect broken_by_dating(:ann, "beam", :declined(decision)) == "only the lab head declines a date"
+  expect broken_by_dating(:head, "beam", :declined(current)) is none
+  expect broken_by_dating(:ann, "beam", :declined(current)) == "only the lab head declines a date"
 }
 
 test "the pattern's version can't be changed by hand" {
@@ -123,15 +135,34 @@ test "each correction to a sample's rings makes a new version of them" {
     == "each correction to a sample's rings makes a new version of them"
 }
 
-test "no date is accepted from a pattern that has since changed" {
-  expect broken_by_dating(:head, "beam", accepted(pattern_version: each(6, 8)))
-    == "no date is accepted from a pattern that has since changed"
+test "no date is accepted or declined from a pattern that has since changed" {
+  id = each("beam", "peg")
+  expect broken_by_dating(:head, id, accepted_or_declined(current)) is none
+  expect broken_by_dating(:head, id, accepted_or_declined(Decision {
+    ..current,
+    pattern_version: each(6, 8),
+  })) == "no date is accepted or declined from a pattern that has since changed"
 }
 
-test "an accepted date stays with the rings that were matched" {
+test "a decision stays with the rings that were matched" {
   expect broken_by(:head, lab => add_a_ring(edit lab, "oak")) is none
-  expect broken_by(:head, lab => add_a_ring(edit lab, "post"))
-    == "an accepted date stays with the rings that were matched"
+  id = each("post", "peg")
+  expect broken_by(:head, lab => add_a_ring(edit lab, id))
+    == "a decision stays with the rings that were matched"
+}
+
+test "a decision has the name of whoever made it, and the time" {
+  forged =
+    each(Decision { ..current, by_id: "bo" }, Decision { ..current, at: Moment.epoch() + 1s })
+  expect broken_by_dating(:head, "beam", accepted_or_declined(forged))
+    == "a decision has the name of whoever made it, and the time"
+}
+
+test "a sample isn't removed while its date is accepted, unless it's for practice" {
+  id = each("toy", "peg", "oak")
+  expect broken_by(:head, lab => lab.samples.remove(id)) is none
+  expect broken_by(:head, lab => lab.samples.remove("post"))
+    == "a sample isn't removed while its date is accepted, unless it's for practice"
 }
 
 test "an accepted date's fit is its fit with the other samples" {
