@@ -13,6 +13,7 @@ import server/http
 import server/saved_state
 import ./decisions
 import ./people
+import ./privacy  // so that it's proved
 import ./routes
 import ./state { database }
 

@@ -9,6 +9,9 @@ pub table Role.rank(self) -> Int {
   :lab_head   => 5
 }
 
+// The proofs go by these ranks. The library gives 0 to whoever joins, and to a visitor.
+claim Role.newcomer.rank() == 0 and 0 < Role.technician.rank() < Role.lab_head.rank()
+
 pub fn with_rank(rank: Int) -> Role {
   Role.all.filter(role => role.rank() <= rank).max_by(role => role.rank()) else :newcomer
 }
