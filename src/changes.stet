@@ -65,6 +65,19 @@ pub spec fn State.has_logged_changes_since(self, earlier: State) -> Bool {
   }
 }
 
+pub spec fn State.has_logged_truly_since(self, earlier: State, tx: Tx) -> Bool {
+  every key: (Text, Text) {
+    if earlier.log.row(key) is none and @log.row(key) is some(entry) {
+      entry.sample_id == key.0
+        and entry.by_id == tx.user_id
+        and entry.at == tx.now
+        and entry.was == earlier.samples.row(key.0)
+        and entry.now == @samples.row(key.0)
+        and (entry.was is none) != (entry.now is none)
+    }
+  }
+}
+
 pub spec fn State.has_only_added_since(self, earlier: State) -> Bool {
   every id: Text {
     if earlier.samples.row(id) is some(was) {

@@ -80,6 +80,7 @@ export mutation load(edit db: State, edit tx: Tx) {
 
   for timber in timbers {
     invariant db.has_logged_changes_since(old db) and db.has_only_added_since(old db)
+    invariant db.has_logged_truly_since(old db, tx)
 
     sample = Sample { ..timber.report().new_sample(by, tx.now), is_practice: true }
     _ = db.add_sample(edit tx, by, sample)
@@ -88,8 +89,11 @@ export mutation load(edit db: State, edit tx: Tx) {
 
 export mutation remove(edit db: State, edit tx: Tx) {
   by = head(tx, to: "remove the practice set")
-  for (id, sample) in db.all_samples(by) {
+  all = db.all_samples(by)
+  for done, (id, sample) in all {
     invariant db.has_logged_changes_since(old db) and db.has_only_removed_practice_since(old db)
+    invariant db.has_logged_truly_since(old db, tx)
+    invariant every i in done..all.size { db.sample_row(all[i].0) == all[i].1 }
 
     if sample.is_practice { db.remove_sample(edit tx, by, id) }
   }

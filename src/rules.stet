@@ -106,6 +106,12 @@ pub State is saved_state.Stored {
     logged = tx.keeps_rule("every change to a sample is logged", logs_each_change(before, after))
     proved require logged
 
+    true_log = tx.keeps_rule(
+      "a log entry says truly who changed what, and when",
+      logs_only_the_truth(tx.user_id, tx.now, before, after),
+    )
+    proved require true_log
+
     fixed_log =
       tx.keeps_rule("the log is never rewritten", log.all_old_rows(before.log, _ => false))
     proved require fixed_log
@@ -217,6 +223,17 @@ fn accepts_only_true_fits(before: State, after: State) -> Bool {
 fn logs_each_change(before: State, after: State) -> Bool {
   after.samples.all_changes(before.samples, (id, _, _) => {
     after.log.count_under(id) > before.log.count_under(id)
+  })
+}
+
+fn logs_only_the_truth(user_id: Str, time: Moment, before: State, after: State) -> Bool {
+  after.log.all_changes(before.log, ((id, _), earlier, added) => {
+    (none, some(entry)) = (earlier, added) else return true
+    entry.sample_id == id
+      and entry.by_id == user_id
+      and entry.at == time
+      and entry.was == before.samples.get(id)
+      and entry.now == after.samples.get(id)
   })
 }
 

@@ -81,6 +81,7 @@ export mutation import_samples(edit db: State, edit tx: Tx, file: calls.Upload<2
 
   for (line, report) in rows {
     invariant db.has_logged_changes_since(old db) and db.has_only_added_since(old db)
+    invariant db.has_logged_truly_since(old db, tx)
 
     _ = db.add_sample(edit tx, by, report.new_sample(by, tx.now)) catch e {
       fail bad_line(line, "{e.message}")

@@ -53,7 +53,14 @@ fn broken_by(actor: Actor, is_logged: Bool = true, make_edit: fn(edit State)) ->
   make_edit(edit after)
   if is_logged {
     for id in ["oak", "post", "peg", "toy", "beam", "core"] {
-      after.log.insert((id, "2"), entry("2"))
+      (was, now) = (before.samples.get(id), after.samples.get(id))
+      after.log.insert((id, "2"), Entry {
+        ..entry("2"),
+        sample_id: id,
+        by_id: actor.name,
+        was,
+        now,
+      })
     }
   }
 
@@ -173,6 +180,30 @@ test "an accepted date's fit is its fit with the other samples" {
 test "every change to a sample is logged" {
   expect broken_by(:head, is_logged: false, lab => add_a_ring(edit lab, "oak"))
     == "every change to a sample is logged"
+}
+
+test "a log entry says truly who changed what, and when" {
+  oak = sample("oak", :known(1900))
+  removal = Entry { ..entry("2"), was: oak }
+  written = each(
+    removal,
+    Entry { ..removal, by_id: "bo" },
+    Entry { ..removal, at: Moment.epoch() + 1s },
+    Entry { ..removal, sample_id: "beam" },
+    Entry { ..removal, was: none },
+    Entry { ..removal, now: oak },
+  )
+
+  broken = broken_by(:ann, is_logged: false, lab => {
+    lab.samples.remove("oak")
+    lab.log.insert(("oak", "2"), written)
+  })
+
+  expect if written == removal {
+    broken is none
+  } else {
+    broken == "a log entry says truly who changed what, and when"
+  }
 }
 
 test "the log is never rewritten" {
