@@ -2,6 +2,11 @@ test "1 BC is followed by AD 1" {
   expect [-1, 0, 1, 999, 1_000].map(year_text) == ["2 BC", "1 BC", "AD 1", "AD 999", "1000"]
 }
 
+test "the year turns at midnight in UTC" {
+  new_year = time.parse("2028-01-01T00:00:00Z") else panic("that's a time")
+  expect year_of(new_year - 1ms) == 2027 and year_of(new_year) == 2028
+}
+
 test "a year is read in either era" {
   expect parse_year(each("1642", " 1642 ", "AD 1642", "1642 ad", "1642 CE")) == 1642
   expect parse_year(each("330 BC", "330 bce")) == -329

@@ -1,13 +1,15 @@
-import calls { ExportCall }
+import calls { Edit, ExportCall }
 import tasks
 import test_tabs { css }
 import server/scenarios { TestClient, becomes_true, kill, start, wait }
+import ../share/matching { Fit }
 import ./account { joined }
 import ./chronology
 import ./main { play }
 import ./matches { beam, oak, position_shown, report_oak_and_beam }
 import ./people { invited, lab_head, technician }
 import ./reports { Report, core }
+import ./corrections
 
 with scenarios
 
@@ -105,6 +107,50 @@ test "of two lab heads who accept different samples at once, one has to look aga
   })
 }
 
+test "an acceptance that races a new report is refused, or saved with the fit that was shown" {
+  play(() => {
+    (ann, boss) = (technician("ann"), lab_head())
+    id = report_oak_and_beam(ann)
+    accepting = Server.decisions.accept(look_at(boss, id), 1960, "")
+    simulate(only: [], () => {
+      replies = tasks.map_index(2, i => {
+        if i == 0 { boss.post_call(accepting) } else { ann.post_call(Server.reports.add(elm)) }
+      })
+
+      expect replies[1].status() == 200
+      saved = ann.send(Server.samples.one(id)).ruling?.fit
+      if replies[0].status() == 200 {
+        expect saved == Fit { last_year: 1960, overlap: 40, matches: 3, mismatches: 1 }
+      } else {
+        expect saved is none and replies[0].contains("The pattern has changed")
+      }
+    })
+  })
+}
+
+test "of an acceptance and a correction to the rings at once, just one is saved" {
+  play(() => {
+    (ann, boss) = (technician("ann"), lab_head())
+    id = report_oak_and_beam(ann)
+    accepting = Server.decisions.accept(look_at(boss, id), 1960, "")
+    correcting = Server.corrections.correct(id, Edit.of(beam, Report { ..beam, ring_count: 41 }))
+    simulate(only: [], () => {
+      replies = tasks.map_index(2, i => {
+        if i == 0 { boss.post_call(accepting) } else { ann.post_call(correcting) }
+      })
+
+      row = ann.send(Server.samples.one(id)).row
+      if replies[0].status() == 200 {
+        expect row.last_year == 1960 and row.ring_count == 40
+        expect replies[1].contains("has been accepted")
+      } else {
+        expect row.last_year is none and row.ring_count == 41
+        expect replies[0].contains("rings have changed")
+      }
+    })
+  })
+}
+
 test "a date is accepted once, even if the server crashes or its disk fails" {
   play(() => {
     boss = lab_head()
@@ -188,16 +234,16 @@ test "when the pattern changes on the screen, the lab head has to look again" wi
   })
 }
 
-test "an acceptance that a new report overtakes is refused" with test_tabs {
+test "a decision that a new report overtakes is refused" with test_tabs {
   play(() => {
     ann = technician("ann")
     id = report_oak_and_beam(ann)
     office = lab_head().open_tab("/samples/{id}")
     office.set_network(:late_request(2s))
-    office.click("Accept 1960")
+    office.click(each("Accept 1960", "Leave undated"))
     _ = ann.send(Server.reports.add(elm))
     wait(15s)
-    expect last_year_of(ann, id) is none
+    expect ann.send(Server.samples.one(id)).row.standing is :undated
     expect office.has_text(css("body"), "Look again before you decide.")
     expect office.is_disabled("Accept 1960") and office.is_enabled("Look again")
   })

@@ -1,0 +1,138 @@
+// Runs generated days in the lab, on the server and on a plain model of NOTES.md. The proofs are
+// each about one call, and this is about what may come between a look and a decision. The model has
+// no versions: it only remembers whether each look is still fresh.
+import calls { Seen }
+import server/scenarios { TestClient, kill, start }
+import ./corrections { correct_to, remove_now }
+import ./decisions { look_at, withdraw_call }
+import ./main { play }
+import ./matches { Basis, beam, oak }
+import ./people { lab_head }
+import ./reports { Report }
+import ./samples { Standing }
+
+type Timber = post | joist
+
+type Step =
+  | accept
+  | decline
+  | withdraw
+  | recount
+  | relabel
+  | give_year
+  | clear_year
+  | replace
+  | restart
+
+type Day = List<(Timber, Step)> where it.size <= 16
+
+// One timber's sample. `look` is the match that the lab head last looked at.
+data Model {
+  id: Text,
+  report: Report,
+  standing: Standing = :undated,
+  look: Seen<Basis>,
+  is_fresh: Bool = true,
+}
+
+fn Model.new(boss: TestClient, timber: Timber) -> Model {
+  report = Report { ..beam, code: timber.name }
+  id = boss.send(Server.reports.add(report))
+  Model { id, report, look: look_at(boss, id) }
+}
+
+fn Model.is_dated(self) -> Bool { @standing is :known | :accepted }
+
+// Returns whether the step changed the pattern.
+fn Model.take_step(edit self, boss: TestClient, timber: Timber, step: Step) -> Bool {
+  was_dated = @is_dated()
+  match step {
+    :accept => @decide(boss, :accepted)
+    :decline => @decide(boss, :declined)
+    :relabel => @correct(boss, Report { ..@report, notes: "{@report.notes}." })
+    :restart => {
+      kill()
+      start([])
+    }
+    :withdraw => if @standing is :accepted {
+      boss.send(withdraw_call(boss, @id))
+      @standing = :undated
+    }
+    _ if @standing is :accepted => expect remove_now(boss, @id) fails e and e.kind is :invalid
+    :recount => {
+      @correct(boss, Report {
+        ..@report,
+        ring_count: if @report.ring_count == 40 { 41 } else { 40 },
+      })
+
+      if @standing is :declined { @standing = :undated }
+      @is_fresh = false
+      return was_dated
+    }
+    :give_year => {
+      @correct(boss, Report { ..@report, last_year: "1960" })
+      @standing = :known
+    }
+    :clear_year => if @standing is :known {
+      @correct(boss, Report { ..@report, last_year: "" })
+      @standing = :undated
+    }
+    :replace => {
+      remove_now(boss, @id)
+      self = Model(boss, timber)
+    }
+  }
+
+  @is_dated() != was_dated
+}
+
+fn Model.correct(edit self, boss: TestClient, report: Report) {
+  correct_to(boss, @id, report)
+  @report = report
+}
+
+// If that's refused, the lab head looks again.
+fn Model.decide(edit self, boss: TestClient, wanted: Standing) {
+  deciding = if wanted is :accepted {
+    Server.decisions.accept(@look, 1960, "")
+  } else {
+    Server.decisions.decline(@look, "")
+  }
+
+  if @is_fresh and not @is_dated() {
+    boss.send(deciding)
+    @standing = wanted
+  } else {
+    reason = if @is_dated() { "already been dated" } else { "Look again" }
+    expect boss.send(deciding) fails e and e.message.contains(reason)
+    @look = look_at(boss, @id)
+    @is_fresh = true
+  }
+}
+
+test "a decision is saved just when nothing that it rests on has changed" (day: Day)
+    with scenarios {
+  set_time_limit(5m)
+  play(() => {
+    boss = lab_head()
+    _ = boss.send(Server.reports.add(oak))
+    var lab = Timber.all.map(timber => Model(boss, timber))
+    for (timber, step) in day {
+      if lab[Int(timber)].take_step(boss, timber, step) {
+        for edit model in lab { model.is_fresh = false }
+      }
+
+      // A replacement is looked at after the removal, so that look is fresh.
+      if step is :replace and lab[Int(timber)].standing is :undated {
+        lab[Int(timber)].is_fresh = true
+      }
+
+      for model in lab {
+        expect boss.send(Server.samples.one(model.id)).row.standing == model.standing
+      }
+
+      expect boss.send(Server.chronology.current()).pattern.at(1940).grown
+        == 1 + lab.count(model => model.is_dated())
+    }
+  })
+}
