@@ -36,6 +36,8 @@ pub type Dating = undated | declined(Decision) | known(Year) | accepted(Acceptan
 // The lab head's decision, if this comes from one.
 pub fn Dating.decision(self) -> Decision? {
   claim (result is none) == (self is :undated | :known(_))
+  claim if self is :declined(decision) { result == decision }
+  claim if self is :accepted(acceptance) { result == acceptance.decision }
 
   match self {
     :undated | :known(_) => none

@@ -164,10 +164,16 @@ fn declines_nothing(before: State, after: State) -> Bool {
 
 // Whether every sample adds to the pattern just what it did before.
 fn has_same_pattern(before: State, after: State) -> Bool {
-  after.samples.all_changes(
-    before.samples,
-    (_, was, now) => was?.dated_rings() == now?.dated_rings(),
-  )
+  after.samples.all_changes(before.samples, (_, was, now) => pools_the_same(was, now))
+}
+
+fn pools_the_same(was: Sample?, now: Sample?) -> Bool {
+  // The count of versions and its rule both call this, so only this claim would notice a mistake.
+  claim result
+    == (was?.last_year() == now?.last_year()
+      and (now?.last_year() is none or was?.rings == now?.rings))
+
+  was?.dated_rings() == now?.dated_rings()
 }
 
 fn counts_pattern_change(before: State, after: State) -> Bool {
