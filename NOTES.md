@@ -19,16 +19,17 @@ The brief leaves these open. Each says what the app does today.
 | The lab head | All that, and everyone's email address | All that for any sample. Accept, decline or withdraw a date. Let people in and give roles |
 
 - Only the lab head accepts, declines or withdraws a date.
-- No date is accepted from a match that was shown before the pattern or the sample's rings last changed. The lab head has to look again.
+- No date is accepted or declined from a match that was shown before the pattern or the sample's rings last changed. The lab head has to look again.
 - A sample never counts toward its own match.
 - A position with fewer than thirty overlapping years is never offered or accepted. A year overlaps only if another dated sample grew in it, so gaps in the pattern don't count.
 - The pattern is made of every dated sample, once each, and of nothing else.
 - Once a sample is on record without a year, only the lab head can give it one.
+- A decision is saved in the name of the lab head who made it.
 - A sample's rings can't change while its date is accepted.
 - No ring is dated in the future.
 - Only its reporter or the lab head changes a sample, and nobody reports one in another's name.
 - No two samples have the same code.
-- Every change to a sample is logged, and the log is never rewritten.
+- Every change to a sample is logged as it happened, and the log is never rewritten.
 - Nobody outside the lab sees or changes a sample.
 
 ## Other rules

@@ -9,27 +9,52 @@ Open http://127.0.0.1:8081, sign in with those as the lab head, and press "Load 
 [NOTES.md](NOTES.md) has the rules, and what was decided where [SPEC.md](SPEC.md) is silent. To read the code, start with share/pattern.stet and share/matching.stet, which do the arithmetic, and src/rules.stet. The screens are in site/src/.
 
 ## What's proved
-`stet prove` shows these, for every call that returns. It takes the store's own library on trust.
+`stet prove` shows these, for every call that returns. It takes the store's own library on trust, and doesn't show that a call never panics.
 
-- The pattern that a sample is matched against counts each of the other dated samples once in each year that it grew, and never the sample itself.
-- A position's overlap, matches and mismatches are the counts that NOTES.md defines.
-- The search finds every position that overlaps by thirty years or more and isn't in the future, and no others, with the highest score first. A sample's match never has one that overlaps by less.
+**Matches.** src/offers.stet defines them from the saved samples, as NOTES.md does.
+- The first screen's pattern, and the downloaded one, count each dated sample once in each year that it grew, and nothing else. Writing that out as CSV is only tested.
+- A sample's match is against each of the other dated samples once, and never against itself.
+- It has every position that overlaps by thirty years or more and isn't in the future, once each, and no others. Each has its true overlap, matches and mismatches. They're listed by score, then by the longer overlap, and then by the later year.
+- The list of undated samples has each of them once, with the best position and the lead from that same match. Its order and its "Decision" column are only tested.
+- The cross-check counts each dated sample once. It doubts a year just when that's offered and another that's offered scores higher, and it suggests one that none beats.
+- Everyone in the lab gets an answer to each of these.
+
+**Looking again.** A match is sent with the sample's rings, their version and the pattern's version, and a decision sends those back.
+- Each change to the dated samples makes a new version of the pattern, and each correction to a sample's rings makes a new version of them. Neither ever goes down.
+- A date is accepted exactly when the caller is a lab head, the sample has no date, all three are still current, and that position is offered. So a valid acceptance is never refused. Leaving a sample undated is the same, without the position.
+- What's saved is the pattern's version that was sent back, on the rings that were sent back, with the lab head's id and the time. An acceptance has the year that was chosen, and its true fit, which overlaps by thirty years or more. No other sample changes.
+- A lab head can always withdraw the accepted date that they were shown, and no other.
+- No other mutation saves a decision through src/changes.stet.
+
+The proof stops at the browser. That the page sends back the match that the lab head looked at, and waits for "Look again", is only tested. A lab head who calls the server directly could send back a match that they never read.
+
+**Every change,** by any mutation, including one that's added later:
 - Only the lab head accepts, declines or withdraws a date, or gives a year to a sample that's on record without one.
-- Each change to the pattern makes a new version of it, and a date is only accepted under the current version. That this is the version that the lab head was shown is only tested.
-- An accepted date is saved with its true fit against the other samples, and its rings can't change while it stands. That the fit has thirty years is checked on every call.
+- A date is only accepted or declined under the pattern's current version, and the rings can't change while that decision stands.
+- A sample isn't removed while its date is accepted, unless it's from the practice set.
 - Only someone in the lab changes a sample, and only its reporter or the lab head once it's saved. Nobody reports one in another's name, or dates one in the future.
-- Every change to a sample adds an entry to the log, and no entry is changed or removed. What an entry says is only tested.
+- Every change to a sample adds an entry to the log, with who made it, when, and the sample before and after. No entry is changed or removed. Putting an entry into words is only tested.
+
+These are about changes, so they say nothing of rows that another release saved.
+
+**Outsiders.** A newcomer gets one fixed refusal from every query and mutation about the samples, whatever is saved. That covers the calls that src/privacy.stet lists, and says nothing of timing.
+
+## What's checked at run time
+The server tests these on every write, and saves nothing if one fails:
+- No two samples have the same code.
+- Only the lab head sets someone else's name.
+- A sample's rings, year and label are within their limits.
 
 ## What's only tested
 `stet test --scripts` covers the rest:
 
 - Everything on the page, including "Look again", and each chart and figure.
-- The pattern on the first screen, the list of undated samples and the cross-check. They use the proved functions, but nothing proves that they pass them the right samples.
-- That a newcomer or a visitor learns nothing about the samples, and that only the lab head sees email addresses.
-- That a correction to a sample's own rings also makes the lab head look again, that codes are unique, and that what ought to be allowed is.
-- Which year it is now, and which rank each role has. The proofs take both as given.
+- That the calls add up to the rule. Generated runs of decisions, corrections and restarts are compared with a plain model of when a look goes stale.
+- That a visitor learns nothing about the samples, that a newcomer learns nothing by any other route, and that only the lab head sees email addresses.
+- That a valid report, correction, removal or import is allowed, and saves what was typed.
+- Which year it is now, and who is calling with which role. The proofs take both as given.
 - Reading years, lists of rings and CSV files. Accounts, races, lost replies, crashes and restarts.
-- A lab of 1,100 samples, on the built server, against a separate model of the matching. There the cross-check takes about a second and a half, and its time grows with the square of the lab's size. Every other call takes a fraction of a second.
+- A lab of 1,100 samples, on the built server, against a separate model of the matching. There the cross-check takes under two seconds, and its time grows with the square of the lab's size. Every other call takes a fraction of a second.
 
 None of this says that a best position is the true date. The score is a count, and not a test of significance.
 
