@@ -1,5 +1,7 @@
 // Scenes run the real main on a simulated network, disk and clock.
+import test_tabs { css }
 import server/scenarios
+import ./matches { report_oak_and_beam }
 import ./people { lab_head, technician }  // so that stet eval has them
 
 // Starts the server and runs a scene. Put any settings that the server needs here, as in "LIMIT=5".
@@ -13,4 +15,31 @@ pub fn play(scene: fn()) {
   ]
 
   scenarios.run(main, settings: settings, scene)
+}
+
+// The addresses of the screens that a lab head has, with an undated sample's among them.
+fn screens(sample_id: Str) -> List<Text> {
+  [
+    "/", "/undated", "/samples", "/cross-check", "/log", "/people", "/account", "/report",
+    "/import", "/samples/{sample_id}", "/samples/{sample_id}/correct",
+  ]
+}
+
+test "every link has an address, and each in the menu leads to its own screen"
+    with scenarios, test_tabs {
+  set_time_limit(2m)
+  play(() => {
+    boss = lab_head()
+    tab = boss.open_tab("/")
+    for address in screens(report_oak_and_beam(boss)) {
+      tab.visit(address)
+      expect tab.texts(css("a:not([href])")) == []
+    }
+
+    for label in tab.texts(css("header nav a")) {
+      tab.click(css("header nav a", text: label))
+      expect tab.texts(css("header [aria-current=page]")) == [label]
+        and tab.count(css(".refusal")) == 0
+    }
+  })
 }
