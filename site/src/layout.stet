@@ -63,7 +63,10 @@ pub view Shell(children: view()) in Layout {
 view NavLink(section: Str, icon: icons.Drawing, label: Str) {
   live is_current = (router.segments().first() else "") == section
 
-  <a href="/{section}" aria-current={if @is_current { "page" }}>
+  // A hole in an address can't be empty.
+  live address: Href = if section == "" { "/" } else { "/{section}" }
+
+  <a href={@address} aria-current={if @is_current { "page" }}>
     <Icon name={icon}/>{label}
   </a>
 }
