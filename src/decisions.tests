@@ -284,7 +284,7 @@ test "a note that's too long is explained at its field" with test_tabs {
   play(() => {
     boss = lab_head()
     office = boss.open_tab("/samples/{report_oak_and_beam(boss)}")
-    office.type("Note", "x".repeat(2_001))
+    office.paste("Note", "x".repeat(2_001))
     office.click(each("Accept 1960", "Leave undated"))
     expect office.texts(css(".field-error")) == ["Keep this to 2,000 characters."]
   })

@@ -43,3 +43,32 @@ test "every link has an address, and each in the menu leads to its own screen"
     }
   })
 }
+
+test "too much text in any field is refused at that field" with scenarios, test_tabs {
+  set_time_limit(2m)
+  play(() => {
+    boss = lab_head()
+    id = report_oak_and_beam(boss)
+    report: List<(Text, Text)> = [("Code", "ASH"), ("Ring count", "40")]
+    (address, button, entries) = each(
+      ("/report", "Save sample", report),
+      ("/samples/{id}/correct", "Save changes", report),
+      ("/samples/{id}", "Accept 1960", []),
+      ("/account", "Change name", []),
+      ("/people", "Invite", [("Their name", "Ann"), ("Their email", "ann@example.com")]),
+    )
+
+    tab = boss.open_tab(address)
+    fields = "form:first-of-type label:has(textarea, input:not([type=email]))"
+    labels = tab.texts(css(fields))
+    expect not labels.is_empty()
+    for (label, text) in entries { tab.type(label, text) }
+    for label in labels {
+      valid = tab.value(label)
+      tab.paste(label, "9".repeat(50_001))
+      tab.click(button)
+      expect tab.attribute(label, "aria-invalid") == "true" and tab.address() == address
+      tab.type(label, valid)
+    }
+  })
+}
