@@ -4,6 +4,7 @@ import ../../share/matching { Fit, score_text }
 import ../../share/years { Year, year_text }
 import ../../src/decisions
 import ../../src/matches { Match }
+import ../../src/records { Note }
 
 // `fit` is the position that's being shown, if any can be.
 pub view DecisionForm(found: Match, fit: Fit?) {
@@ -20,7 +21,7 @@ pub view DecisionForm(found: Match, fit: Fit?) {
   }
 
   // The year comes from the button that's pressed, so it's always the one on its label.
-  fn decide(last_year: Year?, note: Text) {
+  fn decide(last_year: Year?, note: Note) {
     // allow(unchecked-edit): a refresh never changes `looked_at`.
     seen = Seen.of(@looked_at)
     match last_year {
