@@ -48,6 +48,18 @@ test "a technician can correct a known year, but only the lab head can add one" 
   })
 }
 
+test "a technician can't change or clear a year that the lab head gave" {
+  play(() => {
+    ann = technician("ann")
+    id = report_oak_and_beam(ann)
+    correct_to(lab_head(), id, Report { ..beam, last_year: "1961" })
+    expect correct_to(ann, id, Report { ..beam, last_year: each("1960", "") }) fails e
+      and e.kind is :forbidden
+    correct_to(ann, id, Report { ..beam, source: "Tithe barn", last_year: "1961" })
+    expect last_year_of(ann, id) == 1961
+  })
+}
+
 test "an accepted sample's label can change, but the rest waits until its date is withdrawn" {
   play(() => {
     (ann, boss) = (technician("ann"), lab_head())
