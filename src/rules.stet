@@ -57,6 +57,12 @@ pub State is saved_state.Stored {
     )
     proved require head_gives_years
 
+    head_keeps_years = tx.keeps_rule(
+      "only the lab head changes the year of a sample that has ever had none",
+      is_head or changes_only_reported_years(before, after),
+    )
+    proved require head_keeps_years
+
     head_declines =
       tx.keeps_rule("only the lab head declines a date", is_head or declines_nothing(before, after))
     proved require head_declines
@@ -153,6 +159,16 @@ fn dates_no_undated_sample(before: State, after: State) -> Bool {
     was is none or was?.last_year() is not none or now?.last_year() is none
   })
 }
+
+fn changes_only_reported_years(before: State, after: State) -> Bool {
+  after.samples.all_changes(before.samples, (id, was, now) => {
+    (some(earlier), some(later)) = (was, now) else return true
+    later.last_year() == earlier.last_year() or not before.was_ever_undated(id)
+  })
+}
+
+// Any year that such a sample has now came from the lab head.
+fn State.was_ever_undated(self, id: Str) -> Bool { @log.count_by(it => it.undated, id) > 0 }
 
 fn declines_nothing(before: State, after: State) -> Bool {
   after.samples.all_new_values(

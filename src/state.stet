@@ -27,10 +27,14 @@ pub SampleIndexes is store.Indexes<Text, Sample> {
   }
 }
 
-pub data LogIndexes { order: store.Index<Text> }
+// `undated` has the entries that left their sample without a year, by the sample's id.
+pub data LogIndexes { order: store.Index<Text>, undated: store.Index<Text> }
 
 pub LogIndexes is store.Indexes<(Text, Text), Entry> {
-  fn add_keys(edit self, _key: (Text, Text), entry: Entry) { @order.add(entry.id) }
+  fn add_keys(edit self, _key: (Text, Text), entry: Entry) {
+    @order.add(entry.id)
+    if entry.now is some(sample) and sample.last_year() is none { @undated.add(entry.sample_id) }
+  }
 }
 
 pub type State {

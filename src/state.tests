@@ -36,7 +36,8 @@ fn entry(id: Str) -> Entry {
 }
 
 // Returns the first rule that this edit breaks. The lab starts with an oak whose year is known, a
-// post and a practice toy whose dates are accepted, a peg that's declined, and an undated beam.
+// post and a practice toy whose dates are accepted, a peg that's declined, an undated beam, and a
+// sill that was undated until the lab head gave it a year.
 fn broken_by(actor: Actor, is_logged: Bool = true, make_edit: fn(edit State)) -> Text? {
   var before = State { pattern_version: 7 }
   before.samples.insert("oak", sample("oak", :known(1900)))
@@ -48,11 +49,18 @@ fn broken_by(actor: Actor, is_logged: Bool = true, make_edit: fn(edit State)) ->
   before.samples.insert("peg", sample("peg", :declined(current)))
   before.samples.insert("toy", Sample { ..sample("toy", accepted()), is_practice: true })
   before.samples.insert("beam", sample("beam", :undated))
-  before.log.insert(("oak", "1"), entry("1"))
+  before.samples.insert("sill", sample("sill", :known(1900)))
+  before.log.insert(("oak", "1"), Entry { ..entry("1"), now: sample("oak", :known(1900)) })
+  before.log.insert(("sill", "0"), Entry {
+    ..entry("0"),
+    sample_id: "sill",
+    now: sample("sill", :undated),
+  })
+
   var after = copy before, tx = saved_state.fake_tx(actor.name, Moment.epoch(), actor.role.rank())
   make_edit(edit after)
   if is_logged {
-    for id in ["oak", "post", "peg", "toy", "beam", "core"] {
+    for id in ["oak", "post", "peg", "toy", "beam", "sill", "core"] {
       (was, now) = (before.samples.get(id), after.samples.get(id))
       after.log.insert((id, "2"), Entry {
         ..entry("2"),
@@ -108,6 +116,15 @@ test "only the lab head gives a year to a sample that has none" {
   expect broken_by_dating(:ann, each("oak", "core"), :known(1901)) is none
   expect broken_by_dating(:ann, "beam", :known(1901))
     == "only the lab head gives a year to a sample that has none"
+}
+
+test "only the lab head changes the year of a sample that has ever had none" {
+  dating = each(Dating.known(1901), Dating.undated)
+  expect broken_by_dating(:head, "sill", dating) is none
+  expect broken_by_dating(:ann, "oak", dating) is none
+  expect broken_by(:ann, lab => add_a_ring(edit lab, "sill")) is none
+  expect broken_by_dating(:ann, "sill", dating)
+    == "only the lab head changes the year of a sample that has ever had none"
 }
 
 test "no ring is dated in the future" {
