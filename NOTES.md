@@ -5,7 +5,7 @@ The brief leaves these open. Each says what the app does today.
 
 1. **When is a year narrow in the pattern?** When at least half of the dated samples that grew in it have a narrow ring there. Where only one sample covers a year, that sample decides.
 2. **What are a match and a mismatch?** A match is a narrow ring in a narrow year. A mismatch is a narrow ring in an ordinary year, or an ordinary ring in a narrow year. An ordinary ring in an ordinary year scores nothing, or the longest overlap would nearly always win.
-3. **May a technician add the year later?** Not to a sample that's on record without one, since they could copy it from the match and go round the lab head. The lab head can, and a technician can correct a year that they reported. Nothing can stop someone from reporting a guess as a known year, so a known year is never shown as an accepted one.
+3. **May a technician add the year later?** Not to a sample that's on record without one, since they could copy it from the match and go round the lab head. The lab head can, and a technician can only correct the year of a sample that has always had one. Nothing can stop someone from reporting a guess as a known year, so a known year is never shown as an accepted one.
 4. **Does an accepted sample join the pattern?** Yes. It's left out of its own match, but a sample that was dated with its help is not.
 5. **Is there more than one region?** No. One server keeps one lab's one pattern.
 
@@ -23,7 +23,7 @@ The brief leaves these open. Each says what the app does today.
 - A sample never counts toward its own match.
 - A position with fewer than thirty overlapping years is never offered or accepted. A year overlaps only if another dated sample grew in it, so gaps in the pattern don't count.
 - The pattern is made of every dated sample, once each, and of nothing else.
-- Once a sample is on record without a year, only the lab head can give it one.
+- Once a sample has been on record without a year, only the lab head can give it one, or change or clear that.
 - A decision is saved in the name of the lab head who made it.
 - A sample's rings can't change while its date is accepted.
 - No ring is dated in the future.

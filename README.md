@@ -29,7 +29,7 @@ Open http://127.0.0.1:8081, sign in with those as the lab head, and press "Load 
 The proof stops at the browser. That the page sends back the match that the lab head looked at, and waits for "Look again", is only tested. A lab head who calls the server directly could send back a match that they never read.
 
 **Every change,** by any mutation, including one that's added later:
-- Only the lab head accepts, declines or withdraws a date, or gives a year to a sample that's on record without one.
+- Only the lab head accepts, declines or withdraws a date, or gives, changes or clears the year of a sample that has been on record without one.
 - A date is only accepted or declined under the pattern's current version, and the rings can't change while that decision stands.
 - A sample isn't removed while its date is accepted, unless it's from the practice set.
 - Only someone in the lab changes a sample, and only its reporter or the lab head once it's saved. Nobody reports one in another's name, or dates one in the future.

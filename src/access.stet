@@ -61,7 +61,8 @@ pub fn State.sample_to_change(self, by: Colleague, id: Str) -> Sample {
 
 pub fn Colleague.may_change(self, sample: Sample) -> Bool { @is_head or sample.reporter_id == @id }
 
-// A technician who could add a year could copy it from the match, and so go round the lab head.
-pub fn Colleague.may_give_year(self, sample: Sample) -> Bool {
-  @is_head or sample.dating is :known(_)
+// A technician who could add a year, or replace the lab head's, could copy it from the match, and
+// so go round the lab head.
+pub fn State.may_change_year(self, by: Colleague, id: Str, sample: Sample) -> Bool {
+  by.is_head or (sample.dating is :known(_) and not @was_ever_undated(id))
 }

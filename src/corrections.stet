@@ -6,9 +6,9 @@ import ../share/years { Year }
 import ./records { Dating, Sample }
 import ./reports { Report }
 import ./samples { SampleRow }
-import ./state { Colleague, State, author, colleague }
+import ./state { State, author, colleague }
 
-pub data Editable { report: Report, is_accepted: Bool, may_give_year: Bool }
+pub data Editable { report: Report, is_accepted: Bool, may_change_year: Bool }
 
 export query editable(user: User, db: State, id: Text) -> Editable {
   viewer = colleague(user)
@@ -16,7 +16,7 @@ export query editable(user: User, db: State, id: Text) -> Editable {
   Editable {
     report: Report.of(sample),
     is_accepted: sample.dating is :accepted(_),
-    may_give_year: viewer.may_give_year(sample),
+    may_change_year: db.may_change_year(viewer, id, sample),
   }
 }
 
@@ -25,14 +25,15 @@ export mutation correct(edit db: State, edit tx: Tx, id: Text, change: Edit<Repo
   saved = db.sample_to_change(by, id)
   report = change.over(Report.of(saved))
   rings = report.rings()
-  dating = corrected_dating(by, saved, rings, report.year(tx.now))
+  dating = corrected_dating(saved, rings, report.year(tx.now))
+  if not db.may_change_year(by, id, saved) { check_year_is_kept(saved, dating) }
   rings_version = saved.rings_version + Int(rings != saved.rings)
   corrected = Sample { ..saved, label: report.label(), rings, rings_version, dating }
   if corrected != saved { db.put_sample(edit tx, by, id, corrected) }
   Report.of(corrected)
 }
 
-fn corrected_dating(by: Colleague, saved: Sample, rings: Rings, known_year: Year?) -> Dating {
+fn corrected_dating(saved: Sample, rings: Rings, known_year: Year?) -> Dating {
   is_same = rings == saved.rings and known_year is none
   if saved.dating is :accepted(_) | :declined(_) and is_same { return saved.dating }
   if saved.dating is :accepted(_) {
@@ -41,14 +42,18 @@ fn corrected_dating(by: Colleague, saved: Sample, rings: Rings, known_year: Year
     )
   }
 
-  year = known_year else return :undated
-  if not by.may_give_year(saved) {
-    fail calls.forbidden(
-      "Only the lab head can give a year to a sample that's on record without one."
-    )
-  }
+  if known_year is some(year) { :known(year) } else { :undated }
+}
 
-  :known(year)
+fn check_year_is_kept(saved: Sample, dating: Dating) {
+  if Sample { ..saved, dating }.last_year() == saved.last_year() { return }
+  fail calls.forbidden(
+    if saved.last_year() is none {
+      "Only the lab head can give a year to a sample that's on record without one."
+    } else {
+      "This year was given by the lab head, so only the lab head can change it."
+    }
+  )
 }
 
 export mutation remove(edit db: State, edit tx: Tx, seen: Seen<SampleRow>) {

@@ -48,7 +48,7 @@ test "a technician can correct a known year, but only the lab head can add one" 
   })
 }
 
-test "a technician can't change or clear a year that the lab head gave" {
+test "a technician can't change or clear a year that the lab head gave" with test_tabs {
   play(() => {
     ann = technician("ann")
     id = report_oak_and_beam(ann)
@@ -56,7 +56,11 @@ test "a technician can't change or clear a year that the lab head gave" {
     expect correct_to(ann, id, Report { ..beam, last_year: each("1960", "") }) fails e
       and e.kind is :forbidden
     correct_to(ann, id, Report { ..beam, source: "Tithe barn", last_year: "1961" })
-    expect last_year_of(ann, id) == 1961
+    bench = ann.open_tab("/samples/{id}/correct")
+    expect not bench.is_visible("Last ring's year")
+    bench.click("Ring 20")
+    bench.click("Save changes")
+    expect bench.is_visible("Known year: 1961") and bench.is_visible("3, 11, 30")
   })
 }
 

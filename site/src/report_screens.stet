@@ -72,11 +72,11 @@ view CorrectionScreen(id: Text) at "/samples/{id}/correct" in Shell {
       } else {
         <RingFields report={edit @draft}/>
         <hr/>
-        if @saved.may_give_year {
+        if @saved.may_change_year {
           <YearField report={edit @draft}/>
         } else {
           <p class="muted">
-            "If you've learned this sample's year, put it in the notes. Only the lab head can add it now."
+            "If you've learned this sample's year, put it in the notes. Only the lab head can add or change it now."
           </p>
         }
       }
