@@ -234,6 +234,21 @@ test "when the pattern changes on the screen, the lab head has to look again" wi
   })
 }
 
+test "the lab head has to look again even if the sample had a date meanwhile" with test_tabs {
+  play(() => {
+    bo = invited("bo", :lab_head).0
+    id = report_oak_and_beam(bo)
+    office = lab_head().open_tab("/samples/{id}")
+    accept_now(bo, id, 1960)
+    expect becomes_true(15s, () => office.is_visible("Dated to 1960"))
+    _ = bo.send(Server.reports.add(elm))
+    bo.send(withdraw_call(bo, id))
+    expect becomes_true(15s, () => office.is_visible("Accept 1960"))
+    expect office.is_disabled("Accept 1960")
+    expect office.is_visible("The best position was 1960 (+2), and is now 1960 (+4).")
+  })
+}
+
 test "a decision that a new report overtakes is refused" with test_tabs {
   play(() => {
     ann = technician("ann")
