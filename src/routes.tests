@@ -2,7 +2,8 @@
 // each about one call, and this is about what may come between a look and a decision. The model has
 // no versions: it only remembers whether each look is still fresh.
 import calls { Seen }
-import server/scenarios { TestClient, kill, start }
+import test_tabs { css }
+import server/scenarios { TestClient, kill, start, wait }
 import ./corrections { correct_to, remove_now }
 import ./decisions { look_at, withdraw_call }
 import ./main { play }
@@ -110,6 +111,19 @@ fn Model.decide(edit self, boss: TestClient, wanted: Standing) {
   }
 }
 
+// Returns whether the step changed the pattern.
+fn take_lab_step(edit lab: List<Model>, boss: TestClient, timber: Timber, step: Step) -> Bool {
+  changes_pattern = lab[Int(timber)].take_step(boss, timber, step)
+  if changes_pattern {
+    for edit model in lab { model.is_fresh = false }
+  }
+
+  // A replacement is looked at after the removal, so that look is fresh.
+  if step is :replace and lab[Int(timber)].standing is :undated { lab[Int(timber)].is_fresh = true }
+
+  changes_pattern
+}
+
 test "a decision is saved just when nothing that it rests on has changed" (day: Day)
     with scenarios {
   set_time_limit(5m)
@@ -118,21 +132,46 @@ test "a decision is saved just when nothing that it rests on has changed" (day: 
     _ = boss.send(Server.reports.add(oak))
     var lab = Timber.all.map(timber => Model(boss, timber))
     for (timber, step) in day {
-      if lab[Int(timber)].take_step(boss, timber, step) {
-        for edit model in lab { model.is_fresh = false }
-      }
-
-      // A replacement is looked at after the removal, so that look is fresh.
-      if step is :replace and lab[Int(timber)].standing is :undated {
-        lab[Int(timber)].is_fresh = true
-      }
-
+      _ = take_lab_step(edit lab, boss, timber, step)
       for model in lab {
         expect boss.send(Server.samples.one(model.id)).row.standing == model.standing
       }
 
       expect boss.send(Server.chronology.current()).pattern.at(1940).grown
         == 1 + lab.count(model => model.is_dated())
+    }
+  })
+}
+
+// The steps are taken elsewhere, while the post's screen stays open. It would go with its sample,
+// so the post isn't replaced.
+test "after any two steps, an open screen offers a decision just when its look is fresh"
+    with scenarios, test_tabs {
+  set_time_limit(5m)
+  play(() => {
+    boss = lab_head()
+    _ = boss.send(Server.reports.add(oak))
+    var lab = Timber.all.map(timber => Model(boss, timber))
+    office = boss.open_tab("/samples/{lab[0].id}")
+    var is_fresh = true
+    for _ in 0..2 {
+      (timber, step) = each(
+        (Timber.post, Step.accept),
+        (:post, :decline),
+        (:post, :withdraw),
+        (:post, :recount),
+        (:post, :give_year),
+        (:post, :clear_year),
+        (:joist, :accept),
+        (:joist, :recount),
+      )
+
+      changes_pattern = take_lab_step(edit lab, boss, timber, step)
+      if changes_pattern or (timber is :post and step is :recount) { is_fresh = false }
+      wait(15s)
+
+      deciding_buttons = office.count(css(".date-panel form button:not([disabled])"))
+      expect deciding_buttons == if is_fresh and not lab[0].is_dated() { 2 } else { 0 }
     }
   })
 }
