@@ -291,6 +291,8 @@ test "the lab head leaves a sample undated, accepts it later, and withdraws that
     office.click("Withdraw the date")
     office.click("Withdraw")
     expect boss.send(Server.chronology.current()).samples.size == 1
+    expect office.is_disabled("Accept 1960")
+    office.click("Look again")
     expect office.is_enabled("Accept 1960")
   })
 }

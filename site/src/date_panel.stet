@@ -8,9 +8,12 @@ import ../../share/years { year_text }
 import ../../src/decisions
 import ../../src/matches { Match }
 import ../../src/samples { Ruling, SampleDetails }
-import ./decision_form { DecisionForm }
+import ./decision_form { DecisionForm, Look }
 
 pub view DatePanel(sample: SampleDetails, found: Match, fit: Fit?) {
+  // This has to outlast the form, which goes while the sample has a date.
+  var look = Look(found)
+
   <section class="card stack date-panel">
     if found.last_year is some(year) {
       <Dated sample={sample} offered={found.positions} year={year}/>
@@ -20,7 +23,7 @@ pub view DatePanel(sample: SampleDetails, found: Match, fit: Fit?) {
       </h2>
       if sample.ruling is some(ruling) { <RulingText verb="Left undated" ruling={ruling}/> }
       if sample.may_decide {
-        <DecisionForm found={found} fit={fit}/>
+        <DecisionForm found={found} fit={fit} look={edit @look}/>
       } else {
         <p class="muted">"You can try any position, but only the lab head accepts a date."</p>
       }

@@ -3,27 +3,28 @@ import calls { Seen }
 import ../../share/matching { Fit, score_text }
 import ../../share/years { Year, year_text }
 import ../../src/decisions
-import ../../src/matches { Match }
+import ../../src/matches { Basis, Match }
 import ../../src/records { Note }
 
+// The match that the lab head last looked at. The screen follows other people's changes, so it may
+// be showing a later one. Only "Look again" brings this up to date.
+pub data Look { basis: Basis, best: Fit? }
+
+pub fn Look.new(found: Match) -> Look { Look { basis: found.basis, best: found.positions.first() } }
+
 // `fit` is the position that's being shown, if any can be.
-pub view DecisionForm(found: Match, fit: Fit?) {
-  // The screen follows other people's changes, so it may no longer be what the lab head studied.
-  // These are from when it appeared, and only "Look again" brings them up to date.
-  var looked_at = found.basis
-  var earlier_best = found.positions.first()
-  live is_stale = @looked_at != found.basis
+pub view DecisionForm(found: Match, fit: Fit?, edit look: Look) {
+  live is_stale = @look.basis != found.basis
 
   fn look_again() {
-    @looked_at = found.basis
-    @earlier_best = found.positions.first()
+    @look = Look(found)
     Window.focus("match")
   }
 
   // The year comes from the button that's pressed, so it's always the one on its label.
   fn decide(last_year: Year?, note: Note) {
-    // allow(unchecked-edit): a refresh never changes `looked_at`.
-    seen = Seen.of(@looked_at)
+    // allow(unchecked-edit): a refresh never changes `look`.
+    seen = Seen.of(@look.basis)
     match last_year {
       some(year) => await Server.decisions.accept(seen, year, note)
       none => await Server.decisions.decline(seen, note)
@@ -33,14 +34,14 @@ pub view DecisionForm(found: Match, fit: Fit?) {
   if @is_stale {
     <div class="alert warning stack" role="alert">
       <strong>
-        if @looked_at.rings_version == found.basis.rings_version {
+        if @look.basis.rings_version == found.basis.rings_version {
           "The pattern has changed since this match was shown."
         } else {
           "This sample's rings have been corrected since this match was shown."
         }
       </strong>
       <p>
-        "The best position was {summary(@earlier_best)}, and is now {summary(found.positions.first())}."
+        "The best position was {summary(@look.best)}, and is now {summary(found.positions.first())}."
       </p>
       <button on.click={look_again()}>"Look again"</button>
     </div>
