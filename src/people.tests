@@ -1,5 +1,5 @@
 import test_tabs { css, open_tab }
-import server/scenarios { TestClient, anonymous, becomes_true, checkpoint }
+import server/scenarios { TestClient, anonymous, becomes_true, checkpoint, wait }
 import ./account { joined, mailed_code, signed_in }
 import ./main { play }
 import ./people
@@ -70,5 +70,19 @@ test "a lab head can disable another, even the first, but not themselves" with s
     ann.send(Server.people.set_disabled(id_of(ann, "admin"), true))
     expect first.send(Server.people.list()) fails e and e.kind is :signed_out
     expect ann.send(Server.people.set_disabled(ann_id, true)) fails e and e.kind is :forbidden
+  })
+}
+
+test "a press that was meant to let someone in doesn't make them a lab head"
+    with scenarios, test_tabs {
+  play(() => {
+    (mal, bo) = (joined("mal"), invited("bo", :lab_head).0)
+    office = lab_head().open_tab("/people")
+    office.focus("Let mal@example.com in")
+    each(office, bo.open_tab("/people")).click("Let mal@example.com in")
+    expect becomes_true(15s, () => office.is_visible("Make mal@example.com a lab head"))
+    office.press("enter")
+    wait(5s)
+    expect mal.send(Server.account.me()).role is :technician
   })
 }
