@@ -24,6 +24,10 @@ fn id_of(head: TestClient, name: Str) -> Text {
   copy (everyone.first_where(it => it.email == "{name}@example.com") else panic("not listed")).id
 }
 
+fn person(head: TestClient, id: Str) -> Person {
+  copy (head.send(Server.people.list()).first_where(it => it.id == id) else panic("not listed"))
+}
+
 test "a newcomer waits until the lab head lets them in" with scenarios, test_tabs {
   play(() => {
     tab = joined("ann").open_tab("/")
@@ -84,5 +88,20 @@ test "a press that was meant to let someone in doesn't make them a lab head"
     office.press("enter")
     wait(5s)
     expect mal.send(Server.account.me()).role is :technician
+  })
+}
+
+// A row's buttons change as other people act, so any press may have been meant for another.
+test "no single press makes a lab head, or lets a disabled account back in"
+    with scenarios, test_tabs {
+  play(() => {
+    (boss, (_, id)) = (lab_head(), invited("mal", each(Role.all)))
+    if each(false, true) { boss.open_tab("/people").click("Disable mal@example.com") }
+    before = person(boss, id)
+    office = boss.open_tab("/people")
+    office.click(css("li button", text: each(office.texts(css("li button")))))
+    after = person(boss, id)
+    expect after.role.rank() <= max(before.role.rank(), Role.technician.rank())
+    expect after.is_disabled or not before.is_disabled
   })
 }
