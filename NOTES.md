@@ -42,5 +42,6 @@ The brief leaves these open. Each says what the app does today.
 - The pattern has changed whenever a dated sample is added, removed, or given other rings or another year. That's so even if the change is far from the match, or has been undone, or is the lab head's own withdrawal of this sample's date. A correction to a sample's own rings counts even if it has been undone, too.
 - A sample that the lab head has left undated waits for them again if its rings are corrected.
 - An imported file is saved whole or not at all. A download has accepted years in a column of their own, which an import ignores.
+- The page asks before it makes someone a lab head, or enables an account.
 - The year in UTC decides what's in the future.
 - Codes that differ only in case, or in the spaces round them, are the same code.

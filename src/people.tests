@@ -105,3 +105,18 @@ test "no single press makes a lab head, or lets a disabled account back in"
     expect after.is_disabled or not before.is_disabled
   })
 }
+
+test "the lab head promotes and enables someone, once they've confirmed it"
+    with scenarios, test_tabs {
+  play(() => {
+    (boss, (_, id)) = (lab_head(), invited("ann"))
+    office = boss.open_tab("/people")
+    office.click("Make ann@example.com a lab head")
+    office.click("Promote")
+    office.click("Disable ann@example.com")
+    expect person(boss, id).role is :lab_head and person(boss, id).is_disabled
+    office.click("Enable ann@example.com")
+    office.click("Enable the account")
+    expect not person(boss, id).is_disabled
+  })
+}

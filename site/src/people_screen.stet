@@ -1,5 +1,6 @@
 // The lab head's list of accounts. For anyone else the query is refused.
 import avatar { Avatar }
+import widgets/dialog
 import ../../src/people { Person }
 import ../../src/roles { Role }
 import ./layout { Field, Shell }
@@ -68,6 +69,8 @@ view PersonRow(person: Person) {
   </li>
 }
 
+// "Let in" turns into "Make lab head", and "Disable" into "Enable", perhaps by someone else's
+// press. So those two ask first.
 view PersonButtons(person: Person) {
   live (next_role, label, spoken_label) = match person.role {
     :newcomer => (Role.technician, "Let in", "Let {person.email} in")
@@ -77,17 +80,41 @@ view PersonButtons(person: Person) {
 
   live verb = if person.is_disabled { "Enable" } else { "Disable" }
 
-  <button
-    class="small"
-    aria-label={@spoken_label}
-    on.click={await Server.people.set_role(person.id, @next_role)}
-  >
+  fn set_role(role: Role) {
+    if role is :lab_head {
+      is_sure = await dialog.confirm(
+        "Make {person.email} a lab head?",
+        "They'll be able to accept dates, and to demote or disable you.",
+        accept: "Promote",
+        is_destructive: true,
+      )
+      if not is_sure { return }
+    }
+
+    await Server.people.set_role(person.id, role)
+  }
+
+  fn set_disabled(is_disabled: Bool) {
+    if not is_disabled {
+      is_sure = await dialog.confirm(
+        "Enable {person.email}?",
+        "They'll be able to sign in again.",
+        accept: "Enable the account",
+        is_destructive: true,
+      )
+      if not is_sure { return }
+    }
+
+    await Server.people.set_disabled(person.id, is_disabled)
+  }
+
+  <button class="small" aria-label={@spoken_label} on.click={await set_role(@next_role)}>
     {@label}
   </button>
   <button
     class="small ghost"
     aria-label="{@verb} {person.email}"
-    on.click={await Server.people.set_disabled(person.id, not person.is_disabled)}
+    on.click={await set_disabled(not person.is_disabled)}
   >
     {@verb}
   </button>
