@@ -150,6 +150,16 @@ test "a sample isn't removed or overwritten from a screen that's out of date" {
   })
 }
 
+test "a sample isn't removed by someone who hasn't seen its new notes" {
+  play(() => {
+    (ann, boss) = (technician("ann"), lab_head())
+    id = report_oak_and_beam(ann)
+    removing = Server.corrections.remove(Seen.of(boss.send(Server.samples.one(id)).row))
+    correct_to(ann, id, Report { ..beam, notes: "Keep this. The parish has its felling record." })
+    expect boss.send(removing) fails e and e.code == "changed_elsewhere"
+  })
+}
+
 // ## Through the page
 
 test "a technician corrects a ring, and the lab head is told to look again" with test_tabs {
