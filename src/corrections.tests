@@ -160,6 +160,33 @@ test "a sample isn't removed by someone who hasn't seen its new notes" {
   })
 }
 
+test "a removal is refused after any change to its sample, even one that has been undone" {
+  play(() => {
+    boss = lab_head()
+    (oak_id, id) = (boss.send(Server.reports.add(oak)), boss.send(Server.reports.add(beam)))
+    removing = Server.corrections.remove(Seen.of(boss.send(Server.samples.one(id)).row))
+    changed = each(
+      beam,
+      Report { ..beam, code: "POST" },
+      Report { ..beam, source: "Tithe barn" },
+      Report { ..beam, species: "Elm" },
+      Report { ..beam, notes: "Cored twice." },
+      Report { ..beam, ring_count: 41 },
+      Report { ..beam, narrow_rings: "3, 11, 20, 31" },
+      Report { ..beam, last_year: "1960" },
+    )
+
+    correct_to(boss, id, changed)
+    if each(false, true) { correct_to(boss, id, beam) }
+    correct_to(boss, oak_id, Report { ..oak, ring_count: 101 })
+    if changed == beam {
+      boss.send(removing)
+    } else {
+      expect boss.send(removing) fails e and e.code == "changed_elsewhere"
+    }
+  })
+}
+
 // ## Through the page
 
 test "a technician corrects a ring, and the lab head is told to look again" with test_tabs {
