@@ -38,6 +38,7 @@ The brief leaves these open. Each says what the app does today.
 - Positions with equal scores are listed by the longer overlap, and then by the later year.
 - The lab head can load an invented practice set into a lab that has no samples. It counts toward the pattern until they remove it, which also removes any of its samples whose dates they've accepted.
 - Otherwise, a sample whose date is accepted can't be removed until that's withdrawn. Withdrawing it doesn't withdraw other dates that it helped to find.
+- A removal is refused if the sample has changed in any way since it was shown.
 - The lab head may accept any position that's offered, and not only the best.
 - The pattern has changed whenever a dated sample is added, removed, or given other rings or another year. That's so even if the change is far from the match, or has been undone, or is the lab head's own withdrawal of this sample's date. A correction to a sample's own rings counts even if it has been undone, too.
 - A sample that the lab head has left undated waits for them again if its rings are corrected.

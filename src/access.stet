@@ -50,6 +50,11 @@ pub fn State.log_of(self, _viewer: Colleague, sample_id: Str) -> List<Entry> {
   @log.all().under(sample_id).reversed().values()
 }
 
+// This goes up with each change to the sample, since each is logged.
+pub fn State.revision_of(self, _viewer: Colleague, sample_id: Str) -> Int {
+  @log.count_under(sample_id)
+}
+
 pub fn State.sample_to_change(self, by: Colleague, id: Str) -> Sample {
   sample = @sample(by, id)
   if not by.may_change(sample) {

@@ -64,6 +64,6 @@ export mutation remove(edit db: State, edit tx: Tx, seen: Seen<SampleRow>) {
     fail calls.invalid("This sample can't be removed until the lab head withdraws its date.")
   }
 
-  seen.check_unchanged(SampleRow(db, id, sample))
+  seen.check_unchanged(SampleRow(db, by, id, sample))
   db.remove_sample(edit tx, by, id)
 }

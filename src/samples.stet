@@ -6,7 +6,7 @@ import ../share/pattern { first_year }
 import ../share/rings { count_narrow }
 import ./account
 import ./records { Decision, Sample }
-import ./state { State, colleague }
+import ./state { Colleague, State, colleague }
 
 pub type Standing = undated | declined | known | accepted
 
@@ -21,13 +21,15 @@ pub data SampleRow {
   last_year: Int?,
   standing: Standing,
   reporter: Text,
+  revision: Int,  // so that a removal is refused after a change that the rest doesn't show
 }
 
 pub SampleRow is fields.Fields
 
 // Gives the newest first.
 export query list(user: User, db: State) -> List<SampleRow> {
-  db.all_samples(colleague(user)).reversed().map(((id, sample)) => SampleRow(db, id, sample))
+  viewer = colleague(user)
+  db.all_samples(viewer).reversed().map(((id, sample)) => SampleRow(db, viewer, id, sample))
 }
 
 // A decision of the lab head's. `fit` is there if it was to accept a date.
@@ -46,7 +48,7 @@ export query one(user: User, db: State, id: Text) -> SampleDetails {
   viewer = colleague(user)
   sample = db.sample(viewer, id)
   SampleDetails {
-    row: SampleRow(db, id, sample),
+    row: SampleRow(db, viewer, id, sample),
     notes: sample.label.notes,
     reported_at: sample.reported_at,
     ruling: ruling_on(db, sample),
@@ -67,7 +69,7 @@ pub fn Ruling.new(db: State, decision: Decision, fit: Fit?) -> Ruling {
   Ruling { by: account.name_of(db, decision.by_id), at: decision.at, note: decision.note, fit }
 }
 
-pub fn SampleRow.new(db: State, id: Str, sample: Sample) -> SampleRow {
+pub fn SampleRow.new(db: State, viewer: Colleague, id: Str, sample: Sample) -> SampleRow {
   SampleRow {
     id,
     code: sample.label.code,
@@ -84,5 +86,6 @@ pub fn SampleRow.new(db: State, id: Str, sample: Sample) -> SampleRow {
       :accepted(_) => :accepted
     },
     reporter: account.name_of(db, sample.reporter_id),
+    revision: db.revision_of(viewer, id),
   }
 }
