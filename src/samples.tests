@@ -1,9 +1,10 @@
-import test_tabs { css }
-import server/scenarios { anonymous }
+import test_tabs { BrowserTab, css }
+import server/scenarios { anonymous, wait }
 import ./account { joined }
 import ./main { play }
-import ./matches { report_oak_and_beam }
+import ./matches { oak, report_oak_and_beam }
 import ./people { technician }
+import ./reports { Report }
 
 with scenarios
 
@@ -32,4 +33,22 @@ test "the list has each sample's counts and years, and leads to its report" with
     tab.click("OAK")
     expect tab.is_visible("Known year: 2000") and tab.is_visible("10, 23, 31, 50, 76")
   })
+}
+
+test "a search finds a year BC as it's written" with test_tabs {
+  play(() => {
+    ann = technician("ann")
+    for report in [oak, Report { ..oak, code: "BOG", last_year: "330 BC" }] {
+      _ = ann.send(Server.reports.add(report))
+    }
+
+    tab = ann.open_tab("/samples")
+    expect found_by(tab, "330 BC") == ["BOG"] and found_by(tab, "329") == []
+  })
+}
+
+fn found_by(tab: BrowserTab, search: Str) -> List<Text> {
+  tab.type("Search", search)
+  wait(2s)
+  tab.texts(css("tbody .row-link"))
 }
