@@ -52,3 +52,19 @@ fn found_by(tab: BrowserTab, search: Str) -> List<Text> {
   wait(2s)
   tab.texts(css("tbody .row-link"))
 }
+
+test "a search for what any cell shows finds its row" with test_tabs {
+  play(() => {
+    ann = technician("ann")
+    _ = ann.send(Server.reports.add(Report {
+      ..oak,
+      source: "Holt Wood",
+      species: "Sessile oak",
+      ring_count: 1_200,
+      last_year: each("", "330 BC", "1 BC", "AD 45", "1642"),
+    }))
+
+    tab = ann.open_tab("/samples")
+    for cell in tab.texts(css("tbody td")) { expect found_by(tab, cell) == ["OAK"] }
+  })
+}
