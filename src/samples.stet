@@ -4,6 +4,7 @@ import server/backend { User }
 import ../share/matching { Fit }
 import ../share/pattern { first_year }
 import ../share/rings { count_narrow }
+import ../share/years { span_text }
 import ./account
 import ./records { Decision, Sample }
 import ./state { Colleague, State, colleague }
@@ -19,6 +20,7 @@ pub data SampleRow {
   narrow_count: Int,
   first_year: Int?,
   last_year: Int?,
+  years: Text,  // Those two as people write them, for a search.
   standing: Standing,
   reporter: Text,
   revision: Int,  // so that a removal is refused after a change that the rest doesn't show
@@ -79,6 +81,7 @@ pub fn SampleRow.new(db: State, viewer: Colleague, id: Str, sample: Sample) -> S
     narrow_count: count_narrow(sample.rings),
     first_year: sample.last_year().map(year => first_year(sample.rings, year)),
     last_year: sample.last_year(),
+    years: sample.last_year().map(year => span_text(first_year(sample.rings, year), year)) else "",
     standing: match sample.dating {
       :undated => :undated
       :declined(_) => :declined

@@ -17,9 +17,9 @@ view SamplesScreen() at "/samples" in Shell {
     column("species", "Species", filter: true),
     column("ring_count", "Rings"),
     column("narrow_count", "Narrow"),
-    column("first_year", "First ring"),
-    column("last_year", "Last ring"),
-    column("standing", "Date", options: @standings),
+    column("first_year", "First ring", searchable: false),
+    column("last_year", "Last ring", searchable: false),
+    column("standing", "Date", options: @standings, also_shows: ["years"]),
     column("reporter", "Reported by", filter: true),
   ]
   live table = data_table.table(@rows, row => row.id, @columns)
