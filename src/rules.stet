@@ -103,6 +103,12 @@ pub State is saved_state.Stored {
     )
     proved require withdrawn_first
 
+    fixed_practice = tx.keeps_rule(
+      "a real sample never becomes a practice one, or the reverse",
+      keeps_practice_marks(before, after),
+    )
+    proved require fixed_practice
+
     true_fits = tx.keeps_rule(
       "an accepted date's fit is its fit with the other samples",
       accepts_only_true_fits(before, after),
@@ -230,6 +236,13 @@ fn decides_only_as(user_id: Str, time: Moment, before: State, after: State) -> B
 fn removes_no_accepted_sample(before: State, after: State) -> Bool {
   after.samples.all_changes(before.samples, (_, was, now) => {
     now is not none or acceptance_of(was) is none or was?.is_practice == true
+  })
+}
+
+fn keeps_practice_marks(before: State, after: State) -> Bool {
+  after.samples.all_changes(before.samples, (_, was, now) => {
+    (some(earlier), some(later)) = (was, now) else return true
+    later.is_practice == earlier.is_practice
   })
 }
 

@@ -189,6 +189,13 @@ test "a sample isn't removed while its date is accepted, unless it's for practic
     == "a sample isn't removed while its date is accepted, unless it's for practice"
 }
 
+test "a real sample never becomes a practice one, or the reverse" {
+  (id, is_practice) = each(("post", true), ("toy", false))
+  expect broken_by(:head, lab => {
+    _ = lab.samples.update(id, saved => { saved.is_practice = is_practice })
+  }) == "a real sample never becomes a practice one, or the reverse"
+}
+
 test "an accepted date's fit is its fit with the other samples" {
   expect broken_by_dating(:head, "beam", accepted(overlap: 39))
     == "an accepted date's fit is its fit with the other samples"
