@@ -5,9 +5,15 @@ The brief leaves these open. Each says what the app does today.
 
 1. **When is a year narrow in the pattern?** When at least half of the dated samples that grew in it have a narrow ring there. Where only one sample covers a year, that sample decides.
 2. **What are a match and a mismatch?** A match is a narrow ring in a narrow year. A mismatch is a narrow ring in an ordinary year, or an ordinary ring in a narrow year. An ordinary ring in an ordinary year scores nothing, or the longest overlap would nearly always win.
-3. **May a technician add the year later?** Not to a sample that's on record without one, since they could copy it from the match and go round the lab head. The lab head can, and a technician can only correct the year of a sample that has always had one. Nothing can stop someone from reporting a guess as a known year, so a known year is never shown as an accepted one.
-4. **Does an accepted sample join the pattern?** Yes. It's left out of its own match, but a sample that was dated with its help is not.
-5. **Is there more than one region?** No. One server keeps one lab's one pattern.
+3. **May a technician add the year later?** Not to a sample that has been on record without one, since they could copy it from the match and go round the lab head. They can only correct the year of a sample that has always had one.
+4. **Should the lab head approve known years too?** Today a known year joins the pattern on its reporter's word, and is never shown as an accepted one. So a technician can still get a matched year in. They can remove their undated sample, even one that the lab head has left undated, and report it again with that year and the same code. Or they can report any year, and correct it to the best position. The log shows both. Only approving each known year would stop this.
+5. **Does an accepted sample join the pattern?** Yes. It's left out of its own match, but a sample that was dated with its help is not. So if a beam is dated from an oak whose year was mistyped, and the oak is corrected, the beam keeps its date and says that the oak fits better at the mistyped year. The alternative is to reopen a date when a sample behind it changes.
+6. **What if the same wood is reported twice?** Under two codes it's two samples, and each counts toward the other's match, with a perfect fit. The alternative is to record which timber a sample came from, and leave all of that timber out.
+7. **May real samples be dated from the practice set?** Today they can. Only the first screen warns that the pattern has invented samples, a download doesn't mark them, and such a date stays once they're removed. A practice sample that's corrected into a real one is still removed with the set. The alternative is to refuse real reports while the set is loaded.
+8. **May two people have the same name?** Yes, and anyone can change theirs. The log and the samples show a person's current name, so a technician who takes the lab head's name looks like them there, even in old entries. The alternative is unique names, or letting only the lab head change one.
+9. **If there are several lab heads, must one see another's decision first?** Not a decision to leave a sample undated, which another can overrule from a screen that doesn't show it yet. Of two changes to someone's role, the later wins.
+10. **How large may a lab be?** There's no limit, but a screen that takes over 30 seconds fails. README.md has the sizes. A limit would turn away real labs, and the alternative is to work out those screens a page at a time.
+11. **Is there more than one region?** No. One server keeps one lab's one pattern.
 
 ## Rules that must always hold
 
@@ -38,7 +44,7 @@ The brief leaves these open. Each says what the app does today.
 - Positions with equal scores are listed by the longer overlap, and then by the later year.
 - The lab head can load an invented practice set into a lab that has no samples. It counts toward the pattern until they remove it, which also removes any of its samples whose dates they've accepted.
 - Otherwise, a sample whose date is accepted can't be removed until that's withdrawn. Withdrawing it doesn't withdraw other dates that it helped to find.
-- A removal is refused if the sample has changed in any way since it was shown.
+- Removing a single sample is refused if it has changed in any way since it was shown.
 - The lab head may accept any position that's offered, and not only the best.
 - The pattern has changed whenever a dated sample is added, removed, or given other rings or another year. That's so even if the change is far from the match, or has been undone, or is the lab head's own withdrawal of this sample's date. A correction to a sample's own rings counts even if it has been undone, too.
 - A sample that the lab head has left undated waits for them again if its rings are corrected.

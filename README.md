@@ -26,18 +26,18 @@ Open http://127.0.0.1:8081, sign in with those as the lab head, and press "Load 
 - A lab head can always withdraw the accepted date that they were shown, and no other.
 - No other mutation saves a decision through src/changes.stet.
 
-The proof stops at the browser. That the page sends back the match that the lab head looked at, and waits for "Look again", is only tested. A lab head who calls the server directly could send back a match that they never read.
+The proof stops at the browser. That the page sends back the match that the lab head looked at, and waits for "Look again", is only tested. A lab head who calls the server directly could send back a match that they never read, by adding one to a version.
 
 **Every change,** by any mutation, including one that's added later:
-- Only the lab head accepts, declines or withdraws a date, or gives, changes or clears the year of a sample that has been on record without one.
+- Only the lab head accepts, declines or withdraws a date, or gives, changes or clears the year of a sample that has been on record without one. Finding from the log that it once had none is only tested.
 - A date is only accepted or declined under the pattern's current version, and the rings can't change while that decision stands.
 - A sample isn't removed while its date is accepted, unless it was added as a practice sample. No sample gains or loses that mark later. That only the practice set is added with it is only tested.
 - Only someone in the lab changes a sample, and only its reporter or the lab head once it's saved. Nobody reports one in another's name, or dates one in the future.
 - Every change to a sample adds an entry to the log, with who made it, when, and the sample before and after. No entry is changed or removed. Putting an entry into words is only tested.
 
-These are about changes, so they say nothing of rows that another release saved.
+These are about changes, so they say nothing of rows that another release saved. And here, as under Matches, a sample is one saved record. Wood that's reported again is another sample, which NOTES.md asks about.
 
-**Outsiders.** A newcomer gets one fixed refusal from every query and mutation about the samples, whatever is saved. That covers the calls that src/privacy.stet lists, and says nothing of timing.
+**Outsiders.** A newcomer gets one fixed refusal from every query and mutation about the samples, whatever is saved. That covers the calls that src/privacy.stet lists, and says nothing of timing. One that's left off that list is only tested, by src/access.tests, which finds each call by itself.
 
 ## What's checked at run time
 The server tests these on every write, and saves nothing if one fails:
@@ -51,10 +51,12 @@ The server tests these on every write, and saves nothing if one fails:
 - Everything on the page, including "Look again", and each chart and figure.
 - That the calls add up to the rule. Generated runs of decisions, corrections and restarts are compared with a plain model of when a look goes stale.
 - That a visitor learns nothing about the samples, that a newcomer learns nothing by any other route, and that only the lab head sees email addresses.
-- That a valid report, correction, removal or import is allowed, and saves what was typed.
+- That a valid report, correction, removal or import is allowed, and saves what was typed. That a correction or removal from a screen that's out of date is refused.
 - Which year it is now, and who is calling with which role. The proofs take both as given.
 - Reading years, lists of rings and CSV files. Accounts, races, lost replies, crashes and restarts.
-- A lab of 1,100 samples, on the built server, against a separate model of the matching. There the cross-check takes under two seconds, and its time grows with the square of the lab's size. Every other call takes a fraction of a second.
+- A lab of 1,100 samples, on the built server, against a separate model of the matching. There the cross-check takes under two seconds, and every other call a fraction of a second.
+
+The cross-check and the list of undated samples take longer with more samples, more rings and a longer pattern, and fail after 30 seconds. Measured by hand, the cross-check took 9 seconds for 2,000 samples over 12,000 years, and 28 for 6,000 over 2,000 years. A 4 KB file of 300 undated samples, each of 5,000 rings, is enough to stop the undated list on a 17,000-year pattern until they're removed. Other calls are still answered meanwhile.
 
 None of this says that a best position is the true date. The score is a count, and not a test of significance.
 
