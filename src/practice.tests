@@ -1,11 +1,67 @@
 import test_tabs { css }
-import server/scenarios
-import ./main { play }
+import server/scenarios { TestClient }
+import ./corrections
+import ./decisions { accept_now }
+import ./logbook
+import ./matches
+import ./main { play, play_mixed_lab }
 import ./people { lab_head, technician }
 import ./reports { core }
 import ./samples
+import ./spreadsheets { import_text }
 
 with scenarios
+
+const real = Report { code: "REAL-1", ring_count: 40, narrow_rings: "3, 9, 17, 22, 31" }
+
+const real_file = "code,ring_count,narrow_rings,last_year\nREAL-1,40,3 9 17 22 31,\n"
+
+fn id_of(client: TestClient, code: Str) -> Text {
+  rows = client.send(Server.samples.list())
+  copy (rows.first_where(row => row.code == code) else panic("no sample has that code")).id
+}
+
+fn report_of(client: TestClient, id: Str) -> Report {
+  client.send(Server.corrections.editable(id)).report
+}
+
+fn asks_for_removal(message: Str) -> Bool {
+  message.contains("The lab head has to remove the practice set first.")
+}
+
+test "nobody reports or imports a sample until the practice set is removed" {
+  play(() => {
+    (boss, ann) = (lab_head(), technician("ann"))
+    boss.send(Server.practice.load())
+    for client in [copy ann, copy boss] {
+      expect client.send(Server.reports.add(real)) fails e and asks_for_removal(e.message)
+      expect import_text(client, real_file) fails e and asks_for_removal(e.message)
+    }
+
+    expect ann.send(Server.samples.list()).size == 21
+    expect ann.send(Server.logbook.recent(none)).lines.size == 21
+
+    boss.send(Server.practice.remove())
+    id = ann.send(Server.reports.add(real))
+    expect ann.send(Server.matches.for_sample(id)).positions.is_empty()
+  })
+}
+
+test "in a lab that was saved with both kinds, a real sample isn't dated from invented ones" {
+  play_mixed_lab(() => {
+    boss = lab_head()
+    expect boss.send(Server.samples.list()).size == 22
+    id = id_of(boss, "REAL-1")
+    (saved, report) = (boss.send(Server.samples.one(id)), report_of(boss, id))
+    expect accept_now(boss, id, 2021) fails e and asks_for_removal(e.message)
+    accept_now(boss, id_of(boss, "BARN-1"), 1703)
+
+    boss.send(Server.practice.remove())
+    expect boss.send(Server.samples.list()) == [saved.row]
+    expect boss.send(Server.samples.one(id)) == saved and report_of(boss, id) == report
+    expect report == real
+  })
+}
 
 test "removing the practice set leaves the lab's own samples" {
   play(() => {
