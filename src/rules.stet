@@ -109,6 +109,18 @@ pub State is saved_state.Stored {
     )
     proved require fixed_practice
 
+    kinds_apart = tx.keeps_rule(
+      "a real sample is never added beside a practice one, or the reverse",
+      adds_only_to_own_kind(before, after),
+    )
+    proved require kinds_apart
+
+    real_evidence = tx.keeps_rule(
+      "no real sample's date is accepted while a practice sample is in the lab",
+      not before.holds_practice() or accepts_only_for_practice(before, after),
+    )
+    proved require real_evidence
+
     true_fits = tx.keeps_rule(
       "an accepted date's fit is its fit with the other samples",
       accepts_only_true_fits(before, after),
@@ -244,6 +256,27 @@ fn keeps_practice_marks(before: State, after: State) -> Bool {
     (some(earlier), some(later)) = (was, now) else return true
     later.is_practice == earlier.is_practice
   })
+}
+
+// Practice samples only go into an empty lab.
+fn adds_only_to_own_kind(before: State, after: State) -> Bool {
+  after.samples.all_changes(before.samples, (_, was, now) => {
+    (none, some(added)) = (was, now) else return true
+    if added.is_practice { before.samples.size() == 0 } else { not after.holds_practice() }
+  })
+}
+
+fn accepts_only_for_practice(before: State, after: State) -> Bool {
+  after.samples.all_changes(before.samples, (_, was, now) => {
+    new_acceptance(was, now) is none or now?.is_practice == true
+  })
+}
+
+fn State.holds_practice(self) -> Bool {
+  // The rules and the code both call this, so only this claim would notice a mistake in the index.
+  claim result == @has_practice_row()
+
+  @samples.count_by(it => it.practice, 0) > 0
 }
 
 fn accepts_only_true_fits(before: State, after: State) -> Bool {

@@ -19,11 +19,13 @@ import ./roles { Role }
 pub type UserName = Text
   where not it.is_blank() and it.char_count() <= 100, "Enter a name of up to 100 characters."
 
-pub data SampleIndexes { code: store.Index<Text> }
+// `practice` has the practice samples, all under the key 0, so that they're found without a scan.
+pub data SampleIndexes { code: store.Index<Text>, practice: store.Index<Int> }
 
 pub SampleIndexes is store.Indexes<Text, Sample> {
   fn add_keys(edit self, _id: Text, sample: Sample) {
     @code.add_unique(unicode.name_key(sample.label.code))
+    if sample.is_practice { @practice.add(0) }
   }
 }
 
@@ -65,3 +67,7 @@ pub const store_options: saved_state.Options = saved_state.Options {
 // These let another module's claims speak of the saved samples. Code can't call them.
 pub spec fn State.sample_rows(self) -> [(Text, Sample)] { @samples.entries() }
 pub spec fn State.sample_row(self, id: Str) -> Sample? { @samples.row(id) }
+
+pub spec fn State.has_practice_row(self) -> Bool {
+  any id: Text { @samples.row(id)?.is_practice == true }
+}

@@ -21,6 +21,8 @@ fn sample(code: Str, dating: Dating) -> Sample {
   }
 }
 
+fn toy(dating: Dating) -> Sample { Sample { ..sample("toy", dating), is_practice: true } }
+
 const current = Decision { by_id: "head", at: Moment.epoch(), pattern_version: 7, note: "" }
 
 fn accepted(decision: Decision = current, overlap: Size = 40) -> Dating {
@@ -36,9 +38,14 @@ fn entry(id: Str) -> Entry {
 }
 
 // Returns the first rule that this edit breaks. The lab starts with an oak whose year is known, a
-// post and a practice toy whose dates are accepted, a peg that's declined, an undated beam, and a
-// sill that was undated until the lab head gave it a year.
-fn broken_by(actor: Actor, is_logged: Bool = true, make_edit: fn(edit State)) -> Text? {
+// post whose date is accepted, a peg that's declined, an undated beam, and a sill that was undated
+// until the lab head gave it a year. With `has_toy`, it has a practice sample too.
+fn broken_by(
+  actor: Actor,
+  is_logged: Bool = true,
+  has_toy: Bool = false,
+  make_edit: fn(edit State),
+) -> Text? {
   var before = State { pattern_version: 7 }
   before.samples.insert("oak", sample("oak", :known(1900)))
   before.samples.insert("post", sample("post", accepted(Decision {
@@ -47,7 +54,7 @@ fn broken_by(actor: Actor, is_logged: Bool = true, make_edit: fn(edit State)) ->
   })))
 
   before.samples.insert("peg", sample("peg", :declined(current)))
-  before.samples.insert("toy", Sample { ..sample("toy", accepted()), is_practice: true })
+  if has_toy { before.samples.insert("toy", toy(accepted())) }
   before.samples.insert("beam", sample("beam", :undated))
   before.samples.insert("sill", sample("sill", :known(1900)))
   before.log.insert(("oak", "1"), Entry { ..entry("1"), now: sample("oak", :known(1900)) })
@@ -184,16 +191,36 @@ test "a decision has the name of whoever made it, and the time" {
 
 test "a sample isn't removed while its date is accepted, unless it's for practice" {
   id = each("toy", "peg", "oak")
-  expect broken_by(:head, lab => lab.samples.remove(id)) is none
+  expect broken_by(:head, has_toy: true, lab => lab.samples.remove(id)) is none
   expect broken_by(:head, lab => lab.samples.remove("post"))
     == "a sample isn't removed while its date is accepted, unless it's for practice"
 }
 
 test "a real sample never becomes a practice one, or the reverse" {
   (id, is_practice) = each(("post", true), ("toy", false))
-  expect broken_by(:head, lab => {
+  expect broken_by(:head, has_toy: true, lab => {
     _ = lab.samples.update(id, saved => { saved.is_practice = is_practice })
   }) == "a real sample never becomes a practice one, or the reverse"
+}
+
+test "a real sample is never added beside a practice one, or the reverse" {
+  rule = "a real sample is never added beside a practice one, or the reverse"
+  core = sample("core", each(Dating.undated, Dating.known(1900)))
+  expect broken_by(:ann, lab => lab.samples.insert("core", core)) is none
+  expect broken_by(:ann, has_toy: true, lab => lab.samples.insert("core", core)) == rule
+  expect broken_by(:ann, lab => lab.samples.insert("toy", toy(core.dating))) == rule
+}
+
+test "no real sample's date is accepted while a practice sample is in the lab" {
+  expect broken_by(:head, has_toy: true, lab => add_a_ring(edit lab, "beam")) is none
+  expect broken_by(:head, has_toy: true, lab => {
+    lab.samples.put("toy", toy(accepted(Decision { ..current, note: "For practice." })))
+  }) is none
+
+  expect broken_by(:head, has_toy: true, lab => {
+    lab.samples.put("beam", sample("beam", accepted()))
+    if each(false, true) { lab.samples.remove("toy") }
+  }) == "no real sample's date is accepted while a practice sample is in the lab"
 }
 
 test "an accepted date's fit is its fit with the other samples" {
