@@ -9,7 +9,6 @@ The brief leaves these open. Each says what the app does today.
 4. **Should the lab head approve known years too?** Today a known year joins the pattern on its reporter's word, and is never shown as an accepted one. So a technician can still get a matched year in. They can remove their undated sample, even one that the lab head has left undated, and report it again with that year and the same code. Or they can report any year, and correct it to the best position. The log shows both. Only approving each known year would stop this.
 5. **Does an accepted sample join the pattern?** Yes. It's left out of its own match, but a sample that was dated with its help is not. So if a beam is dated from an oak whose year was mistyped, and the oak is corrected, the beam keeps its date and says that the oak fits better at the mistyped year. The alternative is to reopen a date when a sample behind it changes.
 6. **What if the same wood is reported twice?** Under two codes it's two samples, and each counts toward the other's match, with a perfect fit. The alternative is to record which timber a sample came from, and leave all of that timber out.
-7. **May real samples be dated from the practice set?** Today they can. Only the first screen warns that the pattern has invented samples, a download doesn't mark them, and such a date stays once they're removed. A practice sample that's corrected into a real one is still removed with the set. The alternative is to refuse real reports while the set is loaded.
 8. **May two people have the same name?** Yes, and anyone can change theirs. The log and the samples show a person's current name, so a technician who takes the lab head's name looks like them there, even in old entries. The alternative is unique names, or letting only the lab head change one.
 9. **If there are several lab heads, must one see another's decision first?** Not a decision to leave a sample undated, which another can overrule from a screen that doesn't show it yet. Of two changes to someone's role, the later wins.
 10. **How large may a lab be?** There's no limit, but a screen that takes over 30 seconds fails. README.md has the sizes. A limit would turn away real labs, and the alternative is to work out those screens a page at a time.
@@ -32,6 +31,7 @@ The brief leaves these open. Each says what the app does today.
 - Once a sample has been on record without a year, only the lab head can give it one, or change or clear that.
 - A decision is saved in the name of the lab head who made it.
 - A sample's rings can't change while its date is accepted.
+- While any practice sample is in the lab, no real sample is added, and no real sample's date is accepted.
 - No ring is dated in the future.
 - Only its reporter or the lab head changes a sample, and nobody reports one in another's name.
 - No two samples have the same code.
@@ -44,6 +44,8 @@ The brief leaves these open. Each says what the app does today.
 - Positions with equal scores are listed by the longer overlap, and then by the later year.
 - The lab head can load an invented practice set into a lab that has no samples. It counts toward the pattern until they remove it, which also removes any of its samples whose dates they've accepted.
 - Otherwise, a sample whose date is accepted can't be removed until that's withdrawn. Withdrawing it doesn't withdraw other dates that it helped to find.
+- While any practice sample is in the lab, every report and import is refused, the lab head's too. The refusal says that the lab head has to remove the set first, and so do those two screens before they're filled in.
+- A lab that was saved with both kinds keeps them. Its real samples can still be corrected, left undated or removed, and a date that was accepted earlier stands until it's withdrawn.
 - Removing a single sample is refused if it has changed in any way since it was shown.
 - The lab head may accept any position that's offered, and not only the best.
 - The pattern has changed whenever a dated sample is added, removed, or given other rings or another year. That's so even if the change is far from the match, or has been undone, or is the lab head's own withdrawal of this sample's date. A correction to a sample's own rings counts even if it has been undone, too.

@@ -4,7 +4,7 @@ A web app for a tree-ring lab, written in Stet. Technicians report which rings o
 
     ADMIN_EMAIL=you@example.com ADMIN_PASSWORD=a-long-password stet run --watch
 
-Open http://127.0.0.1:8081, sign in with those as the lab head, and press "Load a practice set" to try it. Anyone else can create an account, but sees nothing until a lab head lets them in on the People screen. `stet run` prints the mail that it would send, and needs Node 22.15 or later.
+Open http://127.0.0.1:8081, sign in with those as the lab head, and press "Load a practice set" to try it. Remove the set before you report a real sample. Anyone else can create an account, but sees nothing until a lab head lets them in on the People screen. `stet run` prints the mail that it would send, and needs Node 22.15 or later.
 
 [NOTES.md](NOTES.md) has the rules, and what was decided where [SPEC.md](SPEC.md) is silent. To read the code, start with share/pattern.stet and share/matching.stet, which do the arithmetic, and src/rules.stet. The screens are in site/src/.
 
@@ -21,7 +21,7 @@ Open http://127.0.0.1:8081, sign in with those as the lab head, and press "Load 
 
 **Looking again.** A match is sent with the sample's rings, their version and the pattern's version, and a decision sends those back.
 - Each change to the dated samples makes a new version of the pattern, and each correction to a sample's rings makes a new version of them. Neither ever goes down.
-- A date is accepted exactly when the caller is a lab head, the sample has no date, all three are still current, and that position is offered. So a valid acceptance is never refused. Leaving a sample undated is the same, without the position.
+- A date is accepted exactly when the caller is a lab head, the sample has no date, all three are still current, that position is offered, and it isn't a real sample in a lab that has a practice one. So a valid acceptance is never refused. Leaving a sample undated is the same, without the last two conditions.
 - What's saved is the pattern's version that was sent back, on the rings that were sent back, with the lab head's id and the time. An acceptance has the year that was chosen, and its true fit, which overlaps by thirty years or more. No other sample changes.
 - A lab head can always withdraw the accepted date that they were shown, and no other.
 - No other mutation saves a decision through src/changes.stet.
@@ -32,6 +32,7 @@ The proof stops at the browser. That the page sends back the match that the lab 
 - Only the lab head accepts, declines or withdraws a date, or gives, changes or clears the year of a sample that has been on record without one. Finding from the log that it once had none is only tested.
 - A date is only accepted or declined under the pattern's current version, and the rings can't change while that decision stands.
 - A sample isn't removed while its date is accepted, unless it was added as a practice sample. No sample gains or loses that mark later. That only the practice set is added with it is only tested.
+- While a practice sample is in the lab, no real sample is added, and no real sample's date is accepted. Practice samples only go into an empty lab.
 - Only someone in the lab changes a sample, and only its reporter or the lab head once it's saved. Nobody reports one in another's name, or dates one in the future.
 - Every change to a sample adds an entry to the log, with who made it, when, and the sample before and after. No entry is changed or removed. Putting an entry into words is only tested.
 
@@ -52,6 +53,7 @@ The server tests these on every write, and saves nothing if one fails:
 - That the calls add up to the rule. Generated runs of decisions, corrections and restarts are compared with a plain model of when a look goes stale.
 - That a visitor learns nothing about the samples, that a newcomer learns nothing by any other route, and that only the lab head sees email addresses.
 - That a valid report, correction, removal or import is allowed, and saves what was typed. That a correction or removal from a screen that's out of date is refused.
+- That a lab which an earlier release saved with both real and practice samples still opens. test/mixed_lab is one.
 - Which year it is now, and who is calling with which role. The proofs take both as given.
 - Reading years, lists of rings and CSV files. Accounts, races, lost replies, crashes and restarts.
 - A lab of 1,100 samples, on the built server, against a separate model of the matching. There the cross-check takes under two seconds, and every other call a fraction of a second.

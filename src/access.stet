@@ -41,6 +41,15 @@ pub fn State.sample(self, _viewer: Colleague, id: Str) -> Sample {
 
 pub fn State.has_sample(self, _viewer: Colleague, id: Str) -> Bool { @samples.has(id) }
 
+pub fn State.has_practice_set(self, _viewer: Colleague) -> Bool { @holds_practice() }
+
+// The caller of a report or an import. A real sample would be matched against any invented ones.
+pub fn State.reporter(self, tx: Tx) -> Colleague {
+  by = author(tx)
+  if @holds_practice() { fail calls.invalid(reporting_is_closed) }
+  by
+}
+
 // Everyone in the lab reads the log too. Both of these give the newest entries first.
 pub fn State.log_page(self, _viewer: Colleague, cursor: Str) -> store.Page<Entry> {
   @log.all_by(it => it.order).reversed().page(cursor, 50, (_, entry) => some(copy entry))

@@ -19,7 +19,8 @@ export query current(user: User, db: State) -> Chronology {
   claim succeeds == (user.role >= Role.technician.rank())
   claim if succeeds { is_pattern_of(result.pattern, db.sample_rows()) }
 
-  all = db.all_samples(colleague(user))
+  viewer = colleague(user)
+  all = db.all_samples(viewer)
   var samples = List<PooledSample>()
   for (id, sample) in all {
     dated = sample.dated_rings() else continue
@@ -30,7 +31,7 @@ export query current(user: User, db: State) -> Chronology {
   Chronology {
     pattern: pattern_of(all),
     undated_count: all.size - samples.size,
-    has_practice_set: all.any(((_, sample)) => sample.is_practice),
+    has_practice_set: db.has_practice_set(viewer),
     samples,
   }
 }

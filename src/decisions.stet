@@ -21,7 +21,8 @@ export mutation accept(
 ) {
   spec shown = seen.value
   spec trial = trial_of(old db, shown.sample_id, shown.rings, (old tx).now)
-  claim succeeds == (may_decide(old db, tx.role, shown) and trial.may_offer(last_year))
+  spec is_held_up = (old db).sample_row(shown.sample_id)?.is_practice == false and (old db).has_practice_row()
+  claim succeeds == (may_decide(old db, tx.role, shown) and trial.may_offer(last_year) and not is_held_up)
   claim if succeeds {
     db.sample_row(shown.sample_id) is some(saved)
       and saved.rings == shown.rings
@@ -35,6 +36,12 @@ export mutation accept(
   by = head(tx, to: "accept a date")
   id = seen.value.sample_id
   sample = sample_as_seen(db, by, seen)
+  if not sample.is_practice and db.has_practice_set(by) {
+    fail calls.invalid(
+      "A real sample can't be dated while the lab has invented ones. The lab head has to remove the practice set first."
+    )
+  }
+
   if last_year > year_of(tx.now) { fail calls.invalid("That year is in the future.") }
 
   fit = fit_with_others(db.all_samples(by), id, sample.rings, last_year)

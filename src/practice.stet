@@ -81,6 +81,7 @@ export mutation load(edit db: State, edit tx: Tx) {
   for timber in timbers {
     invariant db.has_logged_changes_since(old db) and db.has_only_added_since(old db)
     invariant db.has_logged_truly_since(old db, tx)
+    invariant every id: Text { db.sample_row(id)?.is_practice != false }
 
     sample = Sample { ..timber.report().new_sample(by, tx.now), is_practice: true }
     _ = db.add_sample(edit tx, by, sample)

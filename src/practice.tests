@@ -1,6 +1,7 @@
+import tasks
 import test_tabs { css }
-import server/scenarios { TestClient }
-import ./corrections
+import server/scenarios { TestClient, becomes_true, wait }
+import ./corrections { remove_now }
 import ./decisions { accept_now }
 import ./logbook
 import ./matches
@@ -63,14 +64,41 @@ test "in a lab that was saved with both kinds, a real sample isn't dated from in
   })
 }
 
-test "removing the practice set leaves the lab's own samples" {
+test "one practice sample is enough to refuse a report or a file, whatever else is wrong with it" {
+  play(() => {
+    boss = lab_head()
+    boss.send(Server.practice.load())
+    last = each("HOL-01", "PEG-01")
+    for row in boss.send(Server.samples.list()) {
+      if row.code != last { remove_now(boss, row.id) }
+    }
+
+    for report in [real, core(last), core("OAK-1", "soon")] {
+      expect boss.send(Server.reports.add(report)) fails e and asks_for_removal(e.message)
+    }
+
+    expect import_text(boss, "") fails e and asks_for_removal(e.message)
+    remove_now(boss, id_of(boss, last))
+    expect import_text(boss, real_file) == 1
+  })
+}
+
+test "of a report and the practice set at once, just one is saved" {
   play(() => {
     (boss, ann) = (lab_head(), technician("ann"))
-    boss.send(Server.practice.load())
-    _ = ann.send(Server.reports.add(core("OAK-1")))
-    expect ann.send(Server.samples.list()).size == 22
-    boss.send(Server.practice.remove())
-    expect ann.send(Server.samples.list()).map(row => Text(row.code)) == ["OAK-1"]
+    simulate(only: [], () => {
+      (loaded, reported) = tasks.all(
+        () => boss.post_call(Server.practice.load()),
+        () => ann.post_call(Server.reports.add(real)),
+      )
+
+      count = ann.send(Server.samples.list()).size
+      if loaded.status() == 200 {
+        expect count == 21 and asks_for_removal(reported.text_at("message"))
+      } else {
+        expect count == 1 and reported.status() == 200 and loaded.contains("has no samples")
+      }
+    })
   })
 }
 
@@ -82,6 +110,49 @@ test "only the lab head loads or removes the practice set, and never among real 
     expect ann.send(Server.practice.remove()) fails e and e.kind is :forbidden
     _ = ann.send(Server.reports.add(core("OAK-1")))
     expect lab_head().send(Server.practice.load()) fails e and e.message.contains("has no samples")
+  })
+}
+
+// ## Through the page
+
+test "the report and import screens say that the set has to go, until it has" with test_tabs {
+  play(() => {
+    boss = lab_head()
+    boss.send(Server.practice.load())
+    bench = technician("ann").open_tab(each("/report", "/import"))
+    expect asks_for_removal(bench.screen())
+    boss.send(Server.practice.remove())
+    expect becomes_true(15s, () => not bench.screen().contains("practice"))
+  })
+}
+
+test "a report that the practice set overtakes is refused, and what was typed stays"
+    with test_tabs {
+  play(() => {
+    (boss, bench) = (lab_head(), technician("ann").open_tab("/report"))
+    entries = [("Code", "REAL-1"), ("Ring count", "40"), ("Narrow rings", "3, 9, 17, 22, 31")]
+    for (label, text) in entries { bench.type(label, text) }
+    boss.send(Server.practice.load())
+    wait(each(0s, 15s))
+    bench.click("Save sample")
+    expect asks_for_removal(bench.texts(css(".form-error")).join(""))
+    for (label, text) in entries { expect bench.value(label) == text }
+
+    boss.send(Server.practice.remove())
+    bench.click("Save sample")
+    expect report_of(boss, id_of(boss, "REAL-1")) == real
+  })
+}
+
+test "in a lab with both kinds, the lab head is told why a real sample can't be dated"
+    with test_tabs {
+  play_mixed_lab(() => {
+    boss = lab_head()
+    office = boss.open_tab("/samples/{id_of(boss, "REAL-1")}")
+    office.click("Accept 2021")
+    expect asks_for_removal(office.texts(css(".form-error")).join(""))
+    office.click("Leave undated")
+    expect office.has_text(css(".date-panel"), "Left undated by Lab head")
   })
 }
 

@@ -26,6 +26,7 @@ pub type Query =
   | undated
   | checks
   | sample_list
+  | has_practice_set
   | sample(Text)
   | samples_file
   | pattern_file
@@ -81,6 +82,7 @@ fn ask(user: User, db: State, now: Now, query: Query) {
     :undated => _ = review.undated(user, db, now)
     :checks => _ = review.checks(user, db, now)
     :sample_list => _ = samples.list(user, db)
+    :has_practice_set => _ = samples.has_practice_set(user, db)
     :sample(id) => _ = samples.one(user, db, id)
     :samples_file => _ = spreadsheets.samples_file(user, db)
     :pattern_file => _ = spreadsheets.pattern_file(user, db)

@@ -6,7 +6,7 @@ import server/backend { Tx }
 import ../share/rings { RingCount, Rings, narrow_text, parse_rings }
 import ../share/years { Year, parse_year, year_of, year_text }
 import ./records { Caption, Code, Label, Note, Sample }
-import ./state { Colleague, State, author }
+import ./state { Colleague, State }
 
 pub type RingList = Text where it.size <= 50_000, "That list is too long."
 
@@ -25,7 +25,7 @@ pub Report is csv.Csv
 
 // Returns the new sample's id.
 export mutation add(edit db: State, edit tx: Tx, report: Report) -> Text {
-  by = author(tx)
+  by = db.reporter(tx)
   db.add_sample(edit tx, by, report.new_sample(by, tx.now))
 }
 

@@ -7,7 +7,7 @@ import ../share/years { year_text }
 import ./pooling { is_pattern_of, pattern_of }
 import ./reports { Report }
 import ./roles { Role }
-import ./state { State, author, colleague }
+import ./state { State, colleague }
 
 // `last_year` is blank unless it's known. An accepted year has its own column, which an import
 // ignores, so that it can't come back in as a known one.
@@ -68,7 +68,7 @@ fn for_excel(text: Str) -> Text { "\u{feff}{text}" }
 
 // Reports every row, or none if any has a mistake. Returns how many there were.
 export mutation import_samples(edit db: State, edit tx: Tx, file: calls.Upload<2_000_000>) -> Int {
-  by = author(tx)
+  by = db.reporter(tx)
   text = file.bytes.utf8() else fail refusal("Save the file as CSV in UTF-8, and choose it again.")
   rows = read_rows(text) catch e {
     match e {
@@ -81,7 +81,7 @@ export mutation import_samples(edit db: State, edit tx: Tx, file: calls.Upload<2
 
   for (line, report) in rows {
     invariant db.has_logged_changes_since(old db) and db.has_only_added_since(old db)
-    invariant db.has_logged_truly_since(old db, tx)
+    invariant db.has_logged_truly_since(old db, tx) and not db.has_practice_row()
 
     _ = db.add_sample(edit tx, by, report.new_sample(by, tx.now)) catch e {
       fail bad_line(line, "{e.message}")

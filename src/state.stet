@@ -11,6 +11,7 @@ import server/members
 import server/saved_state { Tx }
 import server/store
 import ../share/matching { fit_at }
+import ../share/practice_set { reporting_is_closed }
 import ../share/years { year_of }
 import ./pooling { pattern_without }
 import ./records { Acceptance, Dating, Decision, Entry, Sample }

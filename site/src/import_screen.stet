@@ -1,8 +1,10 @@
 // Reports many samples at once, from a spreadsheet.
 import router
 import widgets/toasts
+import ../../src/samples
 import ../../src/spreadsheets
 import ./layout { Field, Shell }
+import ./practice_notices { ReportingIsClosed }
 
 const example = """
   code,source,species,ring_count,narrow_rings,last_year
@@ -11,12 +13,15 @@ const example = """
   """
 
 view ImportScreen() at "/import" in Shell {
+  live has_practice_set = await Server.samples.has_practice_set()
+
   <title>"Import samples"</title>
   <main class="flow form-page">
     <hgroup>
       <h1>"Import samples"</h1>
       <p>"Each row becomes a report in your name. If any row has a mistake, none is imported."</p>
     </hgroup>
+    if @has_practice_set { <ReportingIsClosed/> }
     <form
       class="card"
       on.submit={

@@ -5,15 +5,19 @@ import router
 import widgets/toasts
 import ../../src/corrections
 import ../../src/reports { Report }
+import ../../src/samples
 import ./layout { Shell }
+import ./practice_notices { ReportingIsClosed }
 import ./report_fields { LabelFields, RingFields, YearField }
 
 view ReportScreen() at "/report" in Shell {
+  live has_practice_set = await Server.samples.has_practice_set()
   var draft = Draft<Report>.blank()
 
   <title>"Report a sample"</title>
   <main class="flow form-page">
     <h1>"Report a sample"</h1>
+    if @has_practice_set { <ReportingIsClosed/> }
     <form
       class="card"
       edits={edit @draft}
