@@ -1,13 +1,15 @@
 import tasks
 import test_tabs { css }
 import server/scenarios { TestClient, becomes_true, wait }
-import ./corrections { remove_now }
+import ../share/matching { Fit }
+import ./corrections { correct_to, remove_now }
 import ./decisions { accept_now }
 import ./logbook
 import ./matches
 import ./main { play, play_mixed_lab }
 import ./people { lab_head, technician }
 import ./reports { core }
+import ./review
 import ./samples
 import ./spreadsheets { import_text }
 
@@ -99,6 +101,25 @@ test "of a report and the practice set at once, just one is saved" {
         expect count == 1 and reported.status() == 200 and loaded.contains("has no samples")
       }
     })
+  })
+}
+
+test "a practice sample keeps its code, but the rest can be corrected and its date accepted" {
+  play(() => {
+    boss = lab_head()
+    boss.send(Server.practice.load())
+    (barn, quay) = (id_of(boss, "BARN-1"), id_of(boss, "QUA-02"))
+    saved = report_of(boss, barn)
+    recoded = Report { ..saved, code: each("REAL-2", "barn-1"), notes: "A real beam." }
+    expect correct_to(boss, barn, recoded) fails e and e.field == "code"
+    expect report_of(boss, barn) == saved
+
+    correct_to(boss, quay, Report { ..report_of(boss, quay), last_year: "1822" })
+    checks = boss.send(Server.review.checks())
+    expect checks.holding == 17 and checks.doubts.is_empty()
+    accept_now(boss, barn, 1703)
+    expect boss.send(Server.samples.one(barn)).ruling?.fit
+      == Fit { last_year: 1703, overlap: 124, matches: 13, mismatches: 2 }
   })
 }
 
