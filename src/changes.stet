@@ -3,6 +3,19 @@ part of state
 
 // Returns its id.
 pub fn State.add_sample(edit self, edit tx: Tx, by: Colleague, take sample: Sample) -> Text {
+  proved require sample.dating.decision() is none and not sample.is_practice
+
+  @insert_sample(edit tx, by, sample)
+}
+
+// A sample that's added this way will be removed with the practice set.
+pub fn State.add_practice_sample(edit self, edit tx: Tx, by: Colleague, take sample: Sample) {
+  proved require sample.dating.decision() is none
+
+  _ = @insert_sample(edit tx, by, Sample { ..sample, is_practice: true })
+}
+
+fn State.insert_sample(edit self, edit tx: Tx, by: Colleague, take sample: Sample) -> Text {
   proved require sample.dating.decision() is none
 
   id = tx.new_id()
@@ -15,6 +28,7 @@ pub fn State.add_sample(edit self, edit tx: Tx, by: Colleague, take sample: Samp
 // Saves a correction, which may keep a decision but can't make one.
 pub fn State.put_sample(edit self, edit tx: Tx, by: Colleague, id: Str, take sample: Sample) {
   proved require sample.dating.decision() is none or @samples.row(id)?.dating == sample.dating
+  proved require @samples.row(id) is not none
 
   @check_code_is_free(id, sample.label.code)
   @write_in_log(edit tx, by, id, copy sample)

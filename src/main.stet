@@ -13,6 +13,7 @@ import server/http
 import server/saved_state
 import ./decisions
 import ./people
+import ./practice
 import ./privacy  // so that it's proved
 import ./routes
 import ./state { database }
@@ -24,6 +25,9 @@ claim never uses state.State.put_dating except [
   decisions.decline,
   decisions.withdraw,
 ]
+
+// Removing the practice set goes by a sample's mark, so nothing else may add one that has it.
+claim never uses state.State.add_practice_sample except [practice.load]
 
 fn main() {
   system.private_file_modes()  // so that this machine's other users can't read what it saves

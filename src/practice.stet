@@ -4,7 +4,7 @@ import random
 import server/backend { Tx }
 import ../share/rings { RingCount, Rings, narrow_text }
 import ../share/years { Year, year_text }
-import ./records { Caption, Code, Sample }
+import ./records { Caption, Code }
 import ./reports { Report }
 import ./state { State, head }
 
@@ -83,18 +83,22 @@ export mutation load(edit db: State, edit tx: Tx) {
     invariant db.has_logged_truly_since(old db, tx)
     invariant every id: Text { db.sample_row(id)?.is_practice != false }
 
-    sample = Sample { ..timber.report().new_sample(by, tx.now), is_practice: true }
-    _ = db.add_sample(edit tx, by, sample)
+    db.add_practice_sample(edit tx, by, timber.report().new_sample(by, tx.now))
   }
 }
 
 export mutation remove(edit db: State, edit tx: Tx) {
+  claim if succeeds {
+    db.has_only_removed_practice_since(old db) and not db.has_practice_row()
+  }
+
   by = head(tx, to: "remove the practice set")
   all = db.all_samples(by)
   for done, (id, sample) in all {
     invariant db.has_logged_changes_since(old db) and db.has_only_removed_practice_since(old db)
     invariant db.has_logged_truly_since(old db, tx)
     invariant every i in done..all.size { db.sample_row(all[i].0) == all[i].1 }
+    invariant every i in 0..done { db.sample_row(all[i].0)?.is_practice != true }
 
     if sample.is_practice { db.remove_sample(edit tx, by, id) }
   }

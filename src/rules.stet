@@ -109,6 +109,10 @@ pub State is saved_state.Stored {
     )
     proved require fixed_practice
 
+    fixed_codes =
+      tx.keeps_rule("a practice sample keeps its code", keeps_practice_codes(before, after))
+    proved require fixed_codes
+
     kinds_apart = tx.keeps_rule(
       "a real sample is never added beside a practice one, or the reverse",
       adds_only_to_own_kind(before, after),
@@ -255,6 +259,13 @@ fn keeps_practice_marks(before: State, after: State) -> Bool {
   after.samples.all_changes(before.samples, (_, was, now) => {
     (some(earlier), some(later)) = (was, now) else return true
     later.is_practice == earlier.is_practice
+  })
+}
+
+fn keeps_practice_codes(before: State, after: State) -> Bool {
+  after.samples.all_changes(before.samples, (_, was, now) => {
+    (some(earlier), some(later)) = (was, now) else return true
+    not earlier.is_practice or later.label.code == earlier.label.code
   })
 }
 

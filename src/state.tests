@@ -203,6 +203,18 @@ test "a real sample never becomes a practice one, or the reverse" {
   }) == "a real sample never becomes a practice one, or the reverse"
 }
 
+test "a practice sample keeps its code" {
+  (id, label, rule) = each<(Str, Label, Text?)>(
+    ("post", Label { code: "ash" }, none),
+    ("toy", Label { code: "toy", notes: "Cored twice." }, none),
+    ("toy", Label { code: "ash" }, some("a practice sample keeps its code")),
+  )
+
+  expect broken_by(:head, has_toy: true, lab => {
+    _ = lab.samples.update(id, saved => { saved.label = label })
+  }) == rule
+}
+
 test "a real sample is never added beside a practice one, or the reverse" {
   rule = "a real sample is never added beside a practice one, or the reverse"
   core = sample("core", each(Dating.undated, Dating.known(1900)))
