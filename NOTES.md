@@ -32,6 +32,7 @@ The brief leaves these open. Each says what the app does today.
 - A decision is saved in the name of the lab head who made it.
 - A sample's rings can't change while its date is accepted.
 - While any practice sample is in the lab, no real sample is added, and no real sample's date is accepted.
+- Removing the practice set removes only samples that came with it, and none of those changes its code.
 - No ring is dated in the future.
 - Only its reporter or the lab head changes a sample, and nobody reports one in another's name.
 - No two samples have the same code.
@@ -45,6 +46,7 @@ The brief leaves these open. Each says what the app does today.
 - The lab head can load an invented practice set into a lab that has no samples. It counts toward the pattern until they remove it, which also removes any of its samples whose dates they've accepted.
 - Otherwise, a sample whose date is accepted can't be removed until that's withdrawn. Withdrawing it doesn't withdraw other dates that it helped to find.
 - While any practice sample is in the lab, every report and import is refused, the lab head's too. The refusal says that the lab head has to remove the set first, and so do those two screens before they're filled in.
+- A correction that changes a practice sample's code, even just its case, is refused whole. The rest of it can be corrected, and its date decided.
 - A lab that was saved with both kinds keeps them. Its real samples can still be corrected, left undated or removed, and a date that was accepted earlier stands until it's withdrawn.
 - Removing a single sample is refused if it has changed in any way since it was shown.
 - The lab head may accept any position that's offered, and not only the best.

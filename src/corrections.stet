@@ -29,6 +29,10 @@ export mutation correct(edit db: State, edit tx: Tx, id: Text, change: Edit<Repo
   if not db.may_change_year(by, id, saved) { check_year_is_kept(saved, dating) }
   rings_version = saved.rings_version + Int(rings != saved.rings)
   corrected = Sample { ..saved, label: report.label(), rings, rings_version, dating }
+  if saved.is_practice and corrected.label.code != saved.label.code {
+    fail calls.invalid("A practice sample's code can't be changed.", field: "code")
+  }
+
   if corrected != saved { db.put_sample(edit tx, by, id, corrected) }
   Report.of(corrected)
 }
