@@ -37,7 +37,7 @@ fn play_on(files: [(Str, [u8])], scene: fn()) {
 }
 
 // The addresses of the screens that a lab head has, with an undated sample's among them.
-fn screens(sample_id: Str) -> List<Text> {
+pub fn screens(sample_id: Str) -> List<Text> {
   [
     "/", "/undated", "/samples", "/cross-check", "/log", "/people", "/account", "/report",
     "/import", "/samples/{sample_id}", "/samples/{sample_id}/correct",

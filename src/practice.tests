@@ -1,12 +1,12 @@
 import tasks
-import test_tabs { css }
+import test_tabs { BrowserTab, css }
 import server/scenarios { TestClient, becomes_true, wait }
 import ../share/matching { Fit }
 import ./corrections { correct_to, remove_now }
 import ./decisions { accept_now }
 import ./logbook
 import ./matches
-import ./main { play, play_mixed_lab }
+import ./main { play, play_mixed_lab, screens }
 import ./people { lab_head, technician }
 import ./reports { core }
 import ./review
@@ -175,6 +175,45 @@ test "in a lab with both kinds, the lab head is told why a real sample can't be 
     office.click("Leave undated")
     expect office.has_text(css(".date-panel"), "Left undated by Lab head")
   })
+}
+
+test "a practice sample and the downloads say that they're invented, and real ones don't"
+    with test_tabs {
+  play(() => {
+    boss = lab_head()
+    boss.send(Server.practice.load())
+    barn = id_of(boss, "BARN-1")
+    tab = boss.open_tab("/")
+    for address in ["/samples/{barn}", "/samples/{barn}/correct"] {
+      tab.visit(address)
+      expect says_it_is_invented(tab)
+    }
+
+    expect download_both(tab) == ["practice-samples.csv", "practice-pattern.csv"]
+
+    boss.send(Server.practice.remove())
+    for address in screens(boss.send(Server.reports.add(core("OAK-1", "2000")))) {
+      tab.visit(address)
+      expect not tab.screen().contains("invented")
+    }
+
+    expect download_both(tab) == ["samples.csv", "pattern.csv"]
+  })
+}
+
+fn says_it_is_invented(tab: BrowserTab) -> Bool {
+  tab.screen().contains("This sample is invented, and will be removed with the practice set.")
+}
+
+// Returns the files' names.
+fn download_both(tab: BrowserTab) -> List<Text> {
+  earlier = tab.downloads().size
+  for address in ["/samples", "/"] {
+    tab.visit(address)
+    tab.click("Download CSV")
+  }
+
+  tab.downloads()[earlier..].map(file => file.name)
 }
 
 test "no screen spills sideways, on a phone, a tablet or a laptop" with test_tabs {
