@@ -3,7 +3,7 @@ import test_tabs { BrowserTab, css }
 import server/scenarios { TestClient, becomes_true, wait }
 import ../share/matching { Fit }
 import ./corrections { correct_to, remove_now }
-import ./decisions { accept_now }
+import ./decisions { accept_now, look_at }
 import ./logbook
 import ./matches
 import ./main { play, play_mixed_lab, screens }
@@ -198,6 +198,49 @@ test "a practice sample and the downloads say that they're invented, and real on
     }
 
     expect download_both(tab) == ["samples.csv", "pattern.csv"]
+  })
+}
+
+test "a sample says that it's invented just when it came with the set, however it's dated"
+    with test_tabs {
+  set_time_limit(2m)
+  play_mixed_lab(() => {
+    boss = lab_head()
+    accept_now(boss, id_of(boss, "BARN-1"), 1703)
+    boss.send(Server.decisions.decline(look_at(boss, id_of(boss, "SHIP-1")), ""))
+    (office, bench) = (boss.open_tab("/log"), technician("ann").open_tab("/log"))
+    for code in ["HOL-01", "BARN-1", "SHIP-1", "PEG-01", "REAL-1"] {
+      address = "/samples/{id_of(boss, code)}"
+      bench.visit(address)
+      office.visit("{address}/correct")
+      for tab in [bench, office] { expect says_it_is_invented(tab) == (code != "REAL-1") }
+    }
+  })
+}
+
+// The set may be loaded or removed after the screen was drawn, and before the press arrives.
+test "every download's name says whether it holds invented samples" with test_tabs {
+  set_time_limit(2m)
+  play_mixed_lab(() => {
+    boss = lab_head()
+    id = id_of(boss, "REAL-1")
+    correct_to(boss, id, Report { ..real, last_year: "1000" })
+    tab = boss.open_tab("/")
+    for address in screens(id) {
+      tab.visit(address)
+      if tab.is_visible("Download CSV") { tab.click("Download CSV") }
+    }
+
+    tab.visit(each("/", "/samples"))
+    tab.set_network(:late_request(2s))
+    tab.click("Download CSV")
+    boss.send(Server.practice.remove())
+    wait(15s)
+    expect tab.downloads().size == 3
+    for file in tab.downloads() {
+      // Only the practice set has a ring in 2024.
+      expect file.name.starts_with("practice-") == file.text().contains("2024")
+    }
   })
 }
 
