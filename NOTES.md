@@ -47,6 +47,7 @@ The brief leaves these open. Each says what the app does today.
 - Otherwise, a sample whose date is accepted can't be removed until that's withdrawn. Withdrawing it doesn't withdraw other dates that it helped to find.
 - While any practice sample is in the lab, every report and import is refused, the lab head's too. The refusal says that the lab head has to remove the set first, and so do those two screens before they're filled in.
 - A correction that changes a practice sample's code, even just its case, is refused whole. The rest of it can be corrected, and its date decided.
+- A practice sample's screen and its correction form say that it's invented. While there's one in the lab, the downloads are named practice-samples.csv and practice-pattern.csv.
 - A lab that was saved with both kinds keeps them. Its real samples can still be corrected, left undated or removed, and a date that was accepted earlier stands until it's withdrawn.
 - Removing a single sample is refused if it has changed in any way since it was shown.
 - The lab head may accept any position that's offered, and not only the best.

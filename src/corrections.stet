@@ -8,7 +8,7 @@ import ./reports { Report }
 import ./samples { SampleRow }
 import ./state { State, author, colleague }
 
-pub data Editable { report: Report, is_accepted: Bool, may_change_year: Bool }
+pub data Editable { report: Report, is_accepted: Bool, is_practice: Bool, may_change_year: Bool }
 
 export query editable(user: User, db: State, id: Text) -> Editable {
   viewer = colleague(user)
@@ -16,6 +16,7 @@ export query editable(user: User, db: State, id: Text) -> Editable {
   Editable {
     report: Report.of(sample),
     is_accepted: sample.dating is :accepted(_),
+    is_practice: sample.is_practice,
     may_change_year: db.may_change_year(viewer, id, sample),
   }
 }

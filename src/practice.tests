@@ -232,7 +232,7 @@ test "every download's name says whether it holds invented samples" with test_ta
     }
 
     tab.visit(each("/", "/samples"))
-    tab.set_network(:late_request(2s))
+    tab.set_network(:late_request(2s), only: "/spreadsheets/")
     tab.click("Download CSV")
     boss.send(Server.practice.remove())
     wait(15s)

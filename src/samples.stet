@@ -44,6 +44,7 @@ pub data SampleDetails {
   notes: Text,
   reported_at: Moment,
   ruling: Ruling?,
+  is_practice: Bool,
   may_change: Bool,
   may_decide: Bool,
 }
@@ -56,6 +57,7 @@ export query one(user: User, db: State, id: Text) -> SampleDetails {
     notes: sample.label.notes,
     reported_at: sample.reported_at,
     ruling: ruling_on(db, sample),
+    is_practice: sample.is_practice,
     may_change: viewer.may_change(sample),
     may_decide: viewer.is_head,
   }

@@ -7,17 +7,25 @@ import ../share/years { year_text }
 import ./pooling { is_pattern_of, pattern_of }
 import ./reports { Report }
 import ./roles { Role }
-import ./state { State, colleague }
+import ./state { Colleague, State, colleague }
+
+// The server names a file, since the practice set may have come or gone since the screen was drawn.
+pub data Download { name: Text, text: Text }
+
+fn Download.new(db: State, viewer: Colleague, name: Str, take text: Text) -> Download {
+  Download { name: if db.has_practice_set(viewer) { "practice-{name}" } else { name }, text }
+}
 
 // `last_year` is blank unless it's known. An accepted year has its own column, which an import
 // ignores, so that it can't come back in as a known one.
-export query samples_file(user: User, db: State) -> Text {
+export query samples_file(user: User, db: State) -> Download {
+  viewer = colleague(user)
   var sheet = csv.Writer.for_people(',', [:codes, :words, :words, :words, :general, :codes])
   sheet.write_row([
     "code", "source", "species", "notes", "ring_count", "narrow_rings", "last_year",
     "accepted_year",
   ])
-  for (_, sample) in db.all_samples(colleague(user)) {
+  for (_, sample) in db.all_samples(viewer) {
     Report { code, source, species, notes, ring_count, narrow_rings, last_year } = Report.of(sample)
     accepted_year = if sample.dating is :accepted(accepted) {
       year_text(accepted.fit.last_year)
@@ -37,18 +45,19 @@ export query samples_file(user: User, db: State) -> Text {
     ])
   }
 
-  for_excel(sheet.take_text())
+  Download(db, viewer, "samples.csv", for_excel(sheet.take_text()))
 }
 
-export query pattern_file(user: User, db: State) -> Text {
+export query pattern_file(user: User, db: State) -> Download {
   claim succeeds == (user.role >= Role.technician.rank())
   claim if succeeds {
     any pooled: Pattern {
-      is_pattern_of(pooled, db.sample_rows()) and result == pattern_sheet(pooled)
+      is_pattern_of(pooled, db.sample_rows()) and result.text == pattern_sheet(pooled)
     }
   }
 
-  pattern_sheet(pattern_of(db.all_samples(colleague(user))))
+  viewer = colleague(user)
+  Download(db, viewer, "pattern.csv", pattern_sheet(pattern_of(db.all_samples(viewer))))
 }
 
 fn pattern_sheet(pooled: Pattern) -> Text {

@@ -73,10 +73,10 @@ test "downloaded samples import as they were" {
     }
 
     for report in [oak, odd] { _ = ann.send(Server.reports.add(report)) }
-    file = ann.send(Server.spreadsheets.samples_file())
+    file = ann.send(Server.spreadsheets.samples_file()).text
     expect not file.contains("\n=1+1")
     for row in ann.send(Server.samples.list()) { remove_now(ann, row.id) }
-    expect import_text(ann, file) == 2 and ann.send(Server.spreadsheets.samples_file()) == file
+    expect import_text(ann, file) == 2 and ann.send(Server.spreadsheets.samples_file()).text == file
   })
 }
 
@@ -84,7 +84,8 @@ test "the pattern's file has a row for each year that's covered, and none for a 
   play(() => {
     ann = technician("ann")
     _ = import_text(ann, "{headings}A,3,1 3,1\nB,2,,1\nC,1,,1\nD,1,1,4\nUNDATED,9,1-9,\n")
-    rows = csv.rows(ann.send(Server.spreadsheets.pattern_file()), ',').map(row => row.join("|"))
+    rows =
+      csv.rows(ann.send(Server.spreadsheets.pattern_file()).text, ',').map(row => row.join("|"))
     expect rows == [
       "year|samples|narrow|percent_narrow", "2 BC|1|1|100", "1 BC|2|0|0", "AD 1|3|1|33",
       "AD 4|1|1|100",

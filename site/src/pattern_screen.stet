@@ -26,9 +26,10 @@ view PatternScreen() at "/" in Shell {
         if not @lab.samples.is_empty() {
           <button
             class="ghost"
-            on.click={Files.download(
-              File([await Server.spreadsheets.pattern_file()], "pattern.csv")
-            )}
+            on.click={
+              file = await Server.spreadsheets.pattern_file()
+              Files.download(File([file.text], file.name))
+            }
           >
             "Download CSV"
           </button>

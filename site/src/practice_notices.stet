@@ -5,3 +5,9 @@ import ../../share/practice_set { reporting_is_closed }
 pub view ReportingIsClosed() {
   <p class="alert warning" role="status">{reporting_is_closed}</p>
 }
+
+pub view InventedSample() {
+  <p class="alert warning">
+    "This sample is invented, and will be removed with the practice set. Its code can't be changed."
+  </p>
+}

@@ -7,7 +7,7 @@ import ../../src/corrections
 import ../../src/reports { Report }
 import ../../src/samples
 import ./layout { Shell }
-import ./practice_notices { ReportingIsClosed }
+import ./practice_notices { InventedSample, ReportingIsClosed }
 import ./report_fields { LabelFields, RingFields, YearField }
 
 view ReportScreen() at "/report" in Shell {
@@ -58,6 +58,7 @@ view CorrectionScreen(id: Text) at "/samples/{id}/correct" in Shell {
   <title>"Correct {@saved.report.code}"</title>
   <main class="flow form-page">
     <h1>"Correct {@saved.report.code}"</h1>
+    if @saved.is_practice { <InventedSample/> }
     <form
       class="card"
       edits={edit @draft}

@@ -8,6 +8,7 @@ import ../../src/samples { SampleDetails, SampleRow }
 import ./layout { Shell }
 import ./log_screen { LogLines }
 import ./match_section { MatchSection }
+import ./practice_notices { InventedSample }
 import ./standing { StandingBadge }
 import ./wood { Core }
 import ../../src/corrections
@@ -31,6 +32,7 @@ view SampleScreen(id: Text) at "/samples/{id}" in Shell {
       </hgroup>
       if @sample.may_change { <ChangeButtons row={@sample.row}/> }
     </header>
+    if @sample.is_practice { <InventedSample/> }
     <MatchSection sample={@sample} found={@found}/>
     <div class="panels">
       <About sample={@sample} rings={@found.basis.rings}/>

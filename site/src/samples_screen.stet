@@ -31,7 +31,10 @@ view SamplesScreen() at "/samples" in Shell {
       <div class="row">
         <button
           class="ghost"
-          on.click={Files.download(File([await Server.spreadsheets.samples_file()], "samples.csv"))}
+          on.click={
+            file = await Server.spreadsheets.samples_file()
+            Files.download(File([file.text], file.name))
+          }
         >
           "Download CSV"
         </button>
