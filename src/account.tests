@@ -3,8 +3,10 @@ import test_tabs { BrowserTab, open_tab }
 import server/scenarios {
   Checkpoint, Reply, TestClient, anonymous, as_user, becomes_true, checkpoint, last_as_reply,
 }
+import ./logbook
 import ./main { play }
-import ./people { invited }
+import ./people { invited, technician }
+import ./reports { core }
 
 // `Server.FILE.NAME(…)` makes the call that the page would. A client's `send` sends it and returns
 // the result, or fails as it would on the page. `post_call` returns the whole reply.
@@ -88,5 +90,18 @@ test "the lab head gives their own name" with scenarios, test_tabs {
     tab.type("Your name", "Ines Varga")
     tab.click("Change name")
     expect head.send(Server.account.me()).name == "Ines Varga"
+  })
+}
+
+test "a technician or a newcomer can't take the lab head's name" with scenarios {
+  play(() => {
+    (ann, mal) = (technician("ann"), joined("mal"))
+    _ = ann.send(Server.reports.add(core("OAK-1")))
+    expect ann.send(Server.account.rename(Edit.of("ann", "Lab head"))) fails e
+      and e.kind is :forbidden
+    expect ann.send(Server.logbook.recent(none)).lines[0].by == "ann"
+    expect mal.send(Server.account.rename(Edit.of("mal", "Lab head"))) fails e
+      and e.kind is :forbidden
+    expect mal.send(Server.account.me()).name == "mal"
   })
 }
