@@ -21,6 +21,12 @@ pub State is saved_state.Stored {
     only_own_name = names.all_changes(before.names, (member_id, _, _) => member_id == tx.user_id)
     tx.guard_rule("only the lab head can set someone else's name", only_own_name or is_head)
 
+    head_renames = tx.keeps_rule(
+      "only the lab head changes or removes a name",
+      is_head or names.all_old_rows(before.names, _ => false),
+    )
+    proved require head_renames
+
     only_the_lab = tx.keeps_rule(
       "nobody outside the lab changes a sample",
       is_in_lab or changes_no_sample(before, after),

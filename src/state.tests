@@ -39,7 +39,8 @@ fn entry(id: Str) -> Entry {
 
 // Returns the first rule that this edit breaks. The lab starts with an oak whose year is known, a
 // post whose date is accepted, a peg that's declined, an undated beam, and a sill that was undated
-// until the lab head gave it a year. With `has_toy`, it has a practice sample too.
+// until the lab head gave it a year. With `has_toy`, it has a practice sample too. Only Bo and
+// Mal have names yet.
 fn broken_by(
   actor: Actor,
   is_logged: Bool = true,
@@ -47,6 +48,8 @@ fn broken_by(
   make_edit: fn(edit State),
 ) -> Text? {
   var before = State { pattern_version: 7 }
+  before.names.insert("mal", "Mal")
+  before.names.insert("bo", "Bo")
   before.samples.insert("oak", sample("oak", :known(1900)))
   before.samples.insert("post", sample("post", accepted(Decision {
     ..current,
@@ -98,6 +101,13 @@ test "only the lab head can set someone else's name" {
   expect broken_by(each(:ann, :head), lab => lab.names.put("ann", "Ann")) is none
   expect broken_by(:bo, lab => lab.names.put("ann", "Ann"))
     == "only the lab head can set someone else's name"
+}
+
+test "only the lab head changes or removes a name" {
+  (actor, rule) = (each(Actor.bo, Actor.mal), "only the lab head changes or removes a name")
+  expect broken_by(:head, lab => lab.names.put(actor.name, "Lab head")) is none
+  expect broken_by(actor, lab => lab.names.put(actor.name, "Lab head")) == rule
+  expect broken_by(actor, lab => lab.names.remove(actor.name)) == rule
 }
 
 test "nobody outside the lab changes a sample" {
