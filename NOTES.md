@@ -9,7 +9,6 @@ The brief leaves these open. Each says what the app does today.
 4. **Should the lab head approve known years too?** Today a known year joins the pattern on its reporter's word, and is never shown as an accepted one. So a technician can still get a matched year in. They can remove their undated sample, even one that the lab head has left undated, and report it again with that year and the same code. Or they can report any year, and correct it to the best position. The log shows both. Only approving each known year would stop this.
 5. **Does an accepted sample join the pattern?** Yes. It's left out of its own match, but a sample that was dated with its help is not. So if a beam is dated from an oak whose year was mistyped, and the oak is corrected, the beam keeps its date and says that the oak fits better at the mistyped year. The alternative is to reopen a date when a sample behind it changes.
 6. **What if the same wood is reported twice?** Under two codes it's two samples, and each counts toward the other's match, with a perfect fit. The alternative is to record which timber a sample came from, and leave all of that timber out.
-8. **May two people have the same name?** Yes, and anyone can change theirs. The log and the samples show a person's current name, so a technician who takes the lab head's name looks like them there, even in old entries. The alternative is unique names, or letting only the lab head change one.
 9. **If there are several lab heads, must one see another's decision first?** Not a decision to leave a sample undated, which another can overrule from a screen that doesn't show it yet. Of two changes to someone's role, the later wins.
 10. **How large may a lab be?** There's no limit, but a screen that takes over 30 seconds fails. README.md has the sizes. A limit would turn away real labs, and the alternative is to work out those screens a page at a time.
 11. **Is there more than one region?** No. One server keeps one lab's one pattern.
@@ -21,7 +20,7 @@ The brief leaves these open. Each says what the app does today.
 | A visitor | The sign-in form | Create an account |
 | A newcomer | Their own name | Wait for the lab head to let them in |
 | A technician | The pattern, and every sample, match and log entry | Report samples, and correct or remove their own |
-| The lab head | All that, and everyone's email address | All that for any sample. Accept, decline or withdraw a date. Let people in and give roles |
+| The lab head | All that, and everyone's email address | All that for any sample. Accept, decline or withdraw a date. Let people in, give roles and change names |
 
 - Only the lab head accepts, declines or withdraws a date.
 - No date is accepted or declined from a match that was shown before the pattern or the sample's rings last changed. The lab head has to look again.
@@ -37,6 +36,7 @@ The brief leaves these open. Each says what the app does today.
 - Only its reporter or the lab head changes a sample, and nobody reports one in another's name.
 - No two samples have the same code.
 - Every change to a sample is logged as it happened, and the log is never rewritten.
+- Nobody but a lab head changes the name of an existing account.
 - Nobody outside the lab sees or changes a sample.
 
 ## Other rules
@@ -54,6 +54,7 @@ The brief leaves these open. Each says what the app does today.
 - The pattern has changed whenever a dated sample is added, removed, or given other rings or another year. That's so even if the change is far from the match, or has been undone, or is the lab head's own withdrawal of this sample's date. A correction to a sample's own rings counts even if it has been undone, too.
 - A sample that the lab head has left undated waits for them again if its rings are corrected.
 - An imported file is saved whole or not at all. A download has accepted years in a column of their own, which an import ignores.
+- A name is given when an account is created or invited, and has 1 to 100 characters. A lab head changes their own on the Account screen, and anyone else's on the People screen. Two people may share one, and old entries show the current name.
 - The page asks before it makes someone a lab head, or enables an account.
 - The year in UTC decides what's in the future.
 - Codes that differ only in case, or in the spaces round them, are the same code.

@@ -34,6 +34,7 @@ The proof stops at the browser. That the page sends back the match that the lab 
 - A sample isn't removed while its date is accepted, unless it was added as a practice sample. Only loading the practice set adds a sample with that mark, no sample gains or loses it later, and one that has it keeps its code. Removing the set removes all that have it, and changes no other sample.
 - While a practice sample is in the lab, no real sample is added, and no real sample's date is accepted. Practice samples only go into an empty lab.
 - Only someone in the lab changes a sample, and only its reporter or the lab head once it's saved. Nobody reports one in another's name, or dates one in the future.
+- Only a lab head changes or removes a name that's been saved.
 - Every change to a sample adds an entry to the log, with who made it, when, and the sample before and after. No entry is changed or removed. Putting an entry into words is only tested.
 
 These are about changes, so they say nothing of rows that another release saved. And here, as under Matches, a sample is one saved record. Wood that's reported again is another sample, which NOTES.md asks about.

@@ -1,10 +1,10 @@
 // Joining, signing in, and a user's own account.
 import calls { Edit }
-import server/backend { Password, Session, User }
+import server/backend { Password, Session, Tx, User }
 import ../share/joining { anyone_may_join }
 import ./account_mail
 import ./roles { Role }
-import ./state { database, State }
+import ./state { database, State, head }
 
 pub type UserName = state.UserName
 
@@ -21,9 +21,16 @@ export query me(user: User, db: State) -> Me {
 }
 
 // The first lab head starts out as "Lab head", but their decisions should carry their own name.
-export mutation rename(user: User, edit db: State, name: Edit<UserName>) -> UserName {
-  renamed = name.over(own_name(db, user))
-  db.names.put(user.id, renamed)
+export mutation rename(edit db: State, edit tx: Tx, name: Edit<UserName>) -> UserName {
+  change_name(edit db, tx, tx.user_id, name)
+}
+
+// The log shows each person's current name, so anyone who could change theirs could pass as
+// another.
+pub fn change_name(edit db: State, tx: Tx, id: Str, name: Edit<UserName>) -> UserName {
+  _ = head(tx, to: "change a name")
+  renamed = name.over(db.names.get(id) else fail calls.not_found("There's no such person."))
+  db.names.put(id, renamed)
   renamed
 }
 

@@ -105,3 +105,22 @@ test "a technician or a newcomer can't take the lab head's name" with scenarios 
     expect mal.send(Server.account.me()).name == "mal"
   })
 }
+
+test "anyone else is shown their name, and told to ask the lab head" with scenarios, test_tabs {
+  play(() => {
+    tab = (if each(true, false) { technician("ann") } else { joined("ann") }).open_tab("/account")
+    expect tab.is_visible("Your name is ann.")
+    expect tab.is_visible("To have it changed, ask the lab head.")
+    expect not tab.is_visible("Change name") and tab.is_visible("Change password")
+  })
+}
+
+test "joining again doesn't change a name" with scenarios {
+  play(() => {
+    since = checkpoint()
+    ann = joined("ann")
+    code = each<Text?>(none, some(mailed_code("ann", since)))
+    _ = ann.post_call(Server.account.join("Lab head", "ann@example.com", "a-password", code))
+    expect signed_in("ann").send(Server.account.me()).name == "ann"
+  })
+}

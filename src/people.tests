@@ -1,8 +1,11 @@
+import calls { ExportCall }
+import tasks
 import test_tabs { css, open_tab }
 import server/scenarios { TestClient, anonymous, becomes_true, checkpoint, wait }
 import ./account { joined, mailed_code, signed_in }
 import ./main { play }
 import ./people
+import ./reports { core }
 import ./reset
 import ./roles { Role }
 
@@ -26,6 +29,10 @@ fn id_of(head: TestClient, name: Str) -> Text {
 
 fn person(head: TestClient, id: Str) -> Person {
   copy (head.send(Server.people.list()).first_where(it => it.id == id) else panic("not listed"))
+}
+
+fn renaming(id: Str, was: Str, now: Str) -> ExportCall<UserName> {
+  Server.people.rename(id, Edit.of(UserName(was), UserName(now)))
 }
 
 test "a newcomer waits until the lab head lets them in" with scenarios, test_tabs {
@@ -56,7 +63,7 @@ test "a lab head invites another, demotes them, and disables them" with scenario
   })
 }
 
-test "a technician can't give a role, or invite or disable anyone" with scenarios {
+test "a technician can't give a role, or invite, rename or disable anyone" with scenarios {
   play(() => {
     (ann, _) = (technician("ann"), technician("bo"))
     inviting = Server.people.invite("cy", "cy@example.com", :technician)
@@ -64,6 +71,7 @@ test "a technician can't give a role, or invite or disable anyone" with scenario
     for person in lab_head().send(Server.people.list()) {
       expect ann.send(Server.people.set_role(person.id, :lab_head)) fails e and e.kind is :forbidden
       expect ann.send(Server.people.set_disabled(person.id, true)) fails e and e.kind is :forbidden
+      expect ann.send(renaming(person.id, person.name, "Cy")) fails e and e.kind is :forbidden
     }
   })
 }
@@ -118,5 +126,53 @@ test "the lab head promotes and enables someone, once they've confirmed it"
     office.click("Enable ann@example.com")
     office.click("Enable the account")
     expect not person(boss, id).is_disabled
+  })
+}
+
+test "the lab head renames someone, and their sample and its log entry follow"
+    with scenarios, test_tabs {
+  play(() => {
+    (boss, (ann, ann_id)) = (lab_head(), invited("ann"))
+    id = ann.send(Server.reports.add(core("OAK-1")))
+    office = boss.open_tab("/people")
+    office.click("Rename ann@example.com")
+    expect office.value("Name") == "ann"
+    for name in ["", "  ", "x".repeat(101)] {
+      office.type("Name", name)
+      office.click("Change name")
+      expect office.attribute("Name", "aria-invalid") == "true"
+        and person(boss, ann_id).name == "ann"
+    }
+
+    office.type("Name", "Ann Reed")
+    office.click("Change name")
+    expect not office.is_visible("Change name") and office.has_text(css("main ul"), "Ann Reed")
+    office.visit("/samples/{id}")
+    expect office.has_text(css(".facts"), "Ann Reed, ")
+    expect office.is_visible("Ann Reed reported it without a year.")
+    expect boss.send(Server.account.me()).name == "Lab head"
+  })
+}
+
+test "the lab head can give anyone any name, even one that's taken" with scenarios {
+  play(() => {
+    (boss, (_, id)) = (lab_head(), invited("ann", each(Role.all)))
+    boss.send(Server.people.set_disabled(id, true))
+    expect boss.send(renaming(id, "ann", "Lab head")) == "Lab head"
+    expect boss.send(Server.people.list()).map(it => it.name) == ["Lab head", "Lab head"]
+    expect boss.send(renaming("nobody", "ann", "Bo")) fails e and e.kind is :not_found
+  })
+}
+
+test "of two lab heads who rename someone at once, one is told of the other's change"
+    with scenarios {
+  play(() => {
+    (heads, (_, id)) = ([lab_head(), invited("bo", :lab_head).0], invited("ann"))
+    simulate(only: [], () => {
+      replies = tasks.map_index(2, i => heads[i].post_call(renaming(id, "ann", "Ann {i}")))
+      saved = replies.find_where(reply => reply.status() == 200) else panic("one is saved")
+      expect replies[1 - saved].contains("changed_elsewhere")
+      expect person(heads[0], id).name == "Ann {saved}"
+    })
   })
 }

@@ -9,7 +9,14 @@ view AccountScreen() at "/account" in Shell {
   <title>"Your account"</title>
   <main class="flow narrow">
     <h1>"Your account"</h1>
-    <NameForm name={@me.name}/>
+    if @me.role is :lab_head {
+      <NameForm name={@me.name}/>
+    } else {
+      <section class="card stack">
+        <p>"Your name is " <strong>{@me.name}</strong> "."</p>
+        <p class="muted">"To have it changed, ask the lab head."</p>
+      </section>
+    }
     <PasswordForm/>
   </main>
 }

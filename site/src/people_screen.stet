@@ -1,6 +1,8 @@
 // The lab head's list of accounts. For anyone else the query is refused.
 import avatar { Avatar }
+import editing { Draft }
 import widgets/dialog
+import ../../src/account { UserName }
 import ../../src/people { Person }
 import ../../src/roles { Role }
 import ./layout { Field, Shell }
@@ -65,8 +67,45 @@ view PersonRow(person: Person) {
         if person.is_disabled { " · disabled" }
       </small>
     </div>
-    if person.may_change { <PersonButtons person={person}/> }
+    if person.may_change {
+      <RenameButton person={person}/>
+      <PersonButtons person={person}/>
+    }
   </li>
+}
+
+view RenameButton(person: Person) {
+  var is_open = false
+
+  <button class="small ghost" aria-label="Rename {person.email}" on.click={@is_open = true}>
+    "Rename"
+  </button>
+  if @is_open and UserName.of(person.name) is some(name) {
+    <RenameDialog person={person} name={name} on.close={@is_open = false}/>
+  }
+}
+
+view RenameDialog(person: Person, name: UserName, on.close) {
+  var draft = Draft.of(name)
+
+  <dialog.Dialog aria-label="Change a name" on.close={on.close()}>
+    <form
+      edits={edit @draft}
+      key={person.id}
+      on.submit={
+        await Server.people.rename(person.id, form)
+        await on.close()
+      }
+    >
+      <h2>"Change a name"</h2>
+      <p class="muted">"The samples and the log will show this for {person.email}, even in old entries."</p>
+      <Field label="Name" value={edit @draft} required autocomplete="off"/>
+      <footer>
+        <button class="primary">"Change name"</button>
+        <button type="button" on.click={on.close()}>"Cancel"</button>
+      </footer>
+    </form>
+  </dialog.Dialog>
 }
 
 // "Let in" turns into "Make lab head", and "Disable" into "Enable", perhaps by someone else's
