@@ -1,30 +1,14 @@
 // Scenes run the real main on a simulated network, disk and clock.
 import test_tabs { css }
-import server/scenarios { anonymous, checkpoint }
-import ./account { mailed_code }
+import server/scenarios
 import ./matches { report_oak_and_beam }
 import ./people { lab_head, technician }  // so that stet eval has them
-import ./reset
 
 // Starts the server and runs a scene. Put any settings that the server needs here, as in "LIMIT=5".
 pub fn play(scene: fn()) { play_on([], scene) }
 
-// The same, on a lab that a release once let hold both kinds of sample. That release saved these
-// files, after the lab head had loaded the practice set and then reported REAL-1, undated.
-pub fn play_mixed_lab(scene: fn()) {
-  play_on([("data/state.0", mixed_lab_0), ("data/state.1", mixed_lab_1)], () => {
-    // A scene hashes passwords in its own way, so the lab head has to choose theirs again.
-    since = checkpoint()
-    anonymous().send(Server.reset.send_link("admin@example.com"))
-    anonymous().send(Server.reset.set_password(mailed_code("admin", since), "a-password"))
-    scene()
-  })
-}
-
-const mixed_lab_0: [u8] = embed "../test/mixed_lab/state.0"
-const mixed_lab_1: [u8] = embed "../test/mixed_lab/state.1"
-
-fn play_on(files: [(Str, [u8])], scene: fn()) {
+// The same, on a disk that starts with these files.
+pub fn play_on(files: [(Str, [u8])], scene: fn()) {
   settings: [Str] = [
     "ADMIN_EMAIL=admin@example.com",
     "ADMIN_PASSWORD=a-password",

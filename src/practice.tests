@@ -1,14 +1,16 @@
 import tasks
 import test_tabs { BrowserTab, css }
-import server/scenarios { TestClient, becomes_true, wait }
+import server/scenarios { TestClient, anonymous, becomes_true, checkpoint, wait }
 import ../share/matching { Fit }
+import ./account { mailed_code }
 import ./corrections { correct_to, remove_now }
 import ./decisions { accept_now, look_at }
 import ./logbook
 import ./matches
-import ./main { play, play_mixed_lab, screens }
+import ./main { play, play_on, screens }
 import ./people { lab_head, technician }
 import ./reports { core }
+import ./reset
 import ./review
 import ./samples
 import ./spreadsheets { import_text }
@@ -18,6 +20,21 @@ with scenarios
 const real = Report { code: "REAL-1", ring_count: 40, narrow_rings: "3, 9, 17, 22, 31" }
 
 const real_file = "code,ring_count,narrow_rings,last_year\nREAL-1,40,3 9 17 22 31,\n"
+
+// Runs a scene in a lab that has both kinds of sample. An earlier release saved these files,
+// after the lab head had loaded the practice set and then reported REAL-1, undated.
+fn play_mixed_lab(scene: fn()) {
+  play_on([("data/state.0", mixed_lab_0), ("data/state.1", mixed_lab_1)], () => {
+    // A scene hashes passwords in its own way, so the lab head has to choose theirs again.
+    since = checkpoint()
+    anonymous().send(Server.reset.send_link("admin@example.com"))
+    anonymous().send(Server.reset.set_password(mailed_code("admin", since), "a-password"))
+    scene()
+  })
+}
+
+const mixed_lab_0: [u8] = embed "../test/mixed_lab/state.0"
+const mixed_lab_1: [u8] = embed "../test/mixed_lab/state.1"
 
 fn id_of(client: TestClient, code: Str) -> Text {
   rows = client.send(Server.samples.list())
