@@ -109,8 +109,7 @@ test "a technician or a newcomer can't take the lab head's name" with scenarios 
 test "anyone else is shown their name, and told to ask the lab head" with scenarios, test_tabs {
   play(() => {
     tab = (if each(true, false) { technician("ann") } else { joined("ann") }).open_tab("/account")
-    expect tab.is_visible("Your name is ann.")
-    expect tab.is_visible("To have it changed, ask the lab head.")
+    expect tab.is_visible("Your name is ann. To have it changed, ask the lab head.")
     expect not tab.is_visible("Change name") and tab.is_visible("Change password")
   })
 }

@@ -21,8 +21,10 @@ export mutation accept(
 ) {
   spec shown = seen.value
   spec trial = trial_of(old db, shown.sample_id, shown.rings, (old tx).now)
-  spec is_held_up = (old db).sample_row(shown.sample_id)?.is_practice == false and (old db).has_practice_row()
-  claim succeeds == (may_decide(old db, tx.role, shown) and trial.may_offer(last_year) and not is_held_up)
+  spec is_held_up =
+    (old db).sample_row(shown.sample_id)?.is_practice == false and (old db).has_practice_row()
+  claim succeeds
+    == (may_decide(old db, tx.role, shown) and trial.may_offer(last_year) and not is_held_up)
   claim if succeeds {
     db.sample_row(shown.sample_id) is some(saved)
       and saved.rings == shown.rings

@@ -34,7 +34,9 @@ export query list(user: User, db: State) -> List<SampleRow> {
   db.all_samples(viewer).reversed().map(((id, sample)) => SampleRow(db, viewer, id, sample))
 }
 
-export query has_practice_set(user: User, db: State) -> Bool { db.has_practice_set(colleague(user)) }
+export query has_practice_set(user: User, db: State) -> Bool {
+  db.has_practice_set(colleague(user))
+}
 
 // A decision of the lab head's. `fit` is there if it was to accept a date.
 pub data Ruling { by: Text, at: Moment, note: Text, fit: Fit? }

@@ -12,10 +12,7 @@ view AccountScreen() at "/account" in Shell {
     if @me.role is :lab_head {
       <NameForm name={@me.name}/>
     } else {
-      <section class="card stack">
-        <p>"Your name is " <strong>{@me.name}</strong> "."</p>
-        <p class="muted">"To have it changed, ask the lab head."</p>
-      </section>
+      <p>"Your name is " <strong>{@me.name}</strong> ". To have it changed, ask the lab head."</p>
     }
     <PasswordForm/>
   </main>

@@ -68,8 +68,8 @@ view PersonRow(person: Person) {
       </small>
     </div>
     if person.may_change {
-      <RenameButton person={person}/>
       <PersonButtons person={person}/>
+      <RenameButton person={person}/>
     }
   </li>
 }
@@ -98,7 +98,9 @@ view RenameDialog(person: Person, name: UserName, on.close) {
       }
     >
       <h2>"Change a name"</h2>
-      <p class="muted">"The samples and the log will show this for {person.email}, even in old entries."</p>
+      <p class="muted">
+        "The samples and the log will show this for {person.email}, even in old entries."
+      </p>
       <Field label="Name" value={edit @draft} required autocomplete="off"/>
       <footer>
         <button class="primary">"Change name"</button>
