@@ -1,9 +1,17 @@
 #!/usr/bin/env python3
-"""Runs the built server on a large lab, and checks its matches against a plain model of them."""
+"""Runs the built server on a large lab, whose matches it checks against a plain model, and on large imports."""
 import http.cookiejar, json, os, random, subprocess, tempfile, time, urllib.error, urllib.request
 
 URL = os.environ["URL"]
+MUST_BE_SPLIT = (
+    "Nothing was imported. Split the file into smaller ones, each of at most "
+    "20,000 samples, 10,000,000 rings in all, and 2 MB."
+)
 browser = urllib.request.build_opener(urllib.request.HTTPCookieProcessor(http.cookiejar.CookieJar()))
+
+
+class Refused(Exception):
+    """Has the export, the status, and the error that the page would get."""
 
 
 def post(export, body, content_type):
@@ -12,7 +20,7 @@ def post(export, body, content_type):
     try:
         reply = browser.open(urllib.request.Request(f"{URL}/_calls/{export}", body, headers)).read()
     except urllib.error.HTTPError as refusal:
-        raise SystemExit(f"{export}: {refusal.code} {refusal.read()}")
+        raise Refused(export, refusal.code, json.load(refusal)) from None
     print(f"{export}: {time.monotonic() - started:.2f} s, {len(reply):,} bytes")
     return json.loads(reply or "null")
 
@@ -76,8 +84,6 @@ def wait_for_server():
 
 
 def check_large_lab():
-    wait_for_server()
-    call("account/sign_in", email="head@example.com", password="a-password")
     samples = invent_lab()
     assert import_samples(samples) == len(samples)
     ids = {row["code"]: row["id"] for row in call("samples/list")}
@@ -91,11 +97,41 @@ def check_large_lab():
     assert checks["holding"] + checks["unchecked"] + len(checks["doubts"]) == 1001
 
 
-with tempfile.TemporaryDirectory() as folder:
-    settings = dict(DATA=f"{folder}/data", ADMIN_EMAIL="head@example.com", ADMIN_PASSWORD="a-password")
-    server = subprocess.Popen([os.environ["PROGRAM"]], env={**os.environ, **settings})
+def blank_samples(count, rings):
+    return [(code, rings, [], None) for code in range(count)]
+
+
+def check_must_be_split(samples):
+    newest = call("logbook/recent", before=None)
     try:
-        check_large_lab()
-    finally:
-        server.terminate()
-        server.wait()
+        import_samples(samples)
+    except Refused as refusal:
+        error = refusal.args[2]
+        assert (error.get("field"), error["message"]) == ("file", MUST_BE_SPLIT), error
+    else:
+        raise SystemExit(f"{len(samples)} samples were imported")
+    assert call("logbook/recent", before=None) == newest
+
+
+def check_large_imports():
+    check_must_be_split(blank_samples(20_000, 5_000))
+    check_must_be_split(blank_samples(150_000, 50))
+    assert call("samples/list") == []
+    assert import_samples(blank_samples(20_000, 150)) == len(call("samples/list")) == 20_000
+
+
+def on_new_server(check):
+    with tempfile.TemporaryDirectory() as folder:
+        settings = dict(DATA=f"{folder}/data", ADMIN_EMAIL="head@example.com", ADMIN_PASSWORD="a-password")
+        server = subprocess.Popen([os.environ["PROGRAM"]], env={**os.environ, **settings})
+        try:
+            wait_for_server()
+            call("account/sign_in", email="head@example.com", password="a-password")
+            check()
+        finally:
+            server.terminate()
+            server.wait()
+
+
+on_new_server(check_large_lab)
+on_new_server(check_large_imports)
