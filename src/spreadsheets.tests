@@ -61,6 +61,26 @@ test "one bad row stops the whole file, and its line is named" {
   })
 }
 
+test "a file that's over any limit is refused at the file, and has to be split" with test_tabs {
+  set_time_limit(2m)
+  play(() => {
+    ann = technician("ann")
+    tab = ann.open_tab("/import")
+    (count, rest) = each((20_001, "1,,"), (2_001, "5000,,"), (1_000, "40,{"3 ".repeat(1_000)},"))
+    tab.add_file(
+      "lab.csv",
+      "text/csv",
+      headings + List.filled_by(count, i => "{i},{rest}\n").join(""),
+    )
+    tab.type("CSV file", "lab.csv")
+    tab.click("Import")
+    expect tab.texts(css(".field-error")) == [
+      "Nothing was imported. Split the file into smaller ones, each of at most 20,000 samples, 10,000,000 rings in all, and 2 MB.",
+    ]
+    expect ann.send(Server.samples.list()).is_empty()
+  })
+}
+
 test "downloaded samples import as they were" {
   play(() => {
     ann = technician("ann")

@@ -120,6 +120,21 @@ def check_large_imports():
     assert import_samples(blank_samples(20_000, 150)) == len(call("samples/list")) == 20_000
 
 
+def check_import_limits():
+    """For each shape of file, the largest within the limits is saved, and one more row is too many."""
+    for rings in [1, 150, 500, 501, 1_500, 5_000]:
+        count = min(20_000, 10_000_000 // rings)
+
+        # A long code and some narrow rings bring the longer files near to 2 MB.
+        narrow = range(1, min(rings, 24) + 1)
+        samples = [(f"{rings:04}-{n:019}", rings, narrow, 2000) for n in range(count + 1)]
+        check_must_be_split(samples)
+        assert import_samples(samples[:-1]) == count
+
+    check_must_be_split(blank_samples(2_000, 5_000) + [("one ring more", 1, [], None)])
+    check_must_be_split([("A", 1, [], None)] * 280_000)  # as many rows as fit in 2 MB
+
+
 def on_new_server(check):
     with tempfile.TemporaryDirectory() as folder:
         settings = dict(DATA=f"{folder}/data", ADMIN_EMAIL="head@example.com", ADMIN_PASSWORD="a-password")
@@ -135,3 +150,4 @@ def on_new_server(check):
 
 on_new_server(check_large_lab)
 on_new_server(check_large_imports)
+on_new_server(check_import_limits)
