@@ -53,7 +53,7 @@ The brief leaves these open. Each says what the app does today.
 - The lab head may accept any position that's offered, and not only the best.
 - The pattern has changed whenever a dated sample is added, removed, or given other rings or another year. That's so even if the change is far from the match, or has been undone, or is the lab head's own withdrawal of this sample's date. A correction to a sample's own rings counts even if it has been undone, too.
 - A sample that the lab head has left undated waits for them again if its rings are corrected.
-- An imported file is saved whole or not at all. A download has accepted years in a column of their own, which an import ignores.
+- An imported file is saved whole or not at all, and one that's over README.md's limits has to be split. A download has accepted years in a column of their own, which an import ignores.
 - A name is given when an account is created or invited, and has 1 to 100 characters. A lab head changes their own on the Account screen, and anyone else's on the People screen. Two people may share one, and old entries show the current name.
 - The page asks before it makes someone a lab head, or enables an account.
 - The year in UTC decides what's in the future.

@@ -6,6 +6,8 @@ A web app for a tree-ring lab, written in Stet. Technicians report which rings o
 
 Open http://127.0.0.1:8081, sign in with those as the lab head, and press "Load a practice set" to try it. Remove the set before you report a real sample. Anyone else can create an account, but sees nothing until a lab head lets them in on the People screen. `stet run` prints the mail that it would send, and needs Node 22.15 or later.
 
+One imported file may hold up to 20,000 samples, 10,000,000 rings in all, and 2 MB. A larger one has to be split.
+
 [NOTES.md](NOTES.md) has the rules, and what was decided where [SPEC.md](SPEC.md) is silent. To read the code, start with share/pattern.stet and share/matching.stet, which do the arithmetic, and src/rules.stet. The screens are in site/src/.
 
 ## What's proved

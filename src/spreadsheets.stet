@@ -2,6 +2,7 @@
 import calls
 import csv
 import server/backend { Tx, User }
+import ../share/import_limits { max_file_bytes, max_samples, max_total_rings, must_be_split }
 import ../share/pattern { Pattern }
 import ../share/years { year_text }
 import ./pooling { is_pattern_of, pattern_of }
@@ -76,13 +77,18 @@ fn pattern_sheet(pooled: Pattern) -> Text {
 fn for_excel(text: Str) -> Text { "\u{feff}{text}" }
 
 // Reports every row, or none if any has a mistake. Returns how many there were.
-export mutation import_samples(edit db: State, edit tx: Tx, file: calls.Upload<2_000_000>) -> Int {
+export mutation import_samples(
+  edit db: State,
+  edit tx: Tx,
+  file: calls.Upload<max_file_bytes>,
+) -> Int {
   by = db.reporter(tx)
   text = file.bytes.utf8() else fail refusal("Save the file as CSV in UTF-8, and choose it again.")
   rows = read_rows(text) catch e {
     match e {
       csv.ParseError(bad) => fail bad_line(bad.line, "{bad.kind.message()}")
       csv.RecordError(bad) => fail bad_line(bad.line, "{bad.column}: {bad.message}")
+      TooLarge(_) => fail refusal(must_be_split)
     }
   }
 
@@ -100,7 +106,9 @@ export mutation import_samples(edit db: State, edit tx: Tx, file: calls.Upload<2
   rows.size
 }
 
-// Gives each report with its line in the file.
+data TooLarge {}
+
+// Gives each report with its line in the file. It stops at the first row that's over a limit.
 fn read_rows(text: Str) -> List<(Int, Report)> {
   var reader = csv.named_reader(text, csv.guess_separator(text), max_cells: 100)
   reader.rename_columns(name => name.trim().lower_ascii().replace(" ", "_"))
@@ -110,10 +118,13 @@ fn read_rows(text: Str) -> List<(Int, Report)> {
     unescape_formulas: true,
   }
 
-  var rows = List<(Int, Report)>()
+  var rows = List<(Int, Report)>(), total_rings = 0
   while reader.next() {
     if reader.row.all(cell => cell.is_blank()) { continue }
-    rows.push((reader.line, reader.decode<Report>(options)))
+    report = reader.decode<Report>(options)
+    total_rings += report.ring_count
+    if rows.size == max_samples or total_rings > max_total_rings { fail TooLarge {} }
+    rows.push((reader.line, report))
   }
 
   rows

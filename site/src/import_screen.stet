@@ -1,6 +1,9 @@
 // Reports many samples at once, from a spreadsheet.
+import browser
+import calls
 import router
 import widgets/toasts
+import ../../share/import_limits { max_file_bytes, must_be_split }
 import ../../src/samples
 import ../../src/spreadsheets
 import ./layout { Field, Shell }
@@ -15,6 +18,14 @@ const example = """
 view ImportScreen() at "/import" in Shell {
   live has_practice_set = await Server.samples.has_practice_set()
 
+  fn import_file(file: File) {
+    // A file this large never reaches the mutation, so that can't explain.
+    if file.size > max_file_bytes { fail calls.invalid(must_be_split, field: "file") }
+    count = await Server.spreadsheets.import_samples(file)
+    toasts.show("Imported {count.with_noun("sample", "samples")}.", kind: :success)
+    router.push("/samples")
+  }
+
   <title>"Import samples"</title>
   <main class="flow form-page">
     <hgroup>
@@ -22,14 +33,7 @@ view ImportScreen() at "/import" in Shell {
       <p>"Each row becomes a report in your name. If any row has a mistake, none is imported."</p>
     </hgroup>
     if @has_practice_set { <ReportingIsClosed/> }
-    <form
-      class="card"
-      on.submit={
-        count = await Server.spreadsheets.import_samples(form)
-        toasts.show("Imported {count.with_noun("sample", "samples")}.", kind: :success)
-        router.push("/samples")
-      }
-    >
+    <form class="card" on.submit={await import_file(form)}>
       <p>
         "The file needs the columns code, ring_count, narrow_rings and last_year, and may have source, species and notes. Leave last_year blank unless it's known."
       </p>
