@@ -1,17 +1,7 @@
 # Notes
 
 ## Open questions about the spec
-The brief leaves these open. Each says what the app does today.
-
-1. **When is a year narrow in the pattern?** When at least half of the dated samples that grew in it have a narrow ring there. Where only one sample covers a year, that sample decides.
-2. **What are a match and a mismatch?** A match is a narrow ring in a narrow year. A mismatch is a narrow ring in an ordinary year, or an ordinary ring in a narrow year. An ordinary ring in an ordinary year scores nothing, or the longest overlap would nearly always win.
-3. **May a technician add the year later?** Not to a sample that has been on record without one, since they could copy it from the match and go round the lab head. They can only correct the year of a sample that has always had one.
-4. **Should the lab head approve known years too?** Today a known year joins the pattern on its reporter's word, and is never shown as an accepted one. So a technician can still get a matched year in. They can remove their undated sample, even one that the lab head has left undated, and report it again with that year and the same code. Or they can report any year, and correct it to the best position. The log shows both. Only approving each known year would stop this.
-5. **Does an accepted sample join the pattern?** Yes. It's left out of its own match, but a sample that was dated with its help is not. So if a beam is dated from an oak whose year was mistyped, and the oak is corrected, the beam keeps its date and says that the oak fits better at the mistyped year. The alternative is to reopen a date when a sample behind it changes.
-6. **What if the same wood is reported twice?** Under two codes it's two samples, and each counts toward the other's match, with a perfect fit. The alternative is to record which timber a sample came from, and leave all of that timber out.
-9. **If there are several lab heads, must one see another's decision first?** Not a decision to leave a sample undated, which another can overrule from a screen that doesn't show it yet. Of two changes to someone's role, the later wins.
-10. **How large may a lab be?** There's no limit, but a screen that takes over 30 seconds fails. README.md has the sizes. A limit would turn away real labs, and the alternative is to work out those screens a page at a time.
-11. **Is there more than one region?** No. One server keeps one lab's one pattern.
+1. **What of a practice sample that an earlier release let someone give a new code?** It still counts as one that came with the set, since the app can't tell whether its rings are real now. Its screen says that it's invented, and it's removed with the set. To keep it, report it again afterwards. The alternative is to let the lab head mark it as real, which could put invented rings in the pattern.
 
 ## Rules that must always hold
 
@@ -40,6 +30,19 @@ The brief leaves these open. Each says what the app does today.
 - Nobody outside the lab sees or changes a sample.
 
 ## Other rules
+The owner has decided these, where the brief was silent:
+- A year is narrow in the pattern when at least half of the dated samples that grew in it have a narrow ring there. Where only one sample covers a year, that sample decides.
+- A match is a narrow ring in a narrow year. A mismatch is a narrow ring in an ordinary year, or an ordinary ring in a narrow year. An ordinary ring in an ordinary year scores nothing.
+- A technician can only correct the year of a sample that has always had one.
+- A known year joins the pattern on its reporter's word, and is never shown as an accepted one. The log is the check on that.
+- An accepted sample joins the pattern. Its date stands until a lab head withdraws it, even if a sample behind it is corrected.
+- Two codes are two samples, even if they're the same wood.
+- If there are several lab heads, the later decision wins, and the log shows both. One can overrule another's "Leave undated" without having seen it. Of two changes to someone's role, the later wins too.
+- There's no limit on a lab's size.
+- There's one region. One server keeps one lab's one pattern.
+- The server needn't know whether a lab head really read a match.
+
+And the app does these:
 - Rings are numbered from the innermost, which is 1. A sample has 1 to 5,000 of them.
 - Years run from 15,000 BC, and 1 BC is followed by AD 1.
 - Positions with equal scores are listed by the longer overlap, and then by the later year.

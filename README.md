@@ -28,7 +28,7 @@ One imported file may hold up to 20,000 samples, 10,000,000 rings in all, and 2 
 - A lab head can always withdraw the accepted date that they were shown, and no other.
 - No other mutation saves a decision through src/changes.stet.
 
-The proof stops at the browser. That the page sends back the match that the lab head looked at, and waits for "Look again", is only tested. A lab head who calls the server directly could send back a match that they never read, by adding one to a version.
+The proof stops at the browser. That the page sends back the match that the lab head looked at, and waits for "Look again", is only tested. A lab head who calls the server directly could send back a match that they never read, by adding one to a version. The owner accepts that.
 
 **Every change,** by any mutation, including one that's added later:
 - Only the lab head accepts, declines or withdraws a date, or gives, changes or clears the year of a sample that has been on record without one. Finding from the log that it once had none is only tested.
@@ -39,14 +39,14 @@ The proof stops at the browser. That the page sends back the match that the lab 
 - Only a lab head changes or removes a name that's been saved.
 - Every change to a sample adds an entry to the log, with who made it, when, and the sample before and after. No entry is changed or removed. Putting an entry into words is only tested.
 
-These are about changes, so they say nothing of rows that another release saved. And here, as under Matches, a sample is one saved record. Wood that's reported again is another sample, which NOTES.md asks about.
+These are about changes, so they say nothing of rows that another release saved. And here, as under Matches, a sample is one saved record. Wood that's reported again is another sample.
 
 **Outsiders.** A newcomer gets one fixed refusal from every query and mutation about the samples, whatever is saved. That covers the calls that src/privacy.stet lists, and says nothing of timing. One that's left off that list is only tested, by src/access.tests, which finds each call by itself.
 
 ## What's checked at run time
 The server tests these on every write, and saves nothing if one fails:
 - No two samples have the same code.
-- Only the lab head sets someone else's name.
+- Only the lab head gives someone else a name.
 - A sample's rings, year and label are within their limits.
 
 ## What's only tested
@@ -56,14 +56,21 @@ The server tests these on every write, and saves nothing if one fails:
 - That the calls add up to the rule. Generated runs of decisions, corrections and restarts are compared with a plain model of when a look goes stale.
 - That a visitor learns nothing about the samples, that a newcomer learns nothing by any other route, and that only the lab head sees email addresses.
 - That a valid report, correction, removal or import is allowed, and saves what was typed. That a correction or removal from a screen that's out of date is refused.
+- That a download is named as practice just when the lab has a practice sample, and that the lab head can change anyone's name.
 - That a lab which an earlier release saved with both real and practice samples still opens. test/mixed_lab is one.
 - Which year it is now, and who is calling with which role. The proofs take both as given.
 - Reading years, lists of rings and CSV files. Accounts, races, lost replies, crashes and restarts.
-- A lab of 1,100 samples, on the built server, against a separate model of the matching. There the cross-check takes under two seconds, and every other call a fraction of a second.
+- A lab of 1,100 samples, on the built server, against a separate model of the matching. There the cross-check takes about two seconds, and every other call a fraction of a second.
+- That the built server saves files of several shapes at an import's limits, each in under a second, and refuses any that's over them.
 
-The cross-check and the list of undated samples take longer with more samples, more rings and a longer pattern, and fail after 30 seconds. Measured by hand, the cross-check took 9 seconds for 2,000 samples over 12,000 years, and 28 for 6,000 over 2,000 years. A 4 KB file of 300 undated samples, each of 5,000 rings, is enough to stop the undated list on a 17,000-year pattern until they're removed. Other calls are still answered meanwhile.
+## Limits
+There's no limit on a lab's size. But the cross-check and the list of undated samples take longer with more samples, more rings and a longer pattern, and fail after 30 seconds. Measured by hand, the cross-check took 9 seconds for 2,000 samples over 12,000 years, and 28 for 6,000 over 2,000 years. A 4 KB file of 300 undated samples, each of 5,000 rings, is enough to stop the undated list on a 17,000-year pattern until they're removed. Other calls are still answered meanwhile.
 
-None of this says that a best position is the true date. The score is a count, and not a test of significance.
+Nothing here says that a best position is the true date. The score is a count, and not a test of significance. The rules also allow these, as the owner has decided:
+- A technician can get a matched year into the pattern, by removing their undated sample and reporting it again with that year as known, or by correcting a known year. The log shows both.
+- A beam that was dated from an oak whose year was mistyped keeps its date once the oak is corrected, and then says that the oak fits better at the mistyped year.
+- The same wood under two codes counts toward its own match, with a perfect fit.
+- One lab head can overrule another's "Leave undated", or their change of a role, without having seen it. Changes of role aren't in the log.
 
 ## The page's parts
 It uses Stet's look, data_table, dialog, toasts, range_slider, relative_time, avatar and icons. It leaves these:
