@@ -33,7 +33,7 @@ The proof stops at the browser. That the page sends back the match that the lab 
 **Every change,** by any mutation, including one that's added later:
 - Only the lab head accepts, declines or withdraws a date, or gives, changes or clears the year of a sample that has been on record without one. Finding from the log that it once had none is only tested.
 - A date is only accepted or declined under the pattern's current version, and the rings can't change while that decision stands.
-- A sample isn't removed while its date is accepted, unless it was added as a practice sample. Only loading the practice set adds a sample with that mark, no sample gains or loses it later, and one that has it keeps its code. Removing the set removes all that have it, and changes no other sample.
+- A sample isn't removed while its date is accepted, unless it was added as a practice sample. Only loading the practice set adds a sample with that mark, no sample gains or loses it later, and one that has it keeps its code. A lab head can always remove the set, which removes all that have it and changes no other sample.
 - While a practice sample is in the lab, no real sample is added, and no real sample's date is accepted. Practice samples only go into an empty lab.
 - Only someone in the lab changes a sample, and only its reporter or the lab head once it's saved. Nobody reports one in another's name, or dates one in the future.
 - Only a lab head changes or removes a name that's been saved.

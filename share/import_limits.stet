@@ -1,5 +1,5 @@
-// How much one file may hold. An import is a single change, and the store refuses one that's about
-// three times this size, in words that nobody could act on.
+// How much one file may hold. An import is a single change, and the store refuses one that's a few
+// times this size, in words that nobody could act on.
 pub const max_samples = 20_000
 pub const max_total_rings = 10_000_000
 pub const max_file_bytes = 2_000_000

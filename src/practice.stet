@@ -6,6 +6,7 @@ import ../share/rings { RingCount, Rings, narrow_text }
 import ../share/years { Year, year_text }
 import ./records { Caption, Code }
 import ./reports { Report }
+import ./roles { Role }
 import ./state { State, head }
 
 // `year` is when the last ring really grew. The report may give another, or none.
@@ -88,6 +89,7 @@ export mutation load(edit db: State, edit tx: Tx) {
 }
 
 export mutation remove(edit db: State, edit tx: Tx) {
+  claim succeeds == (tx.role >= Role.lab_head.rank())
   claim if succeeds {
     db.has_only_removed_practice_since(old db) and not db.has_practice_row()
   }

@@ -19,7 +19,8 @@ view ImportScreen() at "/import" in Shell {
   live has_practice_set = await Server.samples.has_practice_set()
 
   fn import_file(file: File) {
-    // A file this large never reaches the mutation, so that can't explain.
+    // The server turns such a file away before the mutation runs, and only says that it's too
+    // large.
     if file.size > max_file_bytes { fail calls.invalid(must_be_split, field: "file") }
     count = await Server.spreadsheets.import_samples(file)
     toasts.show("Imported {count.with_noun("sample", "samples")}.", kind: :success)
