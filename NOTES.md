@@ -1,7 +1,7 @@
 # Notes
 
 ## Open questions about the spec
-1. **What of a practice sample that an earlier release let someone give a new code?** It still counts as one that came with the set, since the app can't tell whether its rings are real now. Its screen says that it's invented, and it's removed with the set. To keep it, report it again afterwards. The alternative is to let the lab head mark it as real, which could put invented rings in the pattern.
+None.
 
 ## Rules that must always hold
 
@@ -14,6 +14,9 @@
 
 - Only the lab head accepts, declines or withdraws a date.
 - No date is accepted or declined from a match that was shown before the pattern or the sample's rings last changed. The lab head has to look again.
+- A match is called firm exactly when its strongest position has a strength of at least 5.0, and at least 1.0 more than every other offered position. Every screen agrees.
+- No date is accepted without a written reason, unless it's the sample's firm position at that moment. One that was accepted before there were strengths stands.
+- What an acceptance records was true when it was accepted, and never changes.
 - A sample never counts toward its own match.
 - A position with fewer than thirty overlapping years is never offered or accepted. A year overlaps only if another dated sample grew in it, so gaps in the pattern don't count.
 - The pattern is made of every dated sample, once each, and of nothing else.
@@ -33,6 +36,14 @@
 The owner has decided these, where the brief was silent:
 - A year is narrow in the pattern when at least half of the dated samples that grew in it have a narrow ring there. Where only one sample covers a year, that sample decides.
 - A match is a narrow ring in a narrow year. A mismatch is a narrow ring in an ordinary year, or an ordinary ring in a narrow year. An ordinary ring in an ordinary year scores nothing.
+- Of a position's N overlapping years, a are narrow in the sample, b in the pattern, and m in both. Its strength is (N·m − a·b) · √N / √(a · b · (N − a) · (N − b)), or 0.0 if N·m − a·b isn't positive. It's rounded down to a tenth, exactly, and every comparison uses that figure. Equal strengths are listed in the order of the best positions.
+- A match that isn't firm is tentative if its strongest position has at least 4.0. Otherwise, or if nothing is offered, there's no match.
+- An undated sample's screen opens at its firm position, if it has one. There the form doesn't warn that others score higher.
+- The lab head may accept any position that's offered. At any but the firm one, the form says that it needs a reason, and a blank note is refused at that field. Every other refusal comes first. Leaving a sample undated needs no note.
+- An acceptance records its position's strength, and whether it was "firm" or "on judgement". Both show with the date, in the log, and in the download's last two columns, which an import ignores. Either kind joins the pattern.
+- A date that was accepted before there were strengths has neither. Its screen says so, and its two columns are blank.
+- The cross-check counts a dated sample under the first of these that applies: confirmed, if its own year is its firm position; doubted, if another year is, even if its own isn't offered; unconfirmed, if its own year is offered; and otherwise as overlapping too little to check.
+- Sorted by verdict, the undated samples go firm, tentative, and then no match.
 - A technician can only correct the year of a sample that has always had one.
 - A known year joins the pattern on its reporter's word, and is never shown as an accepted one. The log is the check on that.
 - An accepted sample joins the pattern. Its date stands until a lab head withdraws it, even if a sample behind it is corrected.
@@ -41,6 +52,7 @@ The owner has decided these, where the brief was silent:
 - There's no limit on a lab's size.
 - There's one region. One server keeps one lab's one pattern.
 - The server needn't know whether a lab head really read a match.
+- A practice sample that an earlier release let someone give a new code still counts as invented, and is removed with the set.
 
 And the app does these:
 - Rings are numbered from the innermost, which is 1. A sample has 1 to 5,000 of them.
@@ -53,7 +65,6 @@ And the app does these:
 - A practice sample's screen and its correction form say that it's invented. While there's one in the lab, the downloads are named practice-samples.csv and practice-pattern.csv.
 - A lab that was saved with both kinds keeps them. Its real samples can still be corrected, left undated or removed, and a date that was accepted earlier stands until it's withdrawn.
 - Removing a single sample is refused if it has changed in any way since it was shown.
-- The lab head may accept any position that's offered, and not only the best.
 - The pattern has changed whenever a dated sample is added, removed, or given other rings or another year. That's so even if the change is far from the match, or has been undone, or is the lab head's own withdrawal of this sample's date. A correction to a sample's own rings counts even if it has been undone, too.
 - A sample that the lab head has left undated waits for them again if its rings are corrected.
 - An imported file is saved whole or not at all, and one that's over README.md's limits has to be split. A download has accepted years in a column of their own, which an import ignores.
