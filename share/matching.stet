@@ -7,9 +7,9 @@ import ./years { Year, earliest_year }
 pub const least_overlap = 30
 
 // How one ring compares with the year that it lies on.
-pub type Verdict = uncovered | neutral | matched | narrow_in_sample | narrow_in_pattern
+pub type Agreement = uncovered | neutral | matched | narrow_in_sample | narrow_in_pattern
 
-pub table verdict(is_narrow: Bool, signal: Signal) -> Verdict {
+pub table agreement(is_narrow: Bool, signal: Signal) -> Agreement {
   _     | :unknown  => :uncovered
   true  | :narrow   => :matched
   true  | :ordinary => :narrow_in_sample
@@ -25,7 +25,7 @@ pub fn score_text(score: Int) -> Text {
   if score > 0 { "+{score}" } else if score < 0 { "−{-score}" } else { "0" }
 }
 
-// The plain meaning of a fit's three counts, which shares nothing with `verdict`. Each counts among
+// The plain meaning of a fit's three counts, which shares nothing with `agreement`. Each counts among
 // the first `n` rings, when the innermost lies on the year `start`.
 pub spec fn overlap_of(pooled: Pattern, start: Int, n: Int) -> Int {
   range_list(0, n).count(ring => is_covered(pooled, start + ring))
@@ -67,7 +67,7 @@ pub fn fit_at(pooled: Pattern, rings: Rings, last_year: Year) -> Fit {
     invariant fit.matches == matches_of(pooled, rings, start, ring)
     invariant fit.mismatches == mismatches_of(pooled, rings, start, ring)
 
-    outcome = verdict(is_narrow, pooled.at(start + ring).signal())
+    outcome = agreement(is_narrow, pooled.at(start + ring).signal())
     if outcome is not :uncovered { fit.overlap += 1 }
     if outcome is :matched { fit.matches += 1 }
     if outcome is :narrow_in_sample | :narrow_in_pattern { fit.mismatches += 1 }

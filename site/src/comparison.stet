@@ -1,11 +1,11 @@
 // A sample laid under the pattern at one position, ring against year. It can be dragged along.
-import ../../share/matching { Verdict, verdict }
+import ../../share/matching { Agreement, agreement }
 import ../../share/pattern { Pattern }
 import ../../share/spans { Span }
 import ../../share/years { year_text }
 import ./charts { DepthChart, ShareChart, Track, YearAxis }
 
-data Mark { key year: Int, verdict: Verdict }
+data Mark { key year: Int, agreement: Agreement }
 
 // The rings that are worth drawing, which are the narrow ones and those in narrow years.
 fn marks_at(pooled: Pattern, rings: [Bool], last_year: Int) -> List<Mark> {
@@ -14,7 +14,7 @@ fn marks_at(pooled: Pattern, rings: [Bool], last_year: Int) -> List<Mark> {
     year = last_year - rings.size + 1 + index
     signal = pooled.at(year).signal()
     if is_narrow or signal is :narrow {
-      marks.push(Mark { year, verdict: verdict(is_narrow, signal) })
+      marks.push(Mark { year, agreement: agreement(is_narrow, signal) })
     }
   }
 
@@ -38,8 +38,8 @@ pub view Comparison(pooled: Pattern, rings: List<Bool>, last_year: Int, span: Sp
 
   <div class="comparison">
     <ShareChart pooled={pooled} span={span}>
-      for mark in @marks if mark.verdict is not :uncovered {
-        <rect class="column {mark.verdict.name}" x={mark.year - span.first} width="1" height="100"/>
+      for mark in @marks if mark.agreement is not :uncovered {
+        <rect class="column {mark.agreement.name}" x={mark.year - span.first} width="1" height="100"/>
       }
     </ShareChart>
     <Track class="strip">
@@ -74,11 +74,11 @@ pub view Comparison(pooled: Pattern, rings: List<Bool>, last_year: Int, span: Sp
 // A mismatch is half as tall as a match, so that they can be told apart without their colors.
 view RingMark(mark: Mark, span: Span) {
   <rect
-    class="mark {mark.verdict.name}"
+    class="mark {mark.agreement.name}"
     x={F64(mark.year - span.first) + 0.1}
-    y={if mark.verdict is :narrow_in_sample { 1 } else { 0 }}
+    y={if mark.agreement is :narrow_in_sample { 1 } else { 0 }}
     width="0.8"
-    height={if mark.verdict is :matched | :uncovered { 2 } else { 1 }}
+    height={if mark.agreement is :matched | :uncovered { 2 } else { 1 }}
   />
 }
 
@@ -95,8 +95,8 @@ pub view YearLists(pooled: Pattern, rings: List<Bool>, last_year: Int) {
   </details>
 }
 
-view YearList(label: Str, marks: List<Mark>, wanted: Verdict) {
-  live found = marks.filter(mark => mark.verdict == wanted).map(mark => year_text(mark.year))
+view YearList(label: Str, marks: List<Mark>, wanted: Agreement) {
+  live found = marks.filter(mark => mark.agreement == wanted).map(mark => year_text(mark.year))
 
   <dt>{label}</dt>
   <dd>
