@@ -8,6 +8,7 @@ import ./chronology
 import ./main { play }
 import ./matches { beam, oak, position_shown, report_oak_and_beam }
 import ./people { invited, lab_head, technician }
+import ./practice { id_of, play_saved_lab }
 import ./reports { Report, core }
 import ./corrections
 
@@ -304,5 +305,25 @@ test "a note that's too long is explained at its field" with test_tabs {
     office.paste("Note", "x".repeat(2_001))
     office.click(each("Accept 1960", "Leave undated"))
     expect office.texts(css(".field-error")) == ["Keep this to 2,000 characters."]
+  })
+}
+
+// ## A date from before there were strengths
+
+// That release saved these files, with the practice set and SHIP-1 accepted at 1523 with no note.
+const old_lab_0: [u8] = embed "../test/lab_before_strengths/state.0"
+const old_lab_1: [u8] = embed "../test/lab_before_strengths/state.1"
+
+test "a date from before there were strengths stands, and can be withdrawn" with test_tabs {
+  play_saved_lab(old_lab_0, old_lab_1, () => {
+    boss = lab_head()
+    office = boss.open_tab("/samples/{id_of(boss, "SHIP-1")}")
+    expect office.is_visible("Dated to 1523")
+
+    // No other sample grew as early as its first ring.
+    expect boss.send(Server.chronology.current()).pattern.at(1436).grown == 1
+    office.click("Withdraw the date")
+    office.click("Withdraw")
+    expect boss.send(Server.chronology.current()).pattern.at(1436).grown == 0
   })
 }

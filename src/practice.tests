@@ -23,8 +23,11 @@ const real_file = "code,ring_count,narrow_rings,last_year\nREAL-1,40,3 9 17 22 3
 
 // Runs a scene in a lab that has both kinds of sample. An earlier release saved these files,
 // after the lab head had loaded the practice set and then reported REAL-1, undated.
-fn play_mixed_lab(scene: fn()) {
-  play_on([("data/state.0", mixed_lab_0), ("data/state.1", mixed_lab_1)], () => {
+fn play_mixed_lab(scene: fn()) { play_saved_lab(mixed_lab_0, mixed_lab_1, scene) }
+
+// Runs a scene on the two files that a built server saved.
+pub fn play_saved_lab(state_0: [u8], state_1: [u8], scene: fn()) {
+  play_on([("data/state.0", state_0), ("data/state.1", state_1)], () => {
     // A scene hashes passwords in its own way, so the lab head has to choose theirs again.
     since = checkpoint()
     anonymous().send(Server.reset.send_link("admin@example.com"))
@@ -36,7 +39,7 @@ fn play_mixed_lab(scene: fn()) {
 const mixed_lab_0: [u8] = embed "../test/mixed_lab/state.0"
 const mixed_lab_1: [u8] = embed "../test/mixed_lab/state.1"
 
-fn id_of(client: TestClient, code: Str) -> Text {
+pub fn id_of(client: TestClient, code: Str) -> Text {
   rows = client.send(Server.samples.list())
   copy (rows.first_where(row => row.code == code) else panic("no sample has that code")).id
 }
