@@ -25,8 +25,8 @@ pub fn score_text(score: Int) -> Text {
   if score > 0 { "+{score}" } else if score < 0 { "−{-score}" } else { "0" }
 }
 
-// The plain meaning of a fit's three counts, which shares nothing with `agreement`. Each counts among
-// the first `n` rings, when the innermost lies on the year `start`.
+// The plain meaning of a fit's three counts, which shares nothing with `agreement`. Each counts
+// among the first `n` rings, when the innermost lies on the year `start`.
 pub spec fn overlap_of(pooled: Pattern, start: Int, n: Int) -> Int {
   range_list(0, n).count(ring => is_covered(pooled, start + ring))
 }

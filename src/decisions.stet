@@ -1,6 +1,7 @@
 // The lab head's decisions about a match.
 import calls { Seen }
 import server/backend { Tx }
+import ../share/evidence { Evidence }
 import ../share/matching { least_overlap }
 import ../share/years { Year, year_of, year_text }
 import ./matches { Basis, trial_of }
@@ -31,7 +32,7 @@ export mutation accept(
       and saved.dating is :accepted(accepted)
       and is_decision_on(accepted.decision, shown, tx, note)
       and accepted.fit.last_year == last_year
-      and trial.is_true_fit(accepted.fit)
+      and trial.is_true_evidence(accepted.fit)
       and db.has_only_dated_since(old db, shown.sample_id, saved.dating)
   }
 
@@ -53,7 +54,7 @@ export mutation accept(
     )
   }
 
-  acceptance = Acceptance(decide(tx, seen, note), fit)
+  acceptance = Acceptance(decide(tx, seen, note), Evidence(fit))
   db.put_dating(edit tx, by, id, :accepted(acceptance))
 }
 

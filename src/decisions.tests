@@ -2,7 +2,6 @@ import calls { Edit, ExportCall }
 import tasks
 import test_tabs { css }
 import server/scenarios { TestClient, becomes_true, kill, start, wait }
-import ../share/matching { Fit }
 import ./account { joined }
 import ./chronology
 import ./main { play }
@@ -121,7 +120,7 @@ test "an acceptance that races a new report is refused, or saved with the fit th
       expect replies[1].status() == 200
       saved = ann.send(Server.samples.one(id)).ruling?.fit
       if replies[0].status() == 200 {
-        expect saved == Fit { last_year: 1960, overlap: 40, matches: 3, mismatches: 1 }
+        expect saved == Evidence { last_year: 1960, overlap: 40, matches: 3, mismatches: 1 }
       } else {
         expect saved is none and replies[0].contains("The pattern has changed")
       }

@@ -1,4 +1,5 @@
 // The positions that a sample is offered, and the definitions that each claim about them goes by.
+import ../share/evidence { Evidence }
 import ../share/matching {
   Fit, fit_at, has_each_year_once, is_best_first, is_fit_of, overlap_of, positions,
 }
@@ -34,6 +35,12 @@ pub spec fn Trial.is_true_fit(self, fit: Fit) -> Bool {
   fit.overlap == @overlap(fit.last_year)
     and fit.matches == @matches(fit.last_year)
     and fit.mismatches == @mismatches(fit.last_year)
+}
+
+pub spec fn Trial.is_true_evidence(self, saved: Evidence) -> Bool {
+  saved.overlap == @overlap(saved.last_year)
+    and saved.matches == @matches(saved.last_year)
+    and saved.mismatches == @mismatches(saved.last_year)
 }
 
 // Whether some position that may be offered scores higher than this one.

@@ -1,7 +1,7 @@
 import tasks
 import test_tabs { BrowserTab, css }
 import server/scenarios { TestClient, anonymous, becomes_true, checkpoint, wait }
-import ../share/matching { Fit }
+import ../share/evidence { Evidence }
 import ./account { mailed_code }
 import ./corrections { correct_to, remove_now }
 import ./decisions { accept_now, look_at }
@@ -139,7 +139,7 @@ test "a practice sample keeps its code, but the rest can be corrected and its da
     expect checks.holding == 17 and checks.doubts.is_empty()
     accept_now(boss, barn, 1703)
     expect boss.send(Server.samples.one(barn)).ruling?.fit
-      == Fit { last_year: 1703, overlap: 124, matches: 13, mismatches: 2 }
+      == Evidence { last_year: 1703, overlap: 124, matches: 13, mismatches: 2 }
   })
 }
 

@@ -1,6 +1,6 @@
 // What's saved about a sample. A form shows the message that follows each `where`.
 import server/store
-import ../share/matching { Fit }
+import ../share/evidence { Evidence }
 import ../share/pattern { DatedRings }
 import ../share/rings { Rings }
 import ../share/years { Year }
@@ -18,12 +18,12 @@ pub data Label { code: Code, source: Caption = "", species: Caption = "", notes:
 pub data Decision { by_id: Text, at: Moment, pattern_version: Int, note: Note }
 
 // `fit` is the evidence as it stood that day.
-pub type Acceptance { pub readonly decision: Decision, pub readonly fit: Fit }
+pub type Acceptance { pub readonly decision: Decision, pub readonly fit: Evidence }
   claim @fit.overlap >= 30  // A saved one is also tested for this as it's read.
 
 pub Acceptance is store.Row
 
-pub fn Acceptance.new(decision: Decision, fit: Fit) -> Acceptance {
+pub fn Acceptance.new(decision: Decision, fit: Evidence) -> Acceptance {
   proved require fit.overlap >= 30
 
   Acceptance { decision, fit }

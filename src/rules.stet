@@ -301,7 +301,7 @@ fn accepts_only_true_fits(before: State, after: State) -> Bool {
     sample = now else return true
     fit = new_acceptance(was, now)?.fit else return true
     others = pattern_without(before.samples.all().to_list(), id)
-    fit == fit_at(others, sample.rings, fit.last_year)
+    fit == Evidence(fit_at(others, sample.rings, fit.last_year))
   })
 }
 

@@ -1,7 +1,7 @@
 // The lab's samples, as the page lists them.
 import fields
 import server/backend { User }
-import ../share/matching { Fit }
+import ../share/evidence { Evidence }
 import ../share/pattern { first_year }
 import ../share/rings { count_narrow }
 import ../share/years { span_text }
@@ -39,7 +39,7 @@ export query has_practice_set(user: User, db: State) -> Bool {
 }
 
 // A decision of the lab head's. `fit` is there if it was to accept a date.
-pub data Ruling { by: Text, at: Moment, note: Text, fit: Fit? }
+pub data Ruling { by: Text, at: Moment, note: Text, fit: Evidence? }
 
 pub data SampleDetails {
   row: SampleRow,
@@ -73,7 +73,7 @@ fn ruling_on(db: State, sample: Sample) -> Ruling? {
   }
 }
 
-pub fn Ruling.new(db: State, decision: Decision, fit: Fit?) -> Ruling {
+pub fn Ruling.new(db: State, decision: Decision, fit: Evidence?) -> Ruling {
   Ruling { by: account.name_of(db, decision.by_id), at: decision.at, note: decision.note, fit }
 }
 

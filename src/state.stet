@@ -10,6 +10,7 @@ import server/backend { User }
 import server/members
 import server/saved_state { Tx }
 import server/store
+import ../share/evidence { Evidence }
 import ../share/matching { fit_at }
 import ../share/practice_set { reporting_is_closed }
 import ../share/years { year_of }

@@ -1,6 +1,5 @@
 // These tests break each rule in `State.rules` on purpose. The mutations never do, so nothing else
 // would notice if a rule were weakened or removed. The clock is at the start of 1970.
-import ../share/matching { Fit }
 import ./records { Dating, Decision, Label }
 
 table Actor | role: Role {
@@ -26,7 +25,7 @@ fn toy(dating: Dating) -> Sample { Sample { ..sample("toy", dating), is_practice
 const current = Decision { by_id: "head", at: Moment.epoch(), pattern_version: 7, note: "" }
 
 fn accepted(decision: Decision = current, overlap: Size = 40) -> Dating {
-  :accepted(Acceptance(decision, Fit { last_year: 1900, overlap }))
+  :accepted(Acceptance(decision, Evidence { last_year: 1900, overlap }))
 }
 
 fn accepted_or_declined(decision: Decision) -> Dating {

@@ -39,7 +39,12 @@ pub view Comparison(pooled: Pattern, rings: List<Bool>, last_year: Int, span: Sp
   <div class="comparison">
     <ShareChart pooled={pooled} span={span}>
       for mark in @marks if mark.agreement is not :uncovered {
-        <rect class="column {mark.agreement.name}" x={mark.year - span.first} width="1" height="100"/>
+        <rect
+          class="column {mark.agreement.name}"
+          x={mark.year - span.first}
+          width="1"
+          height="100"
+        />
       }
     </ShareChart>
     <Track class="strip">
