@@ -5,7 +5,7 @@ import ./years { Year }
 pub data Evidence { last_year: Year, overlap: Size = 0, matches: Size = 0, mismatches: Size = 0 }
 
 pub fn Evidence.new(fit: Fit) -> Evidence {
-  Fit { last_year, overlap, matches, mismatches } = fit
+  Fit { last_year, overlap, matches, mismatches, .. } = fit
   Evidence { last_year, overlap, matches, mismatches }
 }
 

@@ -2,6 +2,7 @@
 // it gives the sample's last ring.
 import ./pattern { Pattern, Signal, first_year }
 import ./rings { Rings }
+import ./strength { Strength, strength, tenths }
 import ./years { Year, earliest_year }
 
 pub const least_overlap = 30
@@ -17,7 +18,13 @@ pub table agreement(is_narrow: Bool, signal: Signal) -> Agreement {
   false | :ordinary => :neutral
 }
 
-pub data Fit { last_year: Year, overlap: Size = 0, matches: Size = 0, mismatches: Size = 0 }
+pub data Fit {
+  last_year: Year,
+  overlap: Size = 0,
+  matches: Size = 0,
+  mismatches: Size = 0,
+  strength: Strength = 0.0,
+}
 
 pub fn Fit.score(self) -> Int { @matches - @mismatches }
 
@@ -25,7 +32,7 @@ pub fn score_text(score: Int) -> Text {
   if score > 0 { "+{score}" } else if score < 0 { "−{-score}" } else { "0" }
 }
 
-// The plain meaning of a fit's three counts, which shares nothing with `agreement`. Each counts
+// The plain meaning of a fit's figures, which shares nothing with `agreement`. Each counts
 // among the first `n` rings, when the innermost lies on the year `start`.
 pub spec fn overlap_of(pooled: Pattern, start: Int, n: Int) -> Int {
   range_list(0, n).count(ring => is_covered(pooled, start + ring))
@@ -39,6 +46,14 @@ spec fn mismatches_of(pooled: Pattern, rings: [Bool], start: Int, n: Int) -> Int
   range_list(0, n).count(ring => {
     is_covered(pooled, start + ring) and rings.get(ring) != is_narrow_year(pooled, start + ring)
   })
+}
+
+spec fn narrow_rings_of(pooled: Pattern, rings: [Bool], start: Int, n: Int) -> Int {
+  range_list(0, n).count(ring => rings.get(ring) == true and is_covered(pooled, start + ring))
+}
+
+spec fn narrow_years_of(pooled: Pattern, start: Int, n: Int) -> Int {
+  range_list(0, n).count(ring => is_narrow_year(pooled, start + ring))
 }
 
 spec fn is_covered(pooled: Pattern, year: Int) -> Bool {
@@ -55,24 +70,35 @@ pub spec fn is_fit_of(fit: Fit, pooled: Pattern, rings: [Bool]) -> Bool {
   fit.overlap == overlap_of(pooled, start, rings.size)
     and fit.matches == matches_of(pooled, rings, start, rings.size)
     and fit.mismatches == mismatches_of(pooled, rings, start, rings.size)
+    and fit.strength.units == tenths(
+      fit.overlap,
+      narrow_rings_of(pooled, rings, start, rings.size),
+      narrow_years_of(pooled, start, rings.size),
+      fit.matches,
+    )
 }
 
 pub fn fit_at(pooled: Pattern, rings: Rings, last_year: Year) -> Fit {
   claim result.last_year == last_year and is_fit_of(result, pooled, rings)
 
   start = first_year(rings, last_year)
-  var fit = Fit { last_year }
+  var fit = Fit { last_year }, narrow_rings = 0, narrow_years = 0
   for ring, is_narrow in rings {
     invariant fit.last_year == last_year and fit.overlap == overlap_of(pooled, start, ring)
     invariant fit.matches == matches_of(pooled, rings, start, ring)
     invariant fit.mismatches == mismatches_of(pooled, rings, start, ring)
+    invariant narrow_rings == narrow_rings_of(pooled, rings, start, ring)
+    invariant narrow_years == narrow_years_of(pooled, start, ring)
 
     outcome = agreement(is_narrow, pooled.at(start + ring).signal())
     if outcome is not :uncovered { fit.overlap += 1 }
     if outcome is :matched { fit.matches += 1 }
     if outcome is :narrow_in_sample | :narrow_in_pattern { fit.mismatches += 1 }
+    if outcome is :matched | :narrow_in_sample { narrow_rings += 1 }
+    if outcome is :matched | :narrow_in_pattern { narrow_years += 1 }
   }
 
+  fit.strength = strength(fit.overlap, narrow_rings, narrow_years, fit.matches)
   fit
 }
 

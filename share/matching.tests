@@ -15,13 +15,13 @@ fn years_offered(pooled: Pattern, ring_count: Int, this_year: Year = 2100) -> Li
 test "a sample is placed where its narrow rings fall on the narrow years" {
   // From 1921, these fall on 1923, 1931, 1940 and 1950.
   best = positions(century(), parse_rings(40, "3, 11, 20, 30"), 2100)[0]
-  expect best == Fit { last_year: 1960, overlap: 40, matches: 3, mismatches: 1 }
+  expect best == Fit { last_year: 1960, overlap: 40, matches: 3, mismatches: 1, strength: 5.4 }
 }
 
 test "a narrow year that the sample lacks is a mismatch, and a ring off the end is nothing" {
   // From 1891, ring 1 is before the pattern, ring 20 is on 1910, and 1923 has an ordinary ring.
   expect fit_at(century(), parse_rings(40, "1, 20"), 1930)
-    == Fit { last_year: 1930, overlap: 30, matches: 1, mismatches: 1 }
+    == Fit { last_year: 1930, overlap: 30, matches: 1, mismatches: 1, strength: 3.8 }
 }
 
 test "thirty overlapping years are enough at either end, and twenty-nine aren't" {

@@ -198,7 +198,7 @@ test "a technician corrects a ring, and the lab head is told to look again" with
     expect not bench.is_visible("Last ring's year")
     bench.click("Ring 20")
     bench.click("Save changes")
-    expect position_shown(bench) == "Last ring in 1960 40 3 0 +3"
+    expect position_shown(bench) == "Last ring in 1960 40 3 0 +3 6.3"
     expect becomes_true(15s, () => office.is_disabled("Accept 1960"))
     expect office.has_text(css(".date-panel"), "This sample's rings have been corrected")
   })

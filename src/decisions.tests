@@ -210,7 +210,7 @@ test "the lab head accepts the position that's shown, and a technician sees it" 
     expect becomes_true(15s, () => bench.is_visible("Accepted: 1996"))
     expect bench.has_text(css(".date-panel"), "It then scored −2 over 40 years.")
     expect bench.has_text(css(".date-panel"), "The barn was rebuilt then.")
-    expect position_shown(bench) == "Last ring in 1996 40 1 3 −2"
+    expect position_shown(bench) == "Last ring in 1996 40 1 3 −2 3.0"
   })
 }
 
@@ -228,7 +228,7 @@ test "when the pattern changes on the screen, the lab head has to look again" wi
     expect office.is_visible("The best position was 1960 (+2), and is now 1960 (+4).")
 
     office.click("Look again")
-    expect position_shown(office) == "Last ring in 1960 40 4 0 +4"
+    expect position_shown(office) == "Last ring in 1960 40 4 0 +4 6.3"
     office.click("Accept 1960")
     expect last_year_of(ann, id) == 1960 and office.is_visible("A clear peak.")
   })

@@ -29,7 +29,8 @@ test "an undated sample gets every position that overlaps by thirty years, best 
   play(() => {
     ann = technician("ann")
     found = ann.send(Server.matches.for_sample(report_oak_and_beam(ann)))
-    expect found.positions[0] == Fit { last_year: 1960, overlap: 40, matches: 3, mismatches: 1 }
+    expect found.positions[0]
+      == Fit { last_year: 1960, overlap: 40, matches: 3, mismatches: 1, strength: 5.4 }
     expect found.positions.map(fit => Int(fit.last_year)).sorted()
       == List.filled_by(81, i => 1930 + i)
   })
@@ -44,7 +45,8 @@ test "a dated sample never counts toward its own match" {
     _ = ann.send(Server.reports.add(Report { ..beam, last_year: "1960" }))
     found = ann.send(Server.matches.for_sample(id))
     expect (found.pattern.first_year, found.pattern.tallies.size) == (1921, 40)
-    expect found.positions[0] == Fit { last_year: 2000, overlap: 40, matches: 3, mismatches: 1 }
+    expect found.positions[0]
+      == Fit { last_year: 2000, overlap: 40, matches: 3, mismatches: 1, strength: 5.4 }
   })
 }
 
@@ -70,7 +72,7 @@ test "a newcomer can't tell whether a sample exists" {
 
 // ## Through the page
 
-// The heading, and then the overlap, matches, mismatches and score.
+// The heading, and then the overlap, matches, mismatches, score and strength.
 pub fn position_shown(tab: BrowserTab) -> Text {
   (tab.texts(css(".position h2")) + tab.texts(css(".figures dd"))).join(" ")
 }
@@ -79,7 +81,7 @@ test "a sample is first shown at its best position, with the rings that count" w
   play(() => {
     ann = technician("ann")
     tab = ann.open_tab("/samples/{report_oak_and_beam(ann)}")
-    expect position_shown(tab) == "Last ring in 1960 40 3 1 +2"
+    expect position_shown(tab) == "Last ring in 1960 40 3 1 +2 5.4"
     expect tab.is_visible("Its rings would be 1921–1960")
     tab.click("The years that match, and those that don't")
     expect tab.texts(css(".year-lists dd")) == ["1923, 1931, 1950", "None", "1940"]
@@ -97,11 +99,11 @@ test "sliding stops where fewer than thirty years would overlap" with test_tabs 
     ann = technician("ann")
     tab = ann.open_tab("/samples/{report_oak_and_beam(ann)}")
     tab.click("Later")
-    expect position_shown(tab) == "Last ring in 1961 40 0 7 −7"
+    expect position_shown(tab) == "Last ring in 1961 40 0 7 −7 0.0"
     tab.type("Position", "0")
-    expect position_shown(tab) == "Last ring in 1930 30 1 3 −2" and tab.is_disabled("Earlier")
+    expect position_shown(tab) == "Last ring in 1930 30 1 3 −2 1.9" and tab.is_disabled("Earlier")
     tab.type("Position", "80")
-    expect position_shown(tab) == "Last ring in 2010 30 0 5 −5" and tab.is_disabled("Later")
+    expect position_shown(tab) == "Last ring in 2010 30 0 5 −5 0.0" and tab.is_disabled("Later")
   })
 }
 
@@ -134,12 +136,14 @@ test "the best positions are listed by score, and each can be shown" with test_t
   play(() => {
     ann = technician("ann")
     tab = ann.open_tab("/samples/{report_oak_and_beam(ann)}")
-    rows = tab.texts(css(".best tbody td")).chunks(5).map(cells => cells.join(" "))
-    expect rows
-      == ["1960 40 3 1 +2", "1996 40 1 3 −2", "2005 35 1 3 −2", "1930 30 1 3 −2", "1987 40 1 4 −3"]
+    rows = tab.texts(css(".best tbody td")).chunks(6).map(cells => cells.join(" "))
+    expect rows == [
+      "1960 40 3 1 +2 5.4", "1996 40 1 3 −2 3.0", "2005 35 1 3 −2 2.8", "1930 30 1 3 −2 1.9",
+      "1987 40 1 4 −3 1.9",
+    ]
     expect tab.is_visible("1960 scores 4 more than any other position.")
     tab.click("Show 1996")
-    expect position_shown(tab) == "Last ring in 1996 40 1 3 −2"
+    expect position_shown(tab) == "Last ring in 1996 40 1 3 −2 3.0"
 
     // The chart of scores runs from 1930, and down from +2 to −7.
     expect tab.attribute(css(".scores .current"), "d") == "M66 4h1V10h-1z"

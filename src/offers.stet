@@ -5,6 +5,7 @@ import ../share/matching {
 }
 import ../share/pattern { Pattern }
 import ../share/rings { Rings }
+import ../share/strength { tenths }
 import ../share/years { Year }
 import ./pooling { is_pattern_without, others_grown, others_narrow, pattern_without }
 import ./records { Sample }
@@ -35,6 +36,7 @@ pub spec fn Trial.is_true_fit(self, fit: Fit) -> Bool {
   fit.overlap == @overlap(fit.last_year)
     and fit.matches == @matches(fit.last_year)
     and fit.mismatches == @mismatches(fit.last_year)
+    and fit.strength.units == @strength(fit.last_year)
 }
 
 pub spec fn Trial.is_true_evidence(self, saved: Evidence) -> Bool {
@@ -52,6 +54,16 @@ pub spec fn Trial.score(self, last_year: Int) -> Int {
   @matches(last_year) - @mismatches(last_year)
 }
 
+// In tenths.
+pub spec fn Trial.strength(self, last_year: Int) -> Int {
+  tenths(
+    @overlap(last_year),
+    @narrow_rings(last_year),
+    @narrow_years(last_year),
+    @matches(last_year),
+  )
+}
+
 pub spec fn Trial.overlap(self, last_year: Int) -> Int {
   start = last_year - (@rings.size - 1)
   range_list(0, @rings.size).count(ring => @is_covered(start + ring))
@@ -67,6 +79,16 @@ spec fn Trial.mismatches(self, last_year: Int) -> Int {
   range_list(0, @rings.size).count(ring => {
     @is_covered(start + ring) and @rings.get(ring) != @is_narrow(start + ring)
   })
+}
+
+spec fn Trial.narrow_rings(self, last_year: Int) -> Int {
+  start = last_year - (@rings.size - 1)
+  range_list(0, @rings.size).count(ring => @rings.get(ring) == true and @is_covered(start + ring))
+}
+
+spec fn Trial.narrow_years(self, last_year: Int) -> Int {
+  start = last_year - (@rings.size - 1)
+  range_list(0, @rings.size).count(ring => @is_narrow(start + ring))
 }
 
 spec fn Trial.is_covered(self, year: Int) -> Bool { others_grown(@samples, @id, year) > 0 }

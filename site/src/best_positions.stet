@@ -2,17 +2,25 @@
 import fields
 import extra/data_table { column }
 import ../../share/matching { Fit, score_text }
+import ../../share/strength { Strength }
 import ../../share/years { year_text }
 
 const listed_count = 5
 
-data Candidate { last_year: Int, overlap: Int, matches: Int, mismatches: Int, score: Int }
+data Candidate {
+  last_year: Int,
+  overlap: Int,
+  matches: Int,
+  mismatches: Int,
+  score: Int,
+  strength: Strength,
+}
 
 Candidate is fields.Fields
 
 fn Candidate.new(fit: Fit) -> Candidate {
-  Fit { last_year, overlap, matches, mismatches } = fit
-  Candidate { last_year, overlap, matches, mismatches, score: fit.score() }
+  Fit { last_year, overlap, matches, mismatches, strength } = fit
+  Candidate { last_year, overlap, matches, mismatches, score: fit.score(), strength }
 }
 
 // `offered` is best first. `on.pick` gets the year of one of them.
@@ -24,6 +32,7 @@ pub view BestPositions(offered: List<Fit>, shown_year: Int, on.pick: Int) {
     column("matches", "Matches", sortable: false),
     column("mismatches", "Mismatches", sortable: false),
     column("score", "Score", sortable: false),
+    column("strength", "Strength", sortable: false),
   ]
   live table = data_table.table(@best, row => "{row.last_year}", @columns)
 

@@ -80,5 +80,6 @@ view Figures(fit: Fit) {
     <div><dt>"Matches"</dt><dd class="for">"{fit.matches}"</dd></div>
     <div><dt>"Mismatches"</dt><dd class="against">"{fit.mismatches}"</dd></div>
     <div><dt>"Score"</dt><dd>{score_text(fit.score())}</dd></div>
+    <div><dt>"Strength"</dt><dd>"{fit.strength}"</dd></div>
   </dl>
 }
