@@ -47,12 +47,21 @@ form hr { margin-block: 0.25rem }
 blockquote.prose { margin-block: 0.25rem; padding-inline-start: 0.75rem; border-inline-start: 3px solid var(--border) }
 
 /* A main card, with a column of smaller ones beside it where there's room. */
-.panels, .side-panels { display: grid; gap: 1rem; grid-template-columns: minmax(0, 1fr) }
+.panels, .main-panels, .side-panels { display: grid; gap: 1rem; grid-template-columns: minmax(0, 1fr) }
+.main-panels { grid-template-rows: auto 1fr }
 .panels .card { align-content: start; --gap: 0.75rem }
-@media (min-width: 64rem) { .panels { grid-template-columns: minmax(0, 1fr) 24rem } }
+@media (min-width: 64rem) { .panels { grid-template-columns: minmax(0, 1fr) 26rem } }
 
-/* Five columns have to fit beside the chart, and on a phone. */
-.best :is(th, td) { height: auto; padding: 0.2rem 0.2rem }
-.best th { font-size: 0.75rem }
-.best button[aria-pressed=true] { background: var(--primary); color: var(--primary-foreground) }
+/* Six columns have to fit beside the chart, and on a phone. */
+.first-few :is(th, td) { height: auto; padding: 0.2rem 0.2rem }
+.first-few th { font-size: 0.75rem }
+.first-few button[aria-pressed=true] { background: var(--primary); color: var(--primary-foreground) }
+
+@media (max-width: 28rem) {
+  .first-few { margin-inline: -0.6rem }
+  .first-few :is(th, td) { padding-inline: 0.12rem }
+  .first-few th { font-size: 0.68rem }
+  .first-few button { padding-inline: 0.4rem }
+}
+
 #match:focus { outline: none }

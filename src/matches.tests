@@ -2,7 +2,8 @@ import test_tabs { BrowserTab, css }
 import server/scenarios { TestClient }
 import ./account { joined }
 import ./main { play }
-import ./people { technician }
+import ./people { lab_head, technician }
+import ./practice { id_of }
 import ./reports { Report }
 
 with scenarios
@@ -23,6 +24,17 @@ pub const beam = Report { code: "BEAM", ring_count: 40, narrow_rings: "3, 11, 20
 pub fn report_oak_and_beam(client: TestClient) -> Text {
   _ = client.send(Server.reports.add(oak))
   client.send(Server.reports.add(beam))
+}
+
+pub const the_seven = "2, 5, 11, 16, 20, 27, 29"
+
+// Reports A and U, and returns U's id. It's firm at 1900, though two other positions score higher.
+pub fn report_outscored_match(client: TestClient) -> Text {
+  both = "33, 41, 47, 52, 58, 63, 69"
+  a = Report { code: "A", ring_count: 100, narrow_rings: "4 9 15 22 26 {both}", last_year: "1900" }
+  u = Report { code: "U", ring_count: 100, narrow_rings: "{both} 80 91 97" }
+  _ = client.send(Server.reports.add(a))
+  client.send(Server.reports.add(u))
 }
 
 test "an undated sample gets every position that overlaps by thirty years, best first" {
@@ -174,5 +186,90 @@ test "a tie for first place is called one, and so is a sample that fits nowhere"
     expect tab.is_visible(
       "81 positions tie for first place. None has more matches than mismatches."
     )
+  })
+}
+
+// ## Verdicts
+
+pub fn verdict_shown(tab: BrowserTab) -> Text { tab.texts(css(".verdict :is(h2, p)")).join(". ") }
+
+// The year and the strength of each position in the "best" or the "strongest" list.
+fn listed(tab: BrowserTab, list: Str) -> List<Text> {
+  tab.texts(css(".{list} tbody td")).chunks(6).map(cells => "{cells[0]} {cells[5]}")
+}
+
+test "the practice set's undated samples each have a verdict, and say why" with test_tabs {
+  play(() => {
+    boss = lab_head()
+    boss.send(Server.practice.load())
+    tab = boss.open_tab("/samples/{id_of(boss, "BARN-1")}")
+    expect verdict_shown(tab)
+      == "Verdict: Firm. The strongest position, 1703, has a strength of 10.2, and no other has more than 3.4."
+    expect listed(tab, "strongest") == ["1703 10.2", "1622 3.4", "1515 3.1", "1674 3.0", "1538 2.9"]
+    expect listed(tab, "best")[..2] == ["1703 10.2", "1515 3.1"]
+
+    tab.visit("/samples/{id_of(boss, "PRI-01")}")
+    expect tab.is_visible("Verdict: Firm") and listed(tab, "strongest")[0] == "1598 8.7"
+
+    tab.visit("/samples/{id_of(boss, "SHIP-1")}")
+    expect verdict_shown(tab)
+      == "Verdict: No match. The strongest position, 1693, has a strength of 3.5, and anything under 4.0 may well be luck."
+    expect listed(tab, "best")[0] == "1523 2.6" and tab.is_visible("Last ring in 1523")
+
+    tab.visit("/samples/{id_of(boss, "PEG-01")}")
+    expect verdict_shown(tab)
+      == "Verdict: No match. No position is offered, so there's nothing to judge."
+    expect position_shown(tab) == "" and listed(tab, "strongest").is_empty()
+  })
+}
+
+test "a sample with one position is judged by its strength alone" with test_tabs {
+  play(() => {
+    ann = technician("ann")
+    a = Report { code: "A", ring_count: 30, narrow_rings: the_seven, last_year: "1900" }
+    _ = ann.send(Server.reports.add(a))
+    (narrow_rings, strength, verdict, reason) = each<(Text, Str, Str, Str)>(
+      ("{the_seven}, 8", "5.0", "Firm", "and no other is offered."),
+      ("2, 5, 11, 16, 20, 27", "4.9", "Tentative", "but a firm match needs 5.0."),
+      ("2, 5, 11, 16", "3.8", "No match", "may well be luck."),
+      ("", "0.0", "No match", "may well be luck."),
+      ("1-30", "0.0", "No match", "may well be luck."),
+    )
+
+    id = ann.send(Server.reports.add(Report { code: "U", ring_count: 30, narrow_rings }))
+    tab = ann.open_tab("/samples/{id}")
+    expect listed(tab, "strongest") == ["1900 {strength}"]
+    expect tab.is_visible("Verdict: {verdict}") and verdict_shown(tab).ends_with(reason)
+  })
+}
+
+test "an undated sample opens at its firm position, and each of the strongest can be shown"
+    with test_tabs {
+  play(() => {
+    ann = technician("ann")
+    tab = ann.open_tab("/samples/{report_outscored_match(ann)}")
+    expect tab.is_visible("Verdict: Firm")
+    expect position_shown(tab) == "Last ring in 1900 100 7 8 −1 5.9"
+    expect listed(tab, "best")[0] == "1969 0.0"
+    expect listed(tab, "strongest")[..2] == ["1900 5.9", "1889 4.5"]
+    tab.click("Show 1889, strength 4.5")
+    expect position_shown(tab) == "Last ring in 1889 89 6 10 −4 4.5"
+    tab.click("Show 1969")
+    expect position_shown(tab) == "Last ring in 1969 31 0 0 0 0.0"
+  })
+}
+
+test "no strength is cut off, on a phone or a laptop, even beside a year BC" with test_tabs {
+  set_time_limit(2m)
+  play(() => {
+    ann = technician("ann")
+    _ = ann.send(Server.reports.add(Report { ..oak, last_year: "2000 BC" }))
+    tab = ann.open_tab("/samples/{ann.send(Server.reports.add(beam))}")
+    for width in [360, 1_130] {
+      tab.resize(width, 800)
+      for part in [".position", ".best div:has(> table)", ".strongest div:has(> table)"] {
+        expect not tab.overflows_horizontally(css(part))
+      }
+    }
   })
 }

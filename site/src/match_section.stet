@@ -1,29 +1,42 @@
-// A sample's match: the position that's being looked at, the best ones, and the decision.
+// A sample's match: its verdict, the position that's being looked at, the leading ones, and the
+// decision.
 import ../../share/matching { Fit, least_overlap }
+import ../../share/verdict { firm_position }
 import ../../src/matches { Match }
 import ../../src/samples { SampleDetails }
-import ./best_positions { BestPositions }
 import ./date_panel { DatePanel }
+import ./position_lists { BestPositions, StrongestPositions }
+import ./verdict_panel { VerdictPanel }
 import ./workbench { Workbench }
 
 pub view MatchSection(sample: SampleDetails, found: Match) {
   var chosen: Int? = none
 
-  // Until someone slides it, a dated sample rests at its own year and an undated one at its best.
-  live fit = fit_in(found, @chosen else found.last_year) else found.positions.first()
+  // Until someone slides it, a dated sample rests at its own year and an undated one at its firm
+  // position. Failing that, it rests at its best.
+  live home: Int? = found.last_year else firm_position(found.positions)?.last_year
+  live fit = fit_in(found, @chosen else @home) else found.positions.first()
 
   <div class="panels">
-    if @fit is some(fit) {
-      <Workbench found={found} fit={fit} on.slide={@chosen = value}/>
-    } else {
-      <section class="card stack" id="match" tabindex="-1">
-        <h2>"No position can be offered"</h2>
-        <p>{why_no_position(found)}</p>
-      </section>
-    }
+    <div class="main-panels">
+      <VerdictPanel offered={found.positions}/>
+      if @fit is some(fit) {
+        <Workbench found={found} fit={fit} on.slide={@chosen = value}/>
+      } else {
+        <section class="card stack" id="match" tabindex="-1">
+          <h2>"No position can be offered"</h2>
+          <p>{why_no_position(found)}</p>
+        </section>
+      }
+    </div>
     <div class="side-panels">
       if @fit is some(fit) {
         <BestPositions
+          offered={found.positions}
+          shown_year={fit.last_year}
+          on.pick={@chosen = value}
+        />
+        <StrongestPositions
           offered={found.positions}
           shown_year={fit.last_year}
           on.pick={@chosen = value}

@@ -1,0 +1,27 @@
+// Positions from 1900 on, with these strengths.
+pub fn offer(strengths: [Strength]) -> List<Fit> {
+  List.filled_by(strengths.size, i => Fit { last_year: 1900 + i, strength: strengths[i] })
+}
+
+fn verdict_of(strengths: [Strength]) -> Verdict { verdict(offer(strengths)) }
+
+test verdict_of {
+  [5.0]           => :firm
+  [4.0, 5.0, 4.0] => :firm
+  [4.0, 5.0, 4.1] => :tentative
+  [9.0, 9.0]      => :tentative
+  [4.9]           => :tentative
+  [0.0, 4.0]      => :tentative
+  [3.9]           => :no_match
+  []              => :no_match
+}
+
+test "the firm position needn't be the best" {
+  expect firm_position(offer([0.0, 4.5, 5.9]))?.last_year == 1902
+}
+
+test "equal strengths keep their order" {
+  offered = offer([2.0, 3.0, 2.0, 3.0])
+  expect strongest_first(offered).map(fit => Int(fit.last_year)) == [1901, 1903, 1900, 1902]
+  expect strongest(offered)?.last_year == 1901
+}
