@@ -42,7 +42,7 @@
 .shares .half { stroke: var(--muted-foreground); stroke-dasharray: 3 4; opacity: 0.6 }
 .track .pointed { fill: var(--chart-pointer); stroke: var(--chart-pointer); opacity: 0.45 }
 
-.depth { --track-height: 2rem }
+.depth { --track-height: 2.75rem }
 .depth path { fill: var(--chart-depth) }
 
 .axis { --track-height: 1.5rem }

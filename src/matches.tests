@@ -103,6 +103,7 @@ test "a sample is first shown at its best position, with the rings that count" w
     expect tab.attribute(css(".share[data-year='1923']"), "x") == "14.1"
     expect tab.attribute(css(".mark.narrow_in_sample"), "x") == "31.1"
     expect tab.count(css(".mark.matched")) == 3 and tab.count(css(".mark")) == 4
+    expect tab.texts(css(".depth .track-label span")) == ["Samples", "per year,", "0 to 1"]
   })
 }
 
