@@ -6,6 +6,7 @@ import ../share/matching {
 import ../share/pattern { Pattern }
 import ../share/rings { Rings }
 import ../share/strength { tenths }
+import ../share/verdict { Verdict }
 import ../share/years { Year }
 import ./pooling { is_pattern_without, others_grown, others_narrow, pattern_without }
 import ./records { Sample }
@@ -43,6 +44,33 @@ pub spec fn Trial.is_true_evidence(self, saved: Evidence) -> Bool {
   saved.overlap == @overlap(saved.last_year)
     and saved.matches == @matches(saved.last_year)
     and saved.mismatches == @mismatches(saved.last_year)
+}
+
+// It may be offered, and has a strength of at least 5.0, and 1.0 more than any other that may be.
+pub spec fn Trial.is_firm_at(self, last_year: Int) -> Bool {
+  @may_offer(last_year) and @strength(last_year) >= 50 and every other: Year {
+    if other != last_year and @may_offer(other) { @strength(last_year) >= @strength(other) + 10 }
+  }
+}
+
+pub spec fn Trial.is_firm(self) -> Bool {
+  any year: Year { @is_firm_at(year) }
+}
+
+pub spec fn Trial.has_verdict(self, verdict: Verdict) -> Bool {
+  has_candidate = any year: Year { @may_offer(year) and @strength(year) >= 40 }
+  match verdict {
+    :firm => @is_firm()
+    :tentative => not @is_firm() and has_candidate
+    :no_match => not @is_firm() and not has_candidate
+  }
+}
+
+// It may be offered, and none that may be is stronger.
+pub spec fn Trial.is_strongest_at(self, last_year: Int) -> Bool {
+  @may_offer(last_year) and every other: Year {
+    if @may_offer(other) { @strength(last_year) >= @strength(other) }
+  }
 }
 
 // Whether some position that may be offered scores higher than this one.

@@ -4,6 +4,8 @@ import server/backend { Now, User }
 import ../share/cross_check { CrossCheck, cross_check }
 import ../share/matching { Fit }
 import ../share/rings { Rings }
+import ../share/strength { Strength }
+import ../share/verdict { Verdict, strongest, verdict }
 import ../share/years { Year, year_of }
 import ./offers { Trial, match_with_others }
 import ./records { Sample }
@@ -13,12 +15,15 @@ import ./state { State, colleague }
 // A sample is `reopened` if the pattern has changed since the lab head left it undated.
 pub type Stage = waiting | reopened | declined
 
-// The figures are those of its best position. `lead` is how far that's ahead of the next.
+// `overlap` and `score` are its best position's, and `lead` is how far that's ahead of the next.
 pub data UndatedRow {
   key id: Text,
   code: Text,
   source: Text,
   ring_count: Int,
+  verdict: Verdict,
+  strongest_year: Int?,
+  strength: Strength?,
   best_year: Int?,
   overlap: Int?,
   score: Int?,
@@ -66,16 +71,20 @@ fn undated_row(
   stage: Stage,
   this_year: Year,
 ) -> UndatedRow {
-  claim result.id == id
-    and shows_best(result, Trial { samples: all, id, rings: sample.rings, this_year })
+  spec trial = Trial { samples: all, id, rings: sample.rings, this_year }
+  claim result.id == id and shows_best(result, trial)
+  claim shows_verdict(result, trial)
 
   (_, offered) = match_with_others(all, id, sample.rings, this_year)
-  best = offered.first()
+  (best, top) = (offered.first(), strongest(offered))
   UndatedRow {
     id,
     code: sample.label.code,
     source: sample.label.source,
     ring_count: sample.rings.size,
+    verdict: verdict(offered),
+    strongest_year: top.map(fit => Int(fit.last_year)),
+    strength: top?.strength,
     best_year: best.map(fit => Int(fit.last_year)),
     overlap: best.map(fit => Int(fit.overlap)),
     score: best?.score(),
@@ -90,8 +99,18 @@ spec fn undated_ids(samples: [(Text, Sample)]) -> [Text] {
 
 spec fn is_true_row(row: UndatedRow, samples: [(Text, Sample)], this_year: Int) -> Bool {
   any (id, sample) in samples {
-    id == row.id and shows_best(row, Trial { samples, id, rings: sample.rings, this_year })
+    trial = Trial { samples, id, rings: sample.rings, this_year }
+    id == row.id and shows_best(row, trial) and shows_verdict(row, trial)
   }
+}
+
+spec fn shows_verdict(row: UndatedRow, trial: Trial) -> Bool {
+  trial.has_verdict(row.verdict)
+    and if row.strongest_year is some(year) {
+      trial.is_strongest_at(year) and row.strength?.units == trial.strength(year)
+    } else {
+      row.strength is none and every year: Year { not trial.may_offer(year) }
+    }
 }
 
 // Its figures are those of the first two positions that the sample's own screen has.

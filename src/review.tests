@@ -2,7 +2,7 @@ import test_tabs { BrowserTab, css }
 import server/scenarios { becomes_true }
 import ./decisions { look_at }
 import ./main { play }
-import ./matches { beam, oak, report_oak_and_beam }
+import ./matches { beam, oak, report_oak_and_beam, the_seven }
 import ./people { lab_head }
 import ./practice
 import ./reports { Report, core }
@@ -19,16 +19,60 @@ test "each undated sample is listed with its best position, the waiting first" w
     id = report_oak_and_beam(boss)
     _ = boss.send(Server.reports.add(Report { code: "PEG", ring_count: 12 }))
     tab = boss.open_tab("/undated")
-    expect cells(tab) == "BEAM|40|1960|40|+2|4|Waiting|PEG|12|None|Waiting"
+    expect cells(tab)
+      == "BEAM|40|Firm|1960|5.4|1960|40|+2|4|Waiting|PEG|12|No match|None|None|Waiting"
 
     boss.send(Server.decisions.decline(look_at(boss, id), ""))
     expect becomes_true(
       15s,
-      () => cells(tab) == "PEG|12|None|Waiting|BEAM|40|1960|40|+2|4|Left undated",
+      () => cells(tab)
+        == "PEG|12|No match|None|None|Waiting|BEAM|40|Firm|1960|5.4|1960|40|+2|4|Left undated",
     )
     _ = boss.send(Server.reports.add(core("FAR-AWAY", "1500")))
     expect becomes_true(15s, () => tab.is_visible("Left undated, on an older pattern"))
   })
+}
+
+test "the practice set's undated samples have their verdicts, and sort by position or strength"
+    with test_tabs {
+  play(() => {
+    boss = lab_head()
+    boss.send(Server.practice.load())
+    tab = boss.open_tab("/undated")
+    rows = tab.texts(css("tbody td")).chunks(11).map(row => "{row[0]}|{row[3..7].join("|")}")
+    expect rows == [
+      "BARN-1|Firm|1703|10.2|1703",
+      "PRI-01|Firm|1598|8.7|1598",
+      "SHIP-1|No match|1693|3.5|1523",
+      "PEG-01|No match|None||None",
+    ]
+    expect sort_by(tab, "Strongest position") == ["PRI-01", "SHIP-1", "BARN-1", "PEG-01"]
+    expect sort_by(tab, "Strength") == ["SHIP-1", "PRI-01", "BARN-1", "PEG-01"]
+    expect sort_by(tab, "Strength") == ["BARN-1", "PRI-01", "SHIP-1", "PEG-01"]
+  })
+}
+
+test "verdicts sort from firm to no match, and not by their spelling" with test_tabs {
+  play(() => {
+    boss = lab_head()
+    reports = [
+      Report { code: "A", ring_count: 30, narrow_rings: the_seven, last_year: "1900" },
+      Report { code: "NO-MATCH", ring_count: 30 },
+      Report { code: "FIRM", ring_count: 30, narrow_rings: "{the_seven}, 8" },
+      Report { code: "TENTATIVE", ring_count: 30, narrow_rings: "2, 5, 11, 16, 20, 27" },
+    ]
+
+    for report in reports { _ = boss.send(Server.reports.add(report)) }
+    tab = boss.open_tab("/undated")
+    expect sort_by(tab, "Verdict") == ["FIRM", "TENTATIVE", "NO-MATCH"]
+    expect sort_by(tab, "Verdict") == ["NO-MATCH", "TENTATIVE", "FIRM"]
+  })
+}
+
+// Returns the codes in their new order.
+fn sort_by(tab: BrowserTab, heading: Str) -> List<Text> {
+  tab.click(css("th button", text: heading))
+  tab.texts(css("tbody a"))
 }
 
 test "a mistyped year is found by matching its sample against the others" with test_tabs {

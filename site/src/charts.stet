@@ -63,7 +63,9 @@ pub view DepthChart(pooled: Pattern, span: Span) {
   live deepest = pooled.tallies.map(tally => tally.grown).max() else 1
 
   <Track class="depth">
-    view label() { <span>"Samples"</span> <span>"per year,"</span> <span>"0 to {@deepest}"</span> }
+    view label() {
+      <span>"Samples"</span> <span>"per year,"</span> <span>"0 to {@deepest}"</span>
+    }
     <svg
       viewBox="0 0 {span.size()} {@deepest}"
       preserveAspectRatio="none"

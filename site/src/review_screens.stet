@@ -4,6 +4,7 @@ import ../../share/matching { score_text }
 import ../../share/years { year_text }
 import ../../src/review { Doubt, Stage, UndatedRow }
 import ./layout { Shell }
+import ./verdict_panel { VerdictBadge }
 
 view UndatedScreen() at "/undated" in Shell {
   live rows = await Server.review.undated()
@@ -11,6 +12,9 @@ view UndatedScreen() at "/undated" in Shell {
     column("code", "Code"),
     column("source", "Source", cell_class: "wrap"),
     column("ring_count", "Rings"),
+    column("verdict", "Verdict"),
+    column("strongest_year", "Strongest position"),
+    column("strength", "Strength"),
     column("best_year", "Best position"),
     column("overlap", "Overlap"),
     column("score", "Score"),
@@ -24,7 +28,7 @@ view UndatedScreen() at "/undated" in Shell {
     <hgroup>
       <h1>"Undated samples"</h1>
       <p>
-        "Each is shown at its best position. Its lead is how much more that scores than the next."
+        "The verdict goes by the strongest position. The overlap and score are the best position's, and the lead is how much more that scores than the next."
       </p>
     </hgroup>
     <data_table.Table
@@ -35,6 +39,8 @@ view UndatedScreen() at "/undated" in Shell {
       view cell(row, field) {
         match field {
           "code" => <a class="row-link" href="/samples/{row.id}">{row.code}</a>
+          "verdict" => <VerdictBadge of={row.verdict}/>
+          "strongest_year" => "{row.strongest_year.map(year_text) else "None"}"
           "best_year" => "{row.best_year.map(year_text) else "None"}"
           "score" => <strong>{row.score.map(score_text) else ""}</strong>
           "stage" => <span class="badge {stage_tone(row.stage)}">{stage_label(row.stage)}</span>

@@ -11,6 +11,14 @@ table verdict_label(of: Verdict) -> Str {
   :no_match  => "No match"
 }
 
+table tone(of: Verdict) -> Literal {
+  :firm      => "success"
+  :tentative => "warning"
+  :no_match  => "muted"
+}
+
+pub view VerdictBadge(of: Verdict) { <span class="badge {tone(of)}">{verdict_label(of)}</span> }
+
 pub view VerdictPanel(offered: List<Fit>) {
   <section class="card verdict">
     <hgroup>
