@@ -286,7 +286,7 @@ test "the lab head leaves a sample undated, accepts it later, and withdraws that
 
     office.click("Accept 1960")
     expect boss.send(Server.chronology.current()).samples.size == 2
-    expect office.is_visible("No other position scores higher.")
+    expect office.is_visible("Confirmed: this year is its firm position.")
     expect not office.is_visible("Remove the sample")
     office.click("Withdraw the date")
     office.click("Withdraw")

@@ -73,11 +73,6 @@ pub spec fn Trial.is_strongest_at(self, last_year: Int) -> Bool {
   }
 }
 
-// Whether some position that may be offered scores higher than this one.
-pub spec fn Trial.is_beaten(self, last_year: Int) -> Bool {
-  any other: Year { @may_offer(other) and @score(other) > @score(last_year) }
-}
-
 pub spec fn Trial.score(self, last_year: Int) -> Int {
   @matches(last_year) - @mismatches(last_year)
 }

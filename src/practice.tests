@@ -44,7 +44,7 @@ pub fn id_of(client: TestClient, code: Str) -> Text {
   copy (rows.first_where(row => row.code == code) else panic("no sample has that code")).id
 }
 
-fn report_of(client: TestClient, id: Str) -> Report {
+pub fn report_of(client: TestClient, id: Str) -> Report {
   client.send(Server.corrections.editable(id)).report
 }
 
@@ -136,7 +136,7 @@ test "a practice sample keeps its code, but the rest can be corrected and its da
 
     correct_to(boss, quay, Report { ..report_of(boss, quay), last_year: "1822" })
     checks = boss.send(Server.review.checks())
-    expect checks.holding == 17 and checks.doubts.is_empty()
+    expect checks.confirmed == 17 and checks.doubted.is_empty()
     accept_now(boss, barn, 1703)
     expect boss.send(Server.samples.one(barn)).ruling?.fit
       == Evidence { last_year: 1703, overlap: 124, matches: 13, mismatches: 2 }

@@ -132,19 +132,37 @@ spec fn shows_best(row: UndatedRow, trial: Trial) -> Bool {
   }
 }
 
-pub data Doubt {
+// A dated sample that's doubted or unconfirmed. `own_strength` is none if its year isn't offered.
+pub data CheckRow {
   key id: Text,
   code: Text,
   source: Text,
   own_year: Int,
-  own_score: Int,
-  best_year: Int,
-  best_score: Int,
+  own_strength: Strength?,
+  strongest_year: Int,
+  strength: Strength,
 }
 
-pub Doubt is fields.Fields
+pub CheckRow is fields.Fields
 
-pub data Checks { doubts: List<Doubt> = [], holding: Int = 0, unchecked: Int = 0 }
+fn CheckRow.new(id: Str, sample: Sample, own_year: Year, own: Fit?, top: Fit) -> CheckRow {
+  CheckRow {
+    id,
+    code: sample.label.code,
+    source: sample.label.source,
+    own_year,
+    own_strength: own?.strength,
+    strongest_year: top.last_year,
+    strength: top.strength,
+  }
+}
+
+pub data Checks {
+  confirmed: Int = 0,
+  doubted: List<CheckRow> = [],
+  unconfirmed: List<CheckRow> = [],
+  unchecked: Int = 0,
+}
 
 // Matches each dated sample against all the others.
 export query checks(user: User, db: State, now: Now) -> Checks {
@@ -161,17 +179,10 @@ export query checks(user: User, db: State, now: Now) -> Checks {
 
     year = sample.last_year() else continue
     match check_year(all, id, sample.rings, year, this_year) {
+      :confirmed => found.confirmed += 1
+      :doubted(own, top) => found.doubted.push(CheckRow(id, sample, year, own, top))
+      :unconfirmed(own, top) => found.unconfirmed.push(CheckRow(id, sample, year, own, top))
       :unchecked => found.unchecked += 1
-      :holds => found.holding += 1
-      :beaten(own, best) => found.doubts.push(Doubt {
-        id,
-        code: sample.label.code,
-        source: sample.label.source,
-        own_year: year,
-        own_score: own.score(),
-        best_year: best.last_year,
-        best_score: best.score(),
-      })
     }
   }
 
@@ -186,15 +197,14 @@ fn check_year(
   this_year: Year,
 ) -> CrossCheck {
   spec trial = Trial { samples: all, id, rings, this_year }
+  spec expected = finding_at(trial, year)
   claim match result {
-    :unchecked => not trial.may_offer(year)
-    :holds => trial.may_offer(year) and not trial.is_beaten(year)
-    :beaten(own, best) => trial.may_offer(year)
-      and trial.is_beaten(year)
-      and own.score() == trial.score(year)
-      and best.score() == trial.score(best.last_year)
-      and trial.may_offer(best.last_year)
-      and not trial.is_beaten(best.last_year)
+    :confirmed => expected is :confirmed
+    :doubted(own, top) => expected is :doubted
+      and are_own_and_top(trial, year, own?.strength, top.last_year, top.strength)
+    :unconfirmed(own, top) => expected is :unconfirmed
+      and are_own_and_top(trial, year, own.strength, top.last_year, top.strength)
+    :unchecked => expected is :unchecked
   }
 
   (_, offered) = match_with_others(all, id, rings, this_year)
@@ -209,40 +219,54 @@ spec fn Checks.sums_up(
   samples: [(Text, Sample)],
   this_year: Int,
 ) -> Bool {
-  @unchecked
-      == checked.count(((id, sample)) => finding(samples, id, sample, this_year) is :unchecked)
-    and @holding
-      == checked.count(((id, sample)) => finding(samples, id, sample, this_year) is :holds)
-    and @doubts.map(doubt => doubt.id)
-      == checked
-        .filter(((id, sample)) => finding(samples, id, sample, this_year) is :beaten)
-        .map(((id, _)) => id)
-    and every doubt in @doubts { is_true_doubt(doubt, samples, this_year) }
+  @confirmed == ids_found(:confirmed, checked, samples, this_year).size
+    and @doubted.map(row => row.id) == ids_found(:doubted, checked, samples, this_year)
+    and @unconfirmed.map(row => row.id) == ids_found(:unconfirmed, checked, samples, this_year)
+    and @unchecked == ids_found(:unchecked, checked, samples, this_year).size
+    and every row in @doubted { is_true_check(row, samples, this_year) }
+    and every row in @unconfirmed { is_true_check(row, samples, this_year) }
 }
 
-type Finding = undated | unchecked | holds | beaten
+type Finding = confirmed | doubted | unconfirmed | unchecked
 
-spec fn finding(samples: [(Text, Sample)], id: Str, sample: Sample, this_year: Int) -> Finding {
-  year = sample.last_year() else return :undated
-  trial = Trial { samples, id, rings: sample.rings, this_year }
-  if not trial.may_offer(year) {
-    :unchecked
-  } else if trial.is_beaten(year) {
-    :beaten
-  } else {
-    :holds
-  }
+spec fn finding_at(trial: Trial, own_year: Int) -> Finding {
+  if trial.is_firm_at(own_year) { return :confirmed }
+  if trial.is_firm() { return :doubted }
+  if trial.may_offer(own_year) { :unconfirmed } else { :unchecked }
 }
 
-// The year that it suggests may be offered, and none scores higher.
-spec fn is_true_doubt(doubt: Doubt, samples: [(Text, Sample)], this_year: Int) -> Bool {
+spec fn ids_found(
+  wanted: Finding,
+  checked: [(Text, Sample)],
+  samples: [(Text, Sample)],
+  this_year: Int,
+) -> [Text] {
+  checked
+    .filter(((id, sample)) => {
+      sample.last_year() is some(year)
+        and finding_at(Trial { samples, id, rings: sample.rings, this_year }, year) == wanted
+    })
+    .map(((id, _)) => id)
+}
+
+spec fn is_true_check(row: CheckRow, samples: [(Text, Sample)], this_year: Int) -> Bool {
   any (id, sample) in samples {
     trial = Trial { samples, id, rings: sample.rings, this_year }
-    id == doubt.id
-      and sample.last_year() == doubt.own_year
-      and doubt.own_score == trial.score(doubt.own_year)
-      and doubt.best_score == trial.score(doubt.best_year)
-      and trial.may_offer(doubt.best_year)
-      and not trial.is_beaten(doubt.best_year)
+    id == row.id
+      and sample.last_year() == row.own_year
+      and are_own_and_top(trial, row.own_year, row.own_strength, row.strongest_year, row.strength)
   }
+}
+
+// `own` is the strength at `own_year` if that's offered, and `top` is the greatest, at `top_year`.
+spec fn are_own_and_top(
+  trial: Trial,
+  own_year: Int,
+  own: Strength?,
+  top_year: Int,
+  top: Strength,
+) -> Bool {
+  trial.is_strongest_at(top_year)
+    and top.units == trial.strength(top_year)
+    and if trial.may_offer(own_year) { own?.units == trial.strength(own_year) } else { own is none }
 }

@@ -1,16 +1,17 @@
 import test_tabs { BrowserTab, css }
 import server/scenarios { becomes_true }
+import ./corrections { correct_to }
 import ./decisions { look_at }
 import ./main { play }
 import ./matches { beam, oak, report_oak_and_beam, the_seven }
 import ./people { lab_head }
-import ./practice
+import ./practice { id_of, report_of }
 import ./reports { Report, core }
 
 with scenarios
 
-fn cells(tab: BrowserTab) -> Text {
-  tab.texts(css("tbody td")).filter(cell => cell != "").join("|")
+fn cells(tab: BrowserTab, within: Str = "main") -> Text {
+  tab.texts(css("{within} tbody td")).filter(cell => cell != "").join("|")
 }
 
 test "each undated sample is listed with its best position, the waiting first" with test_tabs {
@@ -88,10 +89,10 @@ test "a mistyped year is found by matching its sample against the others" with t
 
     for report in reports { _ = boss.send(Server.reports.add(report)) }
     tab = boss.open_tab("/cross-check")
-    expect tab.texts(css(".stats dd")) == ["3", "1", "1"]
-    expect cells(tab) == "BEAM|1996|−2|1960|+2"
+    expect tab.texts(css(".stats dd")) == ["3", "1", "0", "1"]
+    expect cells(tab, within: ".doubted") == "BEAM|1996|3.0|1960|5.4"
     tab.click("BEAM")
-    expect tab.is_visible("It fits better with its last ring in 1960, which scores 4 more.")
+    expect tab.is_visible("Doubted: its firm position is 1960, with a strength of 5.4.")
   })
 }
 
@@ -102,7 +103,48 @@ test "the practice set's beams match where they grew, and its one wrong year is 
     [barn, priory, ship, peg] = boss.send(Server.review.undated()) else panic("four are undated")
     expect (barn.best_year, priory.best_year, peg.best_year) == (some(1703), some(1598), none)
     expect (ship.score else 1) <= 0
-    doubts = boss.send(Server.review.checks()).doubts
-    expect doubts.map(doubt => "{doubt.code} {doubt.best_year}") == ["QUA-02 1822"]
+    doubts = boss.send(Server.review.checks()).doubted
+    expect doubts.map(doubt => "{doubt.code} {doubt.strongest_year}") == ["QUA-02 1822"]
+  })
+}
+
+test "the practice set's wrong year is doubted, even where it isn't offered, until it's right"
+    with test_tabs {
+  play(() => {
+    boss = lab_head()
+    boss.send(Server.practice.load())
+    (quay, tab) = (id_of(boss, "QUA-02"), boss.open_tab("/cross-check"))
+    expect tab.texts(css(".stats dt"))
+      == ["Confirmed", "Doubted", "Unconfirmed", "Overlap too little to check"]
+    expect tab.texts(css(".stats dd")) == ["16", "1", "0", "0"]
+    expect cells(tab, within: ".doubted") == "QUA-02|Town quay, fender|1832|0.0|1822|9.4"
+
+    correct_to(boss, quay, Report { ..report_of(boss, quay), last_year: "1282" })
+    tab.reload()
+    expect tab.texts(css(".stats dd")) == ["16", "1", "0", "0"]
+    expect cells(tab, within: ".doubted") == "QUA-02|Town quay, fender|1282|Not offered|1822|9.4"
+    tab.click("QUA-02")
+    expect tab.is_visible("Doubted: its firm position is 1822, with a strength of 9.4.")
+
+    correct_to(boss, quay, Report { ..report_of(boss, quay), last_year: "1822" })
+    tab.visit("/cross-check")
+    expect tab.texts(css(".stats dd")) == ["17", "0", "0", "0"]
+  })
+}
+
+test "a year that's offered but not firm is unconfirmed, and listed apart" with test_tabs {
+  play(() => {
+    boss = lab_head()
+    a = Report { code: "A", ring_count: 30, narrow_rings: the_seven, last_year: "1900" }
+    b = Report { ..a, code: "B", narrow_rings: "2, 5, 11, 16, 20, 27" }
+    c = Report { ..a, code: "C", ring_count: 20, narrow_rings: "3" }
+    for report in [a, b, c] { _ = boss.send(Server.reports.add(report)) }
+    tab = boss.open_tab("/cross-check")
+    expect tab.texts(css(".stats dd")) == ["0", "0", "2", "1"]
+    expect tab.is_visible("No date is doubted.")
+    expect cells(tab, within: ".unconfirmed") == "A|1900|4.4|1900|4.4|B|1900|4.5|1900|4.5"
+    tab.click("A")
+    expect tab.is_visible("Verdict: Tentative")
+    expect tab.is_visible("Unconfirmed: this year has a strength of 4.4, but no position is firm.")
   })
 }

@@ -1,6 +1,7 @@
 #!/usr/bin/env python3
 """Runs the built server on a large lab, whose matches it checks against a plain model, and on large imports."""
 import http.cookiejar, json, os, random, subprocess, tempfile, time, urllib.error, urllib.request
+from decimal import Decimal
 
 URL = os.environ["URL"]
 MUST_BE_SPLIT = (
@@ -22,7 +23,7 @@ def post(export, body, content_type):
     except urllib.error.HTTPError as refusal:
         raise Refused(export, refusal.code, json.load(refusal)) from None
     print(f"{export}: {time.monotonic() - started:.2f} s, {len(reply):,} bytes")
-    return json.loads(reply or "null")
+    return json.loads(reply or "null", parse_float=Decimal)
 
 
 def call(export, **arguments):
@@ -54,6 +55,16 @@ def invent_lab():
     return samples + [grow("OLDEST", 5000, 2000, True)]
 
 
+def plain_strength(pairs):
+    """Counts up by tenths, for as long as the next one's square is within the formula's."""
+    n, m = len(pairs), pairs.count((True, True))
+    a, b = sum(own for own, _ in pairs), sum(pooled for _, pooled in pairs)
+    excess, tenths = n * m - a * b, 0
+    while excess > 0 and (tenths + 1) ** 2 * a * b * (n - a) * (n - b) <= 100 * excess**2 * n:
+        tenths += 1
+    return Decimal(tenths).scaleb(-1)
+
+
 def plain_positions(samples, code):
     grown, narrow = {}, {}
     for other, count, rings, last in samples:
@@ -70,7 +81,8 @@ def plain_positions(samples, code):
         pairs = [(own, 2 * narrow[year] >= grown[year]) for own, year in years if year in grown]
         if len(pairs) >= 30:
             matches, mismatches = pairs.count((True, True)), sum(a != b for a, b in pairs)
-            found.append(dict(last_year=last, overlap=len(pairs), matches=matches, mismatches=mismatches))
+            fit = dict(last_year=last, overlap=len(pairs), matches=matches, mismatches=mismatches)
+            found.append(dict(fit, strength=plain_strength(pairs)))
     return sorted(found, key=lambda fit: (fit["mismatches"] - fit["matches"], -fit["overlap"], -fit["last_year"]))
 
 
@@ -94,7 +106,7 @@ def check_large_lab():
     assert len(call("chronology/current")["samples"]) == 1001
     assert len(call("review/undated")) == 100
     checks = call("review/checks")
-    assert checks["holding"] + checks["unchecked"] + len(checks["doubts"]) == 1001
+    assert checks["confirmed"] + len(checks["doubted"] + checks["unconfirmed"]) + checks["unchecked"] == 1001
 
 
 def blank_samples(count, rings):

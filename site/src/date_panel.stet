@@ -39,12 +39,15 @@ view Dated(sample: SampleDetails, offered: List<Fit>, year: Int) {
     <p>"This year was reported as known. It wasn't accepted from a match."</p>
   }
   match cross_check(offered, year) {
-    :holds => <p class="alert success">"No other position scores higher."</p>
+    :confirmed => <p class="alert success">"Confirmed: this year is its firm position."</p>
+    :doubted(_, top) => <p class="alert warning">
+      "Doubted: its firm position is {year_text(top.last_year)}, with a strength of {top.strength}."
+    </p>
+    :unconfirmed(own, _) => <p class="alert">
+      "Unconfirmed: this year has a strength of {own.strength}, but no position is firm."
+    </p>
     :unchecked => <p class="alert">
       "At this year it overlaps the other samples too little to be checked."
-    </p>
-    :beaten(own, best) => <p class="alert warning">
-      "It fits better with its last ring in {year_text(best.last_year)}, which scores {best.score() - own.score()} more."
     </p>
   }
   <p class="muted">"This sample is left out of the pattern that it's compared with here."</p>
