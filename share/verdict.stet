@@ -20,6 +20,8 @@ pub fn firm_position(offered: [Fit]) -> Fit? {
   if top.strength >= firm_strength and not has_rival { top } else { none }
 }
 
+pub fn is_firm_at(offered: [Fit], year: Int) -> Bool { firm_position(offered)?.last_year == year }
+
 pub fn verdict(offered: [Fit]) -> Verdict {
   if firm_position(offered) is not none { return :firm }
   if offered.any(fit => fit.strength >= tentative_strength) { :tentative } else { :no_match }

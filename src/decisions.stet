@@ -5,7 +5,7 @@ import ../share/evidence { Evidence }
 import ../share/matching { least_overlap }
 import ../share/years { Year, year_of, year_text }
 import ./matches { Basis, trial_of }
-import ./offers { fit_with_others }
+import ./offers { fit_with_others, match_with_others }
 import ./records { Acceptance, Decision, Note, Sample }
 import ./roles { Role }
 import ./samples { Ruling }
@@ -47,14 +47,17 @@ export mutation accept(
 
   if last_year > year_of(tx.now) { fail calls.invalid("That year is in the future.") }
 
-  fit = fit_with_others(db.all_samples(by), id, sample.rings, last_year)
+  all = db.all_samples(by)
+  fit = fit_with_others(all, id, sample.rings, last_year)
   if fit.overlap < least_overlap {
     fail calls.invalid(
       "A date needs {least_overlap} overlapping years, and {year_text(last_year)} has {fit.overlap}."
     )
   }
 
-  acceptance = Acceptance(decide(tx, seen, note), Evidence(fit))
+  (_, offered) = match_with_others(all, id, sample.rings, year_of(tx.now))
+  evidence = Evidence(fit, offered)
+  acceptance = Acceptance(decide(tx, seen, note), evidence)
   db.put_dating(edit tx, by, id, :accepted(acceptance))
 }
 

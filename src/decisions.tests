@@ -2,6 +2,7 @@ import calls { Edit, ExportCall }
 import tasks
 import test_tabs { css }
 import server/scenarios { TestClient, becomes_true, kill, start, wait }
+import ../share/evidence { Rating }
 import ./account { joined }
 import ./chronology
 import ./main { play }
@@ -9,6 +10,7 @@ import ./matches { beam, oak, position_shown, report_oak_and_beam }
 import ./people { invited, lab_head, technician }
 import ./practice { id_of, play_saved_lab }
 import ./reports { Report, core }
+import ./spreadsheets { accepted_cells }
 import ./corrections
 
 with scenarios
@@ -120,7 +122,13 @@ test "an acceptance that races a new report is refused, or saved with the fit th
       expect replies[1].status() == 200
       saved = ann.send(Server.samples.one(id)).ruling?.fit
       if replies[0].status() == 200 {
-        expect saved == Evidence { last_year: 1960, overlap: 40, matches: 3, mismatches: 1 }
+        expect saved == Evidence {
+          last_year: 1960,
+          overlap: 40,
+          matches: 3,
+          mismatches: 1,
+          rating: Rating { strength: 5.4, grounds: :firm },
+        }
       } else {
         expect saved is none and replies[0].contains("The pattern has changed")
       }
@@ -209,6 +217,7 @@ test "the lab head accepts the position that's shown, and a technician sees it" 
     office.click("Accept 1996")
     expect becomes_true(15s, () => bench.is_visible("Accepted: 1996"))
     expect bench.has_text(css(".date-panel"), "It then scored −2 over 40 years.")
+    expect bench.has_text(css(".date-panel"), "Recorded strength: 3.0, on judgement.")
     expect bench.has_text(css(".date-panel"), "The barn was rebuilt then.")
     expect position_shown(bench) == "Last ring in 1996 40 1 3 −2 3.0"
   })
@@ -318,6 +327,10 @@ test "a date from before there were strengths stands, and can be withdrawn" with
     boss = lab_head()
     office = boss.open_tab("/samples/{id_of(boss, "SHIP-1")}")
     expect office.is_visible("Dated to 1523")
+    expect office.has_text(css(".date-panel"), "No strength was recorded.")
+    expect office.texts(css(".log p"))[0]
+      == "Lab head accepted 1523, which scored −3 over 39 years."
+    expect accepted_cells(boss, "SHIP-1") == ["1523", "", ""]
 
     // No other sample grew as early as its first ring.
     expect boss.send(Server.chronology.current()).pattern.at(1436).grown == 1

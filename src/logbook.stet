@@ -1,5 +1,6 @@
 // Who did what to each sample, in words.
 import server/backend { User }
+import ../share/evidence { rating_text }
 import ../share/matching { score_text }
 import ../share/rings { narrow_text }
 import ../share/years { year_text }
@@ -54,7 +55,8 @@ fn describe(before: Sample?, after: Sample?) -> (Text, Text) {
     _ if was.dating == now.dating => (describe_correction(was, now), "")
     (_, :accepted(acceptance)) => {
       fit = acceptance.fit
-      evidence = "scored {score_text(fit.score())} over {fit.overlap} years"
+      var evidence = "scored {score_text(fit.score())} over {fit.overlap} years"
+      if fit.rating is some(rating) { evidence.add(" (strength {rating_text(rating)})") }
       ("accepted {year_text(fit.last_year)}, which {evidence}", acceptance.decision.note)
     }
     (_, :declined(decision)) => ("left it undated", decision.note)

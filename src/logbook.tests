@@ -22,7 +22,7 @@ test "a sample's screen tells its whole story, newest first" with test_tabs {
     expect tab.texts(css(".log p")) == [
       "Lab head withdrew the date 1961.",
       "ann changed the code from BEAM.",
-      "Lab head accepted 1961, which scored +2 over 41 years.",
+      "Lab head accepted 1961, which scored +2 over 41 years (strength 5.4, firm).",
       "ann changed the ring count from 40 to 41; added 41 to the narrow rings; took 20 off the narrow rings.",
       "Lab head left it undated.",
       "ann reported it without a year.",

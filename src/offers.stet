@@ -44,6 +44,9 @@ pub spec fn Trial.is_true_evidence(self, saved: Evidence) -> Bool {
   saved.overlap == @overlap(saved.last_year)
     and saved.matches == @matches(saved.last_year)
     and saved.mismatches == @mismatches(saved.last_year)
+    and saved.rating is some(rating)
+    and rating.strength.units == @strength(saved.last_year)
+    and (rating.grounds is :firm) == @is_firm_at(saved.last_year)
 }
 
 // It may be offered, and has a strength of at least 5.0, and 1.0 more than any other that may be.

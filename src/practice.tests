@@ -1,7 +1,7 @@
 import tasks
 import test_tabs { BrowserTab, css }
 import server/scenarios { TestClient, anonymous, becomes_true, checkpoint, wait }
-import ../share/evidence { Evidence }
+import ../share/evidence { Evidence, Rating }
 import ./account { mailed_code }
 import ./corrections { correct_to, remove_now }
 import ./decisions { accept_now, look_at }
@@ -138,8 +138,13 @@ test "a practice sample keeps its code, but the rest can be corrected and its da
     checks = boss.send(Server.review.checks())
     expect checks.confirmed == 17 and checks.doubted.is_empty()
     accept_now(boss, barn, 1703)
-    expect boss.send(Server.samples.one(barn)).ruling?.fit
-      == Evidence { last_year: 1703, overlap: 124, matches: 13, mismatches: 2 }
+    expect boss.send(Server.samples.one(barn)).ruling?.fit == Evidence {
+      last_year: 1703,
+      overlap: 124,
+      matches: 13,
+      mismatches: 2,
+      rating: Rating { strength: 10.2, grounds: :firm },
+    }
   })
 }
 

@@ -133,9 +133,15 @@ pub State is saved_state.Stored {
 
     true_fits = tx.keeps_rule(
       "an accepted date's fit is its fit with the other samples",
-      accepts_only_true_fits(before, after),
+      accepts_only_true_fits(year_of(tx.now), before, after),
     )
     proved require true_fits
+
+    fixed_records = tx.keeps_rule(
+      "what an acceptance records never changes",
+      rewrites_no_acceptance(before, after),
+    )
+    proved require fixed_records
 
     logged = tx.keeps_rule("every change to a sample is logged", logs_each_change(before, after))
     proved require logged
@@ -296,12 +302,20 @@ fn State.holds_practice(self) -> Bool {
   @samples.count_by(it => it.practice, 0) > 0
 }
 
-fn accepts_only_true_fits(before: State, after: State) -> Bool {
+fn accepts_only_true_fits(this_year: Year, before: State, after: State) -> Bool {
   after.samples.all_changes(before.samples, (id, was, now) => {
     sample = now else return true
     fit = new_acceptance(was, now)?.fit else return true
     others = pattern_without(before.samples.all().to_list(), id)
-    fit == Evidence(fit_at(others, sample.rings, fit.last_year))
+    offered = positions(others, sample.rings, this_year)
+    fit == Evidence(fit_at(others, sample.rings, fit.last_year), offered)
+  })
+}
+
+fn rewrites_no_acceptance(before: State, after: State) -> Bool {
+  after.samples.all_changes(before.samples, (_, was, now) => {
+    (some(earlier), some(later)) = (acceptance_of(was), acceptance_of(now)) else return true
+    later == earlier
   })
 }
 

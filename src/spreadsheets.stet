@@ -2,6 +2,7 @@
 import calls
 import csv
 import server/backend { Tx, User }
+import ../share/evidence { Evidence, grounds_text }
 import ../share/import_limits { max_file_bytes, max_samples, max_total_rings, must_be_split }
 import ../share/pattern { Pattern }
 import ../share/years { year_text }
@@ -17,23 +18,19 @@ fn Download.new(db: State, viewer: Colleague, name: Str, take text: Text) -> Dow
   Download { name: if db.has_practice_set(viewer) { "practice-{name}" } else { name }, text }
 }
 
-// `last_year` is blank unless it's known. An accepted year has its own column, which an import
+// `last_year` is blank unless it's known. An accepted date has its own columns, which an import
 // ignores, so that it can't come back in as a known one.
 export query samples_file(user: User, db: State) -> Download {
   viewer = colleague(user)
   var sheet = csv.Writer.for_people(',', [:codes, :words, :words, :words, :general, :codes])
   sheet.write_row([
     "code", "source", "species", "notes", "ring_count", "narrow_rings", "last_year",
-    "accepted_year",
+    "accepted_year", "accepted_strength", "accepted_as",
   ])
   for (_, sample) in db.all_samples(viewer) {
     Report { code, source, species, notes, ring_count, narrow_rings, last_year } = Report.of(sample)
-    accepted_year = if sample.dating is :accepted(accepted) {
-      year_text(accepted.fit.last_year)
-    } else {
-      ""
-    }
-
+    accepted: Evidence? = if sample.dating is :accepted(acceptance) { acceptance.fit } else { none }
+    rating = accepted?.rating
     sheet.write_row([
       code,
       source,
@@ -42,7 +39,9 @@ export query samples_file(user: User, db: State) -> Download {
       "{ring_count}",
       narrow_rings,
       last_year,
-      accepted_year,
+      accepted.map(it => year_text(it.last_year)) else "",
+      rating.map(it => "{it.strength}") else "",
+      rating.map(it => Text(grounds_text(it.grounds))) else "",
     ])
   }
 

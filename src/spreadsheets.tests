@@ -1,7 +1,7 @@
 import test_tabs { css }
 import server/scenarios { TestClient }
 import ./corrections { remove_now }
-import ./decisions { accept_now }
+import ./decisions { accept_now, withdraw_call }
 import ./main { play }
 import ./matches { beam, oak, report_oak_and_beam }
 import ./people { lab_head, technician }
@@ -17,6 +17,15 @@ pub fn import_text(client: TestClient, text: Str) -> Int {
   }
 
   client.send(Server.spreadsheets.import_samples(file))
+}
+
+// The last three cells of a sample's row in the download.
+pub fn accepted_cells(client: TestClient, code: Str) -> List<Text> {
+  file = client.send(Server.spreadsheets.samples_file()).text
+  rows = csv.rows(file, ',').map(row => row.map(cell => Text(csv.unescape_formula(cell))))
+  expect rows[0][7..] == ["accepted_year", "accepted_strength", "accepted_as"]
+  row = rows.first_where(cells => cells[0] == code) else panic("no row has that code")
+  row[7..]
 }
 
 fn refusal_of(client: TestClient, text: Str) -> Text {
@@ -100,6 +109,19 @@ test "downloaded samples import as they were" {
   })
 }
 
+test "an import ignores an accepted date, its strength and its grounds" {
+  play(() => {
+    boss = lab_head()
+    id = report_oak_and_beam(boss)
+    accept_now(boss, id, 1960)
+    file = boss.send(Server.spreadsheets.samples_file()).text
+    boss.send(withdraw_call(boss, id))
+    for row in boss.send(Server.samples.list()) { remove_now(boss, row.id) }
+    expect import_text(boss, file) == 2
+    for code in ["OAK", "BEAM"] { expect accepted_cells(boss, code) == ["", "", ""] }
+  })
+}
+
 test "the pattern's file has a row for each year that's covered, and none for a gap" {
   play(() => {
     ann = technician("ann")
@@ -124,6 +146,6 @@ test "the samples and the pattern can be downloaded" with test_tabs {
     [years, listed] = tab.downloads().map(file => file.text()) else panic("two files were saved")
     expect years.lines().size == 101 and years.contains("\n1940,2,1,50\r")
     expect csv.rows(listed, ',')[2].map(csv.unescape_formula)
-      == ["BEAM", "", "", "", "40", "3, 11, 20, 30", "", "1960"]
+      == ["BEAM", "", "", "", "40", "3, 11, 20, 30", "", "1960", "5.4", "firm"]
   })
 }

@@ -11,9 +11,9 @@ import server/members
 import server/saved_state { Tx }
 import server/store
 import ../share/evidence { Evidence }
-import ../share/matching { fit_at }
+import ../share/matching { fit_at, positions }
 import ../share/practice_set { reporting_is_closed }
-import ../share/years { year_of }
+import ../share/years { Year, year_of }
 import ./pooling { pattern_without }
 import ./records { Acceptance, Dating, Decision, Entry, Sample }
 import ./roles { Role }

@@ -1,5 +1,6 @@
 // These tests break each rule in `State.rules` on purpose. The mutations never do, so nothing else
 // would notice if a rule were weakened or removed. The clock is at the start of 1970.
+import ../share/evidence { Rating }
 import ./records { Dating, Decision, Label }
 
 table Actor | role: Role {
@@ -20,12 +21,20 @@ fn sample(code: Str, dating: Dating) -> Sample {
   }
 }
 
-fn toy(dating: Dating) -> Sample { Sample { ..sample("toy", dating), is_practice: true } }
+fn toy(dating: Dating, code: Str = "toy") -> Sample {
+  Sample { ..sample(code, dating), is_practice: true }
+}
 
 const current = Decision { by_id: "head", at: Moment.epoch(), pattern_version: 7, note: "" }
 
-fn accepted(decision: Decision = current, overlap: Size = 40) -> Dating {
-  :accepted(Acceptance(decision, Evidence { last_year: 1900, overlap }))
+const no_strength = Rating { strength: 0.0, grounds: :judgement }
+
+fn accepted(
+  decision: Decision = current,
+  overlap: Size = 40,
+  rating: Rating? = no_strength,
+) -> Dating {
+  :accepted(Acceptance(decision, Evidence { last_year: 1900, overlap, rating }))
 }
 
 fn accepted_or_declined(decision: Decision) -> Dating {
@@ -38,8 +47,8 @@ fn entry(id: Str) -> Entry {
 
 // Returns the first rule that this edit breaks. The lab starts with an oak whose year is known, a
 // post whose date is accepted, a peg that's declined, an undated beam, and a sill that was undated
-// until the lab head gave it a year. With `has_toy`, it has a practice sample too. Only Bo and
-// Mal have names yet.
+// until the lab head gave it a year. With `has_toy`, it has two practice samples too, an accepted
+// toy and an undated doll. Only Bo and Mal have names yet.
 fn broken_by(
   actor: Actor,
   is_logged: Bool = true,
@@ -56,7 +65,11 @@ fn broken_by(
   })))
 
   before.samples.insert("peg", sample("peg", :declined(current)))
-  if has_toy { before.samples.insert("toy", toy(accepted())) }
+  if has_toy {
+    before.samples.insert("toy", toy(accepted()))
+    before.samples.insert("doll", toy(:undated, code: "doll"))
+  }
+
   before.samples.insert("beam", sample("beam", :undated))
   before.samples.insert("sill", sample("sill", :known(1900)))
   before.log.insert(("oak", "1"), Entry { ..entry("1"), now: sample("oak", :known(1900)) })
@@ -69,7 +82,7 @@ fn broken_by(
   var after = copy before, tx = saved_state.fake_tx(actor.name, Moment.epoch(), actor.role.rank())
   make_edit(edit after)
   if is_logged {
-    for id in ["oak", "post", "peg", "toy", "beam", "sill", "core"] {
+    for id in ["oak", "post", "peg", "toy", "doll", "beam", "sill", "core"] {
       (was, now) = (before.samples.get(id), after.samples.get(id))
       after.log.insert((id, "2"), Entry {
         ..entry("2"),
@@ -235,7 +248,7 @@ test "a real sample is never added beside a practice one, or the reverse" {
 test "no real sample's date is accepted while a practice sample is in the lab" {
   expect broken_by(:head, has_toy: true, lab => add_a_ring(edit lab, "beam")) is none
   expect broken_by(:head, has_toy: true, lab => {
-    lab.samples.put("toy", toy(accepted(Decision { ..current, note: "For practice." })))
+    lab.samples.put("doll", toy(accepted(), code: "doll"))
   }) is none
 
   expect broken_by(:head, has_toy: true, lab => {
@@ -245,8 +258,19 @@ test "no real sample's date is accepted while a practice sample is in the lab" {
 }
 
 test "an accepted date's fit is its fit with the other samples" {
-  expect broken_by_dating(:head, "beam", accepted(overlap: 39))
+  untrue = each(
+    accepted(overlap: 39),
+    accepted(rating: none),
+    accepted(rating: Rating { ..no_strength, strength: 0.1 }),
+    accepted(rating: Rating { ..no_strength, grounds: :firm }),
+  )
+
+  expect broken_by_dating(:head, "beam", untrue)
     == "an accepted date's fit is its fit with the other samples"
+}
+
+test "what an acceptance records never changes, even to what's true today" {
+  expect broken_by_dating(:head, "post", accepted()) == "what an acceptance records never changes"
 }
 
 test "every change to a sample is logged" {

@@ -3,6 +3,7 @@ import calls
 import locale
 import widgets/dialog
 import ../../share/cross_check { cross_check }
+import ../../share/evidence { rating_text }
 import ../../share/matching { Fit, score_text }
 import ../../share/years { year_text }
 import ../../src/decisions
@@ -76,6 +77,11 @@ view RulingText(verb: Str, ruling: Ruling) {
     "{verb} by {ruling.by}, {locale.date_time(ruling.at)}."
     if ruling.fit is some(fit) {
       " It then scored {score_text(fit.score())} over {fit.overlap} years."
+      if fit.rating is some(rating) {
+        " Recorded strength: {rating_text(rating)}."
+      } else {
+        " No strength was recorded."
+      }
     }
   </p>
   if not ruling.note.is_blank() { <blockquote class="prose">{ruling.note}</blockquote> }
