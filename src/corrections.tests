@@ -100,7 +100,7 @@ test "the lab head looks again after a correction to the rings or the pattern, b
       expect boss.send(accepting) fails e and e.message.starts_with("The pattern has changed")
     }
 
-    accepting = Server.decisions.accept(look_at(boss, id), 1960, "")
+    accepting = Server.decisions.accept(look_at(boss, id), 1960, "The deeds say so.")
     correct_to(boss, oak_id, Report { ..oak, notes: "Cored twice." })
     boss.send(accepting)
     expect last_year_of(boss, id) == 1960

@@ -3,6 +3,7 @@ import calls { Seen }
 import server/backend { Tx }
 import ../share/evidence { Evidence }
 import ../share/matching { least_overlap }
+import ../share/verdict { is_firm_at }
 import ../share/years { Year, year_of, year_text }
 import ./matches { Basis, trial_of }
 import ./offers { fit_with_others, match_with_others }
@@ -24,8 +25,12 @@ export mutation accept(
   spec trial = trial_of(old db, shown.sample_id, shown.rings, (old tx).now)
   spec is_held_up =
     (old db).sample_row(shown.sample_id)?.is_practice == false and (old db).has_practice_row()
+  spec is_justified = trial.is_firm_at(last_year) or not note.is_blank()
   claim succeeds
-    == (may_decide(old db, tx.role, shown) and trial.may_offer(last_year) and not is_held_up)
+    == (may_decide(old db, tx.role, shown)
+      and trial.may_offer(last_year)
+      and not is_held_up
+      and is_justified)
   claim if succeeds {
     db.sample_row(shown.sample_id) is some(saved)
       and saved.rings == shown.rings
@@ -56,8 +61,14 @@ export mutation accept(
   }
 
   (_, offered) = match_with_others(all, id, sample.rings, year_of(tx.now))
-  evidence = Evidence(fit, offered)
-  acceptance = Acceptance(decide(tx, seen, note), evidence)
+  if note.is_blank() and not is_firm_at(offered, last_year) {
+    fail calls.invalid(
+      "Give a reason for accepting {year_text(last_year)}, since it isn't a firm position.",
+      field: "note",
+    )
+  }
+
+  acceptance = Acceptance(decide(tx, seen, note), Evidence(fit, offered))
   db.put_dating(edit tx, by, id, :accepted(acceptance))
 }
 

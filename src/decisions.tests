@@ -6,12 +6,16 @@ import ../share/evidence { Rating }
 import ./account { joined }
 import ./chronology
 import ./main { play }
-import ./matches { beam, oak, position_shown, report_oak_and_beam }
+import ./matches {
+  beam, oak, position_shown, report_oak_and_beam, report_outscored_match, the_seven, verdict_shown,
+}
 import ./people { invited, lab_head, technician }
 import ./practice { id_of, play_saved_lab }
 import ./reports { Report, core }
 import ./spreadsheets { accepted_cells }
-import ./corrections
+import ./corrections { correct_to }
+import ./logbook
+import ./review
 
 with scenarios
 
@@ -19,8 +23,8 @@ pub fn look_at(client: TestClient, id: Str) -> Seen<Basis> {
   Seen.of(client.send(Server.matches.for_sample(id)).basis)
 }
 
-pub fn accept_now(client: TestClient, id: Str, year: Year) {
-  client.send(Server.decisions.accept(look_at(client, id), year, ""))
+pub fn accept_now(client: TestClient, id: Str, year: Year, note: Note = "") {
+  client.send(Server.decisions.accept(look_at(client, id), year, note))
 }
 
 pub fn last_year_of(client: TestClient, id: Str) -> Int? {
@@ -85,7 +89,7 @@ test "a position that isn't offered can't be accepted" {
     expect accept_now(boss, id, 2011) fails e and e.message.contains("2011 has 29")
     _ = boss.send(Server.reports.add(Report { ..oak, code: "LIVING", last_year: "2027" }))
     expect accept_now(boss, id, 2028) fails e and e.message == "That year is in the future."
-    accept_now(boss, id, 1930)
+    accept_now(boss, id, 1930, note: "The deeds say so.")
     expect accept_now(boss, id, 1960) fails e
       and e.message == "This sample has already been dated to 1930."
   })
@@ -192,7 +196,7 @@ test "a late withdrawal doesn't undo a newer acceptance" {
   play(() => {
     boss = lab_head()
     id = report_oak_and_beam(boss)
-    accept_now(boss, id, 1996)
+    accept_now(boss, id, 1996, note: "The deeds say so.")
     withdrawing = withdraw_call(boss, id)
     boss.send(withdrawing)
     expect boss.send(withdrawing) fails e and e.message.contains("withdrawn already")
@@ -316,6 +320,102 @@ test "a note that's too long is explained at its field" with test_tabs {
   })
 }
 
+// ## Firm, or on judgement
+
+const reason_is_needed = "This isn't a firm position, so accepting it needs a reason in the note."
+
+test "the firm position has no warning and needs no note, though others score higher"
+    with test_tabs {
+  play(() => {
+    boss = lab_head()
+    office = boss.open_tab("/samples/{report_outscored_match(boss)}")
+    expect office.texts(css(".date-panel form p")).is_empty()
+    office.click("Show 1889, strength 4.5")
+    expect office.is_visible(reason_is_needed)
+    expect office.has_text(css(".date-panel"), "score higher than 1889.")
+    office.click("Accept 1889")
+    expect office.attribute("Note", "aria-invalid") == "true"
+
+    office.click("Show 1900, strength 5.9")
+    office.click("Accept 1900")
+    expect accepted_cells(boss, "U") == ["1900", "5.9", "firm"]
+  })
+}
+
+test "leaving a sample undated needs no note, wherever it's shown" with test_tabs {
+  play(() => {
+    boss = lab_head()
+    office = boss.open_tab("/samples/{report_oak_and_beam(boss)}")
+    office.click("Show 1996")
+    office.click("Accept 1996")
+    office.click("Leave undated")
+    expect office.has_text(css(".date-panel"), "Left undated by Lab head")
+  })
+}
+
+// Returns the ids of B and U. U is only just firm, with 6.0 on A at 1900 and 5.0 on B at 1706.
+fn report_rivals(client: TestClient) -> (Text, Text) {
+  u = Report { code: "U", ring_count: 36, narrow_rings: the_seven }
+  b = Report { code: "B", ring_count: 30, narrow_rings: "{the_seven}, 8", last_year: "1700" }
+  _ = client.send(Server.reports.add(Report { ..u, code: "A", last_year: "1900" }))
+  (client.send(Server.reports.add(b)), client.send(Server.reports.add(u)))
+}
+
+// This gives U 5.1 at 1700.
+fn recount_rival(client: TestClient, b: Str) {
+  narrow_rings = "{the_seven}, 8, 13"
+  correct_to(client, b, Report { code: "B", ring_count: 36, narrow_rings, last_year: "1700" })
+}
+
+test "a match that stops being firm needs another look, and then a reason" with test_tabs {
+  play(() => {
+    boss = lab_head()
+    (b, u) = report_rivals(boss)
+    (seen, office) = (look_at(boss, u), boss.open_tab("/samples/{u}"))
+    expect verdict_shown(office)
+      == "Verdict: Firm. The strongest position, 1900, has a strength of 6.0, and no other has more than 5.0."
+    recount_rival(boss, b)
+    expect boss.send(Server.decisions.accept(seen, 1900, "")) fails e
+      and e.message.contains("Look again")
+
+    wait(15s)
+    office.click("Look again")
+    expect verdict_shown(office)
+      == "Verdict: Tentative. The strongest position, 1900, has a strength of 6.0, but 1700 has 5.1, and a firm match has to lead by 1.0."
+    expect office.is_visible(reason_is_needed)
+    for blank in ["", "   "] {
+      office.type("Note", blank)
+      office.click("Accept 1900")
+      expect office.texts(css(".field-error"))
+        == ["Give a reason for accepting 1900, since it isn't a firm position."]
+    }
+
+    expect boss.send(Server.logbook.of_sample(u)).size == 1
+    office.type("Note", "Agrees with the deeds")
+    office.click("Accept 1900")
+    expect accepted_cells(boss, "U") == ["1900", "6.0", "on judgement"]
+    expect office.texts(css(".log p"))[0].ends_with("(strength 6.0, on judgement).")
+    expect boss.send(Server.chronology.current()).pattern.at(1900).grown == 2
+  })
+}
+
+test "a firm date keeps its record when the pattern changes, and across a restart" with test_tabs {
+  play(() => {
+    boss = lab_head()
+    (b, u) = report_rivals(boss)
+    expect accept_now(boss, u, 1706) fails e and e.field == "note"
+    accept_now(boss, u, 1900)
+    recount_rival(boss, b)
+    kill()
+    start([])
+    office = boss.open_tab("/samples/{u}")
+    expect office.has_text(css(".date-panel"), "Recorded strength: 6.0, firm.")
+    expect office.texts(css(".log p"))[0].ends_with("(strength 6.0, firm).")
+    expect accepted_cells(boss, "U") == ["1900", "6.0", "firm"]
+    expect boss.send(Server.review.checks()).unconfirmed.map(row => row.code) == ["A", "U"]
+  })
+}
+
 // ## A date from before there were strengths
 
 // That release saved these files, with the practice set and SHIP-1 accepted at 1523 with no note.
@@ -337,5 +437,12 @@ test "a date from before there were strengths stands, and can be withdrawn" with
     office.click("Withdraw the date")
     office.click("Withdraw")
     expect boss.send(Server.chronology.current()).pattern.at(1436).grown == 0
+
+    office.click("Look again")
+    office.click("Accept 1523")
+    expect office.attribute("Note", "aria-invalid") == "true"
+    office.type("Note", "The ship was launched in 1525.")
+    office.click("Accept 1523")
+    expect accepted_cells(boss, "SHIP-1") == ["1523", "2.6", "on judgement"]
   })
 }

@@ -137,6 +137,12 @@ pub State is saved_state.Stored {
     )
     proved require true_fits
 
+    reasons = tx.keeps_rule(
+      "a date is accepted as firm, or with a reason",
+      accepts_only_firm_or_explained(before, after),
+    )
+    proved require reasons
+
     fixed_records = tx.keeps_rule(
       "what an acceptance records never changes",
       rewrites_no_acceptance(before, after),
@@ -309,6 +315,13 @@ fn accepts_only_true_fits(this_year: Year, before: State, after: State) -> Bool 
     others = pattern_without(before.samples.all().to_list(), id)
     offered = positions(others, sample.rings, this_year)
     fit == Evidence(fit_at(others, sample.rings, fit.last_year), offered)
+  })
+}
+
+fn accepts_only_firm_or_explained(before: State, after: State) -> Bool {
+  after.samples.all_changes(before.samples, (_, was, now) => {
+    accepted = new_acceptance(was, now) else return true
+    accepted.fit.rating?.grounds is some(:firm) or not accepted.decision.note.is_blank()
   })
 }
 

@@ -25,7 +25,7 @@ fn toy(dating: Dating, code: Str = "toy") -> Sample {
   Sample { ..sample(code, dating), is_practice: true }
 }
 
-const current = Decision { by_id: "head", at: Moment.epoch(), pattern_version: 7, note: "" }
+const current = Decision { by_id: "head", at: Moment.epoch(), pattern_version: 7, note: "Deeds." }
 
 const no_strength = Rating { strength: 0.0, grounds: :judgement }
 
@@ -267,6 +267,13 @@ test "an accepted date's fit is its fit with the other samples" {
 
   expect broken_by_dating(:head, "beam", untrue)
     == "an accepted date's fit is its fit with the other samples"
+}
+
+test "a date is accepted as firm, or with a reason" {
+  unexplained = Decision { ..current, note: each("", " \n") }
+  expect broken_by_dating(:head, "beam", :declined(unexplained)) is none
+  expect broken_by_dating(:head, "beam", accepted(unexplained))
+    == "a date is accepted as firm, or with a reason"
 }
 
 test "what an acceptance records never changes, even to what's true today" {

@@ -1,6 +1,7 @@
 // Where the lab head decides on an undated sample.
 import calls { Seen }
 import ../../share/matching { Fit, score_text }
+import ../../share/verdict { is_firm_at }
 import ../../share/years { Year, year_text }
 import ../../src/decisions
 import ../../src/matches { Basis, Match }
@@ -15,6 +16,7 @@ pub fn Look.new(found: Match) -> Look { Look { basis: found.basis, best: found.p
 // `fit` is the position that's being shown, if any can be.
 pub view DecisionForm(found: Match, fit: Fit?, edit look: Look) {
   live is_stale = @look.basis != found.basis
+  live needs_reason = fit is some(shown) and not is_firm_at(found.positions, shown.last_year)
 
   fn look_again() {
     @look = Look(found)
@@ -52,7 +54,10 @@ pub view DecisionForm(found: Match, fit: Fit?, edit look: Look) {
       form.reset()
     }
   >
-    if fit is some(shown) { <RankWarning offered={found.positions} fit={shown}/> }
+    if @needs_reason and fit is some(shown) { <RankWarning offered={found.positions} fit={shown}/> }
+    if @needs_reason {
+      <p>"This isn't a firm position, so accepting it needs a reason in the note."</p>
+    }
     <label>"Note" <textarea name="note" rows="2"></textarea></label>
     <div class="row">
       if fit is some(shown) {
