@@ -38,21 +38,21 @@ pub spec fn overlap_of(pooled: Pattern, start: Int, n: Int) -> Int {
   range_list(0, n).count(ring => is_covered(pooled, start + ring))
 }
 
-spec fn matches_of(pooled: Pattern, rings: [Bool], start: Int, n: Int) -> Int {
+pub spec fn matches_of(pooled: Pattern, rings: [Bool], start: Int, n: Int) -> Int {
   range_list(0, n).count(ring => rings.get(ring) == true and is_narrow_year(pooled, start + ring))
 }
 
-spec fn mismatches_of(pooled: Pattern, rings: [Bool], start: Int, n: Int) -> Int {
+pub spec fn mismatches_of(pooled: Pattern, rings: [Bool], start: Int, n: Int) -> Int {
   range_list(0, n).count(ring => {
     is_covered(pooled, start + ring) and rings.get(ring) != is_narrow_year(pooled, start + ring)
   })
 }
 
-spec fn narrow_rings_of(pooled: Pattern, rings: [Bool], start: Int, n: Int) -> Int {
+pub spec fn narrow_rings_of(pooled: Pattern, rings: [Bool], start: Int, n: Int) -> Int {
   range_list(0, n).count(ring => rings.get(ring) == true and is_covered(pooled, start + ring))
 }
 
-spec fn narrow_years_of(pooled: Pattern, start: Int, n: Int) -> Int {
+pub spec fn narrow_years_of(pooled: Pattern, start: Int, n: Int) -> Int {
   range_list(0, n).count(ring => is_narrow_year(pooled, start + ring))
 }
 

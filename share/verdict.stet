@@ -9,15 +9,36 @@ pub const firm_lead: Strength = 1.0
 pub const tentative_strength: Strength = 4.0
 
 // In both of these, equal strengths keep the order that they have in `offered`.
-pub fn strongest(offered: [Fit]) -> Fit? { offered.max_by(fit => fit.strength) }
+pub fn strongest(offered: [Fit]) -> Fit? {
+  claim (result is none) == offered.is_empty()
+  claim if result is some(top) {
+    offered.has(top) and every other in offered { other.strength <= top.strength }
+  }
+
+  offered.max_by(fit => fit.strength)
+}
+
 pub fn strongest_first(offered: [Fit]) -> List<Fit> { offered.sorted_by(fit => -fit.strength) }
 
+spec fn stands_out(fit: Fit, offered: [Fit]) -> Bool {
+  fit.strength.units >= 50 and every other in offered {
+    other.last_year == fit.last_year or fit.strength.units >= other.strength.units + 10
+  }
+}
+
 pub fn firm_position(offered: [Fit]) -> Fit? {
+  claim if result is some(firm) {
+    result == strongest(offered) and stands_out(firm, offered)
+  } else {
+    every fit in offered { not stands_out(fit, offered) }
+  }
+
   top = try strongest(offered)
+  if top.strength < firm_strength { return none }
   has_rival = offered.any(
-    other => other.last_year != top.last_year and other.strength + firm_lead > top.strength
+    other => other.last_year != top.last_year and other.strength > top.strength - firm_lead
   )
-  if top.strength >= firm_strength and not has_rival { top } else { none }
+  if has_rival { none } else { top }
 }
 
 pub fn is_firm_at(offered: [Fit], year: Int) -> Bool { firm_position(offered)?.last_year == year }

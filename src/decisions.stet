@@ -6,7 +6,7 @@ import ../share/matching { least_overlap }
 import ../share/verdict { is_firm_at }
 import ../share/years { Year, year_of, year_text }
 import ./matches { Basis, trial_of }
-import ./offers { fit_with_others, match_with_others }
+import ./offers { firm_position_is_true, fit_with_others, match_with_others }
 import ./records { Acceptance, Decision, Note, Sample }
 import ./roles { Role }
 import ./samples { Ruling }
@@ -61,6 +61,7 @@ export mutation accept(
   }
 
   (_, offered) = match_with_others(all, id, sample.rings, year_of(tx.now))
+  proof firm_position_is_true(trial, offered)
   if note.is_blank() and not is_firm_at(offered, last_year) {
     fail calls.invalid(
       "Give a reason for accepting {year_text(last_year)}, since it isn't a firm position.",

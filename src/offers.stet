@@ -1,12 +1,13 @@
 // The positions that a sample is offered, and the definitions that each claim about them goes by.
 import ../share/evidence { Evidence }
 import ../share/matching {
-  Fit, fit_at, has_each_year_once, is_best_first, is_fit_of, overlap_of, positions,
+  Fit, fit_at, has_each_year_once, is_best_first, is_fit_of, matches_of, mismatches_of,
+  narrow_rings_of, narrow_years_of, overlap_of, positions,
 }
 import ../share/pattern { Pattern }
 import ../share/rings { Rings }
 import ../share/strength { tenths }
-import ../share/verdict { Verdict }
+import ../share/verdict { Verdict, firm_position, strongest, verdict }
 import ../share/years { Year }
 import ./pooling { is_pattern_without, others_grown, others_narrow, pattern_without }
 import ./records { Sample }
@@ -60,9 +61,9 @@ pub spec fn Trial.is_firm(self) -> Bool {
   any year: Year { @is_firm_at(year) }
 }
 
-pub spec fn Trial.has_verdict(self, verdict: Verdict) -> Bool {
+pub spec fn Trial.has_verdict(self, given: Verdict) -> Bool {
   has_candidate = any year: Year { @may_offer(year) and @strength(year) >= 40 }
-  match verdict {
+  match given {
     :firm => @is_firm()
     :tentative => not @is_firm() and has_candidate
     :no_match => not @is_firm() and not has_candidate
@@ -168,4 +169,47 @@ proof fn fit_is_true(trial: Trial, others: Pattern, fit: Fit) {
   require is_pattern_without(others, trial.samples, trial.id) and trial.rings.size <= 5_000
   require is_fit_of(fit, others, trial.rings)
   claim trial.is_true_fit(fit)
+
+  (year, n) = (fit.last_year, trial.rings.size)
+  start = year - (n - 1)
+  overlap_is_true(trial, others, year)
+  prove matches_of(others, trial.rings, start, n) == trial.matches(year)
+  prove mismatches_of(others, trial.rings, start, n) == trial.mismatches(year)
+  prove narrow_rings_of(others, trial.rings, start, n) == trial.narrow_rings(year)
+  prove narrow_years_of(others, start, n) == trial.narrow_years(year)
+}
+
+// ## Every screen agrees
+// Whoever has a trial's positions, on the server or the page, gets its true verdict from them.
+
+pub proof fn strongest_is_true(trial: Trial, offered: [Fit]) {
+  require trial.offers(offered)
+  claim if strongest(offered) is some(top) {
+    trial.is_strongest_at(top.last_year) and top.strength.units == trial.strength(top.last_year)
+  } else {
+    every year: Year { not trial.may_offer(year) }
+  }
+}
+
+pub proof fn firm_position_is_true(trial: Trial, offered: [Fit]) {
+  require trial.offers(offered)
+  claim every year: Year {
+    trial.is_firm_at(year) == (firm_position(offered)?.last_year == year)
+  }
+
+  claim trial.is_firm() == (firm_position(offered) is not none)
+
+  if firm_position(offered) is some(firm) { prove trial.is_firm_at(firm.last_year) }
+}
+
+pub proof fn verdict_is_true(trial: Trial, offered: [Fit]) {
+  require trial.offers(offered)
+  claim trial.has_verdict(verdict(offered))
+
+  firm_position_is_true(trial, offered)
+}
+
+// Nobody is ever told to trust two different dates for one sample.
+pub proof fn one_year_is_firm(trial: Trial, one: Year, other: Year) {
+  claim if trial.is_firm_at(one) and trial.is_firm_at(other) { one == other }
 }

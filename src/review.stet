@@ -7,7 +7,9 @@ import ../share/rings { Rings }
 import ../share/strength { Strength }
 import ../share/verdict { Verdict, strongest, verdict }
 import ../share/years { Year, year_of }
-import ./offers { Trial, match_with_others }
+import ./offers {
+  Trial, firm_position_is_true, match_with_others, strongest_is_true, verdict_is_true,
+}
 import ./records { Sample }
 import ./roles { Role }
 import ./state { State, colleague }
@@ -76,6 +78,8 @@ fn undated_row(
   claim shows_verdict(result, trial)
 
   (_, offered) = match_with_others(all, id, sample.rings, this_year)
+  proof strongest_is_true(trial, offered)
+  proof verdict_is_true(trial, offered)
   (best, top) = (offered.first(), strongest(offered))
   UndatedRow {
     id,
@@ -208,6 +212,8 @@ fn check_year(
   }
 
   (_, offered) = match_with_others(all, id, rings, this_year)
+  proof strongest_is_true(trial, offered)
+  proof firm_position_is_true(trial, offered)
   cross_check(offered, year)
 }
 
