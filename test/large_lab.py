@@ -86,6 +86,16 @@ def plain_positions(samples, code):
     return sorted(found, key=lambda fit: (fit["mismatches"] - fit["matches"], -fit["overlap"], -fit["last_year"]))
 
 
+def plain_verdict(positions):
+    """Gives the verdict, and the strongest position's year and strength."""
+    top, second, *_ = sorted(positions, key=lambda fit: -fit["strength"])
+    if top["strength"] >= max(5, second["strength"] + 1):
+        verdict = "firm"
+    else:
+        verdict = "tentative" if top["strength"] >= 4 else "no_match"
+    return verdict, top["last_year"], top["strength"]
+
+
 def wait_for_server():
     for _ in range(300):
         try:
@@ -104,9 +114,26 @@ def check_large_lab():
 
     assert call("matches/for_sample", id=ids["OLDEST"])["positions"][0]["last_year"] == 2000
     assert len(call("chronology/current")["samples"]) == 1001
-    assert len(call("review/undated")) == 100
+    undated = call("review/undated")
+    assert len(undated) == 100
+    for row in undated[:10]:
+        expected = plain_verdict(plain_positions(samples, row["code"]))
+        assert (row["verdict"], row["strongest_year"], row["strength"]) == expected
+
     checks = call("review/checks")
     assert checks["confirmed"] + len(checks["doubted"] + checks["unconfirmed"]) + checks["unchecked"] == 1001
+
+
+def check_strongest_match():
+    """A perfect fit of the most rings allowed, half of them narrow, has the largest figures."""
+    narrow = random.Random(1).sample(range(1, 5_001), 2_500)
+    assert import_samples([("KNOWN", 5_000, narrow, 2000), ("TWIN", 5_000, narrow, None)]) == 2
+    [twin] = call("review/undated")
+    basis = call("matches/for_sample", id=twin["id"])["basis"]
+    call("decisions/accept", seen=basis, last_year=2000, note="")
+    rating = call("samples/one", id=twin["id"])["ruling"]["fit"]["rating"]
+    assert rating == dict(strength=Decimal("70.7"), grounds="firm")
+    assert call("review/checks")["confirmed"] == 2
 
 
 def blank_samples(count, rings):
@@ -161,5 +188,6 @@ def on_new_server(check):
 
 
 on_new_server(check_large_lab)
+on_new_server(check_strongest_match)
 on_new_server(check_large_imports)
 on_new_server(check_import_limits)
