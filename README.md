@@ -1,6 +1,6 @@
 # Years the Trees Remember
 
-A web app for a tree-ring lab, written in Stet. Technicians report which rings of a wood sample are narrow, by a form or a CSV file. The app pools the dated samples into a regional pattern, slides each undated one along it, and lists the best positions. The lab head decides whether to accept a date. The app also cross-checks every dated sample against the others, and logs each change.
+A web app for a tree-ring lab, written in Stet. Technicians report which rings of a wood sample are narrow, by a form or a CSV file. The app pools the dated samples into a regional pattern, slides each undated one along it, lists the best and the strongest positions, and says whether the match is firm, tentative or no match. The lab head decides whether to accept a date, and gives a reason for any but the firm position. A firm match can still be wrong. The app also cross-checks every dated sample against the others, and logs each change.
 
     ADMIN_EMAIL=you@example.com ADMIN_PASSWORD=a-long-password stet run --watch
 
@@ -8,7 +8,7 @@ Open http://127.0.0.1:8081, sign in with those as the lab head, and press "Load 
 
 One imported file may hold up to 20,000 samples, 10,000,000 rings in all, and 2 MB. A larger one has to be split.
 
-[NOTES.md](NOTES.md) has the rules, and what was decided where [SPEC.md](SPEC.md) is silent. To read the code, start with share/pattern.stet and share/matching.stet, which do the arithmetic, and src/rules.stet. The screens are in site/src/.
+[NOTES.md](NOTES.md) has the rules, and what was decided where [SPEC.md](SPEC.md) is silent. To read the code, start with share/pattern.stet, share/matching.stet, share/strength.stet and share/verdict.stet, which do the arithmetic, and src/rules.stet. The screens are in site/src/.
 
 ## What's proved
 `stet prove` shows these, for every call that returns. It takes the store's own library on trust, and doesn't show that a call never panics.
@@ -16,15 +16,16 @@ One imported file may hold up to 20,000 samples, 10,000,000 rings in all, and 2 
 **Matches.** src/offers.stet defines them from the saved samples, as NOTES.md does.
 - The first screen's pattern, and the downloaded one, count each dated sample once in each year that it grew, and nothing else. Writing that out as CSV is only tested.
 - A sample's match is against each of the other dated samples once, and never against itself.
-- It has every position that overlaps by thirty years or more and isn't in the future, once each, and no others. Each has its true overlap, matches and mismatches. They're listed by score, then by the longer overlap, and then by the later year.
-- The list of undated samples has each of them once, with the best position and the lead from that same match. Its order and its "Decision" column are only tested.
-- The cross-check counts each dated sample once. It doubts a year just when that's offered and another that's offered scores higher, and it suggests one that none beats.
+- It has every position that overlaps by thirty years or more and isn't in the future, once each, and no others. Each has its true overlap, matches and mismatches, and its strength, rounded down exactly. They're listed by score, then by the longer overlap, and then by the later year.
+- The verdict from those positions is firm, tentative or no match exactly when NOTES.md says so, and no two years are ever both firm. The page works it out with the same code as the server. That it shows what it worked out is only tested, and so is the order of equal strengths.
+- The list of undated samples has each of them once, with the verdict, a strongest position and its strength, the best position and the lead from that same match. Its order and its "Decision" column are only tested.
+- The cross-check counts each dated sample once. It confirms a year just when that's the firm position, and doubts it just when another is. With no firm position, a year is unconfirmed just when it's offered. Each listed sample has its true strengths, and a position that none is stronger than.
 - Everyone in the lab gets an answer to each of these.
 
 **Looking again.** A match is sent with the sample's rings, their version and the pattern's version, and a decision sends those back.
 - Each change to the dated samples makes a new version of the pattern, and each correction to a sample's rings makes a new version of them. Neither ever goes down.
-- A date is accepted exactly when the caller is a lab head, the sample has no date, all three are still current, that position is offered, and it isn't a real sample in a lab that has a practice one. So a valid acceptance is never refused. Leaving a sample undated is the same, without the last two conditions.
-- What's saved is the pattern's version that was sent back, on the rings that were sent back, with the lab head's id and the time. An acceptance has the year that was chosen, and its true fit, which overlaps by thirty years or more. No other sample changes.
+- A date is accepted exactly when the caller is a lab head, the sample has no date, all three are still current, that position is offered, it's the firm one or the note isn't blank, and it isn't a real sample in a lab that has a practice one. So a valid acceptance is never refused. Leaving a sample undated is the same, without the last three conditions.
+- What's saved is the pattern's version that was sent back, on the rings that were sent back, with the lab head's id and the time. An acceptance has the year that was chosen, and its true fit, which overlaps by thirty years or more. It has that position's true strength, and says "firm" just when it was the firm position then. No other sample changes.
 - A lab head can always withdraw the accepted date that they were shown, and no other.
 - No other mutation saves a decision through src/changes.stet.
 
@@ -33,6 +34,7 @@ The proof stops at the browser. That the page sends back the match that the lab 
 **Every change,** by any mutation, including one that's added later:
 - Only the lab head accepts, declines or withdraws a date, or gives, changes or clears the year of a sample that has been on record without one. Finding from the log that it once had none is only tested.
 - A date is only accepted or declined under the pattern's current version, and the rings can't change while that decision stands.
+- A new acceptance records its strength and grounds among the samples as they stood, and is either firm or has a note that isn't blank. Nothing in it changes afterwards. It can only be withdrawn, or removed with the practice set, and the log keeps it. Writing it in the download is only tested.
 - A sample isn't removed while its date is accepted, unless it was added as a practice sample. Only loading the practice set adds a sample with that mark, no sample gains or loses it later, and one that has it keeps its code. A lab head can always remove the set, which removes all that have it and changes no other sample.
 - While a practice sample is in the lab, no real sample is added, and no real sample's date is accepted. Practice samples only go into an empty lab.
 - Only someone in the lab changes a sample, and only its reporter or the lab head once it's saved. Nobody reports one in another's name, or dates one in the future.
@@ -58,15 +60,17 @@ The server tests these on every write, and saves nothing if one fails:
 - That a valid report, correction, removal or import is allowed, and saves what was typed. That a correction or removal from a screen that's out of date is refused.
 - That a download is named as practice just when the lab has a practice sample, and that the lab head can change anyone's name.
 - That a lab which an earlier release saved with both real and practice samples still opens. test/mixed_lab is one.
+- That a date which was accepted before there were strengths stands, with none recorded. test/lab_before_strengths has one.
+- That a missing reason is refused at the note, and only after the need to look again.
 - Which year it is now, and who is calling with which role. The proofs take both as given.
 - Reading years, lists of rings and CSV files. Accounts, races, lost replies, crashes and restarts.
-- A lab of 1,100 samples, on the built server, against a separate model of the matching. There the cross-check takes about two seconds, and every other call a fraction of a second.
+- A lab of 1,100 samples, on the built server, against a separate model of the matching, strengths and verdicts. There the cross-check takes about two seconds, and every other call a fraction of a second.
 - That the built server saves files of several shapes at an import's limits, each in under a second, and refuses any that's over them.
 
 ## Limits
 There's no limit on a lab's size. But the cross-check and the list of undated samples take longer with more samples, more rings and a longer pattern, and fail after 30 seconds. Measured by hand, the cross-check took 9 seconds for 2,000 samples over 12,000 years, and 28 for 6,000 over 2,000 years. A 4 KB file of 300 undated samples, each of 5,000 rings, is enough to stop the undated list on a 17,000-year pattern until they're removed. Other calls are still answered meanwhile.
 
-Nothing here says that a best position is the true date. The score is a count, and not a test of significance. The rules also allow these, as the owner has decided:
+A firm match can still be wrong. On the owner's simulated noisy wood, 3 of 114 were. Nothing here says that a best position is the true date either, since the score is only a count, and favours short overlaps. The rules also allow these, as the owner has decided:
 - A technician can get a matched year into the pattern, by removing their undated sample and reporting it again with that year as known, or by correcting a known year. The log shows both.
 - A beam that was dated from an oak whose year was mistyped keeps its date once the oak is corrected, and then says that the oak fits better at the mistyped year.
 - The same wood under two codes counts toward its own match, with a perfect fit.
@@ -77,10 +81,13 @@ It uses Stet's look, data_table, dialog, toasts, range_slider, relative_time, av
 - extra/zoomable enlarges a picture both ways, and the chart has to zoom in years alone, so it has a range slider.
 - uploads is a queue for several files, and an import is one file in a form.
 - tooltips belong to elements, and a year's bar may be less than a pixel wide, so the chart has a readout.
+- tabs would hide the best or the strongest positions, and the lab head compares the two.
 - The People screen and the log are lists and not data tables, since their rows are sentences and buttons.
 
 ## Putting it online
 Stet's pages are experimental, and `stet doc KNOWN.pages` lists their known bugs.
+
+A release from before there were strengths refuses the data once this one has saved in it, so back up before you upgrade.
 
 For a hosting service, run `stet release --verify --target x86_64-linux-gnu` and then `stet deploy docker`, which adds a Dockerfile and out/backup. Ship everything in out/, and give it these settings. `stet doc DEPLOY BACKUPS` has the rest.
 - HOST=0.0.0.0 serves other machines, and PORT is 8080 by default. HOSTS lists the names that people call it by, separated by commas, such as notes.example.com or a router's nas.lan or nas.fritz.box. The server refuses any other, apart from an address or a local name such as localhost.
