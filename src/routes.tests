@@ -45,10 +45,10 @@ fn Model.new(boss: TestClient, timber: Timber) -> Model {
 fn Model.is_dated(self) -> Bool { @standing is :known | :accepted }
 
 // Returns whether the step changed the pattern.
-fn Model.take_step(edit self, boss: TestClient, timber: Timber, step: Step) -> Bool {
+fn Model.take_step(edit self, boss: TestClient, timber: Timber, step: Step, is_firm: Bool) -> Bool {
   was_dated = @is_dated()
   match step {
-    :accept => @decide(boss, :accepted)
+    :accept => @decide(boss, :accepted, needs_reason: not is_firm)
     :decline => @decide(boss, :declined)
     :relabel => @correct(boss, Report { ..@report, notes: "{@report.notes}." })
     :restart => {
@@ -92,8 +92,8 @@ fn Model.correct(edit self, boss: TestClient, report: Report) {
   @report = report
 }
 
-// If that's refused, the lab head looks again.
-fn Model.decide(edit self, boss: TestClient, wanted: Standing) {
+// If that's refused, the lab head looks again, or gives a reason.
+fn Model.decide(edit self, boss: TestClient, wanted: Standing, needs_reason: Bool = false) {
   deciding = if wanted is :accepted {
     Server.decisions.accept(@look, 1960, "")
   } else {
@@ -101,7 +101,13 @@ fn Model.decide(edit self, boss: TestClient, wanted: Standing) {
   }
 
   if @is_fresh and not @is_dated() {
-    boss.send(deciding)
+    if needs_reason {
+      expect boss.send(deciding) fails e and e.field == "note"
+      boss.send(Server.decisions.accept(@look, 1960, "The deeds say so."))
+    } else {
+      boss.send(deciding)
+    }
+
     @standing = wanted
   } else {
     reason = if @is_dated() { "already been dated" } else { "Look again" }
@@ -113,7 +119,11 @@ fn Model.decide(edit self, boss: TestClient, wanted: Standing) {
 
 // Returns whether the step changed the pattern.
 fn take_lab_step(edit lab: List<Model>, boss: TestClient, timber: Timber, step: Step) -> Bool {
-  changes_pattern = lab[Int(timber)].take_step(boss, timber, step)
+  // A timber of 41 rings is a year out at 1960. If it's dated there, it blurs the other's match
+  // too.
+  is_firm = lab[Int(timber)].report.ring_count == 40
+    and not lab.any(model => model.is_dated() and model.report.ring_count == 41)
+  changes_pattern = lab[Int(timber)].take_step(boss, timber, step, is_firm)
   if changes_pattern {
     for edit model in lab { model.is_fresh = false }
   }
@@ -140,6 +150,16 @@ test "a decision is saved just when nothing that it rests on has changed" (day: 
       expect boss.send(Server.chronology.current()).pattern.at(1940).grown
         == 1 + lab.count(model => model.is_dated())
     }
+  })
+}
+
+test "a year that was firm needs a reason once the rings are recounted" with scenarios {
+  play(() => {
+    boss = lab_head()
+    _ = boss.send(Server.reports.add(oak))
+    var lab = Timber.all.map(timber => Model(boss, timber))
+    for step in [Step.recount, :accept, :accept] { _ = take_lab_step(edit lab, boss, :post, step) }
+    expect boss.send(Server.samples.one(lab[0].id)).ruling?.note == "The deeds say so."
   })
 }
 
