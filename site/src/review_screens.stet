@@ -34,6 +34,7 @@ view UndatedScreen() at "/undated" in Shell {
     <data_table.Table
       table={@table}
       label="Undated samples"
+      class="undated"
       empty="No sample is waiting for a date."
     >
       view cell(row, field) {
