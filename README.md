@@ -68,7 +68,7 @@ The server tests these on every write, and saves nothing if one fails:
 - That the built server saves files of several shapes at an import's limits, each in under a second, and refuses any that's over them.
 
 ## Limits
-There's no limit on a lab's size. But the cross-check and the list of undated samples take longer with more samples, more rings and a longer pattern, and fail after 30 seconds. Measured by hand, the cross-check took 9 seconds for 2,000 samples over 12,000 years, and 28 for 6,000 over 2,000 years. A 4 KB file of 300 undated samples, each of 5,000 rings, is enough to stop the undated list on a 17,000-year pattern until they're removed. Other calls are still answered meanwhile.
+There's no limit on a lab's size. But the cross-check and the list of undated samples take longer with more samples, more rings and a longer pattern, and fail after 30 seconds. Measured by hand, with 2,000 dated and 500 undated samples of about 150 rings over 2,000 years, the cross-check takes 3 seconds and the list 0.7. Strengths added about a tenth. Before them, the cross-check took 9 seconds for 2,000 samples over 12,000 years, and 28 for 6,000 over 2,000 years. A 4 KB file of 300 undated samples, each of 5,000 rings, is enough to stop the undated list on a 17,000-year pattern until they're removed. Other calls are still answered meanwhile.
 
 A firm match can still be wrong. On the owner's simulated noisy wood, 3 of 114 were. Nothing here says that a best position is the true date either, since the score is only a count, and favours short overlaps. The rules also allow these, as the owner has decided:
 - A technician can get a matched year into the pattern, by removing their undated sample and reporting it again with that year as known, or by correcting a known year. The log shows both.
@@ -87,7 +87,7 @@ It uses Stet's look, data_table, dialog, toasts, range_slider, relative_time, av
 ## Putting it online
 Stet's pages are experimental, and `stet doc KNOWN.pages` lists their known bugs.
 
-A release from before there were strengths refuses the data once this one has saved in it, so back up before you upgrade.
+A release from before there were strengths can refuse the data once this one has saved in it, so back up before you upgrade.
 
 For a hosting service, run `stet release --verify --target x86_64-linux-gnu` and then `stet deploy docker`, which adds a Dockerfile and out/backup. Ship everything in out/, and give it these settings. `stet doc DEPLOY BACKUPS` has the rest.
 - HOST=0.0.0.0 serves other machines, and PORT is 8080 by default. HOSTS lists the names that people call it by, separated by commas, such as notes.example.com or a router's nas.lan or nas.fritz.box. The server refuses any other, apart from an address or a local name such as localhost.
