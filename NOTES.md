@@ -13,6 +13,7 @@ None.
 | The lab head | All that, and everyone's email address | All that for any sample. Accept, decline or withdraw a date. Let people in, give roles and change names |
 
 - Only the lab head accepts, declines or withdraws a date.
+- Only a lab head accepts a date from the Undated screen, and only at a firm position. What's saved is the sample and the year that the question named, and no other sample changes.
 - No date is accepted or declined from a match that was shown before the pattern or the sample's rings last changed. The lab head has to look again.
 - A match is called firm exactly when its strongest position has a strength of at least 5.0, and at least 1.0 more than every other offered position. Every screen agrees.
 - No date is accepted without a written reason, unless it's the sample's firm position at that moment. One that was accepted before there were strengths stands.
@@ -38,7 +39,9 @@ The owner has decided these, where the brief was silent:
 - A match is a narrow ring in a narrow year. A mismatch is a narrow ring in an ordinary year, or an ordinary ring in a narrow year. An ordinary ring in an ordinary year scores nothing.
 - Of a position's N overlapping years, a are narrow in the sample, b in the pattern, and m in both. Its strength is (N·m − a·b) · √N / √(a · b · (N − a) · (N − b)), or 0.0 if N·m − a·b isn't positive. It's rounded down to a tenth, exactly, and every comparison uses that figure. Equal strengths are listed in the order of the best positions.
 - A match that isn't firm is tentative if its strongest position has at least 4.0. Otherwise, or if nothing is offered, there's no match.
-- An undated sample's screen opens at its firm position, if it has one. There the form doesn't warn that others score higher.
+- An undated sample's screen opens at its strongest position, whatever its verdict. At a firm one, the form doesn't warn that others score higher.
+- On the Undated screen, a lab head has a button in each firm row, even one that was left undated. It names the firm position, and asks first, giving the strength. Confirming accepts that year with no note. The list keeps its order, the row goes, and a message says what was dated.
+- In a window 1,280 pixels wide, those buttons and all the columns fit without scrolling sideways.
 - The lab head may accept any position that's offered. At any but the firm one, the form says that it needs a reason, and a blank note is refused at that field. Every other refusal comes first. Leaving a sample undated needs no note.
 - An acceptance records its position's strength, and whether it was "firm" or "on judgement". Both show with the date, in the log, and in the download's last two columns, which an import ignores. Either kind joins the pattern.
 - A date that was accepted before there were strengths has neither. Its screen says so, and its two columns are blank.
@@ -66,6 +69,7 @@ And the app does these:
 - A lab that was saved with both kinds keeps them. Its real samples can still be corrected, left undated or removed, and a date that was accepted earlier stands until it's withdrawn.
 - Removing a single sample is refused if it has changed in any way since it was shown.
 - The pattern has changed whenever a dated sample is added, removed, or given other rings or another year. That's so even if the change is far from the match, or has been undone, or is the lab head's own withdrawal of this sample's date. A correction to a sample's own rings counts even if it has been undone, too.
+- On the Undated screen, the match that was shown is the one in the question. If the pattern or the sample's rings change before it's confirmed, nothing is saved, and the lab head is told to look again. The list follows changes, so looking again is pressing the row's button again, if it still has one.
 - A sample that the lab head has left undated waits for them again if its rings are corrected.
 - An imported file is saved whole or not at all, and one that's over README.md's limits has to be split. A download has accepted years in a column of their own, which an import ignores.
 - A name is given when an account is created or invited, and has 1 to 100 characters. A lab head changes their own on the Account screen, and anyone else's on the People screen. Two people may share one, and old entries show the current name.
