@@ -322,7 +322,8 @@ test "a note that's too long is explained at its field" with test_tabs {
 
 // ## Firm, or on judgement
 
-const reason_is_needed = "This isn't a firm position, so accepting it needs a reason in the note."
+pub const reason_is_needed =
+  "This isn't a firm position, so accepting it needs a reason in the note."
 
 test "the firm position has no warning and needs no note, though others score higher"
     with test_tabs {
@@ -439,6 +440,7 @@ test "a date from before there were strengths stands, and can be withdrawn" with
     expect boss.send(Server.chronology.current()).pattern.at(1436).grown == 0
 
     office.click("Look again")
+    office.click("Show 1523")
     office.click("Accept 1523")
     expect office.attribute("Note", "aria-invalid") == "true"
     office.type("Note", "The ship was launched in 1525.")

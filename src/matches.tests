@@ -1,9 +1,11 @@
 import test_tabs { BrowserTab, css }
 import server/scenarios { TestClient }
 import ./account { joined }
+import ./corrections { correct_to }
+import ./decisions { reason_is_needed }
 import ./main { play }
 import ./people { lab_head, technician }
-import ./practice { id_of }
+import ./practice { id_of, report_of }
 import ./reports { Report }
 
 with scenarios
@@ -89,7 +91,7 @@ pub fn position_shown(tab: BrowserTab) -> Text {
   (tab.texts(css(".position h2")) + tab.texts(css(".figures dd"))).join(" ")
 }
 
-test "a sample is first shown at its best position, with the rings that count" with test_tabs {
+test "a sample is first shown at its strongest position, with the rings that count" with test_tabs {
   play(() => {
     ann = technician("ann")
     tab = ann.open_tab("/samples/{report_oak_and_beam(ann)}")
@@ -215,7 +217,7 @@ test "the practice set's undated samples each have a verdict, and say why" with 
     tab.visit("/samples/{id_of(boss, "SHIP-1")}")
     expect verdict_shown(tab)
       == "Verdict: No match. The strongest position, 1693, has a strength of 3.5, and anything under 4.0 may well be luck."
-    expect listed(tab, "best")[0] == "1523 2.6" and tab.is_visible("Last ring in 1523")
+    expect listed(tab, "best")[0] == "1523 2.6" and tab.is_visible("Last ring in 1693")
 
     tab.visit("/samples/{id_of(boss, "PEG-01")}")
     expect verdict_shown(tab)
@@ -257,6 +259,33 @@ test "an undated sample opens at its firm position, and each of the strongest ca
     expect position_shown(tab) == "Last ring in 1889 89 6 10 −4 4.5"
     tab.click("Show 1969")
     expect position_shown(tab) == "Last ring in 1969 31 0 0 0 0.0"
+  })
+}
+
+test "an undated sample opens at its strongest position, and a dated one at its own year"
+    with test_tabs {
+  play(() => {
+    boss = lab_head()
+    boss.send(Server.practice.load())
+    tab = boss.open_tab("/samples/{id_of(boss, "SHIP-1")}")
+    expect tab.is_visible("Last ring in 1693") and tab.texts(css(".figures dd")).last() == "3.5"
+    expect tab.is_visible("Accept 1693") and tab.is_visible(reason_is_needed)
+    expect listed(tab, "best")[0] == "1523 2.6"
+
+    for (code, year) in [("BARN-1", 1703), ("QUA-02", 1832)] {
+      tab.visit("/samples/{id_of(boss, code)}")
+      expect tab.is_visible("Last ring in {year}")
+    }
+  })
+}
+
+test "a dated sample whose own year isn't offered opens at its best position" with test_tabs {
+  play(() => {
+    boss = lab_head()
+    boss.send(Server.practice.load())
+    ship = id_of(boss, "SHIP-1")
+    correct_to(boss, ship, Report { ..report_of(boss, ship), last_year: "1000" })
+    expect boss.open_tab("/samples/{ship}").is_visible("Last ring in 1523")
   })
 }
 

@@ -1,7 +1,7 @@
 // A sample's match: its verdict, the position that's being looked at, the leading ones, and the
 // decision.
 import ../../share/matching { Fit, least_overlap }
-import ../../share/verdict { firm_position }
+import ../../share/verdict { strongest }
 import ../../src/matches { Match }
 import ../../src/samples { SampleDetails }
 import ./date_panel { DatePanel }
@@ -12,9 +12,9 @@ import ./workbench { Workbench }
 pub view MatchSection(sample: SampleDetails, found: Match) {
   var chosen: Int? = none
 
-  // Until someone slides it, a dated sample rests at its own year and an undated one at its firm
-  // position. Failing that, it rests at its best.
-  live home: Int? = found.last_year else firm_position(found.positions)?.last_year
+  // Until someone slides it, a dated sample rests at its own year and an undated one at its
+  // strongest position. If the year that's wanted isn't offered, it rests at its best.
+  live home: Int? = found.last_year else strongest(found.positions)?.last_year
   live fit = fit_in(found, @chosen else @home) else found.positions.first()
 
   <div class="panels">
