@@ -5,7 +5,7 @@ import ../share/evidence { Evidence }
 import ../share/matching { least_overlap }
 import ../share/verdict { is_firm_at }
 import ../share/years { Year, year_of, year_text }
-import ./matches { Basis, trial_of }
+import ./matches { Basis, FirmMatch, trial_of }
 import ./offers { firm_position_is_true, fit_with_others, match_with_others }
 import ./records { Acceptance, Decision, Note, Sample }
 import ./roles { Role }
@@ -71,6 +71,17 @@ export mutation accept(
 
   acceptance = Acceptance(decide(tx, seen, note), Evidence(fit, offered))
   db.put_dating(edit tx, by, id, :accepted(acceptance))
+}
+
+// Accepts a match from the list of undated samples. With no note, only a firm position gets
+// through.
+export mutation accept_firm(edit db: State, edit tx: Tx, shown: FirmMatch) {
+  FirmMatch { sample_id, rings_version, pattern_version, last_year, .. } = shown
+
+  // If these aren't the rings that were matched, their version has changed, and that's refused.
+  rings = db.sample(head(tx, to: "accept a date"), sample_id).rings
+  basis = Basis { sample_id, rings, rings_version, pattern_version }
+  accept(edit db, edit tx, Seen.of(basis), last_year, "")
 }
 
 // The sample stays undated, and a date can still be accepted later.

@@ -417,6 +417,58 @@ test "a firm date keeps its record when the pattern changes, and across a restar
   })
 }
 
+// ## From the list of undated samples
+
+fn firm_match_of(client: TestClient, id: Str) -> FirmMatch {
+  rows = client.send(Server.review.undated())
+  rows.first_where(row => row.id == id)?.to_accept else panic("it's firm")
+}
+
+test "only a lab head accepts from the list, only the firm year, and with its true strength" {
+  play(() => {
+    (ann, boss) = (technician("ann"), lab_head())
+    id = report_oak_and_beam(ann)
+    firm = firm_match_of(boss, id)
+    expect ann.send(Server.decisions.accept_firm(firm)) fails e
+      and e.message == "Only the lab head can accept a date."
+    expect boss.send(Server.decisions.accept_firm(FirmMatch { ..firm, last_year: 1996 })) fails e
+      and e.message.contains("isn't a firm position")
+    boss.send(Server.decisions.accept_firm(FirmMatch { ..firm, strength: 9.9 }))
+    expect accepted_cells(boss, "BEAM") == ["1960", "5.4", "firm"]
+  })
+}
+
+test "a match from the list is refused after a correction to its rings, even one that's undone" {
+  play(() => {
+    boss = lab_head()
+    id = report_oak_and_beam(boss)
+    accepting = Server.decisions.accept_firm(firm_match_of(boss, id))
+    correct_to(boss, id, Report { ..beam, narrow_rings: "3, 11, 30" })
+    if each(false, true) { correct_to(boss, id, beam) }
+    expect boss.send(accepting) fails e
+      and e.message.starts_with("This sample's rings have changed")
+    boss.send(Server.decisions.accept_firm(firm_match_of(boss, id)))
+  })
+}
+
+test "of two lab heads who accept from the list at once, just one saves a date" {
+  play(() => {
+    heads = [lab_head(), invited("bo", :lab_head).0]
+    ids = [
+      report_oak_and_beam(heads[0]),
+      heads[0].send(Server.reports.add(Report { ..beam, code: "BEAM-2" })),
+    ]
+
+    shown = [ids[0], ids[each(0, 1)]].map(id => firm_match_of(heads[0], id))
+    simulate(only: [], () => {
+      replies = tasks.map_index(2, i => heads[i].post_call(Server.decisions.accept_firm(shown[i])))
+      expect replies.count(reply => reply.status() == 200) == 1
+      saved = shown[if replies[0].status() == 200 { 0 } else { 1 }]
+      expect ids.filter(id => last_year_of(heads[0], id) == 1960) == [saved.sample_id]
+    })
+  })
+}
+
 // ## A date from before there were strengths
 
 // That release saved these files, with the practice set and SHIP-1 accepted at 1523 with no note.

@@ -1,10 +1,12 @@
 // Matches a sample against the pattern that the other samples make. For an undated sample that
 // proposes a date, and for a dated one it checks the date.
+import fields
 import server/backend { Now, User }
 import ../share/matching { Fit }
 import ../share/pattern { Pattern }
 import ../share/rings { Rings }
-import ../share/years { year_of }
+import ../share/strength { Strength }
+import ../share/years { Year, year_of }
 import ./offers { Trial, match_with_others }
 import ./pooling { is_pattern_without }
 import ./records { Sample }
@@ -22,6 +24,18 @@ pub fn Basis.new(db: State, id: Str, sample: Sample) -> Basis {
     pattern_version: db.pattern_version,
   }
 }
+
+// A sample's firm position, and the versions that it was found from. Unlike a Basis it leaves out
+// the rings, which would make a list of these several times as large.
+pub data FirmMatch {
+  sample_id: Text,
+  rings_version: Int,
+  pattern_version: Int,
+  last_year: Year,
+  strength: Strength,
+}
+
+pub FirmMatch is fields.Fields
 
 // `positions` has all that are offered, best first.
 pub data Match { basis: Basis, last_year: Int?, pattern: Pattern, positions: List<Fit> }

@@ -6,7 +6,7 @@ import ./chronology
 import ./corrections
 import ./decisions
 import ./logbook
-import ./matches { Basis }
+import ./matches { Basis, FirmMatch }
 import ./practice
 import ./records { Note }
 import ./reports { Report }
@@ -38,6 +38,7 @@ pub type Mutation =
   | correct(Text, Edit<Report>)
   | remove(Seen<SampleRow>)
   | accept(Seen<Basis>, Year, Note)
+  | accept_firm(FirmMatch)
   | decline(Seen<Basis>, Note)
   | withdraw(Text, Seen<Ruling>)
   | load_practice
@@ -96,6 +97,7 @@ fn send(edit db: State, edit tx: Tx, mutation: Mutation) {
     :correct(id, change) => _ = corrections.correct(edit db, edit tx, id, change)
     :remove(seen) => corrections.remove(edit db, edit tx, seen)
     :accept(seen, year, note) => decisions.accept(edit db, edit tx, seen, year, note)
+    :accept_firm(shown) => decisions.accept_firm(edit db, edit tx, shown)
     :decline(seen, note) => decisions.decline(edit db, edit tx, seen, note)
     :withdraw(id, seen) => decisions.withdraw(edit db, edit tx, id, seen)
     :load_practice => practice.load(edit db, edit tx)

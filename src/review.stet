@@ -5,8 +5,9 @@ import ../share/cross_check { CrossCheck, cross_check }
 import ../share/matching { Fit }
 import ../share/rings { Rings }
 import ../share/strength { Strength }
-import ../share/verdict { Verdict, strongest, verdict }
+import ../share/verdict { Verdict, firm_position, strongest, verdict }
 import ../share/years { Year, year_of }
+import ./matches { FirmMatch }
 import ./offers {
   Trial, firm_position_is_true, match_with_others, strongest_is_true, verdict_is_true,
 }
@@ -18,6 +19,7 @@ import ./state { State, colleague }
 pub type Stage = waiting | reopened | declined
 
 // `overlap` and `score` are its best position's, and `lead` is how far that's ahead of the next.
+// Only a lab head is sent a match `to_accept`.
 pub data UndatedRow {
   key id: Text,
   code: Text,
@@ -31,6 +33,7 @@ pub data UndatedRow {
   score: Int?,
   lead: Int?,
   stage: Stage,
+  to_accept: FirmMatch?,
 }
 
 pub UndatedRow is fields.Fields
@@ -46,7 +49,8 @@ export query undated(user: User, db: State, now: Now) -> List<UndatedRow> {
     every row in result { is_true_row(row, db.sample_rows(), year_of(now)) }
   }
 
-  all = db.all_samples(colleague(user))
+  viewer = colleague(user)
+  all = db.all_samples(viewer)
   this_year = year_of(now)
   var rows = List<UndatedRow>()
   for done, (id, sample) in all {
@@ -60,7 +64,7 @@ export query undated(user: User, db: State, now: Now) -> List<UndatedRow> {
       :known(_) | :accepted(_) => continue
     }
 
-    rows.push(undated_row(all, id, sample, stage, this_year))
+    rows.push(undated_row(all, id, sample, stage, this_year, db.pattern_version, viewer.is_head))
   }
 
   rows.sorted_by(row => Int(row.stage))
@@ -72,6 +76,8 @@ fn undated_row(
   sample: Sample,
   stage: Stage,
   this_year: Year,
+  pattern_version: Int,
+  may_accept: Bool,
 ) -> UndatedRow {
   spec trial = Trial { samples: all, id, rings: sample.rings, this_year }
   claim result.id == id and shows_best(result, trial)
@@ -81,6 +87,7 @@ fn undated_row(
   proof strongest_is_true(trial, offered)
   proof verdict_is_true(trial, offered)
   (best, top) = (offered.first(), strongest(offered))
+  firm = if may_accept { firm_position(offered) } else { none }
   UndatedRow {
     id,
     code: sample.label.code,
@@ -94,6 +101,13 @@ fn undated_row(
     score: best?.score(),
     lead: offered.get(1).map(second => offered[0].score() - second.score()),
     stage,
+    to_accept: firm.map(fit => FirmMatch {
+      sample_id: id,
+      rings_version: sample.rings_version,
+      pattern_version,
+      last_year: fit.last_year,
+      strength: fit.strength,
+    }),
   }
 }
 

@@ -3,8 +3,8 @@ import server/scenarios { becomes_true }
 import ./corrections { correct_to }
 import ./decisions { look_at }
 import ./main { play }
-import ./matches { beam, oak, report_oak_and_beam, the_seven }
-import ./people { lab_head }
+import ./matches { beam, oak, report_oak_and_beam, report_outscored_match, the_seven }
+import ./people { lab_head, technician }
 import ./practice { id_of, report_of }
 import ./reports { Report, core }
 
@@ -74,6 +74,24 @@ test "verdicts sort from firm to no match, and not by their spelling" with test_
 fn sort_by(tab: BrowserTab, heading: Str) -> List<Text> {
   tab.click(css("th button", text: heading))
   tab.texts(css("tbody a"))
+}
+
+test "only a lab head is sent a match to accept, and it's the firm one and not the best" {
+  play(() => {
+    (boss, ann) = (lab_head(), technician("ann"))
+    id = report_outscored_match(ann)
+    _ = ann.send(Server.reports.add(Report { code: "PEG", ring_count: 12 }))
+    firm = FirmMatch {
+      sample_id: id,
+      rings_version: 0,
+      pattern_version: 1,
+      last_year: 1900,
+      strength: 5.9,
+    }
+
+    expect boss.send(Server.review.undated()).map(row => row.to_accept) == [some(firm), none]
+    expect ann.send(Server.review.undated()).map(row => row.to_accept) == [none, none]
+  })
 }
 
 test "a mistyped year is found by matching its sample against the others" with test_tabs {
