@@ -69,7 +69,7 @@ And the app does these:
 - A lab that was saved with both kinds keeps them. Its real samples can still be corrected, left undated or removed, and a date that was accepted earlier stands until it's withdrawn.
 - Removing a single sample is refused if it has changed in any way since it was shown.
 - The pattern has changed whenever a dated sample is added, removed, or given other rings or another year. That's so even if the change is far from the match, or has been undone, or is the lab head's own withdrawal of this sample's date. A correction to a sample's own rings counts even if it has been undone, too.
-- On the Undated screen, the match that was shown is the one in the question. If the pattern or the sample's rings change before it's confirmed, nothing is saved, and the lab head is told to look again. The list follows changes, so looking again is pressing the row's button again, if it still has one.
+- On the Undated screen, the match that was shown is the one in the question. If the pattern or the sample's rings change before it's confirmed, nothing is saved, and the lab head is told to look again. The list follows changes, so looking again is pressing the row's button again. If the button has gone, the question goes too, with a notice.
 - A sample that the lab head has left undated waits for them again if its rings are corrected.
 - An imported file is saved whole or not at all, and one that's over README.md's limits has to be split. A download has accepted years in a column of their own, which an import ignores.
 - A name is given when an account is created or invited, and has 1 to 100 characters. A lab head changes their own on the Account screen, and anyone else's on the People screen. Two people may share one, and old entries show the current name.

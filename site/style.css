@@ -67,6 +67,6 @@ blockquote.prose { margin-block: 0.25rem; padding-inline-start: 0.75rem; border-
 #match:focus { outline: none }
 
 /* Eleven columns have to fit on a laptop. */
-.undated :is(th, th *, td:last-child .badge) { white-space: normal }
-.undated td:last-child .badge { height: auto }
+.undated :is(th, th *, .stage .badge) { white-space: normal }
+.undated .stage .badge { height: auto }
 .undated th button { text-align: inherit }

@@ -355,7 +355,7 @@ test "leaving a sample undated needs no note, wherever it's shown" with test_tab
 }
 
 // Returns the ids of B and U. U is only just firm, with 6.0 on A at 1900 and 5.0 on B at 1706.
-fn report_rivals(client: TestClient) -> (Text, Text) {
+pub fn report_rivals(client: TestClient) -> (Text, Text) {
   u = Report { code: "U", ring_count: 36, narrow_rings: the_seven }
   b = Report { code: "B", ring_count: 30, narrow_rings: "{the_seven}, 8", last_year: "1700" }
   _ = client.send(Server.reports.add(Report { ..u, code: "A", last_year: "1900" }))
@@ -363,7 +363,7 @@ fn report_rivals(client: TestClient) -> (Text, Text) {
 }
 
 // This gives U 5.1 at 1700.
-fn recount_rival(client: TestClient, b: Str) {
+pub fn recount_rival(client: TestClient, b: Str) {
   narrow_rings = "{the_seven}, 8, 13"
   correct_to(client, b, Report { code: "B", ring_count: 36, narrow_rings, last_year: "1700" })
 }

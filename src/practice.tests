@@ -23,7 +23,7 @@ const real_file = "code,ring_count,narrow_rings,last_year\nREAL-1,40,3 9 17 22 3
 
 // Runs a scene in a lab that has both kinds of sample. An earlier release saved these files,
 // after the lab head had loaded the practice set and then reported REAL-1, undated.
-fn play_mixed_lab(scene: fn()) { play_saved_lab(mixed_lab_0, mixed_lab_1, scene) }
+pub fn play_mixed_lab(scene: fn()) { play_saved_lab(mixed_lab_0, mixed_lab_1, scene) }
 
 // Runs a scene on the two files that a built server saved.
 pub fn play_saved_lab(state_0: [u8], state_1: [u8], scene: fn()) {
@@ -48,7 +48,7 @@ pub fn report_of(client: TestClient, id: Str) -> Report {
   client.send(Server.corrections.editable(id)).report
 }
 
-fn asks_for_removal(message: Str) -> Bool {
+pub fn asks_for_removal(message: Str) -> Bool {
   message.contains("The lab head has to remove the practice set first.")
 }
 

@@ -1,12 +1,15 @@
 import test_tabs { BrowserTab, css }
-import server/scenarios { becomes_true }
-import ./corrections { correct_to }
-import ./decisions { look_at }
+import server/scenarios { TestClient, becomes_true, kill, start, wait }
+import ./corrections { correct_to, remove_now }
+import ./decisions { accept_now, last_year_of, look_at, recount_rival, report_rivals }
+import ./logbook
 import ./main { play }
 import ./matches { beam, oak, report_oak_and_beam, report_outscored_match, the_seven }
-import ./people { lab_head, technician }
-import ./practice { id_of, report_of }
+import ./people { invited, lab_head, technician }
+import ./practice { asks_for_removal, id_of, play_mixed_lab, report_of }
 import ./reports { Report, core }
+import ./spreadsheets { accepted_cells, import_text }
+import ./samples
 
 with scenarios
 
@@ -21,13 +24,13 @@ test "each undated sample is listed with its best position, the waiting first" w
     _ = boss.send(Server.reports.add(Report { code: "PEG", ring_count: 12 }))
     tab = boss.open_tab("/undated")
     expect cells(tab)
-      == "BEAM|40|Firm|1960|5.4|1960|40|+2|4|Waiting|PEG|12|No match|None|None|Waiting"
+      == "BEAM|40|Firm|1960|5.4|1960|40|+2|4|Waiting|Accept 1960|PEG|12|No match|None|None|Waiting"
 
     boss.send(Server.decisions.decline(look_at(boss, id), ""))
     expect becomes_true(
       15s,
       () => cells(tab)
-        == "PEG|12|No match|None|None|Waiting|BEAM|40|Firm|1960|5.4|1960|40|+2|4|Left undated",
+        == "PEG|12|No match|None|None|Waiting|BEAM|40|Firm|1960|5.4|1960|40|+2|4|Left undated|Accept 1960",
     )
     _ = boss.send(Server.reports.add(core("FAR-AWAY", "1500")))
     expect becomes_true(15s, () => tab.is_visible("Left undated, on an older pattern"))
@@ -40,7 +43,7 @@ test "the practice set's undated samples have their verdicts, and sort by positi
     boss = lab_head()
     boss.send(Server.practice.load())
     tab = boss.open_tab("/undated")
-    rows = tab.texts(css("tbody td")).chunks(11).map(row => "{row[0]}|{row[3..7].join("|")}")
+    rows = tab.texts(css("tbody td")).chunks(12).map(row => "{row[0]}|{row[3..7].join("|")}")
     expect rows == [
       "BARN-1|Firm|1703|10.2|1703",
       "PRI-01|Firm|1598|8.7|1598",
@@ -73,8 +76,10 @@ test "verdicts sort from firm to no match, and not by their spelling" with test_
 // Returns the codes in their new order.
 fn sort_by(tab: BrowserTab, heading: Str) -> List<Text> {
   tab.click(css("th button", text: heading))
-  tab.texts(css("tbody a"))
+  codes(tab)
 }
+
+fn codes(tab: BrowserTab) -> List<Text> { tab.texts(css("tbody a")) }
 
 test "only a lab head is sent a match to accept, and it's the firm one and not the best" {
   play(() => {
@@ -164,5 +169,228 @@ test "a year that's offered but not firm is unconfirmed, and listed apart" with 
     tab.click("A")
     expect tab.is_visible("Verdict: Tentative")
     expect tab.is_visible("Unconfirmed: this year has a strength of 4.4, but no position is firm.")
+  })
+}
+
+// ## Accepting from the list
+
+fn buttons(tab: BrowserTab) -> List<Text> { tab.texts(css("tbody button")) }
+
+fn accept_in_list(tab: BrowserTab, year: Str, code: Str) {
+  tab.click("Accept {year} for {code}")
+  tab.click("Accept")
+}
+
+fn head_with_practice_set() -> TestClient {
+  boss = lab_head()
+  boss.send(Server.practice.load())
+  boss
+}
+
+test "the lab head has a button in each firm row, and a technician has none" with test_tabs {
+  play(() => {
+    office = head_with_practice_set().open_tab("/undated")
+    bench = technician("ann").open_tab("/undated")
+    expect buttons(office) == ["Accept 1703", "Accept 1598"] and buttons(bench).is_empty()
+    for tab in [office, bench] {
+      expect codes(tab) == ["BARN-1", "PRI-01", "SHIP-1", "PEG-01"]
+    }
+  })
+}
+
+test "a date is accepted from the list once it's confirmed, and is then like any other"
+    with test_tabs {
+  play(() => {
+    boss = head_with_practice_set()
+    (office, log) = (boss.open_tab("/undated"), boss.open_tab("/log"))
+    (entries, samples) = (log.texts(css(".log p")), boss.send(Server.samples.list()))
+    office.click("Accept 1703 for BARN-1")
+    expect office.is_visible("Accept 1703 for BARN-1?")
+      and office.has_text(css("dialog"), "a strength of 10.2.")
+    office.click("Cancel")
+    expect office.is_focused("Accept 1703 for BARN-1")
+    log.reload()
+    expect codes(office).size == 4 and log.texts(css(".log p")) == entries
+
+    accept_in_list(office, "1703", "BARN-1")
+    expect office.address() == "/undated" and office.is_visible("BARN-1 is dated to 1703.")
+    expect codes(office) == ["PRI-01", "SHIP-1", "PEG-01"]
+    log.reload()
+    expect log.texts(css(".log p"))[1..] == entries and log.count(css("blockquote")) == 0
+    expect log.texts(css(".log p"))[0]
+      .ends_with("Lab head accepted 1703, which scored +11 over 124 years (strength 10.2, firm).")
+    expect accepted_cells(boss, "BARN-1") == ["1703", "10.2", "firm"]
+    expect boss.send(Server.samples.list()).filter(row => not samples.has(row)).map(row => row.code)
+      == ["BARN-1"]
+
+    kill()
+    start([])
+    office.visit("/samples/{id_of(boss, "BARN-1")}")
+    expect office.is_visible("Dated to 1703")
+      and office.has_text(css(".date-panel"), "Recorded strength: 10.2, firm.")
+    office.click("Withdraw the date")
+    office.click("Withdraw")
+    office.click(css("nav a", text: "Undated"))
+    expect office.is_visible("Accept 1703 for BARN-1")
+  })
+}
+
+test "a firm sample that was left undated is accepted with no note, and the order is kept"
+    with test_tabs {
+  play(() => {
+    boss = head_with_practice_set()
+    priory = id_of(boss, "PRI-01")
+    office = boss.open_tab("/samples/{priory}")
+    office.type("Note", "Wait")
+    office.click("Leave undated")
+    office.visit("/undated")
+    expect sort_by(office, "Code") == ["BARN-1", "PEG-01", "PRI-01", "SHIP-1"]
+    expect office.texts(css("tbody tr:nth-child(3) td"))[10..] == ["Left undated", "Accept 1598"]
+
+    accept_in_list(office, "1598", "PRI-01")
+    expect accepted_cells(boss, "PRI-01") == ["1598", "8.7", "firm"]
+    expect boss.send(Server.samples.one(priory)).ruling?.note == ""
+    expect codes(office) == ["BARN-1", "PEG-01", "SHIP-1"]
+
+    // The column of buttons goes with the last of them.
+    accept_in_list(office, "1703", "BARN-1")
+    expect codes(office) == ["PEG-01", "SHIP-1"] and office.count(css("th")) == 11
+  })
+}
+
+test "the button names the firm position, and not the best" with test_tabs {
+  play(() => {
+    boss = lab_head()
+    _ = report_outscored_match(boss)
+    office = boss.open_tab("/undated")
+    expect cells(office) == "U|100|Firm|1900|5.9|1969|31|0|0|Waiting|Accept 1900"
+    accept_in_list(office, "1900", "U")
+    expect accepted_cells(boss, "U") == ["1900", "5.9", "firm"]
+    expect office.is_visible("No sample is waiting for a date.")
+  })
+}
+
+test "a strength of 5.0 has a button and 4.9 has none, and a year BC is named so" with test_tabs {
+  play(() => {
+    boss = lab_head()
+    reports = [
+      Report { code: "A", ring_count: 30, narrow_rings: the_seven, last_year: "44 BC" },
+      Report { code: "U", ring_count: 30, narrow_rings: "{the_seven}, 8" },
+      Report { code: "V", ring_count: 30, narrow_rings: "2, 5, 11, 16, 20, 27" },
+    ]
+
+    for report in reports { _ = boss.send(Server.reports.add(report)) }
+    office = boss.open_tab("/undated")
+    expect cells(office)
+      == "U|30|Firm|44 BC|5.0|44 BC|30|+6|Waiting|Accept 44 BC|V|30|Tentative|44 BC|4.9|44 BC|30|+5|Waiting"
+    accept_in_list(office, "44 BC", "U")
+    expect accepted_cells(boss, "U") == ["44 BC", "5.0", "firm"]
+    expect office.is_visible("U is dated to 44 BC.")
+  })
+}
+
+test "accepting one after another keeps the page of a long list" with test_tabs {
+  play(() => {
+    boss = lab_head()
+    _ = boss.send(Server.reports.add(oak))
+    rows = List.filled_by(27, i => "B{(i + 1).zero_pad(2)},40,3 11 20 30,")
+    _ = import_text(boss, "code,ring_count,narrow_rings,last_year\n{rows.join("\n")}")
+    office = boss.open_tab("/undated")
+    for _ in 0..2 { _ = sort_by(office, "Code") }
+    office.click("Next page")
+    accept_in_list(office, "1960", "B02")
+    expect codes(office) == ["B01"]
+    accept_in_list(office, "1960", "B01")
+    expect codes(office).size == 25 and codes(office)[0] == "B27"
+  })
+}
+
+test "a question that a change overtakes saves nothing, and the next one has the new match"
+    with test_tabs {
+  play(() => {
+    boss = lab_head()
+    oak_id = boss.send(Server.reports.add(oak))
+    id = boss.send(Server.reports.add(beam))
+    office = boss.open_tab("/undated")
+    office.click("Accept 1960 for BEAM")
+    (changed_id, report, year) = each(
+      (oak_id, Report { ..oak, last_year: "1990" }, "1950"),
+      (oak_id, Report { ..oak, narrow_rings: "10, 23, 31, 40, 50, 76" }, "1960"),
+      (id, Report { ..beam, ring_count: 41 }, "1961"),
+    )
+
+    correct_to(boss, changed_id, report)
+    wait(each(0s, 15s))
+    expect office.is_visible("Accept 1960 for BEAM?")
+    office.click("Accept")
+    expect office.has_text(css("body"), "Look again before you decide.")
+    expect last_year_of(boss, id) is none and not office.screen().contains("is dated to")
+
+    accept_in_list(office, year, "BEAM")
+    expect accepted_cells(boss, "BEAM")[0] == year
+  })
+}
+
+test "a question stays with its sample when the rows move" with test_tabs {
+  play(() => {
+    boss = lab_head()
+    first = report_oak_and_beam(boss)
+    ids = ["POST", "SILL"].map(code => boss.send(Server.reports.add(Report { ..beam, code })))
+    office = boss.open_tab("/undated")
+    office.click("Accept 1960 for POST")
+    remove_now(boss, first)
+    wait(15s)
+    office.click("Accept")
+    expect ids.map(id => last_year_of(boss, id)) == [some(1960), none]
+    expect office.is_visible("POST is dated to 1960.")
+  })
+}
+
+test "a question goes with its button, and says so" with test_tabs {
+  play(() => {
+    bo = invited("bo", :lab_head).0
+    (b, u) = report_rivals(bo)
+    office = lab_head().open_tab("/undated")
+    office.click("Accept 1900 for U")
+    if each(false, true) { accept_now(bo, u, 1706, note: "Deeds.") } else { recount_rival(bo, b) }
+    expect becomes_true(15s, () => office.count(css("dialog")) == 0)
+    expect office.screen().contains("This page changed before you could answer")
+    expect buttons(office).is_empty() and last_year_of(bo, u) != 1900
+  })
+}
+
+test "an acceptance from the list whose reply is lost is saved once, and says so" with test_tabs {
+  play(() => {
+    boss = lab_head()
+    id = report_oak_and_beam(boss)
+    office = boss.open_tab("/undated")
+    office.set_network(:lost_reply(1))
+    accept_in_list(office, "1960", "BEAM")
+    expect becomes_true(45s, () => office.is_visible("BEAM is dated to 1960."))
+    expect boss.send(Server.logbook.of_sample(id)).size == 2
+  })
+}
+
+test "the other buttons wait while a date is saved, since that changes their matches"
+    with test_tabs {
+  play(() => {
+    office = head_with_practice_set().open_tab("/undated")
+    office.set_network(:late_request(2s))
+    accept_in_list(office, "1703", "BARN-1")
+    expect office.is_disabled("Accept 1598 for PRI-01")
+    wait(3s)
+    accept_in_list(office, "1598", "PRI-01")
+    expect becomes_true(3s, () => codes(office) == ["SHIP-1", "PEG-01"])
+  })
+}
+
+test "in a lab with both kinds, the list says why a real sample can't be dated" with test_tabs {
+  play_mixed_lab(() => {
+    boss = lab_head()
+    real = id_of(boss, "REAL-1")
+    correct_to(boss, real, Report { ..report_of(boss, id_of(boss, "BARN-1")), code: "REAL-1" })
+    office = boss.open_tab("/undated")
+    accept_in_list(office, "1703", "REAL-1")
+    expect asks_for_removal(office.screen()) and last_year_of(boss, real) is none
   })
 }

@@ -1,13 +1,18 @@
 // The samples that have no date, and the dates that look wrong.
-import extra/data_table { column }
+import extra/data_table { Column, actions_column, column }
+import widgets/dialog
+import widgets/toasts
 import ../../share/matching { score_text }
 import ../../share/years { year_text }
+import ../../src/decisions
+import ../../src/matches { FirmMatch }
 import ../../src/review { CheckRow, Stage, UndatedRow }
 import ./layout { Shell }
 import ./verdict_panel { VerdictBadge }
 
 view UndatedScreen() at "/undated" in Shell {
   live rows = await Server.review.undated()
+  live has_buttons = @rows.any(row => row.to_accept is not none)
   live columns = [
     column("code", "Code"),
     column("source", "Source", cell_class: "wrap"),
@@ -19,9 +24,23 @@ view UndatedScreen() at "/undated" in Shell {
     column("overlap", "Overlap"),
     column("score", "Score"),
     column("lead", "Lead"),
-    column("stage", "Decision"),
+    column("stage", "Decision", cell_class: "stage"),
+    Column { ..actions_column("Accept"), width: none, hidden: not @has_buttons },
   ]
   live table = data_table.table(@rows, row => row.id, @columns)
+
+  // The row may change while the question is open. This sends the match that it asked about, which
+  // the server refuses if that's out of date.
+  action ask_and_accept(code: Text, firm: FirmMatch) {
+    skip if running
+
+    year = year_text(firm.last_year)
+    detail = "It's the firm position, with a strength of {firm.strength}. Once it's dated, this sample counts toward the pattern."
+    if await dialog.confirm("Accept {year} for {code}?", detail, accept: "Accept") {
+      await Server.decisions.accept_firm(firm)
+      toasts.show("{code} is dated to {year}.", kind: :success)
+    }
+  }
 
   <title>"Undated samples"</title>
   <main class="flow">
@@ -45,6 +64,17 @@ view UndatedScreen() at "/undated" in Shell {
           "best_year" => "{row.best_year.map(year_text) else "None"}"
           "score" => <strong>{row.score.map(score_text) else ""}</strong>
           "stage" => <span class="badge {stage_tone(row.stage)}">{stage_label(row.stage)}</span>
+          "actions" => if row.to_accept is some(firm) {
+            label = "Accept {year_text(firm.last_year)}"
+            <button
+              class="small"
+              aria-label="{label} for {row.code}"
+              aria-disabled={ask_and_accept.running}
+              on.click={ask_and_accept(row.code, firm)}
+            >
+              {label}
+            </button>
+          }
           else => "{@table.cell_text(row, field)}"
         }
       }
