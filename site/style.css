@@ -66,7 +66,15 @@ blockquote.prose { margin-block: 0.25rem; padding-inline-start: 0.75rem; border-
 
 #match:focus { outline: none }
 
-/* Eleven columns have to fit on a laptop. */
+/* Eleven columns and the buttons have to fit in 1,280 pixels, even with a long code or source. */
 .undated :is(th, th *, .stage .badge) { white-space: normal }
 .undated .stage .badge { height: auto }
 .undated th button { text-align: inherit }
+
+/* A phone's cards keep their labels in the padding, so this leaves those alone. */
+@media (min-width: 64rem) {
+  .undated :is(th, td):not(:first-child, :last-child) { padding-inline: 0.25rem }
+  .undated tr :is(th, td):is(:nth-child(4), :nth-child(11)) { padding-inline-start: 1.25rem } /* the badges */
+  .undated :is(.row-link, .wrap) { white-space: normal; overflow-wrap: anywhere }
+  .undated .row-link { display: block; width: max-content; max-width: 8rem }
+}

@@ -394,3 +394,26 @@ test "in a lab with both kinds, the list says why a real sample can't be dated" 
     expect asks_for_removal(office.screen()) and last_year_of(boss, real) is none
   })
 }
+
+test "the buttons and every column fit in 1,280 pixels, even with the widest entries"
+    with test_tabs {
+  set_time_limit(2m)
+  play(() => {
+    boss = head_with_practice_set()
+    office = boss.open_tab("/undated")
+    office.resize(1_280, 800)
+    expect not office.overflows_horizontally(css("html, .undated"))
+    accept_in_list(office, "1703", "BARN-1")
+    expect codes(office) == ["PRI-01", "SHIP-1", "PEG-01"]
+
+    boss.send(Server.practice.remove())
+    wide = Report { ..beam, code: "W".repeat(24), source: "W".repeat(120) }
+    boss.send(Server.decisions.decline(look_at(boss, boss.send(Server.reports.add(wide))), ""))
+    _ = boss.send(Server.reports.add(Report { ..oak, last_year: "14000 BC" }))
+    _ = boss.send(Server.reports.add(core("PEG")))
+    office.reload()
+    expect buttons(office) == ["Accept 14040 BC"]
+      and office.is_visible("Left undated, on an older pattern")
+    expect not office.overflows_horizontally(css("html, .undated"))
+  })
+}
