@@ -76,6 +76,30 @@ export mutation accept(
 // Accepts a match from the list of undated samples. With no note, only a firm position gets
 // through.
 export mutation accept_firm(edit db: State, edit tx: Tx, shown: FirmMatch) {
+  spec id = shown.sample_id
+  claim succeeds
+    == (tx.role >= Role.lab_head.rank()
+      and (old db).sample_row(id) is some(sample)
+      and sample.last_year() is none
+      and shown.rings_version == sample.rings_version
+      and shown.pattern_version == (old db).pattern_version
+      and trial_of(old db, id, sample.rings, (old tx).now).is_firm_at(shown.last_year)
+      and (sample.is_practice or not (old db).has_practice_row()))
+  claim if succeeds {
+    db.sample_row(id) is some(saved)
+      and saved.dating is :accepted(accepted)
+      and accepted.decision == Decision {
+        by_id: tx.user_id,
+        at: tx.now,
+        pattern_version: shown.pattern_version,
+        note: "",
+      }
+      and accepted.fit.last_year == shown.last_year
+      and accepted.fit.rating?.grounds == some(:firm)
+      and trial_of(old db, id, saved.rings, (old tx).now).is_true_evidence(accepted.fit)
+      and db.has_only_dated_since(old db, id, saved.dating)
+  }
+
   FirmMatch { sample_id, rings_version, pattern_version, last_year, .. } = shown
 
   // If these aren't the rings that were matched, their version has changed, and that's refused.

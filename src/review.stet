@@ -49,6 +49,19 @@ export query undated(user: User, db: State, now: Now) -> List<UndatedRow> {
     every row in result { is_true_row(row, db.sample_rows(), year_of(now)) }
   }
 
+  spec is_head = user.role >= Role.lab_head.rank()
+  claim if succeeds {
+    every row in result {
+      (row.to_accept is not none) == (is_head and row.verdict is :firm)
+    }
+  }
+
+  claim if succeeds {
+    every row in result {
+      if row.to_accept is some(firm) { firm.pattern_version == db.pattern_version }
+    }
+  }
+
   viewer = colleague(user)
   all = db.all_samples(viewer)
   this_year = year_of(now)
@@ -56,6 +69,13 @@ export query undated(user: User, db: State, now: Now) -> List<UndatedRow> {
   for done, (id, sample) in all {
     invariant rows.map(row => row.id) == undated_ids(all[..done])
     invariant every row in rows { is_true_row(row, all, this_year) }
+    invariant every row in rows {
+      (row.to_accept is not none) == (is_head and row.verdict is :firm)
+    }
+
+    invariant every row in rows {
+      if row.to_accept is some(firm) { firm.pattern_version == db.pattern_version }
+    }
 
     stage: Stage = match sample.dating {
       :undated => :waiting
@@ -81,11 +101,14 @@ fn undated_row(
 ) -> UndatedRow {
   spec trial = Trial { samples: all, id, rings: sample.rings, this_year }
   claim result.id == id and shows_best(result, trial)
-  claim shows_verdict(result, trial)
+  claim shows_verdict(result, trial) and names_firm_position(result, trial, sample.rings_version)
+  claim (result.to_accept is not none) == (may_accept and result.verdict is :firm)
+  claim if result.to_accept is some(sent) { sent.pattern_version == pattern_version }
 
   (_, offered) = match_with_others(all, id, sample.rings, this_year)
   proof strongest_is_true(trial, offered)
   proof verdict_is_true(trial, offered)
+  proof firm_position_is_true(trial, offered)
   (best, top) = (offered.first(), strongest(offered))
   firm = if may_accept { firm_position(offered) } else { none }
   UndatedRow {
@@ -118,7 +141,10 @@ spec fn undated_ids(samples: [(Text, Sample)]) -> [Text] {
 spec fn is_true_row(row: UndatedRow, samples: [(Text, Sample)], this_year: Int) -> Bool {
   any (id, sample) in samples {
     trial = Trial { samples, id, rings: sample.rings, this_year }
-    id == row.id and shows_best(row, trial) and shows_verdict(row, trial)
+    id == row.id
+      and shows_best(row, trial)
+      and shows_verdict(row, trial)
+      and names_firm_position(row, trial, sample.rings_version)
   }
 }
 
@@ -129,6 +155,14 @@ spec fn shows_verdict(row: UndatedRow, trial: Trial) -> Bool {
     } else {
       row.strength is none and every year: Year { not trial.may_offer(year) }
     }
+}
+
+spec fn names_firm_position(row: UndatedRow, trial: Trial, rings_version: Int) -> Bool {
+  firm = row.to_accept else return true
+  firm.sample_id == row.id
+    and firm.rings_version == rings_version
+    and trial.is_firm_at(firm.last_year)
+    and firm.strength.units == trial.strength(firm.last_year)
 }
 
 // Its figures are those of the first two positions that the sample's own screen has.
