@@ -378,7 +378,13 @@ test "the other buttons wait while a date is saved, since that changes their mat
     office.set_network(:late_request(2s))
     accept_in_list(office, "1703", "BARN-1")
     expect office.is_disabled("Accept 1598 for PRI-01")
+
+    // A press mustn't fall through to the row's link either.
+    office.point_at("Accept 1598 for PRI-01", 10.0, 10.0)
+    office.pointer_down()
+    office.pointer_up()
     wait(3s)
+    expect office.address() == "/undated" and office.count(css("dialog")) == 0
     accept_in_list(office, "1598", "PRI-01")
     expect becomes_true(3s, () => codes(office) == ["SHIP-1", "PEG-01"])
   })

@@ -7,7 +7,7 @@ import server/scenarios { TestClient, kill, start, wait }
 import ./corrections { correct_to, remove_now }
 import ./decisions { look_at, withdraw_call }
 import ./main { play }
-import ./matches { Basis, beam, oak }
+import ./matches { Basis, FirmMatch, beam, oak }
 import ./people { lab_head }
 import ./reports { Report }
 import ./samples { Standing }
@@ -16,6 +16,7 @@ type Timber = post | joist
 
 type Step =
   | accept
+  | accept_from_list
   | decline
   | withdraw
   | recount
@@ -49,6 +50,7 @@ fn Model.take_step(edit self, boss: TestClient, timber: Timber, step: Step, is_f
   was_dated = @is_dated()
   match step {
     :accept => @decide(boss, :accepted, needs_reason: not is_firm)
+    :accept_from_list => @accept_from_list(boss, is_firm)
     :decline => @decide(boss, :declined)
     :relabel => @correct(boss, Report { ..@report, notes: "{@report.notes}." })
     :restart => {
@@ -114,6 +116,23 @@ fn Model.decide(edit self, boss: TestClient, wanted: Standing, needs_reason: Boo
     expect boss.send(deciding) fails e and e.message.contains(reason)
     @look = look_at(boss, @id)
     @is_fresh = true
+  }
+}
+
+// The list has no note to give a reason in.
+fn Model.accept_from_list(edit self, boss: TestClient, is_firm: Bool) {
+  Basis { sample_id, rings_version, pattern_version, .. } = @look.value
+  shown = FirmMatch { sample_id, rings_version, pattern_version, last_year: 1960, strength: 5.4 }
+  reply = boss.post_call(Server.decisions.accept_firm(shown))
+  if @is_dated() {
+    expect reply.contains("already been dated")
+  } else if not @is_fresh {
+    expect reply.contains("Look again")
+  } else if not is_firm {
+    expect reply.contains("a firm position")
+  } else {
+    expect reply.status() == 200
+    @standing = :accepted
   }
 }
 

@@ -119,6 +119,8 @@ def check_large_lab():
     for row in undated[:10]:
         expected = plain_verdict(plain_positions(samples, row["code"]))
         assert (row["verdict"], row["strongest_year"], row["strength"]) == expected
+        firm = row["to_accept"]
+        assert (firm and ("firm", firm["last_year"], firm["strength"])) == (expected if expected[0] == "firm" else None)
 
     checks = call("review/checks")
     assert checks["confirmed"] + len(checks["doubted"] + checks["unconfirmed"]) + checks["unchecked"] == 1001
@@ -134,6 +136,11 @@ def check_strongest_match():
     rating = call("samples/one", id=twin["id"])["ruling"]["fit"]["rating"]
     assert rating == dict(strength=Decimal("70.7"), grounds="firm")
     assert call("review/checks")["confirmed"] == 2
+
+    assert import_samples([("TRIPLET", 5_000, narrow, None)]) == 1
+    [triplet] = call("review/undated")
+    call("decisions/accept_firm", shown=dict(triplet["to_accept"], strength=70.7))
+    assert call("samples/one", id=triplet["id"])["ruling"]["fit"]["rating"] == rating
 
 
 def blank_samples(count, rings):
