@@ -1,6 +1,6 @@
 # Years the Trees Remember
 
-A web app for a tree-ring lab, written in Stet. Technicians report which rings of a wood sample are narrow, by a form or a CSV file. The app pools the dated samples into a regional pattern, slides each undated one along it, lists the best and the strongest positions, and says whether the match is firm, tentative or no match. The lab head decides whether to accept a date, and gives a reason for any but the firm position. A firm match can still be wrong. The app also cross-checks every dated sample against the others, and logs each change.
+A web app for a tree-ring lab, written in Stet. Technicians report which rings of a wood sample are narrow, by a form or a CSV file. The app pools the dated samples into a regional pattern, slides each undated one along it, lists the best and the strongest positions, and says whether the match is firm, tentative or no match. The lab head decides whether to accept a date, and gives a reason for any but the firm position, which they can also accept straight from the list of undated samples. A firm match can still be wrong. The app also cross-checks every dated sample against the others, and logs each change.
 
     ADMIN_EMAIL=you@example.com ADMIN_PASSWORD=a-long-password stet run --watch
 
@@ -27,9 +27,16 @@ One imported file may hold up to 20,000 samples, 10,000,000 rings in all, and 2 
 - A date is accepted exactly when the caller is a lab head, the sample has no date, all three are still current, that position is offered, it's the firm one or the note isn't blank, and it isn't a real sample in a lab that has a practice one. So a valid acceptance is never refused. Leaving a sample undated is the same, without the last three conditions.
 - What's saved is the pattern's version that was sent back, on the rings that were sent back, with the lab head's id and the time. An acceptance has the year that was chosen, and its true fit, which overlaps by thirty years or more. It has that position's true strength, and says "firm" just when it was the firm position then. No other sample changes.
 - A lab head can always withdraw the accepted date that they were shown, and no other.
-- No other mutation saves a decision through src/changes.stet.
+- No other mutation saves a decision through src/changes.stet. Accepting from the list calls the same one as a sample's screen.
 
 The proof stops at the browser. That the page sends back the match that the lab head looked at, and waits for "Look again", is only tested. A lab head who calls the server directly could send back a match that they never read, by adding one to a version. The owner accepts that.
+
+**Accepting from the list.**
+- A row of the undated list comes with a match to accept just when it's firm and the caller is a lab head. That has the row's own sample, its firm position and true strength, and the current versions of its rings and the pattern.
+- Such a match is accepted exactly when the caller is a lab head, the sample has no date, both versions are still current, the year is its firm position, and it isn't a real sample in a lab that has a practice one.
+- What's saved is the year that was sent back, for the sample that was sent back, as firm, with its true strength, no note, the lab head's id and the time. No other sample changes.
+
+That the question names that sample and year, and that confirming sends back the match that it named, is only tested.
 
 **Every change,** by any mutation, including one that's added later:
 - Only the lab head accepts, declines or withdraws a date, or gives, changes or clears the year of a sample that has been on record without one. Finding from the log that it once had none is only tested.
@@ -54,7 +61,7 @@ The server tests these on every write, and saves nothing if one fails:
 ## What's only tested
 `stet test --scripts` covers the rest:
 
-- Everything on the page, including "Look again", and each chart and figure.
+- Everything on the page, including "Look again", each chart and figure, where a sample opens, and that the Undated screen keeps its order and fits in 1,280 pixels.
 - That the calls add up to the rule. Generated runs of decisions, corrections and restarts are compared with a plain model of when a look goes stale.
 - That a visitor learns nothing about the samples, that a newcomer learns nothing by any other route, and that only the lab head sees email addresses.
 - That a valid report, correction, removal or import is allowed, and saves what was typed. That a correction or removal from a screen that's out of date is refused.
@@ -68,7 +75,7 @@ The server tests these on every write, and saves nothing if one fails:
 - That the built server saves files of several shapes at an import's limits, each in under a second, and refuses any that's over them.
 
 ## Limits
-There's no limit on a lab's size. But the cross-check and the list of undated samples take longer with more samples, more rings and a longer pattern, and fail after 30 seconds. Measured by hand, with 2,000 dated and 500 undated samples of about 150 rings over 2,000 years, the cross-check takes 3 seconds and the list 0.7. Strengths added about a tenth. Before them, the cross-check took 9 seconds for 2,000 samples over 12,000 years, and 28 for 6,000 over 2,000 years. A 4 KB file of 300 undated samples, each of 5,000 rings, is enough to stop the undated list on a 17,000-year pattern until they're removed. Other calls are still answered meanwhile.
+There's no limit on a lab's size. But the cross-check and the list of undated samples take longer with more samples, more rings and a longer pattern, and fail after 30 seconds. Measured by hand, with 2,000 dated and 500 undated samples of about 150 rings over 2,000 years, the cross-check takes 3 seconds and the list 0.7. Strengths added about a tenth. Before them, the cross-check took 9 seconds for 2,000 samples over 12,000 years, and 28 for 6,000 over 2,000 years. A 4 KB file of 300 undated samples, each of 5,000 rings, is enough to stop the undated list on a 17,000-year pattern until they're removed. Other calls are still answered meanwhile. Each date that's accepted from the list changes the pattern, so the list is worked out again before the next can be.
 
 A firm match can still be wrong. On the owner's simulated noisy wood, 3 of 114 were. Nothing here says that a best position is the true date either, since the score is only a count, and favours short overlaps. The rules also allow these, as the owner has decided:
 - A technician can get a matched year into the pattern, by removing their undated sample and reporting it again with that year as known, or by correcting a known year. The log shows both.
