@@ -11,46 +11,52 @@ One imported file may hold up to 20,000 samples, 10,000,000 rings in all, and 2 
 [NOTES.md](NOTES.md) has the rules, and what was decided where [SPEC.md](SPEC.md) is silent. To read the code, start with share/pattern.stet, share/matching.stet, share/strength.stet and share/verdict.stet, which do the arithmetic, and src/rules.stet. The screens are in site/src/.
 
 ## What's proved
-`stet prove` shows these, for every call that returns. It takes the store's own library on trust, and doesn't show that a call never panics.
+`stet prove` shows the rules below for every call that the server finishes. It takes the store's own library on trust. They all share these gaps:
+- A call may still panic, or run out of time in a large lab (see Limits).
+- The proofs start from the saved samples, and stop at the server's answer. Reading what was typed, and showing an answer on a screen, in the log or in a CSV file, are only tested.
+- A sample is one saved record, whatever its code. That a row has the right code, source and ring count is only tested. Wood that's reported again is another sample.
 
-**Matches.** src/offers.stet defines them from the saved samples, as NOTES.md does.
-- The first screen's pattern, and the downloaded one, count each dated sample once in each year that it grew, and nothing else. Writing that out as CSV is only tested.
+**Matches.** NOTES.md defines a position's figures and the verdicts, and src/offers.stet has the same definitions for the proofs.
+- The first screen's pattern, and the downloaded one, count each dated sample once in each year that it grew, and nothing else.
 - A sample's match is against each of the other dated samples once, and never against itself.
 - It has every position that overlaps by thirty years or more and isn't in the future, once each, and no others. Each has its true overlap, matches and mismatches, and its strength, rounded down exactly. They're listed by score, then by the longer overlap, and then by the later year.
-- The verdict from those positions is firm, tentative or no match exactly when NOTES.md says so, and no two years are ever both firm. The page works it out with the same code as the server. That it shows what it worked out is only tested, and so is the order of equal strengths.
+- The verdict from those positions is firm, tentative or no match exactly when NOTES.md says so, and no two years are ever both firm. The page works it out with the same code as the server. The order of equal strengths is only tested.
 - The list of undated samples has each of them once, with the verdict, a strongest position and its strength, the best position and the lead from that same match. Its order and its "Decision" column are only tested.
 - The cross-check counts each dated sample once. It confirms a year just when that's the firm position, and doubts it just when another is. With no firm position, a year is unconfirmed just when it's offered. Each listed sample has its true strengths, and a position that none is stronger than.
-- Everyone in the lab gets an answer to each of these.
+- Nobody in the lab is refused any of these.
 
-**Looking again.** A match is sent with the sample's rings, their version and the pattern's version, and a decision sends those back.
-- Each change to the dated samples makes a new version of the pattern, and each correction to a sample's rings makes a new version of them. Neither ever goes down.
-- A date is accepted exactly when the caller is a lab head, the sample has no date, all three are still current, that position is offered, it's the firm one or the note isn't blank, and it isn't a real sample in a lab that has a practice one. So a valid acceptance is never refused. Leaving a sample undated is the same, without the last three conditions.
-- What's saved is the pattern's version that was sent back, on the rings that were sent back, with the lab head's id and the time. An acceptance has the year that was chosen, and its true fit, which overlaps by thirty years or more. It has that position's true strength, and says "firm" just when it was the firm position then. No other sample changes.
-- A lab head can always withdraw the accepted date that they were shown, and no other.
-- No other mutation saves a decision through src/changes.stet. Accepting from the list calls the same one as a sample's screen.
+**Looking again.** A match is shown with the sample's rings, and with a version number for those and for the pattern. A decision sends them back, and the match is *current* if none of them has changed.
+- The pattern gets a new version whenever a dated sample is added, removed, or given other rings or another year. A sample's rings get one whenever they're corrected. Neither ever goes down, and correcting a code changes neither.
+- A sample can be left undated exactly when the caller is a lab head, it has no date, and the match is current.
+- A date is accepted exactly when those three hold, the position is offered, and it's the firm one or the note isn't blank. The one exception is a real sample in a lab that has a practice one, which is refused.
+- A decision is saved with the match's version, the lab head and the time, and no other sample changes. An acceptance has the year that was chosen, with its true overlap, matches, mismatches and strength. It says "firm" just when that was the firm position then.
+- A lab head can withdraw an accepted date exactly when the details that they send back are still that date's. That those details tell one acceptance from another is only tested.
+- Only accepting, leaving undated and withdrawing use the function that saves a decision.
 
-The proof stops at the browser. That the page sends back the match that the lab head looked at, and waits for "Look again", is only tested. A lab head who calls the server directly could send back a match that they never read, by adding one to a version. The owner accepts that.
+That the page sends back the match that the lab head looked at, and waits for "Look again", is only tested. A lab head who calls the server directly could send back a match that they never read, by adding one to a version. The owner accepts that.
 
 **Accepting from the list.**
 - A row of the undated list comes with a match to accept just when it's firm and the caller is a lab head. That has the row's own sample, its firm position and true strength, and the current versions of its rings and the pattern.
-- Such a match is accepted exactly when the caller is a lab head, the sample has no date, both versions are still current, the year is its firm position, and it isn't a real sample in a lab that has a practice one.
-- What's saved is the year that was sent back, for the sample that was sent back, as firm, with its true strength, no note, the lab head's id and the time. No other sample changes.
+- Such a match is accepted exactly when the caller is a lab head, the sample has no date, the match is current, and the year is its firm position. The exception for a real sample beside a practice one holds here too.
+- What's saved is the year that was sent back, for the sample that was sent back, as firm, with its true strength, no note, the lab head and the time. No other sample changes.
 
-That the question names that sample and year, and that confirming sends back the match that it named, is only tested.
+That the question names that sample and year, and that confirming sends back the match that it named, is only tested. If the sample's code is corrected while the question is open, the date is still saved, and the question and the message give the old code.
 
 **Every change,** by any mutation, including one that's added later:
-- Only the lab head accepts, declines or withdraws a date, or gives, changes or clears the year of a sample that has been on record without one. Finding from the log that it once had none is only tested.
-- A date is only accepted or declined under the pattern's current version, and the rings can't change while that decision stands.
-- A new acceptance records its strength and grounds among the samples as they stood, and is either firm or has a note that isn't blank. Nothing in it changes afterwards. It can only be withdrawn, or removed with the practice set, and the log keeps it. Writing it in the download is only tested.
-- A sample isn't removed while its date is accepted, unless it was added as a practice sample. Only loading the practice set adds a sample with that mark, no sample gains or loses it later, and one that has it keeps its code. A lab head can always remove the set, which removes all that have it and changes no other sample.
+- Only the lab head accepts or withdraws a date, or leaves a sample undated, and a new decision is always on the pattern's current version.
+- A sample's rings can't change while its date is accepted. "Leave undated" doesn't lock them: the reporter can still correct the rings, which ends that decision.
+- Once a sample has been on record without a year, only the lab head gives it one, or changes or clears that. Finding from the log that it once had none is only tested. A year that the lab head types in a correction counts as known, and not as accepted, so it needs no overlap and no reason. The reporter can still correct that sample's rings, or remove it.
+- A new acceptance records its true strength at that moment, and whether it was firm. If it wasn't, it has a note that isn't blank. Nothing in it changes afterwards. It can only be withdrawn, or removed with the practice set, and the log keeps it.
+- A real sample isn't removed while its date is accepted.
+- Practice samples come only from loading the practice set. They keep their codes, and never turn into real ones, or the reverse. A lab head can always remove the set, which removes them all and changes no other sample.
 - While a practice sample is in the lab, no real sample is added, and no real sample's date is accepted. Practice samples only go into an empty lab.
 - Only someone in the lab changes a sample, and only its reporter or the lab head once it's saved. Nobody reports one in another's name, or dates one in the future.
-- Only a lab head changes or removes a name that's been saved.
-- Every change to a sample adds an entry to the log, with who made it, when, and the sample before and after. No entry is changed or removed. Putting an entry into words is only tested.
+- Only a lab head changes or removes a person's name.
+- Every change to a sample adds an entry to the log, with who made it, when, and the sample before and after. No entry is changed or removed.
 
-These are about changes, so they say nothing of rows that another release saved. And here, as under Matches, a sample is one saved record. Wood that's reported again is another sample.
+These are about changes, so they say nothing of what an earlier release saved.
 
-**Outsiders.** A newcomer gets one fixed refusal from every query and mutation about the samples, whatever is saved. That covers the calls that src/privacy.stet lists, and says nothing of timing. One that's left off that list is only tested, by src/access.tests, which finds each call by itself.
+**Outsiders.** A newcomer, who has an account but hasn't been let in, gets one fixed refusal from every query and mutation about the samples, whatever is saved. That covers the calls that src/privacy.stet lists, and says nothing of timing. One that's left off that list is only tested, by src/access.tests, which finds each call by itself.
 
 ## What's checked at run time
 The server tests these on every write, and saves nothing if one fails:
