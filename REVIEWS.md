@@ -36,3 +36,29 @@ README.md already names these, and they still happen:
 - Double clicks on a row's button, on the question and on "Look again", and a held Enter key. A reload or Back with a note typed. A date that's replaced while "Withdraw" is asking, and two corrections at once.
 - 78 acceptances from the list at once, of which one was saved. A repeat, a killed server, a lost network, a visitor, a technician, and a lab head who's demoted while the question is open.
 - 2,500 samples, and samples of up to 5,000 rings over 17,000 years, in the browser. The widest row fits 1,280 pixels beside a scroll bar.
+
+## 2027-01-09, at e9bf1c9
+The code is the same as in the review above, so its two bugs are still open. I looked where it didn't: accounts, drafts, the correction form, the charts, tables that change while they're open, and the saved files. I used the built server, and the page in Chromium. One small bug turned up, which changes no saved data.
+
+### Bug
+**3. The pattern's zoom gives a screen reader the wrong number for every year BC.**
+- Input: report one sample, with 100 rings and a last year of 44 BC. Open Pattern, and read the two Zoom sliders in Chromium's accessibility tree.
+- Right answer: "143 BC" and "44 BC", as in the legend's "Showing 143 BC–44 BC". NOTES.md says that 1 BC is followed by AD 1, and every other year that the app gives is written that way.
+- What it did: "First year shown" is "-142", and "Last year shown" is "-43". Someone who takes the minus for BC is a year out. What's drawn is right.
+
+### For the owner to decide
+These break no rule, and I saw each one.
+- **The warning to look again can name a year that the lab head wasn't looking at.** It compares best positions, though a sample now opens at its strongest. A has 100 rings, narrow at 4, 9, 15, 22, 26, 33, 41, 47, 52, 58, 63 and 69, and a last year of 1900. U has 100, narrow at 33, 41, 47, 52, 58, 63, 69, 80, 91 and 97, and its screen offers "Accept 1900", as firm. Someone reports U's rings under another code, with a last year of 1500. The button turns into "Accept 1500", and the warning says "The best position was 1969 (0), and is now 1500 (+10)", with no word of 1900.
+- **An import drops a column whose heading it doesn't know, and doesn't say so.** With the headings `site` and `note`, the row is saved with no source and no notes. Importing the mended file is then refused, since its codes are taken.
+- **Enter in "Ring count" saves the report,** before the narrow rings and the year below it are typed. The sample has then been on record without a year, so a technician can't add the one that they know. They have to ask the lab head, or remove it and report it again.
+- **A correction that isn't saved yet is lost without a question,** on a reload or a press on the menu. A new report is kept as a draft.
+- **An unsaved report stays in the browser's storage after signing out.** The next person to sign in isn't shown it, but can read it with the browser's tools.
+
+### Tried, and found right
+- 51 samples in the browser against a separate model, on a pattern with gaps, years BC and this year. Twenty had a tie for the strongest position. The opening position, both lists, the chart's marks and the undated list's strongest year all agreed.
+- The Undated screen when its first firm row arrives, when the last row of its last page is accepted, and when its reader is promoted or disabled. Searches of the samples for years BC, accents and "1,200".
+- Two correction forms on one sample, which stop the second save whether or not the same field changed. A correction while "Remove" is asking. The longest report, corrected. Ten odd ring counts, and a code and a source with line breaks.
+- A report's draft across a reload, a second tab, another account, and a server that's down as it's saved. Jumping through the history from one sample to another, and letting go of a drag outside the chart.
+- Inviting an address that's taken, in other capitals, or twice with two roles. An old link, a disabled one, a double click on "Delete", and restarts with another ADMIN_EMAIL or ADMIN_PASSWORD.
+- Paging through 343 log entries while more arrive. A second server on the same folder is refused, and a saved file that's cut short opens with a warning.
+- Six cross-checks of 6,000 samples at once, during which a report and a sign-in were answered at once. With 20,000 dated samples, the server restarts in under a second, the pattern opens in 5 seconds, and pointing at a year takes 1.
