@@ -7,10 +7,11 @@ import ./account { joined }
 import ./chronology
 import ./main { play }
 import ./matches {
-  beam, oak, position_shown, report_oak_and_beam, report_outscored_match, the_seven, verdict_shown,
+  beam, oak, position_shown, report_oak_and_beam, report_outscored_match, report_sparse_pair,
+  the_seven, verdict_shown,
 }
 import ./people { invited, lab_head, technician }
-import ./practice { id_of, play_saved_lab }
+import ./practice { id_of, play_saved_lab, report_of }
 import ./reports { Report, core }
 import ./spreadsheets { accepted_cells }
 import ./corrections { correct_to }
@@ -414,6 +415,43 @@ test "a firm date keeps its record when the pattern changes, and across a restar
     expect office.texts(css(".log p"))[0].ends_with("(strength 6.0, firm).")
     expect accepted_cells(boss, "U") == ["1900", "6.0", "firm"]
     expect boss.send(Server.review.checks()).unconfirmed.map(row => row.code) == ["A", "U"]
+  })
+}
+
+test "two matches need a reason however strong they are, and confirm nothing" with test_tabs {
+  play(() => {
+    boss = lab_head()
+    office = boss.open_tab("/samples/{report_sparse_pair(boss, "5, 16")}")
+    expect position_shown(office) == "Last ring in 1900 60 2 1 +1 6.2"
+    expect office.texts(css(".strongest tbody td:last-child"))[..2] == ["6.2", "4.1"]
+    expect verdict_shown(office)
+      == "Verdict: Tentative. The strongest position, 1900, has a strength of 6.2, but it has 2 matches, and a firm one needs 3."
+    expect office.is_visible(reason_is_needed)
+    office.click("Accept 1900")
+    expect office.attribute("Note", "aria-invalid") == "true"
+
+    office.type("Note", "Same roof")
+    office.click("Accept 1900")
+    expect accepted_cells(boss, "U") == ["1900", "6.2", "on judgement"]
+    checks = boss.send(Server.review.checks())
+    expect checks.confirmed == 0 and checks.unconfirmed.map(row => row.code) == ["A", "U"]
+  })
+}
+
+// A release that didn't count matches saved these files, with those two samples and U accepted.
+const two_matches_0: [u8] = embed "../test/lab_with_two_matches/state.0"
+const two_matches_1: [u8] = embed "../test/lab_with_two_matches/state.1"
+
+test "a date that was accepted as firm on two matches keeps its record" with test_tabs {
+  play_saved_lab(two_matches_0, two_matches_1, () => {
+    boss = lab_head()
+    id = id_of(boss, "U")
+    correct_to(boss, id, Report { ..report_of(boss, id), source: "Mill" })
+    office = boss.open_tab("/samples/{id}")
+    expect office.has_text(css(".date-panel"), "Recorded strength: 6.2, firm.")
+    expect accepted_cells(boss, "U") == ["1900", "6.2", "firm"]
+    checks = boss.send(Server.review.checks())
+    expect checks.confirmed == 0 and checks.unconfirmed.map(row => row.code) == ["A", "U"]
   })
 }
 

@@ -39,6 +39,13 @@ pub fn report_outscored_match(client: TestClient) -> Text {
   client.send(Server.reports.add(u))
 }
 
+// Reports A with these narrow rings, and U, and returns U's id. At 1900 they lie ring on ring.
+pub fn report_sparse_pair(client: TestClient, narrow_in_a: Str) -> Text {
+  a = Report { code: "A", ring_count: 60, narrow_rings: narrow_in_a, last_year: "1900" }
+  _ = client.send(Server.reports.add(a))
+  client.send(Server.reports.add(Report { code: "U", ring_count: 60, narrow_rings: "5, 16, 40" }))
+}
+
 test "an undated sample gets every position that overlaps by thirty years, best first" {
   play(() => {
     ann = technician("ann")

@@ -4,7 +4,10 @@ import ./corrections { correct_to, remove_now }
 import ./decisions { accept_now, last_year_of, look_at, recount_rival, report_rivals }
 import ./logbook
 import ./main { play }
-import ./matches { beam, oak, report_oak_and_beam, report_outscored_match, the_seven }
+import ./matches {
+  beam, oak, report_oak_and_beam, report_outscored_match, report_sparse_pair, position_shown,
+  the_seven, verdict_shown,
+}
 import ./people { invited, lab_head, technician }
 import ./practice { asks_for_removal, id_of, play_mixed_lab, report_of }
 import ./reports { Report, core }
@@ -286,6 +289,40 @@ test "a strength of 5.0 has a button and 4.9 has none, and a year BC is named so
     accept_in_list(office, "44 BC", "U")
     expect accepted_cells(boss, "U") == ["44 BC", "5.0", "firm"]
     expect office.is_visible("U is dated to 44 BC.")
+  })
+}
+
+test "one narrow ring isn't a firm match, and the practice set's true matches still are"
+    with test_tabs {
+  play(() => {
+    boss = head_with_practice_set()
+    peg = id_of(boss, "PEG-01")
+    correct_to(boss, peg, Report { ..report_of(boss, peg), ring_count: 30, narrow_rings: "10" })
+    office = boss.open_tab("/undated")
+    rows = office.texts(css("tbody td")).chunks(12).map(row => "{row[0]}|{row[3..6].join("|")}")
+    expect rows == [
+      "BARN-1|Firm|1703|10.2",
+      "PRI-01|Firm|1598|8.7",
+      "SHIP-1|No match|1693|3.5",
+      "PEG-01|Tentative|1525|5.4",
+    ]
+    expect buttons(office) == ["Accept 1703", "Accept 1598"]
+    office.click("PEG-01")
+    expect verdict_shown(office)
+      == "Verdict: Tentative. The strongest position, 1525, has a strength of 5.4, but it has 1 match, and a firm one needs 3."
+  })
+}
+
+test "three matches are enough to be accepted from the list" with test_tabs {
+  play(() => {
+    boss = lab_head()
+    id = report_sparse_pair(boss, "5, 16, 40")
+    office = boss.open_tab("/samples/{id}")
+    expect position_shown(office) == "Last ring in 1900 60 3 0 +3 7.7"
+    expect office.is_visible("Verdict: Firm")
+    office.visit("/undated")
+    accept_in_list(office, "1900", "U")
+    expect accepted_cells(boss, "U") == ["1900", "7.7", "firm"]
   })
 }
 
