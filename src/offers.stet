@@ -50,11 +50,15 @@ pub spec fn Trial.is_true_evidence(self, saved: Evidence) -> Bool {
     and (rating.grounds is :firm) == @is_firm_at(saved.last_year)
 }
 
-// It may be offered, and has a strength of at least 5.0, and 1.0 more than any other that may be.
+// It may be offered, and has at least three matches, a strength of at least 5.0, and 1.0 more than
+// any other that may be, however few matches that has.
 pub spec fn Trial.is_firm_at(self, last_year: Int) -> Bool {
-  @may_offer(last_year) and @strength(last_year) >= 50 and every other: Year {
-    if other != last_year and @may_offer(other) { @strength(last_year) >= @strength(other) + 10 }
-  }
+  @may_offer(last_year)
+    and @matches(last_year) >= 3
+    and @strength(last_year) >= 50
+    and every other: Year {
+      if other != last_year and @may_offer(other) { @strength(last_year) >= @strength(other) + 10 }
+    }
 }
 
 pub spec fn Trial.is_firm(self) -> Bool {
@@ -212,4 +216,11 @@ pub proof fn verdict_is_true(trial: Trial, offered: [Fit]) {
 // Nobody is ever told to trust two different dates for one sample.
 pub proof fn one_year_is_firm(trial: Trial, one: Year, other: Year) {
   claim if trial.is_firm_at(one) and trial.is_firm_at(other) { one == other }
+}
+
+// Nobody is ever told to trust a date that rests on one or two narrow rings, whatever the pattern.
+pub proof fn few_narrow_rings_are_never_firm(trial: Trial, offered: [Fit]) {
+  require trial.offers(offered)
+  require range_list(0, trial.rings.size).count(ring => trial.rings.get(ring) == true) <= 2
+  claim verdict(offered) is not :firm
 }

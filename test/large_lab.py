@@ -89,7 +89,7 @@ def plain_positions(samples, code):
 def plain_verdict(positions):
     """Gives the verdict, and the strongest position's year and strength."""
     top, second, *_ = sorted(positions, key=lambda fit: -fit["strength"])
-    if top["strength"] >= max(5, second["strength"] + 1):
+    if top["matches"] >= 3 and top["strength"] >= max(5, second["strength"] + 1):
         verdict = "firm"
     else:
         verdict = "tentative" if top["strength"] >= 4 else "no_match"
