@@ -15,7 +15,7 @@ None.
 - Only the lab head accepts, declines or withdraws a date.
 - Only a lab head accepts a date from the Undated screen, and only at a firm position. What's saved is the sample and the year that the question named, and no other sample changes.
 - No date is accepted or declined from a match that was shown before the pattern or the sample's rings last changed. The lab head has to look again.
-- A match is called firm exactly when its strongest position has a strength of at least 5.0, and at least 1.0 more than every other offered position. Every screen agrees.
+- A match is called firm exactly when its strongest position has at least three matches, a strength of at least 5.0, and at least 1.0 more than every other offered position. Every screen agrees.
 - No date is accepted without a written reason, unless it's the sample's firm position at that moment. One that was accepted before there were strengths stands.
 - What an acceptance records was true when it was accepted, and never changes.
 - A sample never counts toward its own match.
@@ -39,6 +39,7 @@ The owner has decided these, where the brief was silent:
 - A match is a narrow ring in a narrow year. A mismatch is a narrow ring in an ordinary year, or an ordinary ring in a narrow year. An ordinary ring in an ordinary year scores nothing.
 - Of a position's N overlapping years, a are narrow in the sample, b in the pattern, and m in both. Its strength is (N·m − a·b) · √N / √(a · b · (N − a) · (N − b)), or 0.0 if N·m − a·b isn't positive. It's rounded down to a tenth, exactly, and every comparison uses that figure. Equal strengths are listed in the order of the best positions.
 - A match that isn't firm is tentative if its strongest position has at least 4.0. Otherwise, or if nothing is offered, there's no match.
+- If a match falls short of firm only in its number of matches, its verdict says how many it has, and that three are needed. A position with fewer still counts as a rival. A date that was accepted as firm before three were needed keeps that record, though the cross-check goes by today's rule.
 - An undated sample's screen opens at its strongest position, whatever its verdict. At a firm one, the form doesn't warn that others score higher.
 - On the Undated screen, a lab head has a button in each firm row, even one that was left undated. It names the firm position, and asks first, giving the strength. Confirming accepts that year with no note. The list keeps its order, the row goes, and a message says what was dated.
 - In a window 1,280 pixels wide, those buttons and all the columns fit without scrolling sideways.

@@ -20,7 +20,7 @@ One imported file may hold up to 20,000 samples, 10,000,000 rings in all, and 2 
 - The first screen's pattern, and the downloaded one, count each dated sample once in each year that it grew, and nothing else.
 - A sample's match is against each of the other dated samples once, and never against itself.
 - It has every position that overlaps by thirty years or more and isn't in the future, once each, and no others. Each has its true overlap, matches and mismatches, and its strength, rounded down exactly. They're listed by score, then by the longer overlap, and then by the later year.
-- The verdict from those positions is firm, tentative or no match exactly when NOTES.md says so, and no two years are ever both firm. The page works it out with the same code as the server. The order of equal strengths is only tested.
+- The verdict from those positions is firm, tentative or no match exactly when NOTES.md says so, and no two years are ever both firm. A firm position has at least three matches, so a sample with one or two narrow rings never has one. The page works it out with the same code as the server. The order of equal strengths, and the reason that's given for a verdict, are only tested.
 - The list of undated samples has each of them once, with the verdict, a strongest position and its strength, the best position and the lead from that same match. Its order and its "Decision" column are only tested.
 - The cross-check counts each dated sample once. It confirms a year just when that's the firm position, and doubts it just when another is. With no firm position, a year is unconfirmed just when it's offered. Each listed sample has its true strengths, and a position that none is stronger than.
 - Nobody in the lab is refused any of these.
@@ -74,6 +74,7 @@ The server tests these on every write, and saves nothing if one fails:
 - That a download is named as practice just when the lab has a practice sample, and that the lab head can change anyone's name.
 - That a lab which an earlier release saved with both real and practice samples still opens. test/mixed_lab is one.
 - That a date which was accepted before there were strengths stands, with none recorded. test/lab_before_strengths has one.
+- That a date which was accepted as firm on two matches keeps its record. test/lab_with_two_matches has one.
 - That a missing reason is refused at the note, and only after the need to look again.
 - Which year it is now, and who is calling with which role. The proofs take both as given.
 - Reading years, lists of rings and CSV files. Accounts, races, lost replies, crashes and restarts.
@@ -83,7 +84,7 @@ The server tests these on every write, and saves nothing if one fails:
 ## Limits
 There's no limit on a lab's size. But the cross-check and the list of undated samples take longer with more samples, more rings and a longer pattern, and fail after 30 seconds. Measured by hand, with 2,000 dated and 500 undated samples of about 150 rings over 2,000 years, the cross-check takes 3 seconds and the list 0.7. Strengths added about a tenth. Before them, the cross-check took 9 seconds for 2,000 samples over 12,000 years, and 28 for 6,000 over 2,000 years. A 4 KB file of 300 undated samples, each of 5,000 rings, is enough to stop the undated list on a 17,000-year pattern until they're removed. Other calls are still answered meanwhile. Each date that's accepted from the list changes the pattern, so the list is worked out again before the next can be.
 
-A firm match can still be wrong. On the owner's simulated noisy wood, 3 of 114 were. Nothing here says that a best position is the true date either, since the score is only a count, and favours short overlaps. The rules also allow these, as the owner has decided:
+Weak wood or a missed ring can still give a wrong firm match. On the owner's short simulated beams, 25 of 870 firm positions with three matches or more were wrong. Nothing here says that a best position is the true date either, since the score is only a count, and favours short overlaps. The rules also allow these, as the owner has decided:
 - A technician can get a matched year into the pattern, by removing their undated sample and reporting it again with that year as known, or by correcting a known year. The log shows both.
 - A beam that was dated from an oak whose year was mistyped keeps its date once the oak is corrected, and then says that the oak fits better at the mistyped year.
 - The same wood under two codes counts toward its own match, with a perfect fit.

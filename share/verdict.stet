@@ -4,6 +4,7 @@ import ./strength { Strength }
 
 pub type Verdict = firm | tentative | no_match
 
+pub const firm_matches = 3
 pub const firm_strength: Strength = 5.0
 pub const firm_lead: Strength = 1.0
 pub const tentative_strength: Strength = 4.0
@@ -26,9 +27,10 @@ spec fn stands_out(fit: Fit, offered: [Fit]) -> Bool {
   }
 }
 
-pub fn firm_position(offered: [Fit]) -> Fit? {
-  claim if result is some(firm) {
-    result == strongest(offered) and stands_out(firm, offered)
+// The position that has the strength and the lead to be firm, however few matches it has.
+pub fn clear_leader(offered: [Fit]) -> Fit? {
+  claim if result is some(leader) {
+    result == strongest(offered) and stands_out(leader, offered)
   } else {
     every fit in offered { not stands_out(fit, offered) }
   }
@@ -39,6 +41,11 @@ pub fn firm_position(offered: [Fit]) -> Fit? {
     other => other.last_year != top.last_year and other.strength > top.strength - firm_lead
   )
   if has_rival { none } else { top }
+}
+
+pub fn firm_position(offered: [Fit]) -> Fit? {
+  leader = try clear_leader(offered)
+  if leader.matches >= firm_matches { leader } else { none }
 }
 
 pub fn is_firm_at(offered: [Fit], year: Int) -> Bool { firm_position(offered)?.last_year == year }

@@ -1,6 +1,10 @@
-// Positions from 1900 on, with these strengths.
+// Positions from 1900 on, with these strengths, and just enough matches to be firm.
 pub fn offer(strengths: [Strength]) -> List<Fit> {
-  List.filled_by(strengths.size, i => Fit { last_year: 1900 + i, strength: strengths[i] })
+  List.filled_by(strengths.size, i => Fit {
+    last_year: 1900 + i,
+    matches: 3,
+    strength: strengths[i],
+  })
 }
 
 fn verdict_of(strengths: [Strength]) -> Verdict { verdict(offer(strengths)) }
@@ -14,6 +18,15 @@ test verdict_of {
   [0.0, 4.0]      => :tentative
   [3.9]           => :no_match
   []              => :no_match
+}
+
+test "a position with too few matches is never firm, but is still a rival" {
+  (sparse, rich) = (Fit { last_year: 1800, matches: 2 }, Fit { last_year: 1900, matches: 9 })
+  expect verdict([Fit { ..sparse, strength: 9.0 }]) is :tentative
+  (sparse_strength, expected) =
+    each<(Strength, Verdict)>((5.0, :firm), (5.1, :tentative), (9.0, :tentative))
+  expect verdict([Fit { ..rich, strength: 6.0 }, Fit { ..sparse, strength: sparse_strength }])
+    == expected
 }
 
 test "the firm position needn't be the best" {

@@ -1,5 +1,6 @@
 import test_tabs { BrowserTab, css }
 import server/scenarios { TestClient }
+import ../share/rings { RingCount }
 import ./account { joined }
 import ./corrections { correct_to }
 import ./decisions { reason_is_needed }
@@ -233,7 +234,7 @@ test "the practice set's undated samples each have a verdict, and say why" with 
   })
 }
 
-test "a sample with one position is judged by its strength alone" with test_tabs {
+test "a sample with one position needs no lead" with test_tabs {
   play(() => {
     ann = technician("ann")
     a = Report { code: "A", ring_count: 30, narrow_rings: the_seven, last_year: "1900" }
@@ -250,6 +251,23 @@ test "a sample with one position is judged by its strength alone" with test_tabs
     tab = ann.open_tab("/samples/{id}")
     expect listed(tab, "strongest") == ["1900 {strength}"]
     expect tab.is_visible("Verdict: {verdict}") and verdict_shown(tab).ends_with(reason)
+  })
+}
+
+test "a verdict blames the matches only if the strength and the lead are enough" with test_tabs {
+  play(() => {
+    ann = technician("ann")
+    (ring_count, narrow_rings, reason) = each<(RingCount, Text, Str)>(
+      (30, "10", "5.4, but it has 1 match, and a firm one needs 3."),
+      (30, "10, 11", "3.8, and anything under 4.0 may well be luck."),
+      (36, "10, 11", "4.1, but a firm match needs 5.0."),
+      (61, "10, 41", "5.4, but 1900 has 5.4, and a firm match has to lead by 1.0."),
+    )
+
+    a = Report { code: "A", ring_count, narrow_rings, last_year: "1900" }
+    _ = ann.send(Server.reports.add(a))
+    id = ann.send(Server.reports.add(Report { code: "U", ring_count, narrow_rings: "10" }))
+    expect verdict_shown(ann.open_tab("/samples/{id}")).ends_with(reason)
   })
 }
 

@@ -1,7 +1,8 @@
 // Says whether a match can be trusted, and why.
 import ../../share/matching { Fit }
 import ../../share/verdict {
-  Verdict, firm_lead, firm_strength, strongest_first, tentative_strength, verdict,
+  Verdict, clear_leader, firm_lead, firm_matches, firm_strength, strongest_first,
+  tentative_strength, verdict,
 }
 import ../../share/years { year_text }
 
@@ -34,6 +35,8 @@ fn explain(offered: [Fit]) -> Text {
   reason = match (verdict(offered), ranked.get(1)) {
     (:firm, some(next)) => "and no other has more than {next.strength}"
     (:firm, none) => "and no other is offered"
+    (:tentative, _) if clear_leader(offered) is not none =>
+      "but it has {top.matches.with_noun("match", "matches")}, and a firm one needs {firm_matches}"
     (:tentative, some(next)) if top.strength >= firm_strength => "but {year_text(next.last_year)} has {next.strength}, and a firm match has to lead by {firm_lead}"
     (:tentative, _) => "but a firm match needs {firm_strength}"
     (:no_match, _) => "and anything under {tentative_strength} may well be luck"
