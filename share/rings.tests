@@ -16,6 +16,21 @@ test "what isn't a number or a run is quoted back" {
   expect parse_rings(6, "1, {word}") fails e and e.reason.starts_with("“{word}” isn't")
 }
 
+fn listed_rings(count: RingCount, typed: Str) -> Text {
+  narrow_text(parse_rings(count, typed) catch _ { return "refused" })
+}
+
+test listed_rings {
+  1_200, "980, 1,050, 1,104" => "refused"
+  1_200, "900-1,050"         => "refused"
+  1_200, "980,1050,1104"     => "980, 1050, 1104"
+  1_200, "1, 104"            => "1, 104"
+  1_200, "4,17,131"          => "4, 17, 131"
+  1_200, "104,1"             => "1, 104"
+  1_000, "1,104"             => "refused"
+  999, "1,104"               => "1, 104"
+}
+
 test "any rings read back as they're listed" (rings: Rings) {
   expect parse_rings(rings.size, narrow_text(rings)) == rings
 }

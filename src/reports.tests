@@ -106,6 +106,32 @@ test "a mistake is explained at its field, and what was typed stays" with test_t
   })
 }
 
+pub const comma_is_unclear =
+  "could be one ring or two. Leave out the thousands comma, or put a space after the comma."
+
+test "a thousands comma is refused at the narrow rings, in a report or a correction"
+    with test_tabs {
+  play(() => {
+    ann = technician("ann")
+    id = ann.send(Server.reports.add(core("OAK-1")))
+    saved = ann.send(Server.samples.list())
+    (address, save) =
+      each<(Text, Str)>(("/report", "Save sample"), ("/samples/{id}/correct", "Save changes"))
+    tab = ann.open_tab(address)
+    tab.type("Code", "OAK-2")
+    tab.type("Ring count", "1200")
+    for (typed, quoted) in [
+      ("980, 1,050, 1,104", "1,050"), ("1,104", "1,104"), ("1,050-1100", "1,050"),
+    ] {
+      tab.type("Narrow rings", typed)
+      tab.click(save)
+      expect tab.attribute("Narrow rings", "aria-invalid") == "true"
+      expect tab.texts(css(".field-error")) == ["“{quoted}” {comma_is_unclear}"]
+      expect ann.send(Server.samples.list()) == saved
+    }
+  })
+}
+
 test "a report is saved once, whatever the network does" with test_tabs {
   play(() => {
     ann = technician("ann")

@@ -5,6 +5,7 @@ import ./decisions { accept_now, withdraw_call }
 import ./main { play }
 import ./matches { beam, oak, report_oak_and_beam }
 import ./people { lab_head, technician }
+import ./reports { comma_is_unclear }
 import ./samples
 
 with scenarios
@@ -66,6 +67,15 @@ test "one bad row stops the whole file, and its line is named" {
       .contains("narrow_rings: there's no column")
     expect refusal_of(ann, "{headings}A,40,3,9,1900\n").contains("a different number of cells")
     expect refusal_of(ann, each("", headings)) == "That file has no rows under its headings."
+    expect ann.send(Server.samples.list()).is_empty()
+  })
+}
+
+test "a thousands comma in the narrow rings stops the whole file" {
+  play(() => {
+    ann = technician("ann")
+    expect refusal_of(ann, "{headings}Z,40,3 9,1900\nA,2000,\"1,204 1,500\",1900\n")
+      == "Nothing was imported. Line 3: “1,204” {comma_is_unclear}"
     expect ann.send(Server.samples.list()).is_empty()
   })
 }
