@@ -1,7 +1,7 @@
 # Notes
 
 ## Open questions about the spec
-None.
+- Should `104,1` be refused as `1,104` is? It's read as two rings, since that comma can't be a thousands comma.
 
 ## Rules that must always hold
 

@@ -8,6 +8,8 @@ Open http://127.0.0.1:8081, sign in with those as the lab head, and press "Load 
 
 One imported file may hold up to 20,000 samples, 10,000,000 rings in all, and 2 MB. A larger one has to be split.
 
+In a sample of 1,000 rings or more, `1,104` could be one narrow ring or two. So a report, a correction or an import is refused if its list has a one-digit number, a comma and a three-digit number with no space, even at the end or the start of a run. Write `1104` or `1, 104`.
+
 [NOTES.md](NOTES.md) has the rules, and what was decided where [SPEC.md](SPEC.md) is silent. To read the code, start with share/pattern.stet, share/matching.stet, share/strength.stet and share/verdict.stet, which do the arithmetic, and src/rules.stet. The screens are in site/src/.
 
 ## What's proved

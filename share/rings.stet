@@ -15,6 +15,12 @@ pub data UnreadableRings { reason: Text }
 
 // Reads a list of the narrow rings, such as "4, 17 31-33". Their order doesn't matter.
 pub fn parse_rings(count: RingCount, narrow: Str) -> Rings {
+  if count >= 1_000 and first_unclear_comma(narrow) is some(unclear) {
+    fail UnreadableRings {
+      reason: "“{unclear}” could be one ring or two. Leave out the thousands comma, or put a space after the comma.",
+    }
+  }
+
   var rings = List.filled(count, false)
   spaced = narrow.replace(",", " ").replace(";", " ").replace("–", "-")
   for word in spaced.words() {
@@ -31,6 +37,25 @@ pub fn parse_rings(count: RingCount, narrow: Str) -> Rings {
   }
 
   rings
+}
+
+const digits = ascii_set("0123456789")
+
+// Finds a comma that has just one digit before it and just three after, and gives it with those.
+fn first_unclear_comma(list: Str) -> Str? {
+  var start = 0
+  while start < list.size {
+    end = list.bytes.skip(start, digits)
+    if end == start + 1
+        and list.bytes.get(end) == ','
+        and list.bytes.skip(end + 1, digits) == end + 4 {
+      return list[start..end + 4]
+    }
+
+    start = end + 1
+  }
+
+  none
 }
 
 // Gives the first and last ring of a run such as "31-33", or of a single ring.
