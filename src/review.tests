@@ -383,6 +383,58 @@ test "a question stays with its sample when the rows move" with test_tabs {
   })
 }
 
+const b_1 = Report { ..beam, code: "B-1" }
+const b_2 = Report { ..beam, code: "B-2", narrow_rings: "5" }
+
+test "a question whose code has gone to another sample saves nothing, and says why" with test_tabs {
+  play(() => {
+    boss = lab_head()
+    ids = [oak, b_1, b_2].map(report => boss.send(Server.reports.add(report)))
+    office = boss.open_tab("/undated")
+    office.click("Accept 1960 for B-1")
+    correct_to(boss, ids[1], Report { ..b_1, code: "T" })
+    correct_to(boss, ids[2], Report { ..b_2, code: "B-1" })
+    correct_to(boss, ids[1], Report { ..b_1, code: "B-2" })
+    log = boss.send(Server.logbook.recent(none))
+    wait(each(0s, 15s))
+    expect office.is_visible("Accept 1960 for B-1?")
+    office.click("Accept")
+    expect ids[1..].map(id => last_year_of(boss, id)) == [none, none]
+    expect boss.send(Server.logbook.recent(none)) == log
+    expect office.is_visible(
+      "This sample's code has changed from B-1 to B-2. Look again before you decide."
+    )
+    expect not office.screen().contains("is dated to")
+
+    office.click("Accept 1960 for B-2")
+    expect office.is_visible("Accept 1960 for B-2?")
+    office.click("Accept")
+    expect office.is_visible("B-2 is dated to 1960.") and last_year_of(boss, ids[1]) == 1960
+  })
+}
+
+test "a question isn't stopped by a correction that leaves its sample the same code"
+    with test_tabs {
+  play(() => {
+    boss = lab_head()
+    ids = [oak, b_1, b_2].map(report => boss.send(Server.reports.add(report)))
+    office = boss.open_tab("/undated")
+    office.click("Accept 1960 for B-1")
+    corrected = each(
+      Report { ..b_1, source: "Mill" },
+      Report { ..b_1, species: "Elm", notes: "Sapwood." },
+      Report { ..b_1, code: "b-1" },
+    )
+
+    correct_to(boss, ids[1], corrected)
+    correct_to(boss, ids[0], Report { ..oak, code: "OAK-1" })
+    wait(each(0s, 15s))
+    office.click("Accept")
+    expect office.is_visible("B-1 is dated to 1960.")
+    expect accepted_cells(boss, corrected.code) == ["1960", "5.4", "firm"]
+  })
+}
+
 test "a question goes with its button, and says so" with test_tabs {
   play(() => {
     bo = invited("bo", :lab_head).0
