@@ -1,5 +1,6 @@
 // The lab head's decisions about a match.
 import calls { Seen }
+import unicode
 import server/backend { Tx }
 import ../share/evidence { Evidence }
 import ../share/matching { least_overlap }
@@ -80,6 +81,7 @@ export mutation accept_firm(edit db: State, edit tx: Tx, shown: FirmMatch) {
   claim succeeds
     == (tx.role >= Role.lab_head.rank()
       and (old db).sample_row(id) is some(sample)
+      and unicode.name_key(sample.label.code) == unicode.name_key(shown.code)
       and sample.last_year() is none
       and shown.rings_version == sample.rings_version
       and shown.pattern_version == (old db).pattern_version
@@ -98,6 +100,15 @@ export mutation accept_firm(edit db: State, edit tx: Tx, shown: FirmMatch) {
       and accepted.fit.rating?.grounds == some(:firm)
       and trial_of(old db, id, saved.rings, (old tx).now).is_true_evidence(accepted.fit)
       and db.has_only_dated_since(old db, id, saved.dating)
+  }
+
+  // No sample gets a date under a code that isn't its own.
+  claim if succeeds {
+    every other: Text {
+      if db.sample_row(other) is some(saved) and saved != (old db).sample_row(other) {
+        unicode.name_key(saved.label.code) == unicode.name_key(shown.code)
+      }
+    }
   }
 
   FirmMatch { sample_id, rings_version, pattern_version, last_year, .. } = shown

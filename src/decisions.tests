@@ -507,6 +507,28 @@ test "of two lab heads who accept from the list at once, just one saves a date" 
   })
 }
 
+test "an acceptance from the list that races a new code is saved under the old one, or not at all" {
+  play(() => {
+    (ann, boss) = (technician("ann"), lab_head())
+    id = report_oak_and_beam(ann)
+    accepting = Server.decisions.accept_firm(firm_match_of(boss, id))
+    correcting = Server.corrections.correct(id, Edit.of(beam, Report { ..beam, code: "POST" }))
+    simulate(only: [], () => {
+      replies = tasks.map_index(2, i => {
+        if i == 0 { boss.post_call(accepting) } else { ann.post_call(correcting) }
+      })
+
+      expect replies[1].status() == 200
+      log = ann.send(Server.logbook.of_sample(id))
+      if replies[0].status() == 200 {
+        expect log.size == 3 and log[1].deed.starts_with("accepted 1960") and log[1].code == "BEAM"
+      } else {
+        expect log.size == 2 and replies[0].contains("code has changed")
+      }
+    })
+  })
+}
+
 // ## A date from before there were strengths
 
 // That release saved these files, with the practice set and SHIP-1 accepted at 1523 with no note.

@@ -25,10 +25,12 @@ pub fn Basis.new(db: State, id: Str, sample: Sample) -> Basis {
   }
 }
 
-// A sample's firm position, and the versions that it was found from. Unlike a Basis it leaves out
-// the rings, which would make a list of these several times as large.
+// A sample's firm position, with the code that it's shown under and the versions that it was found
+// from. Unlike a Basis it leaves out the rings, which would make a list of these several times as
+// large.
 pub data FirmMatch {
   sample_id: Text,
+  code: Text,
   rings_version: Int,
   pattern_version: Int,
   last_year: Year,

@@ -101,7 +101,7 @@ fn undated_row(
 ) -> UndatedRow {
   spec trial = Trial { samples: all, id, rings: sample.rings, this_year }
   claim result.id == id and shows_best(result, trial)
-  claim shows_verdict(result, trial) and names_firm_position(result, trial, sample.rings_version)
+  claim shows_verdict(result, trial) and names_firm_position(result, trial, sample)
   claim (result.to_accept is not none) == (may_accept and result.verdict is :firm)
   claim if result.to_accept is some(sent) { sent.pattern_version == pattern_version }
 
@@ -126,6 +126,7 @@ fn undated_row(
     stage,
     to_accept: firm.map(fit => FirmMatch {
       sample_id: id,
+      code: sample.label.code,
       rings_version: sample.rings_version,
       pattern_version,
       last_year: fit.last_year,
@@ -144,7 +145,7 @@ spec fn is_true_row(row: UndatedRow, samples: [(Text, Sample)], this_year: Int) 
     id == row.id
       and shows_best(row, trial)
       and shows_verdict(row, trial)
-      and names_firm_position(row, trial, sample.rings_version)
+      and names_firm_position(row, trial, sample)
   }
 }
 
@@ -157,10 +158,11 @@ spec fn shows_verdict(row: UndatedRow, trial: Trial) -> Bool {
     }
 }
 
-spec fn names_firm_position(row: UndatedRow, trial: Trial, rings_version: Int) -> Bool {
+spec fn names_firm_position(row: UndatedRow, trial: Trial, sample: Sample) -> Bool {
   firm = row.to_accept else return true
   firm.sample_id == row.id
-    and firm.rings_version == rings_version
+    and firm.code == sample.label.code
+    and firm.rings_version == sample.rings_version
     and trial.is_firm_at(firm.last_year)
     and firm.strength.units == trial.strength(firm.last_year)
 }

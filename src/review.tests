@@ -91,6 +91,7 @@ test "only a lab head is sent a match to accept, and it's the firm one and not t
     _ = ann.send(Server.reports.add(Report { code: "PEG", ring_count: 12 }))
     firm = FirmMatch {
       sample_id: id,
+      code: "U",
       rings_version: 0,
       pattern_version: 1,
       last_year: 1900,

@@ -21,6 +21,7 @@ type Step =
   | withdraw
   | recount
   | relabel
+  | recode
   | give_year
   | clear_year
   | replace
@@ -28,19 +29,20 @@ type Step =
 
 type Day = List<(Timber, Step)> where it.size <= 16
 
-// One timber's sample. `look` is the match that the lab head last looked at.
+// One timber's sample. `look` is the match that the lab head last looked at, under `code_seen`.
 data Model {
   id: Text,
   report: Report,
   standing: Standing = :undated,
   look: Seen<Basis>,
+  code_seen: Text,
   is_fresh: Bool = true,
 }
 
 fn Model.new(boss: TestClient, timber: Timber) -> Model {
   report = Report { ..beam, code: timber.name }
   id = boss.send(Server.reports.add(report))
-  Model { id, report, look: look_at(boss, id) }
+  Model { id, report, look: look_at(boss, id), code_seen: timber.name }
 }
 
 fn Model.is_dated(self) -> Bool { @standing is :known | :accepted }
@@ -53,6 +55,10 @@ fn Model.take_step(edit self, boss: TestClient, timber: Timber, step: Step, is_f
     :accept_from_list => @accept_from_list(boss, is_firm)
     :decline => @decide(boss, :declined)
     :relabel => @correct(boss, Report { ..@report, notes: "{@report.notes}." })
+    :recode => {
+      code = if @report.code == timber.name { "{timber.name}-2" } else { "{timber.name}" }
+      @correct(boss, Report { ..@report, code })
+    }
     :restart => {
       kill()
       start([])
@@ -115,6 +121,7 @@ fn Model.decide(edit self, boss: TestClient, wanted: Standing, needs_reason: Boo
     reason = if @is_dated() { "already been dated" } else { "Look again" }
     expect boss.send(deciding) fails e and e.message.contains(reason)
     @look = look_at(boss, @id)
+    @code_seen = @report.code
     @is_fresh = true
   }
 }
@@ -122,9 +129,19 @@ fn Model.decide(edit self, boss: TestClient, wanted: Standing, needs_reason: Boo
 // The list has no note to give a reason in.
 fn Model.accept_from_list(edit self, boss: TestClient, is_firm: Bool) {
   Basis { sample_id, rings_version, pattern_version, .. } = @look.value
-  shown = FirmMatch { sample_id, rings_version, pattern_version, last_year: 1960, strength: 5.4 }
+  shown = FirmMatch {
+    sample_id,
+    code: @code_seen,
+    rings_version,
+    pattern_version,
+    last_year: 1960,
+    strength: 5.4,
+  }
+
   reply = boss.post_call(Server.decisions.accept_firm(shown))
-  if @is_dated() {
+  if @code_seen != @report.code {
+    expect reply.contains("code has changed")
+  } else if @is_dated() {
     expect reply.contains("already been dated")
   } else if not @is_fresh {
     expect reply.contains("Look again")

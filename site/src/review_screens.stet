@@ -31,14 +31,14 @@ view UndatedScreen() at "/undated" in Shell {
 
   // The row may change while the question is open. This sends the match that it asked about, which
   // the server refuses if that's out of date.
-  action ask_and_accept(code: Text, firm: FirmMatch) {
+  action ask_and_accept(firm: FirmMatch) {
     skip if running
 
     year = year_text(firm.last_year)
     detail = "It's the firm position, with a strength of {firm.strength}. Once it's dated, this sample counts toward the pattern."
-    if await dialog.confirm("Accept {year} for {code}?", detail, accept: "Accept") {
+    if await dialog.confirm("Accept {year} for {firm.code}?", detail, accept: "Accept") {
       await Server.decisions.accept_firm(firm)
-      toasts.show("{code} is dated to {year}.", kind: :success)
+      toasts.show("{firm.code} is dated to {year}.", kind: :success)
     }
   }
 
@@ -70,7 +70,7 @@ view UndatedScreen() at "/undated" in Shell {
               class="small"
               aria-label="{label} for {row.code}"
               aria-disabled={ask_and_accept.running}
-              on.click={ask_and_accept(row.code, firm)}
+              on.click={ask_and_accept(firm)}
             >
               {label}
             </button>
