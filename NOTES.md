@@ -2,6 +2,7 @@
 
 ## Open questions about the spec
 - Should `104,1` be refused as `1,104` is? It's read as two rings, since that comma can't be a thousands comma.
+- Should a change of case alone, from B-1 to b-1, stop the Undated screen's question? It doesn't, since those are the same code.
 
 ## Rules that must always hold
 
@@ -13,7 +14,7 @@
 | The lab head | All that, and everyone's email address | All that for any sample. Accept, decline or withdraw a date. Let people in, give roles and change names |
 
 - Only the lab head accepts, declines or withdraws a date.
-- Only a lab head accepts a date from the Undated screen, and only at a firm position. What's saved is the sample and the year that the question named, and no other sample changes.
+- Only a lab head accepts a date from the Undated screen, and only at a firm position. The year that the question named goes to the sample that has the question's code at that moment, or nothing is saved. No other sample changes.
 - No date is accepted or declined from a match that was shown before the pattern or the sample's rings last changed. The lab head has to look again.
 - A match is called firm exactly when its strongest position has at least three matches, a strength of at least 5.0, and at least 1.0 more than every other offered position. Every screen agrees.
 - No date is accepted without a written reason, unless it's the sample's firm position at that moment. One that was accepted before there were strengths stands.
@@ -70,7 +71,7 @@ And the app does these:
 - A lab that was saved with both kinds keeps them. Its real samples can still be corrected, left undated or removed, and a date that was accepted earlier stands until it's withdrawn.
 - Removing a single sample is refused if it has changed in any way since it was shown.
 - The pattern has changed whenever a dated sample is added, removed, or given other rings or another year. That's so even if the change is far from the match, or has been undone, or is the lab head's own withdrawal of this sample's date. A correction to a sample's own rings counts even if it has been undone, too.
-- On the Undated screen, the match that was shown is the one in the question. If the pattern or the sample's rings change before it's confirmed, nothing is saved, and the lab head is told to look again. The list follows changes, so looking again is pressing the row's button again. If the button has gone, the question goes too, with a notice.
+- On the Undated screen, the match that was shown is the one in the question. If the pattern or the sample's rings change before it's confirmed, nothing is saved, and the lab head is told to look again. So too if the sample no longer has the question's code, and then they're told that its code has changed. No other correction to a label stops them. The list follows changes, so looking again is pressing the row's button again. If the button has gone, the question goes too, with a notice.
 - A sample that the lab head has left undated waits for them again if its rings are corrected.
 - An imported file is saved whole or not at all, and one that's over README.md's limits has to be split. A download has accepted years in a column of their own, which an import ignores.
 - A name is given when an account is created or invited, and has 1 to 100 characters. A lab head changes their own on the Account screen, and anyone else's on the People screen. Two people may share one, and old entries show the current name.

@@ -38,11 +38,11 @@ In a sample of 1,000 rings or more, `1,104` could be one narrow ring or two. So 
 That the page sends back the match that the lab head looked at, and waits for "Look again", is only tested. A lab head who calls the server directly could send back a match that they never read, by adding one to a version. The owner accepts that.
 
 **Accepting from the list.**
-- A row of the undated list comes with a match to accept just when it's firm and the caller is a lab head. That has the row's own sample, its firm position and true strength, and the current versions of its rings and the pattern.
-- Such a match is accepted exactly when the caller is a lab head, the sample has no date, the match is current, and the year is its firm position. The exception for a real sample beside a practice one holds here too.
+- A row of the undated list comes with a match to accept just when it's firm and the caller is a lab head. That has the row's own sample, its code, its firm position and true strength, and the current versions of its rings and the pattern.
+- Such a match is accepted exactly when the caller is a lab head, the sample still has that code and has no date, the match is current, and the year is its firm position. Codes that differ only in case are the same code. The exception for a real sample beside a practice one holds here too.
 - What's saved is the year that was sent back, for the sample that was sent back, as firm, with its true strength, no note, the lab head and the time. No other sample changes.
 
-That the question names that sample and year, and that confirming sends back the match that it named, is only tested. If the sample's code is corrected while the question is open, the date is still saved, and the question and the message give the old code.
+That the question names that code and year, that confirming sends back the match that it named, and what a refusal says, are only tested.
 
 **Every change,** by any mutation, including one that's added later:
 - Only the lab head accepts or withdraws a date, or leaves a sample undated, and a new decision is always on the pattern's current version.

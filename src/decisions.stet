@@ -111,10 +111,15 @@ export mutation accept_firm(edit db: State, edit tx: Tx, shown: FirmMatch) {
     }
   }
 
-  FirmMatch { sample_id, rings_version, pattern_version, last_year, .. } = shown
+  FirmMatch { sample_id, code, rings_version, pattern_version, last_year, .. } = shown
+  Sample { label, rings, .. } = db.sample(head(tx, to: "accept a date"), sample_id)
+  if unicode.name_key(label.code) != unicode.name_key(code) {
+    fail calls.invalid(
+      "This sample's code has changed from {code} to {label.code}. Look again before you decide."
+    )
+  }
 
   // If these aren't the rings that were matched, their version has changed, and that's refused.
-  rings = db.sample(head(tx, to: "accept a date"), sample_id).rings
   basis = Basis { sample_id, rings, rings_version, pattern_version }
   accept(edit db, edit tx, Seen.of(basis), last_year, "")
 }
