@@ -1,10 +1,11 @@
 import test_tabs { css }
 import server/scenarios { TestClient }
-import ./corrections { remove_now }
-import ./decisions { accept_now, withdraw_call }
+import ./corrections { correct_to, remove_now }
+import ./decisions { accept_now, last_year_of, withdraw_call }
 import ./main { play }
 import ./matches { beam, oak, report_oak_and_beam }
 import ./people { lab_head, technician }
+import ./practice { id_of }
 import ./reports { comma_is_unclear }
 import ./samples
 
@@ -80,6 +81,43 @@ test "a thousands comma in the narrow rings stops the whole file" {
   })
 }
 
+const headings_read = "The headings that are read are code, source, species, notes, ring_count, narrow_rings and last_year."
+
+test "a filled column that the import doesn't know stops the whole file, and is named"
+    with test_tabs {
+  play(() => {
+    ann = technician("ann")
+    (file, problem) = each(
+      (
+        "code,site,ring_count,narrow_rings,last_year\nA,Mill,40,3 9,1900",
+        "“site” isn't a heading that the import knows.",
+      ),
+      (
+        "code,ring_count,narrow_rings,last_year,\nA,40,3,9,1900",
+        "column 5 has something in it, but no heading.",
+      ),
+    )
+
+    tab = ann.open_tab("/import")
+    tab.add_file("lab.csv", "text/csv", file)
+    tab.type("CSV file", "lab.csv")
+    tab.click("Import")
+    expect ann.send(Server.samples.list()).is_empty()
+    expect tab.texts(css(".field-error"))
+      == ["Nothing was imported. Line 2: {problem} {headings_read}"]
+  })
+}
+
+test "a column that has only blank cells is ignored, with a heading or without" {
+  play(() => {
+    ann = technician("ann")
+    expect import_text(ann, "Code, Ring Count,narrow_rings,last_year,site,\nA,40,3 9,1900,,") == 1
+    expect ann.send(Server.samples.list())
+        .map(row => (row.ring_count, row.narrow_count, row.last_year))
+      == [(40, 2, some(1900))]
+  })
+}
+
 test "a file that's over any limit is refused at the file, and has to be split" with test_tabs {
   set_time_limit(2m)
   play(() => {
@@ -123,11 +161,13 @@ test "an import ignores an accepted date, its strength and its grounds" {
   play(() => {
     boss = lab_head()
     id = report_oak_and_beam(boss)
+    _ = boss.send(Server.reports.add(Report { ..beam, code: "B-2", narrow_rings: "5" }))
+    correct_to(boss, id, Report { ..beam, source: "Mill" })
     accept_now(boss, id, 1960)
     file = boss.send(Server.spreadsheets.samples_file()).text
     boss.send(withdraw_call(boss, id))
     for row in boss.send(Server.samples.list()) { remove_now(boss, row.id) }
-    expect import_text(boss, file) == 2
+    expect import_text(boss, file) == 3 and last_year_of(boss, id_of(boss, "BEAM")) is none
     for code in ["OAK", "BEAM"] { expect accepted_cells(boss, code) == ["", "", ""] }
   })
 }
