@@ -118,6 +118,70 @@ test "a column that has only blank cells is ignored, with a heading or without" 
   })
 }
 
+table Heading | typed: Str          | fate: Fate {
+  source      | "source"            | :saved
+  species     | " Species"          | :saved
+  notes       | "NOTES"             | :saved
+  year        | "accepted_year"     | :ignored
+  strength    | "Accepted strength" | :ignored
+  grounds     | "accepted_as"       | :ignored
+  note        | "note"              | :unknown
+  find_site   | "Find Site"         | :unknown
+  accepted_by | "accepted_by"       | :unknown
+  missing     | ""                  | :unknown
+}
+
+// What should become of a filled cell.
+type Fate = saved | ignored | unknown
+
+// A column to put among the four that a file needs. It's filled in one of three rows, or in none.
+data Extra { heading: Heading, place: u8, filled_row: u8 }
+
+type Extras = List<Extra> where it.size <= 4
+
+test "every filled cell is saved, or the file is refused and its column is named" (extras: Extras) {
+  set_time_limit(2m)
+  var sheet: List<List<Text>> = [["code", "ring_count", "narrow_rings", "last_year"]]
+  for code in ["A", "B", "C"] { sheet.push([code, "40", "3", ""]) }
+  for Extra { heading, place, filled_row } in extras {
+    if heading is not :missing and sheet[0].has(heading.typed) { continue }
+    at = Int(place) % (sheet[0].size + 1)
+    sheet[0].insert(at, heading.typed)
+    for row in 1..=3 {
+      sheet[row].insert(
+        at,
+        if row == filled_row % 4 { "<{heading.fate.name} {heading.name}>" } else { " " },
+      )
+    }
+  }
+
+  play(() => {
+    ann = technician("ann")
+    outcome = refusal_of(ann, sheet.map(row => row.join(",")).join("\n"))
+    download = ann.send(Server.spreadsheets.samples_file()).text
+    var unknown = List<Text>()
+    for row in sheet[1..] {
+      for at, cell in row {
+        heading = sheet[0][at]
+        if cell.starts_with("<unknown") {
+          unknown.push(if heading == "" { "column {at + 1} " } else { "“{heading}”" })
+        }
+
+        if outcome == "It was imported." and cell.starts_with("<") {
+          expect download.contains(cell) or cell.starts_with("<ignored")
+        }
+      }
+    }
+
+    if unknown.is_empty() {
+      expect outcome == "It was imported."
+    } else {
+      expect unknown.any(name => outcome.contains(name)) and outcome.ends_with(headings_read)
+      expect ann.send(Server.samples.list()).is_empty()
+    }
+  })
+}
+
 test "a file that's over any limit is refused at the file, and has to be split" with test_tabs {
   set_time_limit(2m)
   play(() => {
