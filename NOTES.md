@@ -30,6 +30,7 @@
 - No ring is dated in the future.
 - Only its reporter or the lab head changes a sample, and nobody reports one in another's name.
 - No two samples have the same code.
+- No import is saved with a filled column left out, apart from the download's three about accepted dates.
 - Every change to a sample is logged as it happened, and the log is never rewritten.
 - Nobody but a lab head changes the name of an existing account.
 - Nobody outside the lab sees or changes a sample.
@@ -74,6 +75,7 @@ And the app does these:
 - On the Undated screen, the match that was shown is the one in the question. If the pattern or the sample's rings change before it's confirmed, nothing is saved, and the lab head is told to look again. So too if the sample no longer has the question's code, and then they're told that its code has changed. No other correction to a label stops them. The list follows changes, so looking again is pressing the row's button again. If the button has gone, the question goes too, with a notice.
 - A sample that the lab head has left undated waits for them again if its rings are corrected.
 - An imported file is saved whole or not at all, and one that's over README.md's limits has to be split. A download has accepted years in a column of their own, which an import ignores.
+- A file with anything under a heading that the import doesn't know, or under none, is refused. The refusal names the first such cell's line and heading, or its column's number, and lists the headings that are read. A column with only blank cells is ignored. A heading's case and the spaces round it don't matter, and a space may stand for its underscore.
 - A name is given when an account is created or invited, and has 1 to 100 characters. A lab head changes their own on the Account screen, and anyone else's on the People screen. Two people may share one, and old entries show the current name.
 - The page asks before it makes someone a lab head, or enables an account.
 - The year in UTC decides what's in the future.

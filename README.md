@@ -79,6 +79,7 @@ The server tests these on every write, and saves nothing if one fails:
 - That a date which was accepted as firm on two matches keeps its record. test/lab_with_two_matches has one.
 - That a missing reason is refused at the note, and only after the need to look again.
 - Which year it is now, and who is calling with which role. The proofs take both as given.
+- That no import leaves out a filled column, apart from the three about accepted dates, and that a list of rings is read as it was meant or refused. Both are tried on generated input.
 - Reading years, lists of rings and CSV files. Accounts, races, lost replies, crashes and restarts.
 - A lab of 1,100 samples, on the built server, against a separate model of the matching, strengths and verdicts. There the cross-check takes about two seconds, and every other call a fraction of a second.
 - That the built server saves files of several shapes at an import's limits, each in under a second, and refuses any that's over them.

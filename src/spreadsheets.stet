@@ -18,15 +18,16 @@ fn Download.new(db: State, viewer: Colleague, name: Str, take text: Text) -> Dow
   Download { name: if db.has_practice_set(viewer) { "practice-{name}" } else { name }, text }
 }
 
-// `last_year` is blank unless it's known. An accepted date has its own columns, which an import
-// ignores, so that it can't come back in as a known one.
+const report_headings: List<Text> = csv.column_names<Report>()
+
+// An import ignores these, so that an accepted date can't come back in as a known one.
+const accepted_headings: List<Text> = ["accepted_year", "accepted_strength", "accepted_as"]
+
+// `last_year` is blank unless it's known.
 export query samples_file(user: User, db: State) -> Download {
   viewer = colleague(user)
   var sheet = csv.Writer.for_people(',', [:codes, :words, :words, :words, :general, :codes])
-  sheet.write_row([
-    "code", "source", "species", "notes", "ring_count", "narrow_rings", "last_year",
-    "accepted_year", "accepted_strength", "accepted_as",
-  ])
+  sheet.write_row(report_headings + accepted_headings)
   for (_, sample) in db.all_samples(viewer) {
     Report { code, source, species, notes, ring_count, narrow_rings, last_year } = Report.of(sample)
     accepted: Evidence? = if sample.dating is :accepted(acceptance) { acceptance.fit } else { none }
@@ -87,6 +88,7 @@ export mutation import_samples(
     match e {
       csv.ParseError(bad) => fail bad_line(bad.line, "{bad.kind.message()}")
       csv.RecordError(bad) => fail bad_line(bad.line, "{bad.column}: {bad.message}")
+      UnknownColumn(bad) => fail bad_line(bad.line, bad.reason())
       TooLarge(_) => fail refusal(must_be_split)
     }
   }
@@ -107,10 +109,25 @@ export mutation import_samples(
 
 data TooLarge {}
 
+// The cell on this line is filled. Columns are numbered from 1, and `heading` is as it was typed.
+data UnknownColumn { line: Int, number: Int, heading: Text }
+
+fn UnknownColumn.reason(self) -> Text {
+  problem = if @heading.is_blank() {
+    "Column {@number} has something in it, but no heading."
+  } else {
+    "The column “{@heading.trim().first_bytes(200)}” has something in it, but the import doesn't know that heading."
+  }
+
+  "{problem} The headings that are read are: {report_headings.join(", ")}."
+}
+
 // Gives each report with its line in the file. It stops at the first row that's over a limit.
 fn read_rows(text: Str) -> List<(Int, Report)> {
   var reader = csv.named_reader(text, csv.guess_separator(text), max_cells: 100)
+  typed_headings = copy reader.names
   reader.rename_columns(name => name.trim().lower_ascii().replace(" ", "_"))
+  is_known = reader.names.map(name => report_headings.has(name) or accepted_headings.has(name))
   options = csv.RecordOptions {
     allow_missing: ["source", "species", "notes"],
     trim_cells: true,
@@ -120,6 +137,11 @@ fn read_rows(text: Str) -> List<(Int, Report)> {
   var rows = List<(Int, Report)>(), total_rings = 0
   while reader.next() {
     if reader.row.all(cell => cell.is_blank()) { continue }
+    for index, cell in reader.row {
+      if is_known[index] or cell.is_blank() { continue }
+      fail UnknownColumn { line: reader.line, number: index + 1, heading: typed_headings[index] }
+    }
+
     report = reader.decode<Report>(options)
     total_rings += report.ring_count
     if rows.size == max_samples or total_rings > max_total_rings { fail TooLarge {} }

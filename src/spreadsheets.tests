@@ -64,7 +64,8 @@ test "one bad row stops the whole file, and its line is named" {
     expect refusal_of(ann, "{headings}A,40,3,2999\n").ends_with("That year is in the future.")
     expect refusal_of(ann, "{headings}A,0,3,\n")
       .ends_with("Line 2: ring_count: Enter a count of 1 to 5,000 rings.")
-    expect refusal_of(ann, "code,ring_count,narrow,last_year\nA,40,3,\n")
+    expect refusal_of(ann, "code,ring_count,narrow,last_year\nA,40,3,\n").contains("“narrow”")
+    expect refusal_of(ann, "code,ring_count,narrow,last_year\nA,40,,\n")
       .contains("narrow_rings: there's no column")
     expect refusal_of(ann, "{headings}A,40,3,9,1900\n").contains("a different number of cells")
     expect refusal_of(ann, each("", headings)) == "That file has no rows under its headings."
@@ -81,7 +82,7 @@ test "a thousands comma in the narrow rings stops the whole file" {
   })
 }
 
-const headings_read = "The headings that are read are code, source, species, notes, ring_count, narrow_rings and last_year."
+const headings_read = "The headings that are read are: code, source, species, notes, ring_count, narrow_rings, last_year."
 
 test "a filled column that the import doesn't know stops the whole file, and is named"
     with test_tabs {
@@ -90,15 +91,16 @@ test "a filled column that the import doesn't know stops the whole file, and is 
     (file, problem) = each(
       (
         "code,site,ring_count,narrow_rings,last_year\nA,Mill,40,3 9,1900",
-        "“site” isn't a heading that the import knows.",
+        "The column “site” has something in it, but the import doesn't know that heading.",
       ),
       (
         "code,ring_count,narrow_rings,last_year,\nA,40,3,9,1900",
-        "column 5 has something in it, but no heading.",
+        "Column 5 has something in it, but no heading.",
       ),
     )
 
     tab = ann.open_tab("/import")
+    expect tab.has_text(css("form"), "under any other heading, or under none, the file is refused")
     tab.add_file("lab.csv", "text/csv", file)
     tab.type("CSV file", "lab.csv")
     tab.click("Import")
@@ -164,7 +166,7 @@ test "every filled cell is saved, or the file is refused and its column is named
       for at, cell in row {
         heading = sheet[0][at]
         if cell.starts_with("<unknown") {
-          unknown.push(if heading == "" { "column {at + 1} " } else { "“{heading}”" })
+          unknown.push(if heading == "" { "Column {at + 1} " } else { "“{heading}”" })
         }
 
         if outcome == "It was imported." and cell.starts_with("<") {

@@ -38,6 +38,9 @@ view ImportScreen() at "/import" in Shell {
       <p>
         "The file needs the columns code, ring_count, narrow_rings and last_year, and may have source, species and notes. Leave last_year blank unless it's known."
       </p>
+      <p>
+        "If a column has anything in it under any other heading, or under none, the file is refused. A column with only blank cells is ignored, and so are a download's accepted_year, accepted_strength and accepted_as."
+      </p>
       <pre>{example}</pre>
       <Field label="CSV file" name="file" type="file" accept=".csv,text/csv" required/>
       <footer><button class="primary">"Import"</button></footer>
