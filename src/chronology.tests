@@ -74,6 +74,26 @@ test "the chart can be zoomed, and read a year at a time" with test_tabs {
   })
 }
 
+// What a screen reader is given for each of the zoom's sliders. With no text, that's the number.
+fn spoken_years(tab: BrowserTab) -> List<Text> {
+  ["First year shown", "Last year shown"].map(slider => {
+    tab.attribute(slider, "aria-valuetext") else tab.value(slider)
+  })
+}
+
+test "the zoom gives a screen reader its years as BC and AD" with test_tabs {
+  play(() => {
+    ann = technician("ann")
+    _ = ann.send(Server.reports.add(Report { code: "A", ring_count: 100, last_year: "AD 5" }))
+    tab = ann.open_tab("/")
+    expect spoken_years(tab) == ["95 BC", "AD 5"]
+    for _ in 0..4 { tab.press_in("Last year shown", "left") }
+    expect spoken_years(tab) == ["95 BC", "AD 1"]
+    tab.press_in("Last year shown", "left")
+    expect spoken_years(tab) == ["95 BC", "1 BC"]
+  })
+}
+
 test "a new lab has no pattern until its head loads the practice set" with test_tabs {
   play(() => {
     (bench, office) = (technician("ann").open_tab("/"), lab_head().open_tab("/"))
