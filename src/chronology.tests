@@ -1,5 +1,6 @@
 import test_tabs { BrowserTab, css }
-import server/scenarios { TestClient, becomes_true }
+import server/scenarios { TestClient, becomes_true, wait }
+import ../share/years { Year, year_text }
 import ./main { play }
 import ./people { lab_head, technician }
 import ./reports { Report }
@@ -92,6 +93,42 @@ test "the zoom gives a screen reader its years as BC and AD" with test_tabs {
     tab.press_in("Last year shown", "left")
     expect spoken_years(tab) == ["95 BC", "1 BC"]
   })
+}
+
+// A slider is moved to a share of the way along its travel. A report may lengthen the pattern,
+// which starts the zoom over.
+type Move = first(u8) | last(u8) | report(Year)
+
+type Moves = List<Move> where it.size <= 6
+
+test "wherever the zoom is moved, its sliders give their years as the legend does" (moves: Moves)
+    with test_tabs {
+  set_time_limit(2m)
+  play(() => {
+    ann = technician("ann")
+    _ = ann.send(Server.reports.add(Report { code: "A", ring_count: 100, last_year: "44 BC" }))
+    tab = ann.open_tab("/")
+    expect tab.is_visible("Showing {spoken_years(tab).join("–")}")
+    for index, move in moves {
+      match move {
+        :first(share) => slide(tab, "First year shown", share)
+        :last(share) => slide(tab, "Last year shown", share)
+        :report(year) => {
+          last_year = year_text(min(year, 2027))
+          _ = ann.send(Server.reports.add(Report { code: "{index}", ring_count: 1, last_year }))
+          wait(15s)
+        }
+      }
+
+      expect tab.is_visible("Showing {spoken_years(tab).join("–")}")
+    }
+  })
+}
+
+fn slide(tab: BrowserTab, slider: Str, share: u8) {
+  least = tab.attribute(slider, "min")?.to_int() else panic("it has a lower end")
+  most = tab.attribute(slider, "max")?.to_int() else panic("it has an upper end")
+  tab.type(slider, "{least + (most - least) * share / 255}")
 }
 
 test "a new lab has no pattern until its head loads the practice set" with test_tabs {
