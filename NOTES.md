@@ -62,7 +62,7 @@ The owner has decided these, where the brief was silent:
 
 And the app does these:
 - Rings are numbered from the innermost, which is 1. A sample has 1 to 5,000 of them.
-- Years run from 15,000 BC, and 1 BC is followed by AD 1.
+- Years run from 15,000 BC, and 1 BC is followed by AD 1. The pattern's zoom gives a screen reader its two years as the legend writes them.
 - Positions with equal scores are listed by the longer overlap, and then by the later year.
 - The lab head can load an invented practice set into a lab that has no samples. It counts toward the pattern until they remove it, which also removes any of its samples whose dates they've accepted.
 - Otherwise, a sample whose date is accepted can't be removed until that's withdrawn. Withdrawing it doesn't withdraw other dates that it helped to find.

@@ -69,7 +69,7 @@ The server tests these on every write, and saves nothing if one fails:
 ## What's only tested
 `stet test --scripts` covers the rest:
 
-- Everything on the page, including "Look again", each chart and figure, where a sample opens, and that the Undated screen keeps its order and fits in 1,280 pixels.
+- Everything on the page, including "Look again", each chart and figure, the years that the zoom gives a screen reader, where a sample opens, and that the Undated screen keeps its order and fits in 1,280 pixels.
 - That the calls add up to the rule. Generated runs of decisions, corrections and restarts are compared with a plain model of when a look goes stale.
 - That a visitor learns nothing about the samples, that a newcomer learns nothing by any other route, and that only the lab head sees email addresses.
 - That a valid report, correction, removal or import is allowed, and saves what was typed. That a correction or removal from a screen that's out of date is refused.
@@ -94,7 +94,7 @@ Weak wood or a missed ring can still give a wrong firm match. On the owner's sho
 - One lab head can overrule another's "Leave undated", or their change of a role, without having seen it. Changes of role aren't in the log.
 
 ## The page's parts
-It uses Stet's look, data_table, dialog, toasts, range_slider, relative_time, avatar and icons. It leaves these:
+It uses Stet's look, data_table, dialog, toasts, range_slider, relative_time, avatar and icons. range_slider has no setting for what a screen reader is given as a thumb's value, so the pattern's chart adds that itself. The page leaves these:
 - extra/zoomable enlarges a picture both ways, and the chart has to zoom in years alone, so it has a range slider.
 - uploads is a queue for several files, and an import is one file in a form.
 - tooltips belong to elements, and a year's bar may be less than a pixel wide, so the chart has a readout.

@@ -1,8 +1,9 @@
 // The pooled pattern, above the samples that it's made of.
+import browser
 import widgets/range_slider { Range }
 import ../../share/pattern { first_year }
 import ../../share/spans { Span }
-import ../../share/years { span_text }
+import ../../share/years { span_text, year_text }
 import ../../src/chronology { Chronology, PooledSample }
 import ./charts { DepthChart, ShareChart, Track, YearAxis, describe_year }
 
@@ -14,6 +15,18 @@ pub view PatternChart(lab: Chronology) {
 
   fn step(years: Int) {
     @pointed = ((@pointed else @span.last) + years).clamp(@span.first, @span.last)
+  }
+
+  // The slider has no setting for a thumb's text, and without one a screen reader is given -43 for
+  // 44 BC.
+  task name_zoomed_years {
+    restart on @range
+
+    await next_draw()
+    years = [@range.low, @range.high]
+    for index, thumb in document.query_selector_all(".zoom input[type=range]") {
+      thumb.set_attribute("aria-valuetext", year_text(years[index]))
+    }
   }
 
   <section class="card stack chart">
