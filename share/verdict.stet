@@ -44,6 +44,13 @@ pub fn clear_leader(offered: [Fit]) -> Fit? {
 }
 
 pub fn firm_position(offered: [Fit]) -> Fit? {
+  claim if result is some(firm) {
+    result == strongest(offered) and stands_out(firm, offered) and firm.matches >= 3
+  } else {
+    (strongest(offered) is some(top) and top.matches < 3)
+      or every fit in offered { not stands_out(fit, offered) }
+  }
+
   leader = try clear_leader(offered)
   if leader.matches >= firm_matches { leader } else { none }
 }
