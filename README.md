@@ -85,7 +85,7 @@ The server tests these on every write, and saves nothing if one fails:
 - That the built server saves files of several shapes at an import's limits, each in under a second, and refuses any that's over them.
 
 ## Limits
-There's no limit on a lab's size. But the cross-check and the list of undated samples take longer with more samples, more rings and a longer pattern, and fail after 30 seconds. Measured by hand, with 2,000 dated and 500 undated samples of about 150 rings over 2,000 years, the cross-check takes 3 seconds and the list 0.7. Strengths added about a tenth. Before them, the cross-check took 9 seconds for 2,000 samples over 12,000 years, and 28 for 6,000 over 2,000 years. A 4 KB file of 300 undated samples, each of 5,000 rings, is enough to stop the undated list on a 17,000-year pattern until they're removed. Other calls are still answered meanwhile. Each date that's accepted from the list changes the pattern, so the list is worked out again before the next can be.
+One server keeps one region's pattern. There's no limit on a lab's size. But the cross-check and the list of undated samples take longer with more samples, more rings and a longer pattern, and fail after 30 seconds. Measured by hand, with 2,000 dated and 500 undated samples of about 150 rings over 2,000 years, the cross-check takes 3 seconds and the list 0.7. Strengths added about a tenth. Before them, the cross-check took 9 seconds for 2,000 samples over 12,000 years, and 28 for 6,000 over 2,000 years. A 4 KB file of 300 undated samples, each of 5,000 rings, is enough to stop the undated list on a 17,000-year pattern until they're removed. Other calls are still answered meanwhile. Each date that's accepted from the list changes the pattern, so the list is worked out again before the next can be.
 
 Weak wood or a missed ring can still give a wrong firm match. On the owner's short simulated beams, 25 of 870 firm positions with three matches or more were wrong. Nothing here says that a best position is the true date either, since the score is only a count, and favours short overlaps. The rules also allow these, as the owner has decided:
 - A technician can get a matched year into the pattern, by removing their undated sample and reporting it again with that year as known, or by correcting a known year. The log shows both.
