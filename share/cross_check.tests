@@ -1,4 +1,4 @@
-import ./verdict { offer }
+import ./helpers { offer }
 
 test "a firm position confirms its own year, and doubts any other, even one that isn't offered" {
   offered = offer([4.0, 5.0])

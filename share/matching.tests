@@ -1,9 +1,6 @@
-import ./pattern { DatedRings, pool }
+import ./helpers { dated }
+import ./pattern { pool }
 import ./rings { parse_rings }
-
-fn dated(count: Int, narrow: Str, last_year: Year) -> DatedRings {
-  DatedRings { rings: parse_rings(count, narrow), last_year }
-}
 
 // The years 1901 to 2000, of which 1910, 1923, 1931, 1950 and 1976 are narrow.
 fn century() -> Pattern { pool([dated(100, "10, 23, 31, 50, 76", 2000)]) }

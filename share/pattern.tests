@@ -1,8 +1,4 @@
-import ./rings { parse_rings }
-
-fn dated(count: Int, narrow: Str, last_year: Year) -> DatedRings {
-  DatedRings { rings: parse_rings(count, narrow), last_year }
-}
+import ./helpers { dated }
 
 fn shares(pattern: Pattern) -> List<Text> {
   pattern.tallies.map(tally => "{tally.narrow}/{tally.grown}")

@@ -1,11 +1,4 @@
-// Positions from 1900 on, with these strengths, and just enough matches to be firm.
-pub fn offer(strengths: [Strength]) -> List<Fit> {
-  List.filled_by(strengths.size, i => Fit {
-    last_year: 1900 + i,
-    matches: 3,
-    strength: strengths[i],
-  })
-}
+import ./helpers { offer }
 
 fn verdict_of(strengths: [Strength]) -> Verdict { verdict(offer(strengths)) }
 

@@ -1,13 +1,13 @@
 import server/access_test { Customer }
 import server/scenarios { anonymous }
 import server/two_worlds
-import ./account { joined }
+import ./helpers/lab { import_text }
+import ./helpers/users { invited, joined, lab_head, technician }
+import ./helpers/wood { beam, oak }
 import ./main { play }
-import ./matches { beam, oak }
-import ./people { invited, lab_head, technician }
-import ./reports { Report }
-import ./spreadsheets { import_text }
+import ./people
 import ./practice
+import ./reports { Report }
 
 // Everyone in the lab works on the same samples, so this tests the roles. It finds each export by
 // itself, including any that's added later.

@@ -1,8 +1,8 @@
 import test_tabs { BrowserTab, css }
 import server/scenarios { TestClient, becomes_true, wait }
 import ../share/years { Year, year_text }
+import ./helpers/users { lab_head, technician }
 import ./main { play }
-import ./people { lab_head, technician }
 import ./reports { Report }
 
 with scenarios

@@ -1,21 +1,13 @@
 import test_tabs { css }
-import server/scenarios { TestClient, becomes_true, wait }
-import ./account { joined }
-import ./decisions { accept_now, last_year_of, look_at, withdraw_call }
+import server/scenarios { becomes_true, wait }
+import ./decisions
+import ./helpers/lab { accept_now, correct_to, last_year_of, look_at, remove_now, withdraw_call }
+import ./helpers/page { position_shown }
+import ./helpers/users { joined, lab_head, technician }
+import ./helpers/wood { beam, oak, report_oak_and_beam }
 import ./main { play }
-import ./matches { beam, oak, position_shown, report_oak_and_beam }
-import ./people { lab_head, technician }
 
 with scenarios
-
-pub fn correct_to(client: TestClient, id: Str, report: Report) {
-  shown = lab_head().send(Server.corrections.editable(id)).report
-  _ = client.send(Server.corrections.correct(id, Edit.of(shown, report)))
-}
-
-pub fn remove_now(client: TestClient, id: Str) {
-  client.send(Server.corrections.remove(Seen.of(lab_head().send(Server.samples.one(id)).row)))
-}
 
 test "only its reporter or the lab head corrects or removes a sample" {
   play(() => {

@@ -1,36 +1,27 @@
-import calls { Edit, ExportCall }
+import calls { Edit }
 import tasks
 import test_tabs { css }
 import server/scenarios { TestClient, becomes_true, kill, start, wait }
 import ../share/evidence { Rating }
-import ./account { joined }
 import ./chronology
-import ./main { play }
-import ./matches {
-  beam, oak, position_shown, report_oak_and_beam, report_outscored_match, report_sparse_pair,
-  the_seven, verdict_shown,
+import ./corrections
+import ./helpers/lab {
+  accept_now, accepted_cells, correct_to, last_year_of, look_at, report_of, sample_id_of,
+  withdraw_call,
 }
-import ./people { invited, lab_head, technician }
-import ./practice { id_of, play_saved_lab, report_of }
-import ./reports { Report, core }
-import ./spreadsheets { accepted_cells }
-import ./corrections { correct_to }
+import ./helpers/page { position_shown, reason_is_needed, verdict_shown }
+import ./helpers/users { invited, joined, lab_head, technician }
+import ./helpers/wood {
+  beam, core, oak, recount_rival, report_oak_and_beam, report_outscored_match, report_rivals,
+  report_sparse_pair,
+}
 import ./logbook
+import ./main { play, play_saved_lab }
+import ./matches
+import ./reports { Report }
 import ./review
 
 with scenarios
-
-pub fn look_at(client: TestClient, id: Str) -> Seen<Basis> {
-  Seen.of(client.send(Server.matches.for_sample(id)).basis)
-}
-
-pub fn accept_now(client: TestClient, id: Str, year: Year, note: Note = "") {
-  client.send(Server.decisions.accept(look_at(client, id), year, note))
-}
-
-pub fn last_year_of(client: TestClient, id: Str) -> Int? {
-  client.send(Server.samples.one(id)).row.last_year
-}
 
 test "an accepted sample joins the pattern, but not its own match" {
   play(() => {
@@ -176,11 +167,6 @@ test "a date is accepted once, even if the server crashes or its disk fails" {
   })
 }
 
-pub fn withdraw_call(client: TestClient, id: Str) -> ExportCall<()> {
-  ruling = client.send(Server.samples.one(id)).ruling else panic("it has a date to withdraw")
-  Server.decisions.withdraw(id, Seen.of(ruling))
-}
-
 test "only the lab head declines or withdraws a date" {
   play(() => {
     ann = technician("ann")
@@ -323,9 +309,6 @@ test "a note that's too long is explained at its field" with test_tabs {
 
 // ## Firm, or on judgement
 
-pub const reason_is_needed =
-  "This isn't a firm position, so accepting it needs a reason in the note."
-
 test "the firm position has no warning and needs no note, though others score higher"
     with test_tabs {
   play(() => {
@@ -353,20 +336,6 @@ test "leaving a sample undated needs no note, wherever it's shown" with test_tab
     office.click("Leave undated")
     expect office.has_text(css(".date-panel"), "Left undated by Lab head")
   })
-}
-
-// Returns the ids of B and U. U is only just firm, with 6.0 on A at 1900 and 5.0 on B at 1706.
-pub fn report_rivals(client: TestClient) -> (Text, Text) {
-  u = Report { code: "U", ring_count: 36, narrow_rings: the_seven }
-  b = Report { code: "B", ring_count: 30, narrow_rings: "{the_seven}, 8", last_year: "1700" }
-  _ = client.send(Server.reports.add(Report { ..u, code: "A", last_year: "1900" }))
-  (client.send(Server.reports.add(b)), client.send(Server.reports.add(u)))
-}
-
-// This gives U 5.1 at 1700.
-pub fn recount_rival(client: TestClient, b: Str) {
-  narrow_rings = "{the_seven}, 8, 13"
-  correct_to(client, b, Report { code: "B", ring_count: 36, narrow_rings, last_year: "1700" })
 }
 
 test "a match that stops being firm needs another look, and then a reason" with test_tabs {
@@ -445,7 +414,7 @@ const two_matches_1: [u8] = embed "../test/lab_with_two_matches/state.1"
 test "a date that was accepted as firm on two matches keeps its record" with test_tabs {
   play_saved_lab(two_matches_0, two_matches_1, () => {
     boss = lab_head()
-    id = id_of(boss, "U")
+    id = sample_id_of(boss, "U")
     correct_to(boss, id, Report { ..report_of(boss, id), source: "Mill" })
     office = boss.open_tab("/samples/{id}")
     expect office.has_text(css(".date-panel"), "Recorded strength: 6.2, firm.")
@@ -538,7 +507,7 @@ const old_lab_1: [u8] = embed "../test/lab_before_strengths/state.1"
 test "a date from before there were strengths stands, and can be withdrawn" with test_tabs {
   play_saved_lab(old_lab_0, old_lab_1, () => {
     boss = lab_head()
-    office = boss.open_tab("/samples/{id_of(boss, "SHIP-1")}")
+    office = boss.open_tab("/samples/{sample_id_of(boss, "SHIP-1")}")
     expect office.is_visible("Dated to 1523")
     expect office.has_text(css(".date-panel"), "No strength was recorded.")
     expect office.texts(css(".log p"))[0]

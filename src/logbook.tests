@@ -1,11 +1,11 @@
 import test_tabs { css }
 import server/scenarios
-import ./corrections { correct_to, remove_now }
-import ./decisions { accept_now, look_at, withdraw_call }
+import ./decisions
+import ./helpers/lab { accept_now, correct_to, look_at, remove_now, withdraw_call }
+import ./helpers/users { lab_head, technician }
+import ./helpers/wood { beam, core, oak, report_oak_and_beam }
 import ./main { play }
-import ./matches { beam, oak, report_oak_and_beam }
-import ./people { lab_head, technician }
-import ./reports { Report, core }
+import ./reports { Report }
 
 with scenarios
 

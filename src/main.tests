@@ -1,14 +1,16 @@
 // Scenes run the real main on a simulated network, disk and clock.
 import test_tabs { css }
-import server/scenarios
-import ./matches { report_oak_and_beam }
-import ./people { lab_head, technician }  // so that stet eval has them
+import server/scenarios { anonymous, checkpoint }
+import ./helpers/page { screens }
+import ./helpers/users { lab_head, mailed_code, technician }  // stet eval has these too.
+import ./helpers/wood { report_oak_and_beam }
+import ./reset
 
 // Starts the server and runs a scene. Put any settings that the server needs here, as in "LIMIT=5".
 pub fn play(scene: fn()) { play_on([], scene) }
 
 // The same, on a disk that starts with these files.
-pub fn play_on(files: [(Str, [u8])], scene: fn()) {
+fn play_on(files: [(Str, [u8])], scene: fn()) {
   settings: [Str] = [
     "ADMIN_EMAIL=admin@example.com",
     "ADMIN_PASSWORD=a-password",
@@ -20,13 +22,23 @@ pub fn play_on(files: [(Str, [u8])], scene: fn()) {
   scenarios.run(main, settings: settings, files: files, scene)
 }
 
-// The addresses of the screens that a lab head has, with an undated sample's among them.
-pub fn screens(sample_id: Str) -> List<Text> {
-  [
-    "/", "/undated", "/samples", "/cross-check", "/log", "/people", "/account", "/report",
-    "/import", "/samples/{sample_id}", "/samples/{sample_id}/correct",
-  ]
+// Runs a scene on the two files that a built server saved.
+pub fn play_saved_lab(state_0: [u8], state_1: [u8], scene: fn()) {
+  play_on([("data/state.0", state_0), ("data/state.1", state_1)], () => {
+    // A scene hashes passwords in its own way, so the lab head has to choose theirs again.
+    since = checkpoint()
+    anonymous().send(Server.reset.send_link("admin@example.com"))
+    anonymous().send(Server.reset.set_password(mailed_code("admin", since), "a-password"))
+    scene()
+  })
 }
+
+// Runs a scene in a lab that has both kinds of sample. An earlier release saved these files,
+// after the lab head had loaded the practice set and then reported REAL-1, undated.
+pub fn play_mixed_lab(scene: fn()) { play_saved_lab(mixed_lab_0, mixed_lab_1, scene) }
+
+const mixed_lab_0: [u8] = embed "../test/mixed_lab/state.0"
+const mixed_lab_1: [u8] = embed "../test/mixed_lab/state.1"
 
 test "every link has an address, and each in the menu leads to its own screen"
     with scenarios, test_tabs {

@@ -1,51 +1,15 @@
 import test_tabs { BrowserTab, css }
-import server/scenarios { TestClient }
+import server/scenarios
 import ../share/rings { RingCount }
-import ./account { joined }
-import ./corrections { correct_to }
-import ./decisions { reason_is_needed }
+import ./helpers/lab { correct_to, report_of, sample_id_of }
+import ./helpers/page { position_shown, reason_is_needed, verdict_shown }
+import ./helpers/users { joined, lab_head, technician }
+import ./helpers/wood { beam, oak, report_oak_and_beam, report_outscored_match, the_seven }
 import ./main { play }
-import ./people { lab_head, technician }
-import ./practice { id_of, report_of }
+import ./practice
 import ./reports { Report }
 
 with scenarios
-
-// This covers 1901 to 2000, and is narrow in 1910, 1923, 1931, 1950 and 1976.
-pub const oak = Report {
-  code: "OAK",
-  ring_count: 100,
-  narrow_rings: "10, 23, 31, 50, 76",
-  last_year: "2000",
-}
-
-// If this ends in 1960, it's narrow in 1923, 1931, 1940 and 1950. That's three matches and one
-// mismatch. Anywhere else it has one match at most.
-pub const beam = Report { code: "BEAM", ring_count: 40, narrow_rings: "3, 11, 20, 30" }
-
-// Reports the oak and the beam, and returns the beam's id.
-pub fn report_oak_and_beam(client: TestClient) -> Text {
-  _ = client.send(Server.reports.add(oak))
-  client.send(Server.reports.add(beam))
-}
-
-pub const the_seven = "2, 5, 11, 16, 20, 27, 29"
-
-// Reports A and U, and returns U's id. It's firm at 1900, though two other positions score higher.
-pub fn report_outscored_match(client: TestClient) -> Text {
-  both = "33, 41, 47, 52, 58, 63, 69"
-  a = Report { code: "A", ring_count: 100, narrow_rings: "4 9 15 22 26 {both}", last_year: "1900" }
-  u = Report { code: "U", ring_count: 100, narrow_rings: "{both} 80 91 97" }
-  _ = client.send(Server.reports.add(a))
-  client.send(Server.reports.add(u))
-}
-
-// Reports A with these narrow rings, and U, and returns U's id. At 1900 they lie ring on ring.
-pub fn report_sparse_pair(client: TestClient, narrow_in_a: Str) -> Text {
-  a = Report { code: "A", ring_count: 60, narrow_rings: narrow_in_a, last_year: "1900" }
-  _ = client.send(Server.reports.add(a))
-  client.send(Server.reports.add(Report { code: "U", ring_count: 60, narrow_rings: "5, 16, 40" }))
-}
 
 test "an undated sample gets every position that overlaps by thirty years, best first" {
   play(() => {
@@ -93,11 +57,6 @@ test "a newcomer can't tell whether a sample exists" {
 }
 
 // ## Through the page
-
-// The heading, and then the overlap, matches, mismatches, score and strength.
-pub fn position_shown(tab: BrowserTab) -> Text {
-  (tab.texts(css(".position h2")) + tab.texts(css(".figures dd"))).join(" ")
-}
 
 test "a sample is first shown at its strongest position, with the rings that count" with test_tabs {
   play(() => {
@@ -202,8 +161,6 @@ test "a tie for first place is called one, and so is a sample that fits nowhere"
 
 // ## Verdicts
 
-pub fn verdict_shown(tab: BrowserTab) -> Text { tab.texts(css(".verdict :is(h2, p)")).join(". ") }
-
 // The year and the strength of each position in the "best" or the "strongest" list.
 fn listed(tab: BrowserTab, list: Str) -> List<Text> {
   tab.texts(css(".{list} tbody td")).chunks(6).map(cells => "{cells[0]} {cells[5]}")
@@ -213,21 +170,21 @@ test "the practice set's undated samples each have a verdict, and say why" with 
   play(() => {
     boss = lab_head()
     boss.send(Server.practice.load())
-    tab = boss.open_tab("/samples/{id_of(boss, "BARN-1")}")
+    tab = boss.open_tab("/samples/{sample_id_of(boss, "BARN-1")}")
     expect verdict_shown(tab)
       == "Verdict: Firm. The strongest position, 1703, has a strength of 10.2, and no other has more than 3.4."
     expect listed(tab, "strongest") == ["1703 10.2", "1622 3.4", "1515 3.1", "1674 3.0", "1538 2.9"]
     expect listed(tab, "best")[..2] == ["1703 10.2", "1515 3.1"]
 
-    tab.visit("/samples/{id_of(boss, "PRI-01")}")
+    tab.visit("/samples/{sample_id_of(boss, "PRI-01")}")
     expect tab.is_visible("Verdict: Firm") and listed(tab, "strongest")[0] == "1598 8.7"
 
-    tab.visit("/samples/{id_of(boss, "SHIP-1")}")
+    tab.visit("/samples/{sample_id_of(boss, "SHIP-1")}")
     expect verdict_shown(tab)
       == "Verdict: No match. The strongest position, 1693, has a strength of 3.5, and anything under 4.0 may well be luck."
     expect listed(tab, "best")[0] == "1523 2.6" and tab.is_visible("Last ring in 1693")
 
-    tab.visit("/samples/{id_of(boss, "PEG-01")}")
+    tab.visit("/samples/{sample_id_of(boss, "PEG-01")}")
     expect verdict_shown(tab)
       == "Verdict: No match. No position is offered, so there's nothing to judge."
     expect position_shown(tab) == "" and listed(tab, "strongest").is_empty()
@@ -292,13 +249,13 @@ test "an undated sample opens at its strongest position, and a dated one at its 
   play(() => {
     boss = lab_head()
     boss.send(Server.practice.load())
-    tab = boss.open_tab("/samples/{id_of(boss, "SHIP-1")}")
+    tab = boss.open_tab("/samples/{sample_id_of(boss, "SHIP-1")}")
     expect tab.is_visible("Last ring in 1693") and tab.texts(css(".figures dd")).last() == "3.5"
     expect tab.is_visible("Accept 1693") and tab.is_visible(reason_is_needed)
     expect listed(tab, "best")[0] == "1523 2.6"
 
     for (code, year) in [("BARN-1", 1703), ("QUA-02", 1832)] {
-      tab.visit("/samples/{id_of(boss, code)}")
+      tab.visit("/samples/{sample_id_of(boss, code)}")
       expect tab.is_visible("Last ring in {year}")
     }
   })
@@ -308,7 +265,7 @@ test "a dated sample whose own year isn't offered opens at its best position" wi
   play(() => {
     boss = lab_head()
     boss.send(Server.practice.load())
-    ship = id_of(boss, "SHIP-1")
+    ship = sample_id_of(boss, "SHIP-1")
     correct_to(boss, ship, Report { ..report_of(boss, ship), last_year: "1000" })
     expect boss.open_tab("/samples/{ship}").is_visible("Last ring in 1523")
   })

@@ -2,30 +2,16 @@ import calls { ExportCall }
 import tasks
 import test_tabs { css, open_tab }
 import server/scenarios { TestClient, anonymous, becomes_true, checkpoint, wait }
-import ./account { joined, mailed_code, signed_in }
+import ./account
+import ./helpers/users {
+  invited, joined, lab_head, mailed_code, person_id_of, signed_in, technician,
+}
+import ./helpers/wood { core }
 import ./main { play }
 import ./people
-import ./reports { core }
+import ./reports
 import ./reset
 import ./roles { Role }
-
-// The settings in `play` add this account.
-pub fn lab_head() -> TestClient { signed_in("admin") }
-
-pub fn technician(name: Str) -> TestClient { invited(name).0 }
-
-// Returns someone whom the lab head has invited, and their account's id.
-pub fn invited(name: Str, role: Role = :technician) -> (TestClient, Text) {
-  (head, since) = (lab_head(), checkpoint())
-  head.send(Server.people.invite(name, "{name}@example.com", role))
-  anonymous().send(Server.reset.set_password(mailed_code(name, since), "a-password"))
-  (signed_in(name), id_of(head, name))
-}
-
-fn id_of(head: TestClient, name: Str) -> Text {
-  everyone = head.send(Server.people.list())
-  copy (everyone.first_where(it => it.email == "{name}@example.com") else panic("not listed")).id
-}
 
 fn person(head: TestClient, id: Str) -> Person {
   copy (head.send(Server.people.list()).first_where(it => it.id == id) else panic("not listed"))
@@ -79,7 +65,7 @@ test "a technician can't give a role, or invite, rename or disable anyone" with 
 test "a lab head can disable another, even the first, but not themselves" with scenarios {
   play(() => {
     ((ann, ann_id), first) = (invited("ann", :lab_head), lab_head())
-    ann.send(Server.people.set_disabled(id_of(ann, "admin"), true))
+    ann.send(Server.people.set_disabled(person_id_of(ann, "admin"), true))
     expect first.send(Server.people.list()) fails e and e.kind is :signed_out
     expect ann.send(Server.people.set_disabled(ann_id, true)) fails e and e.kind is :forbidden
   })

@@ -1,56 +1,26 @@
 import tasks
 import test_tabs { BrowserTab, css }
-import server/scenarios { TestClient, anonymous, becomes_true, checkpoint, wait }
+import server/scenarios { becomes_true, wait }
 import ../share/evidence { Evidence, Rating }
-import ./account { mailed_code }
-import ./corrections { correct_to, remove_now }
-import ./decisions { accept_now, look_at }
+import ./decisions
+import ./helpers/lab {
+  accept_now, correct_to, import_text, look_at, remove_now, report_of, sample_id_of,
+}
+import ./helpers/page { asks_for_removal, screens }
+import ./helpers/users { lab_head, technician }
+import ./helpers/wood { core }
 import ./logbook
+import ./main { play, play_mixed_lab }
 import ./matches
-import ./main { play, play_on, screens }
-import ./people { lab_head, technician }
-import ./reports { core }
-import ./reset
+import ./reports
 import ./review
 import ./samples
-import ./spreadsheets { import_text }
 
 with scenarios
 
 const real = Report { code: "REAL-1", ring_count: 40, narrow_rings: "3, 9, 17, 22, 31" }
 
 const real_file = "code,ring_count,narrow_rings,last_year\nREAL-1,40,3 9 17 22 31,\n"
-
-// Runs a scene in a lab that has both kinds of sample. An earlier release saved these files,
-// after the lab head had loaded the practice set and then reported REAL-1, undated.
-pub fn play_mixed_lab(scene: fn()) { play_saved_lab(mixed_lab_0, mixed_lab_1, scene) }
-
-// Runs a scene on the two files that a built server saved.
-pub fn play_saved_lab(state_0: [u8], state_1: [u8], scene: fn()) {
-  play_on([("data/state.0", state_0), ("data/state.1", state_1)], () => {
-    // A scene hashes passwords in its own way, so the lab head has to choose theirs again.
-    since = checkpoint()
-    anonymous().send(Server.reset.send_link("admin@example.com"))
-    anonymous().send(Server.reset.set_password(mailed_code("admin", since), "a-password"))
-    scene()
-  })
-}
-
-const mixed_lab_0: [u8] = embed "../test/mixed_lab/state.0"
-const mixed_lab_1: [u8] = embed "../test/mixed_lab/state.1"
-
-pub fn id_of(client: TestClient, code: Str) -> Text {
-  rows = client.send(Server.samples.list())
-  copy (rows.first_where(row => row.code == code) else panic("no sample has that code")).id
-}
-
-pub fn report_of(client: TestClient, id: Str) -> Report {
-  client.send(Server.corrections.editable(id)).report
-}
-
-pub fn asks_for_removal(message: Str) -> Bool {
-  message.contains("The lab head has to remove the practice set first.")
-}
 
 test "nobody reports or imports a sample until the practice set is removed" {
   play(() => {
@@ -74,10 +44,10 @@ test "in a lab that was saved with both kinds, a real sample isn't dated from in
   play_mixed_lab(() => {
     boss = lab_head()
     expect boss.send(Server.samples.list()).size == 22
-    id = id_of(boss, "REAL-1")
+    id = sample_id_of(boss, "REAL-1")
     (saved, report) = (boss.send(Server.samples.one(id)), report_of(boss, id))
     expect accept_now(boss, id, 2021) fails e and asks_for_removal(e.message)
-    accept_now(boss, id_of(boss, "BARN-1"), 1703)
+    accept_now(boss, sample_id_of(boss, "BARN-1"), 1703)
 
     boss.send(Server.practice.remove())
     expect boss.send(Server.samples.list()) == [saved.row]
@@ -100,7 +70,7 @@ test "one practice sample is enough to refuse a report or a file, whatever else 
     }
 
     expect import_text(boss, "") fails e and asks_for_removal(e.message)
-    remove_now(boss, id_of(boss, last))
+    remove_now(boss, sample_id_of(boss, last))
     expect import_text(boss, real_file) == 1
   })
 }
@@ -128,7 +98,7 @@ test "a practice sample keeps its code, but the rest can be corrected and its da
   play(() => {
     boss = lab_head()
     boss.send(Server.practice.load())
-    (barn, quay) = (id_of(boss, "BARN-1"), id_of(boss, "QUA-02"))
+    (barn, quay) = (sample_id_of(boss, "BARN-1"), sample_id_of(boss, "QUA-02"))
     saved = report_of(boss, barn)
     recoded = Report { ..saved, code: each("REAL-2", "barn-1"), notes: "A real beam." }
     expect correct_to(boss, barn, recoded) fails e and e.field == "code"
@@ -186,7 +156,7 @@ test "a report that the practice set overtakes is refused, and what was typed st
 
     boss.send(Server.practice.remove())
     bench.click("Save sample")
-    expect report_of(boss, id_of(boss, "REAL-1")) == real
+    expect report_of(boss, sample_id_of(boss, "REAL-1")) == real
   })
 }
 
@@ -194,7 +164,7 @@ test "in a lab with both kinds, the lab head is told why a real sample can't be 
     with test_tabs {
   play_mixed_lab(() => {
     boss = lab_head()
-    office = boss.open_tab("/samples/{id_of(boss, "REAL-1")}")
+    office = boss.open_tab("/samples/{sample_id_of(boss, "REAL-1")}")
     office.click("Accept 2021")
     expect asks_for_removal(office.texts(css(".form-error")).join(""))
     office.click("Leave undated")
@@ -207,7 +177,7 @@ test "a practice sample and the downloads say that they're invented, and real on
   play(() => {
     boss = lab_head()
     boss.send(Server.practice.load())
-    barn = id_of(boss, "BARN-1")
+    barn = sample_id_of(boss, "BARN-1")
     tab = boss.open_tab("/")
     for address in ["/samples/{barn}", "/samples/{barn}/correct"] {
       tab.visit(address)
@@ -231,11 +201,11 @@ test "a sample says that it's invented just when it came with the set, however i
   set_time_limit(2m)
   play_mixed_lab(() => {
     boss = lab_head()
-    accept_now(boss, id_of(boss, "BARN-1"), 1703)
-    boss.send(Server.decisions.decline(look_at(boss, id_of(boss, "SHIP-1")), ""))
+    accept_now(boss, sample_id_of(boss, "BARN-1"), 1703)
+    boss.send(Server.decisions.decline(look_at(boss, sample_id_of(boss, "SHIP-1")), ""))
     (office, bench) = (boss.open_tab("/log"), technician("ann").open_tab("/log"))
     for code in ["HOL-01", "BARN-1", "SHIP-1", "PEG-01", "REAL-1"] {
-      address = "/samples/{id_of(boss, code)}"
+      address = "/samples/{sample_id_of(boss, code)}"
       bench.visit(address)
       office.visit("{address}/correct")
       for tab in [bench, office] { expect says_it_is_invented(tab) == (code != "REAL-1") }
@@ -248,7 +218,7 @@ test "every download's name says whether it holds invented samples" with test_ta
   set_time_limit(2m)
   play_mixed_lab(() => {
     boss = lab_head()
-    id = id_of(boss, "REAL-1")
+    id = sample_id_of(boss, "REAL-1")
     correct_to(boss, id, Report { ..real, last_year: "1000" })
     tab = boss.open_tab("/")
     for address in screens(id) {

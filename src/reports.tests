@@ -1,16 +1,13 @@
 import tasks
 import test_tabs { BrowserTab, css }
 import server/scenarios { TestClient, kill, start, wait }
-import ./account { joined }
+import ./helpers/page { comma_is_unclear }
+import ./helpers/users { joined, technician }
+import ./helpers/wood { core }
 import ./main { play }
-import ./people { technician }
 import ./samples
 
 with scenarios
-
-pub fn core(code: Str, last_year: Str = "") -> Report {
-  Report { code, ring_count: 40, narrow_rings: "3, 9-10", last_year }
-}
 
 fn refusal(client: TestClient, report: Report) -> Text {
   _ = client.send(Server.reports.add(report)) catch e { return "{e.message}" }
@@ -105,9 +102,6 @@ test "a mistake is explained at its field, and what was typed stays" with test_t
     expect tab.value("Narrow rings") == "3"
   })
 }
-
-pub const comma_is_unclear =
-  "could be one ring or two. Leave out the thousands comma, or put a space after the comma."
 
 test "a thousands comma is refused at the narrow rings, in a report or a correction"
     with test_tabs {

@@ -1,17 +1,20 @@
 import test_tabs { BrowserTab, css }
 import server/scenarios { TestClient, becomes_true, kill, start, wait }
-import ./corrections { correct_to, remove_now }
-import ./decisions { accept_now, last_year_of, look_at, recount_rival, report_rivals }
-import ./logbook
-import ./main { play }
-import ./matches {
-  beam, oak, report_oak_and_beam, report_outscored_match, report_sparse_pair, position_shown,
-  the_seven, verdict_shown,
+import ./decisions
+import ./helpers/lab {
+  accept_now, accepted_cells, correct_to, import_text, last_year_of, look_at, remove_now, report_of,
+  sample_id_of,
 }
-import ./people { invited, lab_head, technician }
-import ./practice { asks_for_removal, id_of, play_mixed_lab, report_of }
-import ./reports { Report, core }
-import ./spreadsheets { accepted_cells, import_text }
+import ./helpers/page { asks_for_removal, position_shown, verdict_shown }
+import ./helpers/users { invited, lab_head, technician }
+import ./helpers/wood {
+  beam, core, oak, recount_rival, report_oak_and_beam, report_outscored_match, report_rivals,
+  report_sparse_pair, the_seven,
+}
+import ./logbook
+import ./main { play, play_mixed_lab }
+import ./practice
+import ./reports { Report }
 import ./samples
 
 with scenarios
@@ -140,7 +143,7 @@ test "the practice set's wrong year is doubted, even where it isn't offered, unt
   play(() => {
     boss = lab_head()
     boss.send(Server.practice.load())
-    (quay, tab) = (id_of(boss, "QUA-02"), boss.open_tab("/cross-check"))
+    (quay, tab) = (sample_id_of(boss, "QUA-02"), boss.open_tab("/cross-check"))
     expect tab.texts(css(".stats dt"))
       == ["Confirmed", "Doubted", "Unconfirmed", "Overlap too little to check"]
     expect tab.texts(css(".stats dd")) == ["16", "1", "0", "0"]
@@ -229,7 +232,7 @@ test "a date is accepted from the list once it's confirmed, and is then like any
 
     kill()
     start([])
-    office.visit("/samples/{id_of(boss, "BARN-1")}")
+    office.visit("/samples/{sample_id_of(boss, "BARN-1")}")
     expect office.is_visible("Dated to 1703")
       and office.has_text(css(".date-panel"), "Recorded strength: 10.2, firm.")
     office.click("Withdraw the date")
@@ -243,7 +246,7 @@ test "a firm sample that was left undated is accepted with no note, and the orde
     with test_tabs {
   play(() => {
     boss = head_with_practice_set()
-    priory = id_of(boss, "PRI-01")
+    priory = sample_id_of(boss, "PRI-01")
     office = boss.open_tab("/samples/{priory}")
     office.type("Note", "Wait")
     office.click("Leave undated")
@@ -297,7 +300,7 @@ test "one narrow ring isn't a firm match, and the practice set's true matches st
     with test_tabs {
   play(() => {
     boss = head_with_practice_set()
-    peg = id_of(boss, "PEG-01")
+    peg = sample_id_of(boss, "PEG-01")
     correct_to(boss, peg, Report { ..report_of(boss, peg), ring_count: 30, narrow_rings: "10" })
     office = boss.open_tab("/undated")
     rows = office.texts(css("tbody td")).chunks(12).map(row => "{row[0]}|{row[3..6].join("|")}")
@@ -483,8 +486,12 @@ test "the other buttons wait while a date is saved, since that changes their mat
 test "in a lab with both kinds, the list says why a real sample can't be dated" with test_tabs {
   play_mixed_lab(() => {
     boss = lab_head()
-    real = id_of(boss, "REAL-1")
-    correct_to(boss, real, Report { ..report_of(boss, id_of(boss, "BARN-1")), code: "REAL-1" })
+    real = sample_id_of(boss, "REAL-1")
+    correct_to(boss, real, Report {
+      ..report_of(boss, sample_id_of(boss, "BARN-1")),
+      code: "REAL-1",
+    })
+
     office = boss.open_tab("/undated")
     accept_in_list(office, "1703", "REAL-1")
     expect asks_for_removal(office.screen()) and last_year_of(boss, real) is none

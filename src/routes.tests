@@ -4,11 +4,12 @@
 import calls { Seen }
 import test_tabs { css }
 import server/scenarios { TestClient, kill, start, wait }
-import ./corrections { correct_to, remove_now }
-import ./decisions { look_at, withdraw_call }
+import ./decisions
+import ./helpers/lab { correct_to, look_at, remove_now, withdraw_call }
+import ./helpers/users { lab_head }
+import ./helpers/wood { beam, oak }
 import ./main { play }
-import ./matches { Basis, FirmMatch, beam, oak }
-import ./people { lab_head }
+import ./matches { Basis, FirmMatch }
 import ./reports { Report }
 import ./samples { Standing }
 

@@ -1,9 +1,8 @@
 import test_tabs { BrowserTab, css }
 import server/scenarios { anonymous, wait }
-import ./account { joined }
+import ./helpers/users { joined, technician }
+import ./helpers/wood { oak, report_oak_and_beam }
 import ./main { play }
-import ./matches { oak, report_oak_and_beam }
-import ./people { technician }
 import ./reports { Report }
 
 with scenarios

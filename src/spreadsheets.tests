@@ -1,34 +1,17 @@
 import test_tabs { css }
 import server/scenarios { TestClient }
-import ./corrections { correct_to, remove_now }
-import ./decisions { accept_now, last_year_of, withdraw_call }
+import ./helpers/lab {
+  accept_now, accepted_cells, correct_to, import_text, last_year_of, remove_now, sample_id_of,
+  withdraw_call,
+}
+import ./helpers/page { comma_is_unclear }
+import ./helpers/users { lab_head, technician }
+import ./helpers/wood { beam, oak, report_oak_and_beam }
 import ./main { play }
-import ./matches { beam, oak, report_oak_and_beam }
-import ./people { lab_head, technician }
-import ./practice { id_of }
-import ./reports { comma_is_unclear }
+import ./reports
 import ./samples
 
 with scenarios
-
-pub fn import_text(client: TestClient, text: Str) -> Int {
-  file = calls.Upload<2_000_000> {
-    client_file_name: "a.csv",
-    client_content_type: "text/csv",
-    bytes: copy text.bytes,
-  }
-
-  client.send(Server.spreadsheets.import_samples(file))
-}
-
-// The last three cells of a sample's row in the download.
-pub fn accepted_cells(client: TestClient, code: Str) -> List<Text> {
-  file = client.send(Server.spreadsheets.samples_file()).text
-  rows = csv.rows(file, ',').map(row => row.map(cell => Text(csv.unescape_formula(cell))))
-  expect rows[0][7..] == ["accepted_year", "accepted_strength", "accepted_as"]
-  row = rows.first_where(cells => cells[0] == code) else panic("no row has that code")
-  row[7..]
-}
 
 fn refusal_of(client: TestClient, text: Str) -> Text {
   _ = import_text(client, text) catch e { return "{e.message}" }
@@ -233,7 +216,7 @@ test "an import ignores an accepted date, its strength and its grounds" {
     file = boss.send(Server.spreadsheets.samples_file()).text
     boss.send(withdraw_call(boss, id))
     for row in boss.send(Server.samples.list()) { remove_now(boss, row.id) }
-    expect import_text(boss, file) == 3 and last_year_of(boss, id_of(boss, "BEAM")) is none
+    expect import_text(boss, file) == 3 and last_year_of(boss, sample_id_of(boss, "BEAM")) is none
     for code in ["OAK", "BEAM"] { expect accepted_cells(boss, code) == ["", "", ""] }
   })
 }
