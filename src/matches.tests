@@ -1,12 +1,11 @@
 import test_tabs { BrowserTab, css }
 import server/scenarios
 import ../share/rings { RingCount }
-import ./helpers/lab { correct_to, report_of, sample_id_of }
+import ./helpers/lab { correct_to, head_with_practice_set, report_of, sample_id_of }
 import ./helpers/page { position_shown, reason_is_needed, verdict_shown }
-import ./helpers/users { joined, lab_head, technician }
+import ./helpers/users { joined, technician }
 import ./helpers/wood { beam, oak, report_oak_and_beam, report_outscored_match, the_seven }
 import ./main { play }
-import ./practice
 import ./reports { Report }
 
 with scenarios
@@ -168,8 +167,7 @@ fn listed(tab: BrowserTab, list: Str) -> List<Text> {
 
 test "the practice set's undated samples each have a verdict, and say why" with test_tabs {
   play(() => {
-    boss = lab_head()
-    boss.send(Server.practice.load())
+    boss = head_with_practice_set()
     tab = boss.open_tab("/samples/{sample_id_of(boss, "BARN-1")}")
     expect verdict_shown(tab)
       == "Verdict: Firm. The strongest position, 1703, has a strength of 10.2, and no other has more than 3.4."
@@ -247,8 +245,7 @@ test "an undated sample opens at its firm position, and each of the strongest ca
 test "an undated sample opens at its strongest position, and a dated one at its own year"
     with test_tabs {
   play(() => {
-    boss = lab_head()
-    boss.send(Server.practice.load())
+    boss = head_with_practice_set()
     tab = boss.open_tab("/samples/{sample_id_of(boss, "SHIP-1")}")
     expect tab.is_visible("Last ring in 1693") and tab.texts(css(".figures dd")).last() == "3.5"
     expect tab.is_visible("Accept 1693") and tab.is_visible(reason_is_needed)
@@ -263,8 +260,7 @@ test "an undated sample opens at its strongest position, and a dated one at its 
 
 test "a dated sample whose own year isn't offered opens at its best position" with test_tabs {
   play(() => {
-    boss = lab_head()
-    boss.send(Server.practice.load())
+    boss = head_with_practice_set()
     ship = sample_id_of(boss, "SHIP-1")
     correct_to(boss, ship, Report { ..report_of(boss, ship), last_year: "1000" })
     expect boss.open_tab("/samples/{ship}").is_visible("Last ring in 1523")

@@ -4,7 +4,8 @@ import server/scenarios { becomes_true, wait }
 import ../share/evidence { Evidence, Rating }
 import ./decisions
 import ./helpers/lab {
-  accept_now, correct_to, import_text, look_at, remove_now, report_of, sample_id_of,
+  accept_now, correct_to, head_with_practice_set, import_text, look_at, remove_now, report_of,
+  sample_id_of,
 }
 import ./helpers/page { asks_for_removal, screens }
 import ./helpers/users { lab_head, technician }
@@ -24,8 +25,7 @@ const real_file = "code,ring_count,narrow_rings,last_year\nREAL-1,40,3 9 17 22 3
 
 test "nobody reports or imports a sample until the practice set is removed" {
   play(() => {
-    (boss, ann) = (lab_head(), technician("ann"))
-    boss.send(Server.practice.load())
+    (boss, ann) = (head_with_practice_set(), technician("ann"))
     for client in [copy ann, copy boss] {
       expect client.send(Server.reports.add(real)) fails e and asks_for_removal(e.message)
       expect import_text(client, real_file) fails e and asks_for_removal(e.message)
@@ -58,8 +58,7 @@ test "in a lab that was saved with both kinds, a real sample isn't dated from in
 
 test "one practice sample is enough to refuse a report or a file, whatever else is wrong with it" {
   play(() => {
-    boss = lab_head()
-    boss.send(Server.practice.load())
+    boss = head_with_practice_set()
     last = each("HOL-01", "PEG-01")
     for row in boss.send(Server.samples.list()) {
       if row.code != last { remove_now(boss, row.id) }
@@ -96,8 +95,7 @@ test "of a report and the practice set at once, just one is saved" {
 
 test "a practice sample keeps its code, but the rest can be corrected and its date accepted" {
   play(() => {
-    boss = lab_head()
-    boss.send(Server.practice.load())
+    boss = head_with_practice_set()
     (barn, quay) = (sample_id_of(boss, "BARN-1"), sample_id_of(boss, "QUA-02"))
     saved = report_of(boss, barn)
     recoded = Report { ..saved, code: each("REAL-2", "barn-1"), notes: "A real beam." }
@@ -133,8 +131,7 @@ test "only the lab head loads or removes the practice set, and never among real 
 
 test "the report and import screens say that the set has to go, until it has" with test_tabs {
   play(() => {
-    boss = lab_head()
-    boss.send(Server.practice.load())
+    boss = head_with_practice_set()
     bench = technician("ann").open_tab(each("/report", "/import"))
     expect asks_for_removal(bench.screen())
     boss.send(Server.practice.remove())
@@ -175,8 +172,7 @@ test "in a lab with both kinds, the lab head is told why a real sample can't be 
 test "a practice sample and the downloads say that they're invented, and real ones don't"
     with test_tabs {
   play(() => {
-    boss = lab_head()
-    boss.send(Server.practice.load())
+    boss = head_with_practice_set()
     barn = sample_id_of(boss, "BARN-1")
     tab = boss.open_tab("/")
     for address in ["/samples/{barn}", "/samples/{barn}/correct"] {
@@ -257,8 +253,7 @@ fn download_both(tab: BrowserTab) -> List<Text> {
 test "no screen spills sideways, on a phone, a tablet or a laptop" with test_tabs {
   set_time_limit(3m)
   play(() => {
-    boss = lab_head()
-    boss.send(Server.practice.load())
+    boss = head_with_practice_set()
     barn = "/samples/{boss.send(Server.samples.list())[3].id}"
     tab = boss.open_tab("/")
     for address in ["/", "/undated", barn, "{barn}/correct", "/samples", "/log", "/people"] {

@@ -1,18 +1,15 @@
 import tasks
 import test_tabs { BrowserTab, css }
 import server/scenarios { TestClient, kill, start, wait }
+import ./helpers/lab { refusal_of }
 import ./helpers/page { comma_is_unclear }
 import ./helpers/users { joined, technician }
 import ./helpers/wood { core }
 import ./main { play }
+import ./reports
 import ./samples
 
 with scenarios
-
-fn refusal(client: TestClient, report: Report) -> Text {
-  _ = client.send(Server.reports.add(report)) catch e { return "{e.message}" }
-  "It was saved."
-}
 
 test "a report is saved under its reporter's name, with its year if that's known" {
   play(() => {
@@ -30,12 +27,16 @@ test "a mistaken report is refused, with the reason" {
   play(() => {
     ann = technician("ann")
     _ = ann.send(Server.reports.add(core("OAK-1")))
-    expect refusal(ann, core(" oak-1")) == "Another sample already has the code oak-1."
-    expect refusal(ann, core("OAK-2", "2028")) == "That year is in the future."
-    expect refusal(ann, core("OAK-2", "soon")) == "Enter a year such as 1642 or 330 BC."
-    expect refusal(ann, Report { ..core("OAK-2"), ring_count: 9 })
+    expect refusal_of(ann, Server.reports.add(core(" oak-1")))
+      == "Another sample already has the code oak-1."
+    expect refusal_of(ann, Server.reports.add(core("OAK-2", "2028")))
+      == "That year is in the future."
+    expect refusal_of(ann, Server.reports.add(core("OAK-2", "soon")))
+      == "Enter a year such as 1642 or 330 BC."
+    expect refusal_of(ann, Server.reports.add(Report { ..core("OAK-2"), ring_count: 9 }))
       == "There's no ring 10, since the last is ring 9."
-    expect refusal(joined("mal"), core("OAK-2")).contains("ask the lab head to let you in")
+    expect refusal_of(joined("mal"), Server.reports.add(core("OAK-2")))
+      .contains("ask the lab head to let you in")
     expect ann.send(Server.samples.list()).size == 1
   })
 }

@@ -1,9 +1,9 @@
 import test_tabs { BrowserTab, css }
-import server/scenarios { TestClient, becomes_true, kill, start, wait }
+import server/scenarios { becomes_true, kill, start, wait }
 import ./decisions
 import ./helpers/lab {
-  accept_now, accepted_cells, correct_to, import_text, last_year_of, look_at, remove_now, report_of,
-  sample_id_of,
+  accept_now, accepted_cells, correct_to, head_with_practice_set, import_text, last_year_of,
+  look_at, remove_now, report_of, sample_id_of,
 }
 import ./helpers/page { asks_for_removal, position_shown, verdict_shown }
 import ./helpers/users { invited, lab_head, technician }
@@ -46,8 +46,7 @@ test "each undated sample is listed with its best position, the waiting first" w
 test "the practice set's undated samples have their verdicts, and sort by position or strength"
     with test_tabs {
   play(() => {
-    boss = lab_head()
-    boss.send(Server.practice.load())
+    boss = head_with_practice_set()
     tab = boss.open_tab("/undated")
     rows = tab.texts(css("tbody td")).chunks(12).map(row => "{row[0]}|{row[3..7].join("|")}")
     expect rows == [
@@ -128,8 +127,7 @@ test "a mistyped year is found by matching its sample against the others" with t
 
 test "the practice set's beams match where they grew, and its one wrong year is found" {
   play(() => {
-    boss = lab_head()
-    boss.send(Server.practice.load())
+    boss = head_with_practice_set()
     [barn, priory, ship, peg] = boss.send(Server.review.undated()) else panic("four are undated")
     expect (barn.best_year, priory.best_year, peg.best_year) == (some(1703), some(1598), none)
     expect (ship.score else 1) <= 0
@@ -141,8 +139,7 @@ test "the practice set's beams match where they grew, and its one wrong year is 
 test "the practice set's wrong year is doubted, even where it isn't offered, until it's right"
     with test_tabs {
   play(() => {
-    boss = lab_head()
-    boss.send(Server.practice.load())
+    boss = head_with_practice_set()
     (quay, tab) = (sample_id_of(boss, "QUA-02"), boss.open_tab("/cross-check"))
     expect tab.texts(css(".stats dt"))
       == ["Confirmed", "Doubted", "Unconfirmed", "Overlap too little to check"]
@@ -186,12 +183,6 @@ fn buttons(tab: BrowserTab) -> List<Text> { tab.texts(css("tbody button")) }
 fn accept_in_list(tab: BrowserTab, year: Str, code: Str) {
   tab.click("Accept {year} for {code}")
   tab.click("Accept")
-}
-
-fn head_with_practice_set() -> TestClient {
-  boss = lab_head()
-  boss.send(Server.practice.load())
-  boss
 }
 
 test "the lab head has a button in each firm row, and a technician has none" with test_tabs {

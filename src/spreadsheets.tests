@@ -1,8 +1,8 @@
 import test_tabs { css }
-import server/scenarios { TestClient }
+import server/scenarios
 import ./helpers/lab {
-  accept_now, accepted_cells, correct_to, import_text, last_year_of, remove_now, sample_id_of,
-  withdraw_call,
+  accept_now, accepted_cells, correct_to, import_call, import_text, last_year_of, refusal_of,
+  remove_now, sample_id_of, withdraw_call,
 }
 import ./helpers/page { comma_is_unclear }
 import ./helpers/users { lab_head, technician }
@@ -12,11 +12,6 @@ import ./reports
 import ./samples
 
 with scenarios
-
-fn refusal_of(client: TestClient, text: Str) -> Text {
-  _ = import_text(client, text) catch e { return "{e.message}" }
-  "It was imported."
-}
 
 const headings = "code,ring_count,narrow_rings,last_year\n"
 
@@ -40,18 +35,22 @@ test "a file's rows are reported, however its headings are written" with test_ta
 test "one bad row stops the whole file, and its line is named" {
   play(() => {
     ann = technician("ann")
-    expect refusal_of(ann, "{headings}A,40,3,1900\nB,40,41,\n")
+    expect refusal_of(ann, import_call("{headings}A,40,3,1900\nB,40,41,\n"))
       == "Nothing was imported. Line 3: There's no ring 41, since the last is ring 40."
-    expect refusal_of(ann, "{headings}A,40,3,1900\na,40,4,\n")
+    expect refusal_of(ann, import_call("{headings}A,40,3,1900\na,40,4,\n"))
       == "Nothing was imported. Line 3: Another sample already has the code a."
-    expect refusal_of(ann, "{headings}A,40,3,2999\n").ends_with("That year is in the future.")
-    expect refusal_of(ann, "{headings}A,0,3,\n")
+    expect refusal_of(ann, import_call("{headings}A,40,3,2999\n"))
+      .ends_with("That year is in the future.")
+    expect refusal_of(ann, import_call("{headings}A,0,3,\n"))
       .ends_with("Line 2: ring_count: Enter a count of 1 to 5,000 rings.")
-    expect refusal_of(ann, "code,ring_count,narrow,last_year\nA,40,3,\n").contains("“narrow”")
-    expect refusal_of(ann, "code,ring_count,narrow,last_year\nA,40,,\n")
+    expect refusal_of(ann, import_call("code,ring_count,narrow,last_year\nA,40,3,\n"))
+      .contains("“narrow”")
+    expect refusal_of(ann, import_call("code,ring_count,narrow,last_year\nA,40,,\n"))
       .contains("narrow_rings: there's no column")
-    expect refusal_of(ann, "{headings}A,40,3,9,1900\n").contains("a different number of cells")
-    expect refusal_of(ann, each("", headings)) == "That file has no rows under its headings."
+    expect refusal_of(ann, import_call("{headings}A,40,3,9,1900\n"))
+      .contains("a different number of cells")
+    expect refusal_of(ann, import_call(each("", headings)))
+      == "That file has no rows under its headings."
     expect ann.send(Server.samples.list()).is_empty()
   })
 }
@@ -59,7 +58,7 @@ test "one bad row stops the whole file, and its line is named" {
 test "a thousands comma in the narrow rings stops the whole file" {
   play(() => {
     ann = technician("ann")
-    expect refusal_of(ann, "{headings}Z,40,3 9,1900\nA,2000,\"1,204 1,500\",1900\n")
+    expect refusal_of(ann, import_call("{headings}Z,40,3 9,1900\nA,2000,\"1,204 1,500\",1900\n"))
       == "Nothing was imported. Line 3: “1,204” {comma_is_unclear}"
     expect ann.send(Server.samples.list()).is_empty()
   })
@@ -142,7 +141,7 @@ test "every filled cell is saved, or the file is refused and its column is named
 
   play(() => {
     ann = technician("ann")
-    outcome = refusal_of(ann, sheet.map(row => row.join(",")).join("\n"))
+    outcome = refusal_of(ann, import_call(sheet.map(row => row.join(",")).join("\n")))
     download = ann.send(Server.spreadsheets.samples_file()).text
     var unknown = List<Text>()
     for row in sheet[1..] {
@@ -152,14 +151,14 @@ test "every filled cell is saved, or the file is refused and its column is named
           unknown.push(if heading == "" { "Column {at + 1} " } else { "“{heading}”" })
         }
 
-        if outcome == "It was imported." and cell.starts_with("<") {
+        if outcome == "It was saved." and cell.starts_with("<") {
           expect download.contains(cell) or cell.starts_with("<ignored")
         }
       }
     }
 
     if unknown.is_empty() {
-      expect outcome == "It was imported."
+      expect outcome == "It was saved."
     } else {
       expect unknown.any(name => outcome.contains(name)) and outcome.ends_with(headings_read)
       expect ann.send(Server.samples.list()).is_empty()

@@ -2,10 +2,12 @@
 import calls { Edit, ExportCall, Seen }
 import csv
 import server/scenarios { TestClient }
+import ../../share/import_limits { max_file_bytes }
 import ../../share/years { Year }
 import ../corrections
 import ../decisions
 import ../matches { Basis }
+import ../practice
 import ../records { Note }
 import ../reports { Report }
 import ../samples
@@ -13,6 +15,12 @@ import ../spreadsheets
 import ./users { lab_head }
 
 // ## Doing
+
+pub fn head_with_practice_set() -> TestClient {
+  boss = lab_head()
+  boss.send(Server.practice.load())
+  boss
+}
 
 pub fn correct_to(client: TestClient, id: Str, report: Report) {
   shown = lab_head().send(Server.corrections.editable(id)).report
@@ -36,14 +44,20 @@ pub fn withdraw_call(client: TestClient, id: Str) -> ExportCall<()> {
   Server.decisions.withdraw(id, Seen.of(ruling))
 }
 
-pub fn import_text(client: TestClient, text: Str) -> Int {
-  file = calls.Upload<2_000_000> {
+pub fn import_call(text: Str) -> ExportCall<Int> {
+  Server.spreadsheets.import_samples(calls.Upload<max_file_bytes> {
     client_file_name: "a.csv",
     client_content_type: "text/csv",
     bytes: copy text.bytes,
-  }
+  })
+}
 
-  client.send(Server.spreadsheets.import_samples(file))
+pub fn import_text(client: TestClient, text: Str) -> Int { client.send(import_call(text)) }
+
+// Sends the call, and returns the message that it's refused with, or else "It was saved."
+pub fn refusal_of<T: Owned>(client: TestClient, call: ExportCall<T>) -> Text {
+  _ = client.send(call) catch e { return "{e.message}" }
+  "It was saved."
 }
 
 // ## Reading back
