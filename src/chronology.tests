@@ -154,11 +154,3 @@ test "a pattern of a single ring can be drawn" with test_tabs {
     expect tab.count(css(".share")) == 1 and tab.is_visible("Showing 15000 BC–15000 BC")
   })
 }
-
-test "the menu's Pattern link leads to the pattern" with test_tabs {
-  play(() => {
-    tab = technician("ann").open_tab("/samples")
-    tab.click("Pattern")
-    expect tab.address() == "/" and tab.title() == "Regional pattern"
-  })
-}

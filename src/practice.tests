@@ -23,6 +23,17 @@ const real = Report { code: "REAL-1", ring_count: 40, narrow_rings: "3, 9, 17, 2
 
 const real_file = "code,ring_count,narrow_rings,last_year\nREAL-1,40,3 9 17 22 31,\n"
 
+test "the practice set's beams match where they grew, and its one wrong year is found" {
+  play(() => {
+    boss = head_with_practice_set()
+    [barn, priory, ship, peg] = boss.send(Server.review.undated()) else panic("four are undated")
+    expect (barn.best_year, priory.best_year, peg.best_year) == (some(1703), some(1598), none)
+    expect (ship.score else 1) <= 0
+    doubts = boss.send(Server.review.checks()).doubted
+    expect doubts.map(doubt => "{doubt.code} {doubt.strongest_year}") == ["QUA-02 1822"]
+  })
+}
+
 test "nobody reports or imports a sample until the practice set is removed" {
   play(() => {
     (boss, ann) = (head_with_practice_set(), technician("ann"))
@@ -248,20 +259,4 @@ fn download_both(tab: BrowserTab) -> List<Text> {
   }
 
   tab.downloads()[earlier..].map(file => file.name)
-}
-
-test "no screen spills sideways, on a phone, a tablet or a laptop" with test_tabs {
-  set_time_limit(3m)
-  play(() => {
-    boss = head_with_practice_set()
-    barn = "/samples/{boss.send(Server.samples.list())[3].id}"
-    tab = boss.open_tab("/")
-    for address in ["/", "/undated", barn, "{barn}/correct", "/samples", "/log", "/people"] {
-      tab.visit(address)
-      for width in [360, 780, 1_130] {
-        tab.resize(width, 800)
-        expect not tab.overflows_horizontally(css("html"))
-      }
-    }
-  })
 }

@@ -125,17 +125,6 @@ test "a mistyped year is found by matching its sample against the others" with t
   })
 }
 
-test "the practice set's beams match where they grew, and its one wrong year is found" {
-  play(() => {
-    boss = head_with_practice_set()
-    [barn, priory, ship, peg] = boss.send(Server.review.undated()) else panic("four are undated")
-    expect (barn.best_year, priory.best_year, peg.best_year) == (some(1703), some(1598), none)
-    expect (ship.score else 1) <= 0
-    doubts = boss.send(Server.review.checks()).doubted
-    expect doubts.map(doubt => "{doubt.code} {doubt.strongest_year}") == ["QUA-02 1822"]
-  })
-}
-
 test "the practice set's wrong year is doubted, even where it isn't offered, until it's right"
     with test_tabs {
   play(() => {

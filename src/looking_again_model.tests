@@ -12,6 +12,7 @@ import ./main { play }
 import ./matches { Basis, FirmMatch }
 import ./reports { Report }
 import ./samples { Standing }
+import ./chronology
 
 type Timber = post | joist
 
