@@ -75,6 +75,25 @@ test "the chart can be zoomed, and read a year at a time" with test_tabs {
   })
 }
 
+test "the chart is read across a missing year, from AD 1 back to 1 BC" with test_tabs {
+  play(() => {
+    ann = technician("ann")
+    a = Report { code: "A", ring_count: 2, narrow_rings: "1", last_year: "1 BC" }
+    b = Report { code: "B", ring_count: 1, last_year: "AD 2" }
+    for report in [a, b] { _ = ann.send(Server.reports.add(report)) }
+    tab = ann.open_tab("/")
+    expect tab.texts(css(".stats dd"))[..2] == ["3", "2 BC–AD 2, with 1 missing"]
+    for readout in [
+      "AD 1: no dated sample grew in this year",
+      "1 BC: narrow in 0 of 1 sample (0%)",
+      "2 BC: narrow in 1 of 1 sample (100%)",
+    ] {
+      tab.press_in(css(".shares svg"), "left")
+      expect tab.texts(css(".readout")) == [readout]
+    }
+  })
+}
+
 // What a screen reader is given for each of the zoom's sliders. With no text, that's the number.
 fn spoken_years(tab: BrowserTab) -> List<Text> {
   ["First year shown", "Last year shown"].map(slider => {

@@ -6,13 +6,13 @@ import ../share/evidence { Rating }
 import ./chronology
 import ./corrections
 import ./helpers/lab {
-  accept_now, accepted_cells, correct_to, last_year_of, look_at, report_of, sample_id_of,
-  withdraw_call,
+  accept_now, accepted_cells, correct_to, last_year_of, look_at, refusal_of, report_of,
+  sample_id_of, withdraw_call,
 }
 import ./helpers/page { position_shown, reason_is_needed, verdict_shown }
 import ./helpers/users { invited, joined, lab_head, technician }
 import ./helpers/wood {
-  beam, core, oak, recount_rival, report_oak_and_beam, report_outscored_match, report_rivals,
+  beam, core, far, oak, recount_rival, report_oak_and_beam, report_outscored_match, report_rivals,
   report_sparse_pair,
 }
 import ./logbook
@@ -84,6 +84,25 @@ test "a position that isn't offered can't be accepted" {
     accept_now(boss, id, 1930, note: "The deeds say so.")
     expect accept_now(boss, id, 1960) fails e
       and e.message == "This sample has already been dated to 1930."
+  })
+}
+
+test "a stale match is refused before its year, and a year before its missing reason" {
+  play(() => {
+    boss = lab_head()
+    id = report_oak_and_beam(boss)
+    seen = look_at(boss, id)
+    in_future = Server.decisions.accept(seen, 9999, "")
+    expect refusal_of(boss, in_future) == "That year is in the future."
+    expect refusal_of(boss, Server.decisions.accept(seen, 1500, ""))
+      == "A date needs 30 overlapping years, and 1500 has 0."
+
+    _ = boss.send(Server.reports.add(far))
+    expect refusal_of(boss, in_future)
+      == "The pattern has changed since this match was shown. Look again before you decide."
+    correct_to(boss, id, Report { ..beam, ring_count: 41 })
+    expect refusal_of(boss, in_future)
+      == "This sample's rings have changed since this match was shown. Look again before you decide."
   })
 }
 

@@ -31,6 +31,26 @@ test "a sample's screen tells its whole story, newest first" with test_tabs {
   })
 }
 
+test "one correction is one entry, which names all that it changed" {
+  play(() => {
+    boss = lab_head()
+    id = boss.send(Server.reports.add(oak))
+    correct_to(boss, id, Report {
+      ..oak,
+      code: "OAK-1",
+      source: "Mill",
+      species: "Oak",
+      notes: "Bark",
+      last_year: "44 BC",
+    })
+
+    expect boss.send(Server.logbook.recent(none)).lines.map(line => "{line.by} {line.deed}") == [
+      "Lab head changed the code from OAK; changed the source; changed the species; changed the notes; changed the year from 2000 to 44 BC",
+      "Lab head reported it with its last ring in 2000",
+    ]
+  })
+}
+
 test "the lab's log keeps a sample that has been removed" with test_tabs {
   play(() => {
     ann = technician("ann")

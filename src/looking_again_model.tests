@@ -4,6 +4,7 @@
 import calls { Seen }
 import test_tabs { css }
 import server/scenarios { TestClient, kill, start, wait }
+import ./chronology
 import ./decisions
 import ./helpers/lab { correct_to, look_at, remove_now, withdraw_call }
 import ./helpers/users { lab_head }
@@ -12,7 +13,6 @@ import ./main { play }
 import ./matches { Basis, FirmMatch }
 import ./reports { Report }
 import ./samples { Standing }
-import ./chronology
 
 type Timber = post | joist
 

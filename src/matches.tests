@@ -75,6 +75,18 @@ test "a sample is first shown at its strongest position, with the rings that cou
   })
 }
 
+test "a match that spans 1 BC and AD 1 has its years as people write them" with test_tabs {
+  play(() => {
+    ann = technician("ann")
+    _ = ann.send(Server.reports.add(Report { ..oak, last_year: "AD 60" }))
+    tab = ann.open_tab("/samples/{ann.send(Server.reports.add(beam))}")
+    expect tab.is_visible("Verdict: Firm") and tab.is_visible("Last ring in AD 20")
+    expect tab.is_visible("Its rings would be 20 BC–AD 20")
+    tab.click("The years that match, and those that don't")
+    expect tab.texts(css(".year-lists dd")) == ["18 BC, 10 BC, AD 10", "None", "1 BC"]
+  })
+}
+
 test "sliding stops where fewer than thirty years would overlap" with test_tabs {
   play(() => {
     ann = technician("ann")
@@ -110,6 +122,32 @@ test "a sample that has no position says why" with test_tabs {
     short = Report { ..beam, ring_count: 29, narrow_rings: "3, 11" }
     tab.visit("/samples/{ann.send(Server.reports.add(short))}")
     expect tab.has_text(css("main"), "and this sample has only 29 rings.")
+  })
+}
+
+test "a sample has to reach across a gap in the pattern to overlap by thirty years" with test_tabs {
+  play(() => {
+    ann = technician("ann")
+    reports = [
+      Report { code: "A", ring_count: 15, last_year: "1915" },
+      Report { code: "B", ring_count: 15, last_year: "1940" },
+      Report { code: "U", ring_count: 39 },
+      Report { code: "V", ring_count: 40 },
+    ]
+
+    for report in reports { _ = ann.send(Server.reports.add(report)) }
+    tab = ann.open_tab("/samples/{sample_id_of(ann, "U")}")
+    expect tab.is_visible(
+      "A position needs 30 overlapping years, and the other dated samples don't yet cover that many within its length."
+    )
+
+    tab.visit("/samples/{sample_id_of(ann, "V")}")
+    expect position_shown(tab) == "Last ring in 1940 30 0 0 0 0.0"
+    expect tab.is_visible("Only one position can be offered.")
+
+    tab.visit("/samples/{sample_id_of(ann, "A")}")
+    expect tab.is_visible("This year was reported as known. It wasn't accepted from a match.")
+    expect tab.is_visible("At this year it overlaps the other samples too little to be checked.")
   })
 }
 

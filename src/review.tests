@@ -8,7 +8,7 @@ import ./helpers/lab {
 import ./helpers/page { asks_for_removal, position_shown, verdict_shown }
 import ./helpers/users { invited, lab_head, technician }
 import ./helpers/wood {
-  beam, core, oak, recount_rival, report_oak_and_beam, report_outscored_match, report_rivals,
+  beam, core, far, oak, recount_rival, report_oak_and_beam, report_outscored_match, report_rivals,
   report_sparse_pair, the_seven,
 }
 import ./logbook
@@ -40,6 +40,24 @@ test "each undated sample is listed with its best position, the waiting first" w
     )
     _ = boss.send(Server.reports.add(core("FAR-AWAY", "1500")))
     expect becomes_true(15s, () => tab.is_visible("Left undated, on an older pattern"))
+  })
+}
+
+test "those left undated on an older pattern come between the waiting and the rest" with test_tabs {
+  play(() => {
+    boss = lab_head()
+    _ = boss.send(Server.reports.add(oak))
+    ids = ["A", "B", "C", "D"].map(code => boss.send(Server.reports.add(Report { ..beam, code })))
+    boss.send(Server.decisions.decline(look_at(boss, ids[1]), ""))
+    _ = boss.send(Server.reports.add(far))
+    boss.send(Server.decisions.decline(look_at(boss, ids[0]), ""))
+    rows = boss.open_tab("/undated").texts(css("tbody td")).chunks(12)
+    expect rows.map(row => "{row[0]}|{row[3]}|{row[10]}|{row[11]}") == [
+      "C|Firm|Waiting|Accept 1960",
+      "D|Firm|Waiting|Accept 1960",
+      "B|Firm|Left undated, on an older pattern|Accept 1960",
+      "A|Firm|Left undated|Accept 1960",
+    ]
   })
 }
 

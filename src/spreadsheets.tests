@@ -55,6 +55,33 @@ test "one bad row stops the whole file, and its line is named" {
   })
 }
 
+test "a file is refused if a heading comes twice, or it isn't in UTF-8" {
+  play(() => {
+    ann = technician("ann")
+    twice = "code,ring_count,narrow_rings,last_year,Last year\nA,40,3,1900,1900"
+    expect refusal_of(ann, import_call(twice))
+      == "Nothing was imported. Line 1: two columns have the same name"
+    latin_1 = concat([headings, [0xd8], ",40,3,1900"])  // The code is Ø.
+    expect refusal_of(ann, import_call(latin_1))
+      == "Save the file as CSV in UTF-8, and choose it again."
+  })
+}
+
+test "a file may have a hundred columns and no more, even if they're blank" {
+  play(() => {
+    ann = technician("ann")
+    expect refusal_of(ann, import_call(with_blank_columns(97)))
+      == "Nothing was imported. Line 1: a row has too many cells"
+    expect import_text(ann, with_blank_columns(96)) == 1
+    expect ann.send(Server.samples.list()).map(row => row.code) == ["A"]
+  })
+}
+
+fn with_blank_columns(count: Size) -> Text {
+  commas = ",".repeat(count)
+  "code,ring_count,narrow_rings,last_year{commas}\nA,40,3,1900{commas}"
+}
+
 test "a thousands comma in the narrow rings stops the whole file" {
   play(() => {
     ann = technician("ann")
@@ -89,6 +116,20 @@ test "a filled column that the import doesn't know stops the whole file, and is 
     expect ann.send(Server.samples.list()).is_empty()
     expect tab.texts(css(".field-error"))
       == ["Nothing was imported. Line 2: {problem} {headings_read}"]
+  })
+}
+
+test "the first cell under an unknown heading is named, even after a ring that doesn't exist" {
+  play(() => {
+    ann = technician("ann")
+    (rest, heading) = each(
+      ("site,note\nA,40,3,1900,,\nB,40,3,1900,,bark\nC,40,3,1900,Mill,", "note"),
+      ("site\nA,40,41,1900,\nB,40,3,1900,Mill", "site"),
+    )
+
+    expect refusal_of(ann, import_call("code,ring_count,narrow_rings,last_year,{rest}"))
+      .starts_with("Nothing was imported. Line 3: The column “{heading}” has something in it")
+    expect ann.send(Server.samples.list()).is_empty()
   })
 }
 

@@ -44,11 +44,11 @@ pub fn withdraw_call(client: TestClient, id: Str) -> ExportCall<()> {
   Server.decisions.withdraw(id, Seen.of(ruling))
 }
 
-pub fn import_call(text: Str) -> ExportCall<Int> {
+pub fn import_call(file: [u8]) -> ExportCall<Int> {
   Server.spreadsheets.import_samples(calls.Upload<max_file_bytes> {
     client_file_name: "a.csv",
     client_content_type: "text/csv",
-    bytes: copy text.bytes,
+    bytes: copy file,
   })
 }
 

@@ -25,6 +25,9 @@ pub fn report_oak_and_beam(client: TestClient) -> Text {
   client.send(Server.reports.add(beam))
 }
 
+// This changes the pattern, but no match against the oak.
+pub const far = Report { code: "FAR", ring_count: 10, last_year: "1500" }
+
 pub const the_seven = "2, 5, 11, 16, 20, 27, 29"
 
 // Reports A and U, and returns U's id. It's firm at 1900, though two other positions score higher.
