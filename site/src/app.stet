@@ -3,16 +3,17 @@ import calls { CallError }
 import site
 import ./layout { Layout }
 import ./account_screen
+import ./cross_check_screen
 import ./import_screen
 import ./log_screen
 import ./pattern_screen
 import ./people_screen
 import ./report_screens
 import ./reset_screens
-import ./review_screens
 import ./sample_screen
 import ./samples_screen
 import ./sign_in { SignInForm }
+import ./undated_screen
 import ./wood { Disc }
 
 const config = site.Config {}

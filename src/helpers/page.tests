@@ -9,6 +9,11 @@ pub fn screens(sample_id: Str) -> List<Text> {
   ]
 }
 
+// The cells that aren't blank, of all the rows.
+pub fn cells(tab: BrowserTab, within: Str = "main") -> Text {
+  tab.texts(css("{within} tbody td")).filter(cell => cell != "").join("|")
+}
+
 // The heading, and then the overlap, matches, mismatches, score and strength.
 pub fn position_shown(tab: BrowserTab) -> Text {
   (tab.texts(css(".position h2")) + tab.texts(css(".figures dd"))).join(" ")
