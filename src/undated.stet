@@ -24,6 +24,9 @@ pub data UndatedRow {
 
 pub UndatedRow is fields.Fields
 
+// What every row of one list is worked out from.
+data Listing { samples: [(Text, Sample)], pattern_version: Int, this_year: Year, is_for_head: Bool }
+
 // Those that are waiting come first, and among them the oldest.
 export query undated(user: User, db: State, now: Now) -> List<UndatedRow> {
   claim succeeds == (user.role >= Role.technician.rank())
@@ -32,36 +35,22 @@ export query undated(user: User, db: State, now: Now) -> List<UndatedRow> {
   }
 
   claim if succeeds {
-    every row in result { is_true_row(row, db.sample_rows(), year_of(now)) }
-  }
-
-  spec is_head = user.role >= Role.lab_head.rank()
-  claim if succeeds {
-    every row in result {
-      (row.to_accept is not none) == (is_head and row.verdict is :firm)
-    }
-  }
-
-  claim if succeeds {
-    every row in result {
-      if row.to_accept is some(firm) { firm.pattern_version == db.pattern_version }
-    }
+    every row in result { is_true_row(row, true_listing(db, user, now)) }
   }
 
   viewer = colleague(user)
   all = db.all_samples(viewer)
-  this_year = year_of(now)
+  listing = Listing {
+    samples: all,
+    pattern_version: db.pattern_version,
+    this_year: year_of(now),
+    is_for_head: viewer.is_head,
+  }
+
   var rows = List<UndatedRow>()
   for done, (id, sample) in all {
     invariant rows.map(row => row.id) == undated_ids(all[..done])
-    invariant every row in rows { is_true_row(row, all, this_year) }
-    invariant every row in rows {
-      (row.to_accept is not none) == (is_head and row.verdict is :firm)
-    }
-
-    invariant every row in rows {
-      if row.to_accept is some(firm) { firm.pattern_version == db.pattern_version }
-    }
+    invariant every row in rows { is_true_row(row, listing) }
 
     stage: Stage = match sample.dating {
       :undated => :waiting
@@ -70,33 +59,22 @@ export query undated(user: User, db: State, now: Now) -> List<UndatedRow> {
       :known(_) | :accepted(_) => continue
     }
 
-    rows.push(undated_row(all, id, sample, stage, this_year, db.pattern_version, viewer.is_head))
+    rows.push(listing.row(id, sample, stage))
   }
 
   rows.sorted_by(row => Int(row.stage))
 }
 
-fn undated_row(
-  all: [(Text, Sample)],
-  id: Str,
-  sample: Sample,
-  stage: Stage,
-  this_year: Year,
-  pattern_version: Int,
-  may_accept: Bool,
-) -> UndatedRow {
-  spec trial = Trial { samples: all, id, rings: sample.rings, this_year }
-  claim result.id == id and shows_best(result, trial)
-  claim shows_verdict(result, trial) and names_firm_position(result, trial, sample)
-  claim (result.to_accept is not none) == (may_accept and result.verdict is :firm)
-  claim if result.to_accept is some(sent) { sent.pattern_version == pattern_version }
+fn Listing.row(self, id: Str, sample: Sample, stage: Stage) -> UndatedRow {
+  claim result.id == id and is_row_of(result, sample, self)
 
-  (_, offered) = match_with_others(all, id, sample.rings, this_year)
+  (_, offered) = match_with_others(@samples, id, sample.rings, @this_year)
+  spec trial = Trial { samples: @samples, id, rings: sample.rings, this_year: @this_year }
   proof strongest_is_true(trial, offered)
   proof verdict_is_true(trial, offered)
   proof firm_position_is_true(trial, offered)
   (best, top) = (offered.first(), strongest(offered))
-  firm = if may_accept { firm_position(offered) } else { none }
+  firm = if @is_for_head { firm_position(offered) } else { none }
   UndatedRow {
     id,
     code: sample.label.code,
@@ -114,7 +92,7 @@ fn undated_row(
       sample_id: id,
       code: sample.label.code,
       rings_version: sample.rings_version,
-      pattern_version,
+      pattern_version: @pattern_version,
       last_year: fit.last_year,
       strength: fit.strength,
     }),
@@ -127,32 +105,25 @@ spec fn undated_ids(samples: [(Text, Sample)]) -> [Text] {
   samples.filter(((_, sample)) => sample.last_year() is none).map(((id, _)) => id)
 }
 
-spec fn is_true_row(row: UndatedRow, samples: [(Text, Sample)], this_year: Int) -> Bool {
-  any (id, sample) in samples {
-    trial = Trial { samples, id, rings: sample.rings, this_year }
-    id == row.id
-      and shows_best(row, trial)
-      and shows_verdict(row, trial)
-      and names_firm_position(row, trial, sample)
+spec fn true_listing(db: State, user: User, now: Moment) -> Listing {
+  Listing {
+    samples: db.sample_rows(),
+    pattern_version: db.pattern_version,
+    this_year: year_of(now),
+    is_for_head: user.role >= Role.lab_head.rank(),
   }
 }
 
-spec fn shows_verdict(row: UndatedRow, trial: Trial) -> Bool {
-  trial.has_verdict(row.verdict)
-    and if row.strongest_year is some(year) {
-      trial.is_strongest_at(year) and row.strength?.units == trial.strength(year)
-    } else {
-      row.strength is none and every year: Year { not trial.may_offer(year) }
-    }
+spec fn is_true_row(row: UndatedRow, listing: Listing) -> Bool {
+  any (id, sample) in listing.samples { id == row.id and is_row_of(row, sample, listing) }
 }
 
-spec fn names_firm_position(row: UndatedRow, trial: Trial, sample: Sample) -> Bool {
-  firm = row.to_accept else return true
-  firm.sample_id == row.id
-    and firm.code == sample.label.code
-    and firm.rings_version == sample.rings_version
-    and trial.is_firm_at(firm.last_year)
-    and firm.strength.units == trial.strength(firm.last_year)
+spec fn is_row_of(row: UndatedRow, sample: Sample, listing: Listing) -> Bool {
+  Listing { samples, this_year, .. } = listing
+  trial = Trial { samples, id: row.id, rings: sample.rings, this_year }
+  shows_best(row, trial)
+    and shows_verdict(row, trial)
+    and has_match_to_accept(row, trial, sample, listing)
 }
 
 // Its figures are those of the first two positions that the sample's own screen has.
@@ -172,4 +143,32 @@ spec fn shows_best(row: UndatedRow, trial: Trial) -> Bool {
         row.lead is none
       }
   }
+}
+
+spec fn shows_verdict(row: UndatedRow, trial: Trial) -> Bool {
+  trial.has_verdict(row.verdict)
+    and if row.strongest_year is some(year) {
+      trial.is_strongest_at(year) and row.strength?.units == trial.strength(year)
+    } else {
+      row.strength is none and every year: Year { not trial.may_offer(year) }
+    }
+}
+
+// Only a lab head's firm row has a match to accept, which is the sample's firm position as it is
+// now.
+spec fn has_match_to_accept(
+  row: UndatedRow,
+  trial: Trial,
+  sample: Sample,
+  listing: Listing,
+) -> Bool {
+  is_due = listing.is_for_head and row.verdict is :firm
+  firm = row.to_accept else return not is_due
+  is_due
+    and firm.sample_id == row.id
+    and firm.code == sample.label.code
+    and firm.rings_version == sample.rings_version
+    and firm.pattern_version == listing.pattern_version
+    and trial.is_firm_at(firm.last_year)
+    and firm.strength.units == trial.strength(firm.last_year)
 }
