@@ -54,10 +54,10 @@ fn describe(before: Sample?, after: Sample?) -> (Text, Text) {
   match (was.dating, now.dating) {
     _ if was.dating == now.dating => (describe_correction(was, now), "")
     (_, :accepted(acceptance)) => {
-      fit = acceptance.fit
-      var evidence = "scored {score_text(fit.score())} over {fit.overlap} years"
-      if fit.rating is some(rating) { evidence.add(" (strength {rating_text(rating)})") }
-      ("accepted {year_text(fit.last_year)}, which {evidence}", acceptance.decision.note)
+      evidence = acceptance.fit
+      var figures = "scored {score_text(evidence.score())} over {evidence.overlap} years"
+      if evidence.rating is some(rating) { figures.add(" (strength {rating_text(rating)})") }
+      ("accepted {year_text(evidence.last_year)}, which {figures}", acceptance.decision.note)
     }
     (_, :declined(decision)) => ("left it undated", decision.note)
     (:accepted(acceptance), _) => ("withdrew the date {year_text(acceptance.fit.last_year)}", "")

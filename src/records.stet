@@ -17,16 +17,16 @@ pub data Label { code: Code, source: Caption = "", species: Caption = "", notes:
 // `pattern_version` is that of the match that the lab head was looking at.
 pub data Decision { by_id: Text, at: Moment, pattern_version: Int, note: Note }
 
-// `fit` is the evidence as it stood that day.
+// `fit` is the Evidence as it stood that day, and not a Fit. The field's name is in the saved labs.
 pub type Acceptance { pub readonly decision: Decision, pub readonly fit: Evidence }
   claim @fit.overlap >= 30  // A saved one is also tested for this as it's read.
 
 pub Acceptance is store.Row
 
-pub fn Acceptance.new(decision: Decision, fit: Evidence) -> Acceptance {
-  proved require fit.overlap >= 30
+pub fn Acceptance.new(decision: Decision, evidence: Evidence) -> Acceptance {
+  proved require evidence.overlap >= 30
 
-  Acceptance { decision, fit }
+  Acceptance { decision, fit: evidence }
 }
 
 // A year here is that of the sample's last ring. One that's `known` is its reporter's word. A

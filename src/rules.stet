@@ -311,10 +311,10 @@ fn State.holds_practice(self) -> Bool {
 fn accepts_only_true_fits(this_year: Year, before: State, after: State) -> Bool {
   after.samples.all_changes(before.samples, (id, was, now) => {
     sample = now else return true
-    fit = new_acceptance(was, now)?.fit else return true
+    evidence = new_acceptance(was, now)?.fit else return true
     others = pattern_without(before.samples.all().to_list(), id)
     offered = positions(others, sample.rings, this_year)
-    fit == Evidence(fit_at(others, sample.rings, fit.last_year), offered)
+    evidence == Evidence(fit_at(others, sample.rings, evidence.last_year), offered)
   })
 }
 

@@ -38,7 +38,8 @@ export query has_practice_set(user: User, db: State) -> Bool {
   db.has_practice_set(colleague(user))
 }
 
-// A decision of the lab head's. `fit` is there if it was to accept a date.
+// A decision of the lab head's. If it was to accept a date, `fit` is the Evidence that was saved
+// with it, and not a Fit. The field's name is in the calls' replies.
 pub data Ruling { by: Text, at: Moment, note: Text, fit: Evidence? }
 
 pub data SampleDetails {
@@ -73,8 +74,9 @@ fn ruling_on(db: State, sample: Sample) -> Ruling? {
   }
 }
 
-pub fn Ruling.new(db: State, decision: Decision, fit: Evidence?) -> Ruling {
-  Ruling { by: account.name_of(db, decision.by_id), at: decision.at, note: decision.note, fit }
+pub fn Ruling.new(db: State, decision: Decision, evidence: Evidence?) -> Ruling {
+  by = account.name_of(db, decision.by_id)
+  Ruling { by, at: decision.at, note: decision.note, fit: evidence }
 }
 
 pub fn SampleRow.new(db: State, viewer: Colleague, id: Str, sample: Sample) -> SampleRow {

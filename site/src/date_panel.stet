@@ -75,9 +75,9 @@ view WithdrawButton(id: Text, ruling: Ruling) {
 view RulingText(verb: Str, ruling: Ruling) {
   <p>
     "{verb} by {ruling.by}, {locale.date_time(ruling.at)}."
-    if ruling.fit is some(fit) {
-      " It then scored {score_text(fit.score())} over {fit.overlap} years."
-      if fit.rating is some(rating) {
+    if ruling.fit is some(evidence) {
+      " It then scored {score_text(evidence.score())} over {evidence.overlap} years."
+      if evidence.rating is some(rating) {
         " Recorded strength: {rating_text(rating)}."
       } else {
         " No strength was recorded."
