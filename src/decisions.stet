@@ -3,11 +3,12 @@ import calls { Seen }
 import unicode
 import server/backend { Tx }
 import ../share/evidence { Evidence }
-import ../share/matching { least_overlap }
-import ../share/verdict { is_firm_at }
+import ../share/matching { fit_at, least_overlap, positions }
+import ../share/rings { Rings }
 import ../share/years { Year, year_of, year_text }
 import ./matches { Basis, FirmMatch, trial_of }
-import ./offers { firm_position_is_true, fit_with_others, match_with_others }
+import ./offers { Trial, firm_position_is_true, fit_is_true, positions_are_true }
+import ./pooling { pattern_without }
 import ./records { Acceptance, Decision, Note, Sample }
 import ./roles { Role }
 import ./samples { Ruling }
@@ -51,27 +52,15 @@ export mutation accept(
     )
   }
 
-  if last_year > year_of(tx.now) { fail calls.invalid("That year is in the future.") }
-
-  all = db.all_samples(by)
-  fit = fit_with_others(all, id, sample.rings, last_year)
-  if fit.overlap < least_overlap {
-    fail calls.invalid(
-      "A date needs {least_overlap} overlapping years, and {year_text(last_year)} has {fit.overlap}."
-    )
-  }
-
-  (_, offered) = match_with_others(all, id, sample.rings, year_of(tx.now))
-  proof firm_position_is_true(trial, offered)
-  if note.is_blank() and not is_firm_at(offered, last_year) {
+  evidence = evidence_at(db.all_samples(by), id, sample.rings, last_year, year_of(tx.now))
+  if note.is_blank() and evidence.rating?.grounds is not some(:firm) {
     fail calls.invalid(
       "Give a reason for accepting {year_text(last_year)}, since it isn't a firm position.",
       field: "note",
     )
   }
 
-  acceptance = Acceptance(decide(tx, seen, note), Evidence(fit, offered))
-  db.put_dating(edit tx, by, id, :accepted(acceptance))
+  db.put_dating(edit tx, by, id, :accepted(Acceptance(decide(tx, seen, note), evidence)))
 }
 
 // Accepts a match from the list of undated samples. With no note, only a firm position gets
@@ -200,4 +189,33 @@ fn sample_as_seen(db: State, by: Colleague, seen: Seen<Basis>) -> Sample {
   )
 
   sample
+}
+
+// Gives what an acceptance would record of a position, and refuses one that isn't offered.
+fn evidence_at(
+  samples: [(Text, Sample)],
+  id: Str,
+  rings: Rings,
+  last_year: Year,
+  this_year: Year,
+) -> Evidence {
+  if last_year > this_year { fail calls.invalid("That year is in the future.") }
+
+  spec trial = Trial { samples, id, rings, this_year }
+  others = pattern_without(samples, id)
+
+  // The fit isn't taken from `offered`, since a refusal gives the overlap of a year that's left
+  // out.
+  fit = fit_at(others, rings, last_year)
+  proof fit_is_true(trial, others, fit)
+  if fit.overlap < least_overlap {
+    fail calls.invalid(
+      "A date needs {least_overlap} overlapping years, and {year_text(last_year)} has {fit.overlap}."
+    )
+  }
+
+  offered = positions(others, rings, this_year)
+  proof positions_are_true(trial, others, rings, this_year)
+  proof firm_position_is_true(trial, offered)
+  Evidence(fit, offered)
 }

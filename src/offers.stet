@@ -1,8 +1,8 @@
 // The positions that a sample is offered, and the definitions that each claim about them goes by.
 import ../share/evidence { Evidence }
 import ../share/matching {
-  Fit, fit_at, has_each_year_once, is_best_first, is_fit_of, matches_of, mismatches_of,
-  narrow_rings_of, narrow_years_of, overlap_of, positions,
+  Fit, has_each_year_once, is_best_first, is_fit_of, matches_of, mismatches_of, narrow_rings_of,
+  narrow_years_of, overlap_of, positions,
 }
 import ../share/pattern { Pattern }
 import ../share/rings { Rings }
@@ -142,25 +142,24 @@ pub fn match_with_others(
 
   others = pattern_without(samples, id)
   offered = positions(others, rings, this_year)
-  prove every fit in offered { trial.is_true_fit(fit) } by { fit_is_true(trial, others, fit) }
-  prove every year: Year {
-    overlap_of(others, year - (rings.size - 1), rings.size) == trial.overlap(year)
-  } by {
-    overlap_is_true(trial, others, year)
-  }
-
+  proof positions_are_true(trial, others, rings, this_year)
   (others, offered)
 }
 
-// Gives the fit at one position, even if that can't be offered.
-pub fn fit_with_others(samples: [(Text, Sample)], id: Str, rings: Rings, last_year: Year) -> Fit {
-  spec trial = Trial { samples, id, rings, this_year: last_year }
-  claim result.last_year == last_year and trial.is_true_fit(result)
+// The positions along the other samples' pattern are just those that the trial offers.
+pub proof fn positions_are_true(trial: Trial, others: Pattern, rings: Rings, this_year: Year) {
+  require is_pattern_without(others, trial.samples, trial.id)
+  require trial.rings == rings and trial.this_year == this_year
+  claim if positions(others, rings, this_year) returns offered { trial.offers(offered) }
 
-  others = pattern_without(samples, id)
-  fit = fit_at(others, rings, last_year)
-  proof fit_is_true(trial, others, fit)
-  fit
+  if positions(others, rings, this_year) returns offered {
+    prove every fit in offered { trial.is_true_fit(fit) } by { fit_is_true(trial, others, fit) }
+    prove every year: Year {
+      overlap_of(others, year - (rings.size - 1), rings.size) == trial.overlap(year)
+    } by {
+      overlap_is_true(trial, others, year)
+    }
+  }
 }
 
 proof fn overlap_is_true(trial: Trial, others: Pattern, last_year: Year) {
@@ -169,7 +168,7 @@ proof fn overlap_is_true(trial: Trial, others: Pattern, last_year: Year) {
     == trial.overlap(last_year)
 }
 
-proof fn fit_is_true(trial: Trial, others: Pattern, fit: Fit) {
+pub proof fn fit_is_true(trial: Trial, others: Pattern, fit: Fit) {
   require is_pattern_without(others, trial.samples, trial.id) and trial.rings.size <= 5_000
   require is_fit_of(fit, others, trial.rings)
   claim trial.is_true_fit(fit)
