@@ -23,25 +23,8 @@ export mutation accept(
   last_year: Year,
   note: Note,
 ) {
-  spec shown = seen.value
-  spec trial = trial_of(old db, shown.sample_id, shown.rings, (old tx).now)
-  spec is_held_up =
-    (old db).sample_row(shown.sample_id)?.is_practice == false and (old db).has_practice_row()
-  spec is_justified = trial.is_firm_at(last_year) or not note.is_blank()
-  claim succeeds
-    == (may_decide(old db, tx.role, shown)
-      and trial.may_offer(last_year)
-      and not is_held_up
-      and is_justified)
-  claim if succeeds {
-    db.sample_row(shown.sample_id) is some(saved)
-      and saved.rings == shown.rings
-      and saved.dating is :accepted(accepted)
-      and is_decision_on(accepted.decision, shown, tx, note)
-      and accepted.fit.last_year == last_year
-      and trial.is_true_evidence(accepted.fit)
-      and db.has_only_dated_since(old db, shown.sample_id, saved.dating)
-  }
+  claim succeeds == may_accept(old db, tx, seen.value, last_year, note)
+  claim if succeeds { has_accepted(db, old db, tx, seen.value, last_year, note) }
 
   by = head(tx, to: "accept a date")
   id = seen.value.sample_id
@@ -63,41 +46,20 @@ export mutation accept(
   db.put_dating(edit tx, by, id, :accepted(Acceptance(decide(tx, seen, note), evidence)))
 }
 
-// Accepts a match from the list of undated samples. With no note, only a firm position gets
-// through.
+// Accepts a match from the list of undated samples. It's `accept` with no note, so only a firm
+// position gets through. The list asks its question by the sample's code, so this also refuses a
+// sample that no longer has that code.
 export mutation accept_firm(edit db: State, edit tx: Tx, shown: FirmMatch) {
-  spec id = shown.sample_id
+  spec listed = (old db).sample_row(shown.sample_id)
   claim succeeds
-    == (tx.role >= Role.lab_head.rank()
-      and (old db).sample_row(id) is some(sample)
+    == (listed is some(sample)
       and unicode.name_key(sample.label.code) == unicode.name_key(shown.code)
-      and sample.last_year() is none
-      and shown.rings_version == sample.rings_version
-      and shown.pattern_version == (old db).pattern_version
-      and trial_of(old db, id, sample.rings, (old tx).now).is_firm_at(shown.last_year)
-      and (sample.is_practice or not (old db).has_practice_row()))
+      and may_accept(old db, tx, basis_of(shown, sample), shown.last_year, ""))
   claim if succeeds {
-    db.sample_row(id) is some(saved)
-      and saved.dating is :accepted(accepted)
-      and accepted.decision == Decision {
-        by_id: tx.user_id,
-        at: tx.now,
-        pattern_version: shown.pattern_version,
-        note: "",
-      }
-      and accepted.fit.last_year == shown.last_year
-      and accepted.fit.rating?.grounds == some(:firm)
-      and trial_of(old db, id, saved.rings, (old tx).now).is_true_evidence(accepted.fit)
-      and db.has_only_dated_since(old db, id, saved.dating)
-  }
-
-  // No sample gets a date under a code that isn't its own.
-  claim if succeeds {
-    every other: Text {
-      if db.sample_row(other) is some(saved) and saved != (old db).sample_row(other) {
-        unicode.name_key(saved.label.code) == unicode.name_key(shown.code)
-      }
-    }
+    listed is some(sample)
+      and has_accepted(db, old db, tx, basis_of(shown, sample), shown.last_year, "")
+      and db.sample_row(shown.sample_id)?.dating is some(:accepted(accepted))
+      and accepted.fit.rating?.grounds is some(:firm)
   }
 
   FirmMatch { sample_id, code, rings_version, pattern_version, last_year, .. } = shown
@@ -146,23 +108,6 @@ export mutation withdraw(edit db: State, edit tx: Tx, id: Text, seen: Seen<Rulin
 
   seen.check_unchanged(Ruling(db, acceptance.decision, acceptance.fit))
   db.put_dating(edit tx, by, id, :undated)
-}
-
-// The caller is a lab head, the sample has no date, and nothing has changed since `shown` was.
-spec fn may_decide(db: State, rank: Int, shown: Basis) -> Bool {
-  rank >= Role.lab_head.rank()
-    and db.sample_row(shown.sample_id) is some(sample)
-    and sample.dating is :undated | :declined(_)
-    and shown.rings == sample.rings
-    and shown.rings_version == sample.rings_version
-    and shown.pattern_version == db.pattern_version
-}
-
-spec fn is_decision_on(decision: Decision, shown: Basis, tx: Tx, note: Str) -> Bool {
-  decision.pattern_version == shown.pattern_version
-    and decision.by_id == tx.user_id
-    and decision.at == tx.now
-    and decision.note == note
 }
 
 fn decide(tx: Tx, seen: Seen<Basis>, note: Note) -> Decision {
@@ -218,4 +163,58 @@ fn evidence_at(
   proof positions_are_true(trial, others, rings, this_year)
   proof firm_position_is_true(trial, offered)
   Evidence(fit, offered)
+}
+
+// ## What the claims mean
+
+// The caller is a lab head, the sample has no date, and nothing has changed since `shown` was.
+spec fn may_decide(db: State, rank: Int, shown: Basis) -> Bool {
+  rank >= Role.lab_head.rank()
+    and db.sample_row(shown.sample_id) is some(sample)
+    and sample.dating is :undated | :declined(_)
+    and shown.rings == sample.rings
+    and shown.rings_version == sample.rings_version
+    and shown.pattern_version == db.pattern_version
+}
+
+// The position is offered, and it's the firm one or there's a reason. A real sample also has to
+// wait until the practice set has gone.
+spec fn may_accept(db: State, tx: Tx, shown: Basis, last_year: Year, note: Str) -> Bool {
+  trial = trial_of(db, shown.sample_id, shown.rings, tx.now)
+  is_held_up = db.sample_row(shown.sample_id)?.is_practice == false and db.has_practice_row()
+  may_decide(db, tx.role, shown)
+    and trial.may_offer(last_year)
+    and (trial.is_firm_at(last_year) or not note.is_blank())
+    and not is_held_up
+}
+
+spec fn is_decision_on(decision: Decision, shown: Basis, tx: Tx, note: Str) -> Bool {
+  decision.pattern_version == shown.pattern_version
+    and decision.by_id == tx.user_id
+    and decision.at == tx.now
+    and decision.note == note
+}
+
+// The sample that was shown has this year, with its true figures, and nothing else has changed.
+spec fn has_accepted(
+  db: State,
+  earlier: State,
+  tx: Tx,
+  shown: Basis,
+  last_year: Year,
+  note: Str,
+) -> Bool {
+  db.sample_row(shown.sample_id) is some(saved)
+    and saved.rings == shown.rings
+    and saved.dating is :accepted(accepted)
+    and is_decision_on(accepted.decision, shown, tx, note)
+    and accepted.fit.last_year == last_year
+    and trial_of(earlier, shown.sample_id, shown.rings, tx.now).is_true_evidence(accepted.fit)
+    and db.has_only_dated_since(earlier, shown.sample_id, saved.dating)
+}
+
+// A match from the list has no rings, and stands for them by their version.
+spec fn basis_of(shown: FirmMatch, sample: Sample) -> Basis {
+  FirmMatch { sample_id, rings_version, pattern_version, .. } = shown
+  Basis { sample_id, rings: sample.rings, rings_version, pattern_version }
 }
