@@ -8,10 +8,26 @@ fn Download.new(db: State, viewer: Colleague, name: Str, take text: Text) -> Dow
   Download { name: if db.has_practice_set(viewer) { "practice-{name}" } else { name }, text }
 }
 
+// How each column of the samples' file is kept from being changed by a spreadsheet. In :codes any
+// cell with a digit is marked as text, and in :words any that would pass for a number, such as 007.
+// A number in :general stays a number.
+const sample_formats: List<csv.ColumnFormat> = [
+  :codes,    // code
+  :words,    // source
+  :words,    // species
+  :words,    // notes
+  :general,  // ring_count
+  :codes,    // narrow_rings
+  :general,  // last_year
+  :general,  // accepted_year
+  :general,  // accepted_strength
+  :general,  // accepted_as
+]
+
 // `last_year` is blank unless it's known.
 export query samples_file(user: User, db: State) -> Download {
   viewer = colleague(user)
-  var sheet = csv.Writer.for_people(',', [:codes, :words, :words, :words, :general, :codes])
+  var sheet = csv.Writer.for_people(',', sample_formats)
   sheet.write_row(report_headings + accepted_headings)
   for (_, sample) in db.all_samples(viewer) {
     Report { code, source, species, notes, ring_count, narrow_rings, last_year } = Report.of(sample)

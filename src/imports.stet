@@ -8,18 +8,7 @@ export mutation import_samples(
   file: calls.Upload<max_file_bytes>,
 ) -> Int {
   by = db.reporter(tx)
-  text = file.bytes.utf8() else fail refusal("Save the file as CSV in UTF-8, and choose it again.")
-  rows = read_rows(text) catch e {
-    match e {
-      csv.ParseError(bad) => fail bad_line(bad.line, "{bad.kind.message()}")
-      csv.RecordError(bad) => fail bad_line(bad.line, "{bad.column}: {bad.message}")
-      UnknownColumn(bad) => fail bad_line(bad.line, bad.reason())
-      TooLarge(_) => fail refusal(must_be_split)
-    }
-  }
-
-  if rows.is_empty() { fail refusal("That file has no rows under its headings.") }
-
+  rows = read_file(file.bytes)
   for (line, report) in rows {
     invariant db.has_logged_changes_since(old db) and db.has_only_added_since(old db)
     invariant db.has_logged_truly_since(old db, tx) and not db.has_practice_row()
@@ -32,14 +21,75 @@ export mutation import_samples(
   rows.size
 }
 
-data TooLarge {}
+// Gives each report with its line in the file.
+fn read_file(bytes: [u8]) -> List<(Int, Report)> {
+  text = bytes.utf8() else fail refusal("Save the file as CSV in UTF-8, and choose it again.")
+  rows = read_rows(text) catch csv.ParseError(bad) {
+    fail bad_line(bad.line, "{bad.kind.message()}")
+  }
 
-// The cell on this line is filled. Columns are numbered from 1, and `heading` is as it was typed.
-data UnknownColumn { line: Int, number: Int, heading: Text }
+  if rows.is_empty() { fail refusal("That file has no rows under its headings.") }
+  rows
+}
+
+// Each row is checked before the next is read, so a file that's over a limit isn't read to its end.
+fn read_rows(text: Str) -> List<(Int, Report)> {
+  var reader = csv.named_reader(text, csv.guess_separator(text), max_cells: max_columns)
+  unknown = unknown_columns(reader.names)
+  reader.rename_columns(tidy_heading)
+  var rows = List<(Int, Report)>(), total_rings = 0
+  while reader.next() {
+    if reader.row.all(cell => cell.is_blank()) { continue }
+    check_cells_are_blank(reader, unknown)
+    report = decode_report(reader)
+    total_rings += report.ring_count
+    if rows.size == max_samples or total_rings > max_total_rings { fail refusal(must_be_split) }
+    rows.push((reader.line, report))
+  }
+
+  rows
+}
+
+const cell_options = csv.RecordOptions {
+  allow_missing: ["source", "species", "notes"],
+  trim_cells: true,
+  unescape_formulas: true,  // A download puts a ' before a cell that a spreadsheet would change.
+}
+
+fn decode_report(reader: csv.Reader) -> Report {
+  reader.decode<Report>(cell_options) catch bad {
+    fail bad_line(bad.line, "{bad.column}: {bad.message}")
+  }
+}
+
+// ## Headings
+
+fn tidy_heading(typed: Str) -> Text { typed.trim().lower_ascii().replace(" ", "_") }
+
+// `heading` is as it was typed.
+data UnknownColumn { index: Int, heading: Text }
+
+fn unknown_columns(headings: [Text]) -> List<UnknownColumn> {
+  var unknown = List<UnknownColumn>()
+  for index, heading in headings {
+    name = tidy_heading(heading)
+    if report_headings.has(name) or accepted_headings.has(name) { continue }
+    unknown.push(UnknownColumn { index, heading })
+  }
+
+  unknown
+}
+
+// Whatever is under an unknown heading would be lost, so it stops the file.
+fn check_cells_are_blank(reader: csv.Reader, unknown: [UnknownColumn]) {
+  for column in unknown {
+    if not reader.row[column.index].is_blank() { fail bad_line(reader.line, column.reason()) }
+  }
+}
 
 fn UnknownColumn.reason(self) -> Text {
   problem = if @heading.is_blank() {
-    "Column {@number} has something in it, but no heading."
+    "Column {@index + 1} has something in it, but no heading."
   } else {
     "The column “{@heading.trim().first_bytes(200)}” has something in it, but the import doesn't know that heading."
   }
@@ -47,34 +97,7 @@ fn UnknownColumn.reason(self) -> Text {
   "{problem} The headings that are read are: {report_headings.join(", ")}."
 }
 
-// Gives each report with its line in the file. It stops at the first row that's over a limit.
-fn read_rows(text: Str) -> List<(Int, Report)> {
-  var reader = csv.named_reader(text, csv.guess_separator(text), max_cells: 100)
-  typed_headings = copy reader.names
-  reader.rename_columns(name => name.trim().lower_ascii().replace(" ", "_"))
-  is_known = reader.names.map(name => report_headings.has(name) or accepted_headings.has(name))
-  options = csv.RecordOptions {
-    allow_missing: ["source", "species", "notes"],
-    trim_cells: true,
-    unescape_formulas: true,
-  }
-
-  var rows = List<(Int, Report)>(), total_rings = 0
-  while reader.next() {
-    if reader.row.all(cell => cell.is_blank()) { continue }
-    for index, cell in reader.row {
-      if is_known[index] or cell.is_blank() { continue }
-      fail UnknownColumn { line: reader.line, number: index + 1, heading: typed_headings[index] }
-    }
-
-    report = reader.decode<Report>(options)
-    total_rings += report.ring_count
-    if rows.size == max_samples or total_rings > max_total_rings { fail TooLarge {} }
-    rows.push((reader.line, report))
-  }
-
-  rows
-}
+// ## Refusals
 
 fn bad_line(line: Int, reason: Str) -> calls.CallError {
   refusal("Nothing was imported. Line {line}: {reason}")

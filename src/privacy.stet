@@ -1,6 +1,7 @@
 // Proves that someone who hasn't been let in learns nothing about the samples. Nothing calls this.
 import calls { CallError, Edit, Seen }
 import server/backend { Now, Tx, User }
+import ../share/import_limits { max_file_bytes }
 import ../share/years { Year }
 import ./chronology
 import ./corrections
@@ -34,7 +35,7 @@ pub type Query =
 // The same for the mutations.
 pub type Mutation =
   | report(Report)
-  | import_file(calls.Upload<2_000_000>)
+  | import_file(calls.Upload<max_file_bytes>)
   | correct(Text, Edit<Report>)
   | remove(Seen<SampleRow>)
   | accept(Seen<Basis>, Year, Note)

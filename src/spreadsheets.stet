@@ -7,7 +7,9 @@ import calls
 import csv
 import server/backend { Tx, User }
 import ../share/evidence { Evidence, grounds_text }
-import ../share/import_limits { max_file_bytes, max_samples, max_total_rings, must_be_split }
+import ../share/import_limits {
+  max_columns, max_file_bytes, max_samples, max_total_rings, must_be_split,
+}
 import ../share/pattern { Pattern }
 import ../share/years { year_text }
 import ./pooling { is_pattern_of, pattern_of }
