@@ -1,4 +1,5 @@
-// Whether a match can be trusted. Every screen and every acceptance asks here, so that they agree.
+// Whether a match can be trusted, and why. Every screen and every acceptance asks here, so that
+// they agree.
 import ./matching { Fit }
 import ./strength { Strength }
 
@@ -21,43 +22,54 @@ pub fn strongest(offered: [Fit]) -> Fit? {
 
 pub fn strongest_first(offered: [Fit]) -> List<Fit> { offered.sorted_by(fit => -fit.strength) }
 
-spec fn stands_out(fit: Fit, offered: [Fit]) -> Bool {
-  fit.strength.units >= 50 and every other in offered {
-    other.last_year == fit.last_year or fit.strength.units >= other.strength.units + 10
+// A verdict with its reason. `top` is the strongest position, and `next` the strongest of the rest.
+pub type Assessment =
+  | nothing_offered
+  | may_be_luck(top: Fit)
+  | too_weak(top: Fit)
+  | too_close(top: Fit, next: Fit)
+  | too_few_matches(top: Fit)
+  | firm(top: Fit, next: Fit?)
+
+// A match that falls short in several ways is given the first of them.
+pub fn assess(offered: [Fit]) -> Assessment {
+  claim match result {
+    :firm(top, _) => strongest(offered) == top and stands_out(top, offered) and top.matches >= 3
+    :too_few_matches(top) =>
+      strongest(offered) == top and stands_out(top, offered) and top.matches < 3
+    else => every fit in offered { not stands_out(fit, offered) }
+  }
+
+  top = strongest(offered) else return :nothing_offered
+  if top.strength < tentative_strength { return :may_be_luck(top) }
+  if top.strength < firm_strength { return :too_weak(top) }
+  next = strongest(offered.filter(other => other.last_year != top.last_year))
+  if next is some(rival) and rival.strength > top.strength - firm_lead {
+    return :too_close(top, rival)
+  }
+
+  if top.matches < firm_matches { :too_few_matches(top) } else { :firm(top, next) }
+}
+
+pub fn Assessment.verdict(self) -> Verdict {
+  match self {
+    :firm(_, _) => :firm
+    :too_weak(_) | :too_close(_, _) | :too_few_matches(_) => :tentative
+    :nothing_offered | :may_be_luck(_) => :no_match
   }
 }
 
-// The position that has the strength and the lead to be firm, however few matches it has.
-pub fn clear_leader(offered: [Fit]) -> Fit? {
-  claim if result is some(leader) {
-    result == strongest(offered) and stands_out(leader, offered)
-  } else {
-    every fit in offered { not stands_out(fit, offered) }
-  }
-
-  top = try strongest(offered)
-  if top.strength < firm_strength { return none }
-  has_rival = offered.any(
-    other => other.last_year != top.last_year and other.strength > top.strength - firm_lead
-  )
-  if has_rival { none } else { top }
-}
+pub fn verdict(offered: [Fit]) -> Verdict { assess(offered).verdict() }
 
 pub fn firm_position(offered: [Fit]) -> Fit? {
-  claim if result is some(firm) {
-    result == strongest(offered) and stands_out(firm, offered) and firm.matches >= 3
-  } else {
-    (strongest(offered) is some(top) and top.matches < 3)
-      or every fit in offered { not stands_out(fit, offered) }
-  }
-
-  leader = try clear_leader(offered)
-  if leader.matches >= firm_matches { leader } else { none }
+  if assess(offered) is :firm(top, _) { top } else { none }
 }
 
 pub fn is_firm_at(offered: [Fit], year: Int) -> Bool { firm_position(offered)?.last_year == year }
 
-pub fn verdict(offered: [Fit]) -> Verdict {
-  if firm_position(offered) is not none { return :firm }
-  if offered.any(fit => fit.strength >= tentative_strength) { :tentative } else { :no_match }
+// It has the strength and the lead to be firm, however few matches it has.
+spec fn stands_out(fit: Fit, offered: [Fit]) -> Bool {
+  fit.strength.units >= 50 and every other in offered {
+    other.last_year == fit.last_year or fit.strength.units >= other.strength.units + 10
+  }
 }

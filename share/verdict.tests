@@ -22,6 +22,15 @@ test "a position with too few matches is never firm, but is still a rival" {
     == expected
 }
 
+test "a match that falls short in several ways is given the first, and its first rival" {
+  sparse = offer([3.9, 4.9, 5.5, 5.5, 6.0, 9.0]).map(fit => Fit { ..fit, matches: 2 })
+  expect assess(sparse[..1]) == :may_be_luck(sparse[0])
+  expect assess(sparse[..2]) == :too_weak(sparse[1])
+  expect assess(sparse[..4]) == :too_close(sparse[2], sparse[3])
+  expect assess(sparse[..5]) == :too_close(sparse[4], sparse[2])
+  expect assess(sparse) == :too_few_matches(sparse[5])
+}
+
 test "the firm position needn't be the best" {
   expect firm_position(offer([0.0, 4.5, 5.9]))?.last_year == 1902
 }
