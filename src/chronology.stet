@@ -17,7 +17,9 @@ pub data Chronology {
 
 export query current(user: User, db: State) -> Chronology {
   claim succeeds == (user.role >= Role.technician.rank())
-  claim if succeeds { is_pattern_of(result.pattern, db.sample_rows()) }
+  claim if succeeds {
+    is_pattern_of(result.pattern, db.sample_rows(), without: none)
+  }
 
   viewer = colleague(user)
   all = db.all_samples(viewer)
@@ -29,7 +31,7 @@ export query current(user: User, db: State) -> Chronology {
 
   samples.sort_by(sample => -sample.dated.last_year)
   Chronology {
-    pattern: pattern_of(all),
+    pattern: pattern_of(all, without: none),
     undated_count: all.size - samples.size,
     has_practice_set: db.has_practice_set(viewer),
     samples,

@@ -8,7 +8,7 @@ import ../share/rings { Rings }
 import ../share/years { Year, year_of, year_text }
 import ./matches { Basis, FirmMatch, trial_of }
 import ./offers { Trial, firm_position_is_true, fit_is_true, positions_are_true }
-import ./pooling { pattern_without }
+import ./pooling { pattern_of }
 import ./records { Acceptance, Decision, Note, Sample }
 import ./roles { Role }
 import ./samples { Ruling }
@@ -147,7 +147,7 @@ fn evidence_at(
   if last_year > this_year { fail calls.invalid("That year is in the future.") }
 
   spec trial = Trial { samples, id, rings, this_year }
-  others = pattern_without(samples, id)
+  others = pattern_of(samples, without: id)
 
   // The fit isn't taken from `offered`, since a refusal gives the overlap of a year that's left
   // out.

@@ -54,12 +54,14 @@ export query pattern_file(user: User, db: State) -> Download {
   claim succeeds == (user.role >= Role.technician.rank())
   claim if succeeds {
     any pooled: Pattern {
-      is_pattern_of(pooled, db.sample_rows()) and result.text == pattern_sheet(pooled)
+      is_pattern_of(pooled, db.sample_rows(), without: none)
+        and result.text == pattern_sheet(pooled)
     }
   }
 
   viewer = colleague(user)
-  Download(db, viewer, "pattern.csv", pattern_sheet(pattern_of(db.all_samples(viewer))))
+  sheet = pattern_sheet(pattern_of(db.all_samples(viewer), without: none))
+  Download(db, viewer, "pattern.csv", sheet)
 }
 
 fn pattern_sheet(pooled: Pattern) -> Text {

@@ -8,7 +8,7 @@ import ../share/rings { Rings }
 import ../share/strength { Strength }
 import ../share/years { Year, year_of }
 import ./offers { Trial, match_with_others }
-import ./pooling { is_pattern_without }
+import ./pooling { is_pattern_of }
 import ./records { Sample }
 import ./roles { Role }
 import ./state { State, colleague }
@@ -59,7 +59,7 @@ export query for_sample(user: User, db: State, now: Now, id: Text) -> Match {
   }
 
   claim if succeeds {
-    is_pattern_without(result.pattern, db.sample_rows(), id)
+    is_pattern_of(result.pattern, db.sample_rows(), without: id)
       and trial_of(db, id, result.basis.rings, now).offers(result.positions)
   }
 

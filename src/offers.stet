@@ -9,7 +9,7 @@ import ../share/rings { Rings }
 import ../share/strength { tenths }
 import ../share/verdict { Verdict, firm_position, strongest, verdict }
 import ../share/years { Year }
-import ./pooling { is_pattern_without, others_grown, others_narrow, pattern_without }
+import ./pooling { grown_count, is_pattern_of, narrow_count, pattern_of }
 import ./records { Sample }
 
 // ## What a match means
@@ -122,10 +122,10 @@ spec fn Trial.narrow_years(self, last_year: Int) -> Int {
   range_list(0, @rings.size).count(ring => @is_narrow(start + ring))
 }
 
-spec fn Trial.is_covered(self, year: Int) -> Bool { others_grown(@samples, @id, year) > 0 }
+spec fn Trial.is_covered(self, year: Int) -> Bool { grown_count(@samples, @id, year) > 0 }
 
 spec fn Trial.is_narrow(self, year: Int) -> Bool {
-  @is_covered(year) and 2 * others_narrow(@samples, @id, year) >= others_grown(@samples, @id, year)
+  @is_covered(year) and 2 * narrow_count(@samples, @id, year) >= grown_count(@samples, @id, year)
 }
 
 // ## Working it out
@@ -138,9 +138,9 @@ pub fn match_with_others(
   this_year: Year,
 ) -> (Pattern, List<Fit>) {
   spec trial = Trial { samples, id, rings, this_year }
-  claim is_pattern_without(result.0, samples, id) and trial.offers(result.1)
+  claim is_pattern_of(result.0, samples, without: id) and trial.offers(result.1)
 
-  others = pattern_without(samples, id)
+  others = pattern_of(samples, without: id)
   offered = positions(others, rings, this_year)
   proof positions_are_true(trial, others, rings, this_year)
   (others, offered)
@@ -148,7 +148,7 @@ pub fn match_with_others(
 
 // The positions along the other samples' pattern are just those that the trial offers.
 pub proof fn positions_are_true(trial: Trial, others: Pattern, rings: Rings, this_year: Year) {
-  require is_pattern_without(others, trial.samples, trial.id)
+  require is_pattern_of(others, trial.samples, without: trial.id)
   require trial.rings == rings and trial.this_year == this_year
   claim if positions(others, rings, this_year) returns offered { trial.offers(offered) }
 
@@ -163,13 +163,13 @@ pub proof fn positions_are_true(trial: Trial, others: Pattern, rings: Rings, thi
 }
 
 proof fn overlap_is_true(trial: Trial, others: Pattern, last_year: Year) {
-  require is_pattern_without(others, trial.samples, trial.id) and trial.rings.size <= 5_000
+  require is_pattern_of(others, trial.samples, without: trial.id) and trial.rings.size <= 5_000
   claim overlap_of(others, last_year - (trial.rings.size - 1), trial.rings.size)
     == trial.overlap(last_year)
 }
 
 pub proof fn fit_is_true(trial: Trial, others: Pattern, fit: Fit) {
-  require is_pattern_without(others, trial.samples, trial.id) and trial.rings.size <= 5_000
+  require is_pattern_of(others, trial.samples, without: trial.id) and trial.rings.size <= 5_000
   require is_fit_of(fit, others, trial.rings)
   claim trial.is_true_fit(fit)
 

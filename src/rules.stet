@@ -312,7 +312,7 @@ fn accepts_only_true_fits(this_year: Year, before: State, after: State) -> Bool 
   after.samples.all_changes(before.samples, (id, was, now) => {
     sample = now else return true
     evidence = new_acceptance(was, now)?.fit else return true
-    others = pattern_without(before.samples.all().to_list(), id)
+    others = pattern_of(before.samples.all().to_list(), without: id)
     offered = positions(others, sample.rings, this_year)
     evidence == Evidence(fit_at(others, sample.rings, evidence.last_year), offered)
   })

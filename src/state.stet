@@ -14,7 +14,7 @@ import ../share/evidence { Evidence }
 import ../share/matching { fit_at, positions }
 import ../share/practice_set { reporting_is_closed }
 import ../share/years { Year, year_of }
-import ./pooling { pattern_without }
+import ./pooling { pattern_of }
 import ./records { Acceptance, Dating, Decision, Entry, Sample }
 import ./roles { Role }
 
