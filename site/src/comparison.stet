@@ -1,17 +1,19 @@
 // A sample laid under the pattern at one position, ring against year. It can be dragged along.
 import ../../share/matching { Agreement, agreement }
-import ../../share/pattern { Pattern }
+import ../../share/pattern { Pattern, first_year }
+import ../../share/rings { Rings }
 import ../../share/spans { Span }
-import ../../share/years { year_text }
+import ../../share/years { Year, year_text }
 import ./charts { DepthChart, ShareChart, Track, YearAxis }
 
 data Mark { key year: Int, agreement: Agreement }
 
 // The rings that are worth drawing, which are the narrow ones and those in narrow years.
-fn marks_at(pooled: Pattern, rings: [Bool], last_year: Int) -> List<Mark> {
+fn marks_at(pooled: Pattern, rings: Rings, last_year: Year) -> List<Mark> {
+  first = first_year(rings, last_year)
   var marks = List<Mark>()
   for index, is_narrow in rings {
-    year = last_year - rings.size + 1 + index
+    year = first + index
     signal = pooled.at(year).signal()
     if is_narrow or signal is :narrow {
       marks.push(Mark { year, agreement: agreement(is_narrow, signal) })
@@ -25,9 +27,9 @@ fn marks_at(pooled: Pattern, rings: [Bool], last_year: Int) -> List<Mark> {
 data Grip { x: F64, last_year: Int }
 
 // `on.drag` gets the year that the last ring has been dragged to.
-pub view Comparison(pooled: Pattern, rings: List<Bool>, last_year: Int, span: Span, on.drag: Int) {
+pub view Comparison(pooled: Pattern, rings: Rings, last_year: Year, span: Span, on.drag: Int) {
   live marks = marks_at(pooled, rings, last_year)
-  live start = last_year - rings.size + 1 - span.first
+  live start = first_year(rings, last_year) - span.first
   var grip: Grip? = none
 
   fn follow(pointer: PointerEvent) {
@@ -87,7 +89,7 @@ view RingMark(mark: Mark, span: Span) {
   />
 }
 
-pub view YearLists(pooled: Pattern, rings: List<Bool>, last_year: Int) {
+pub view YearLists(pooled: Pattern, rings: Rings, last_year: Year) {
   live marks = marks_at(pooled, rings, last_year)
 
   <details class="year-lists">

@@ -2,6 +2,7 @@
 // offers.
 import icons { Icon }
 import ../../share/matching { Fit, score_text }
+import ../../share/pattern { first_year }
 import ../../share/spans { Span }
 import ../../share/years { span_text, year_text }
 import ../../src/matches { Match }
@@ -19,7 +20,7 @@ pub view Workbench(found: Match, fit: Fit, on.slide: Int) {
   live margin = max(12, found.basis.rings.size / 6)
   live center = (@anchor else fit.last_year).clamp(fit.last_year - @margin, fit.last_year + @margin)
   live span = Span {
-    first: @center - found.basis.rings.size + 1 - @margin,
+    first: first_year(found.basis.rings, @center) - @margin,
     last: @center + @margin,
   }
 
@@ -38,7 +39,7 @@ pub view Workbench(found: Match, fit: Fit, on.slide: Int) {
       <hgroup>
         <h2>"Last ring in {year_text(fit.last_year)}"</h2>
         <p>
-          "Its rings {if fit.last_year == found.last_year { "are" } else { "would be" }} {span_text(fit.last_year - found.basis.rings.size + 1, fit.last_year)}"
+          "Its rings {if fit.last_year == found.last_year { "are" } else { "would be" }} {span_text(first_year(found.basis.rings, fit.last_year), fit.last_year)}"
         </p>
       </hgroup>
       <Figures fit={fit}/>
