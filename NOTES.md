@@ -36,10 +36,8 @@
 
 ### Matching
 - A year is narrow in the pattern when at least half of the dated samples that grew in it have a narrow ring there, even if only one did.
-- A match is a narrow ring in a narrow year. A mismatch is a narrow ring in an ordinary year, or an ordinary ring in a narrow year.
 - **Strength.** Of a position's N overlapping years, a are narrow in the sample, b in the pattern, and m in both. Its strength is (N·m − a·b) · √N / √(a · b · (N − a) · (N − b)), or 0.0 if N·m − a·b isn't positive. It's rounded down to a tenth, exactly, and every comparison uses that figure.
 - **Order.** Positions with equal scores are listed by the longer overlap, and then by the later year. Equal strengths are listed in the order of the best positions. An undated sample's screen opens at its strongest position, whatever its verdict.
-- A match that isn't firm is tentative if its strongest position has at least 4.0. Otherwise, or if nothing is offered, there's no match.
 - If a match falls short of firm only in its number of matches, its verdict says how many it has, and that three are needed.
 - **The cross-check** counts a dated sample under the first of these that applies: confirmed, if its own year is its firm position; doubted, if another year is, even if its own isn't offered; unconfirmed, if its own year is offered; and otherwise as overlapping too little to check.
 

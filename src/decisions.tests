@@ -214,6 +214,26 @@ test "a late withdrawal doesn't undo a newer acceptance" {
 
 // ## Through the page
 
+test "README.md's example dates a beam as it says" with test_tabs {
+  play(() => {
+    office = lab_head().open_tab("/")
+    for report in [oak, beam] {
+      office.click("Pattern")
+      office.click("Report a sample")
+      office.type("Code", report.code)
+      office.type("Ring count", "{report.ring_count}")
+      office.type("Narrow rings", report.narrow_rings)
+      office.type("Last ring's year", report.last_year)
+      office.click("Save sample")
+    }
+
+    expect office.is_visible("Verdict: Firm")
+    expect position_shown(office) == "Last ring in 1960 40 3 1 +2 5.4"
+    office.click("Accept 1960")
+    expect office.is_visible("Dated to 1960")
+  })
+}
+
 test "the lab head accepts the position that's shown, and a technician sees it" with test_tabs {
   play(() => {
     ann = technician("ann")
