@@ -13,9 +13,12 @@ export mutation import_samples(
     invariant db.has_logged_changes_since(old db) and db.has_only_added_since(old db)
     invariant db.has_logged_truly_since(old db, tx) and not db.has_practice_row()
 
+    spec earlier = db
     _ = db.add_sample(edit tx, by, report.new_sample(by, tx.now)) catch e {
       fail bad_line(line, "{e.message}")
     }
+
+    prove db.has_logged_changes_since(earlier)
   }
 
   rows.size
